@@ -1,0 +1,84 @@
+// Exact chances, and how they're read and shown.
+import big { Nat }
+
+// A fraction in its lowest terms, so that equal chances compare as equal.
+pub type Chance { pub readonly ways: Nat, pub readonly out_of: Nat } where not out_of.is_zero()
+
+pub fn Chance.of(ways: Nat, out_of: Nat) -> Chance {
+  require not out_of.is_zero()
+
+  common = ways.gcd(out_of)
+  Chance { ways: quotient(ways, common), out_of: quotient(out_of, common) }
+}
+
+pub fn Chance.zero() -> Chance { Chance { ways: Nat.zero(), out_of: Nat.from_u64(1) } }
+pub fn Chance.one() -> Chance { Chance { ways: Nat.from_u64(1), out_of: Nat.from_u64(1) } }
+
+fn quotient(dividend: Nat, divisor: Nat) -> Nat {
+  division = dividend.div_rem(divisor) else panic("the divisor isn't zero")
+  division.quotient
+}
+
+pub fn Chance.is_zero(self) -> Bool { @ways.is_zero() }
+
+pub fn Chance.is_within(self, bound: Chance) -> Bool {
+  @ways.mul(bound.out_of).compare(bound.ways.mul(@out_of)) <= 0
+}
+
+pub fn Chance.plus(self, other: Chance) -> Chance {
+  Chance.of(@ways.mul(other.out_of).add(other.ways.mul(@out_of)), @out_of.mul(other.out_of))
+}
+
+// Returns none if `other` is the larger.
+pub fn Chance.minus(self, other: Chance) -> Chance? {
+  ways = try @ways.mul(other.out_of).checked_sub(other.ways.mul(@out_of))
+  Chance.of(ways, @out_of.mul(other.out_of))
+}
+
+// Reads a chance from 0 to 1 that's written as 25%, 2.5% or 1/3.
+pub fn Chance.parse(text: Str) -> Chance? {
+  (ways, out_of) = try parse_fraction(text)
+  if out_of.is_zero() or ways.compare(out_of) > 0 { return none }
+  Chance.of(ways, out_of)
+}
+
+fn parse_fraction(text: Str) -> (Nat, Nat)? {
+  if text.cut('/') is (top, some(bottom)) {
+    return (try Nat.parse_decimal(top), try Nat.parse_decimal(bottom))
+  }
+
+  (whole, point) = (try text.strip_suffix("%")).cut('.')
+  places = point else ""
+  (try Nat.parse_decimal("{whole}{places}"), Nat.from_u64(10).pow(places.size + 2))
+}
+
+type Percent = Decimal(2)
+
+// A chance as a percentage with two places.
+type Rounded = exactly(Percent) | about(Percent) | nearly_none | nearly_all
+
+fn Chance.rounded(self) -> Rounded {
+  scaled = @ways.mul(Nat.from_u64(10_000)).div_rem(@out_of) else panic("out_of isn't zero")
+  hundredths = Int(scaled.quotient.to_u64() else panic("a chance is at most 1"))
+  if scaled.remainder.is_zero() { return :exactly(Percent.units(hundredths)) }
+  if hundredths == 0 { return :nearly_none }
+  if hundredths == 9_999 { return :nearly_all }
+
+  rounds_up = scaled.remainder.add(scaled.remainder).compare(@out_of) >= 0
+  :about(Percent.units(if rounds_up { hundredths + 1 } else { hundredths }))
+}
+
+// Shows the chance as a percentage, which says so if it was rounded.
+pub fn Chance.percent(self) -> Text {
+  match @rounded() {
+    :exactly(percent) => "{percent.text().without_trailing_zeros()}%"
+    :about(percent) => "about {percent}%"
+    :nearly_none => "under 0.01%"
+    :nearly_all => "over 99.99%"
+  }
+}
+
+// Shows the percentage, and after it the exact fraction if the percentage was rounded.
+pub fn Chance.in_full(self) -> Text {
+  if @rounded() is :exactly(_) { @percent() } else { "{@percent()} (exactly {@ways}/{@out_of})" }
+}
