@@ -35,6 +35,16 @@ pub fn Chance.minus(self, other: Chance) -> Chance? {
   Chance.of(ways, @out_of.mul(other.out_of))
 }
 
+// Returns whole numbers in the same proportions as the chances.
+pub fn weights(chances: [Chance]) -> List<Nat> {
+  var common = Nat.from_u64(1)
+  for chance in chances {
+    common = common.mul(quotient(chance.out_of, common.gcd(chance.out_of)))
+  }
+
+  chances.map(chance => chance.ways.mul(quotient(common, chance.out_of)))
+}
+
 // Reads a chance from 0 to 1 that's written as 25%, 2.5% or 1/3.
 pub fn Chance.parse(text: Str) -> Chance? {
   (ways, out_of) = try parse_fraction(text)

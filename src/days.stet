@@ -32,3 +32,5 @@ pub fn Days.add(edit self, added: Span) {
 pub fn Days.count(self, first: Int, last: Int) -> Int {
   @spans.sum(span => max(min(span.last, last) - max(span.first, first) + 1, 0))
 }
+
+pub fn Days.last_day(self) -> Day? { @spans.last()?.last }

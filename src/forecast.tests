@@ -1,0 +1,46 @@
+import ./model { SmallLimits, SmallTrips, fraction }
+import ./plan { Country, Outcome }
+
+fn limit_in(country: Str, allowed: limits.DayCount, window: limits.DayCount) -> Limit {
+  Limit { rule: Rule { allowed, window }, countries: [Country(country)] }
+}
+
+fn sure_trip(country: Str, first: Day, last: Day) -> Trip {
+  Trip.certain(Country(country), Span { first, last })
+}
+
+fn even_odds(country: Str, first: Day, last: Day) -> Trip {
+  taken = Outcome { span: Span { first, last }, chance: fraction(1, 2) }
+  Trip { country: Country(country), outcomes: [taken, Outcome { ..taken, span: none }] }
+}
+
+test "overlapping trips don't break a limit that their days fit in" {
+  trips = [sure_trip("Peru", 1, 8), sure_trip("peru", 3, 10), sure_trip("Chile", 11, 20)]
+  expect follow([limit_in("Peru", 10, 30)], trips).is_certain_to_comply()
+}
+
+test "a future that breaks two limits counts once, on the earlier day" {
+  forecast = follow([limit_in("Peru", 7, 30), limit_in("Peru", 5, 10)], [even_odds("Peru", 1, 9)])
+  expect forecast.first_breaches == [Breach { day: 6, chance: fraction(1, 2) }]
+}
+
+test "a trip that starts later can bring a breach forward" {
+  bounds = [limit_in("Peru", 20, 30), limit_in("Chile", 2, 30)]
+  expect follow(bounds, [sure_trip("Peru", 1, 25), even_odds("Chile", 5, 9)]).first_breaches
+    == [Breach { day: 7, chance: fraction(1, 2) }, Breach { day: 21, chance: fraction(1, 2) }]
+}
+
+test "agrees with trying every combination" (bounds: SmallLimits, trips: SmallTrips) {
+  tally = model.tally(bounds, trips)
+  var expected = List<Breach>()
+  for day, weight in tally.by_day {
+    if weight > 0 {
+      expected.push(Breach { day, chance: fraction(weight, tally.out_of) })
+    }
+  }
+
+  forecast = follow(bounds.map(limit => limit.real()), trips.map(trip => trip.real()))
+  expect forecast.first_breaches == expected
+  expect forecast.risk() == fraction(tally.by_day.sum(), tally.out_of)
+  expect forecast.is_certain_to_comply() == (tally.by_day.sum() == 0)
+}

@@ -1,0 +1,96 @@
+// Small generated plans, and a slow model that tries each combination and each window in turn.
+import big { Nat }
+import ./chance { Chance }
+import ./days { Span }
+import ./limits { Rule }
+import ./plan { Country, Limit, Outcome, Trip }
+
+// The ranges are small, so that trips often overlap, and days often enter and leave windows.
+pub type Place = north | south | east
+pub type Start = Int where 0 <= it <= 24
+type Few = Int where 0 <= it <= 4
+type Allowed = Int where 0 <= it <= 9
+type Slack = Int where 1 <= it <= 24
+type Weight = Int where 1 <= it <= 3
+
+pub data SmallLimit { place: Place, also: Place?, allowed: Allowed, slack: Slack }
+pub data SmallOutcome { weight: Weight, is_canceled: Bool, delay: Few, more_days: Few }
+pub data SmallTrip { place: Place, start: Start, outcomes: SmallOutcomes }
+type SmallOutcomes = List<SmallOutcome> where 1 <= it.size <= 3
+pub type SmallLimits = List<SmallLimit> where 1 <= it.size <= 3
+pub type SmallTrips = List<SmallTrip> where it.size <= 6
+
+pub fn fraction(ways: Int, out_of: Int) -> Chance {
+  Chance.of(Nat.from_u64(u64(ways)), Nat.from_u64(u64(out_of)))
+}
+
+pub fn SmallLimit.real(self) -> Limit {
+  var countries: List<Country> = [Country(@place.name)]
+  if @also is some(place) { countries.push(Country(place.name)) }
+  Limit { rule: Rule { allowed: @allowed, window: @allowed + @slack }, countries }
+}
+
+pub fn SmallTrip.real(self) -> Trip {
+  total = @outcomes.sum(outcome => outcome.weight)
+  outcomes = @outcomes.map(outcome => {
+    first = @start + outcome.delay
+    span: Span? = if outcome.is_canceled {
+      none
+    } else {
+      Span { first, last: first + outcome.more_days }
+    }
+
+    Outcome { span, chance: fraction(outcome.weight, total) }
+  })
+
+  Trip { country: Country(@place.name), outcomes }
+}
+
+// A day that's spent in a place.
+pub data Visit { place: Place, day: Int }
+data Future { visits: List<Visit>, weight: Int }
+
+fn futures(trips: [SmallTrip], certain: [Visit]) -> List<Future> {
+  trip = trips.first() else return [Future { visits: copy certain, weight: 1 }]
+  futures(trips[1..], certain).flat_map(future => trip.outcomes.map(outcome => {
+    var visits = future.visits
+    if not outcome.is_canceled {
+      for offset in 0..=outcome.more_days {
+        visits.push(Visit { place: trip.place, day: trip.start + outcome.delay + offset })
+      }
+    }
+
+    Future { visits, weight: future.weight * outcome.weight }
+  }))
+}
+
+const day_count = 64
+
+fn first_breach(limit: SmallLimit, visits: [Visit]) -> Int? {
+  var is_there = [false; day_count]
+  for visit in visits {
+    if visit.place == limit.place or visit.place == limit.also { is_there[visit.day] = true }
+  }
+
+  for end in 0..day_count {
+    start = max(end + 1 - (limit.allowed + limit.slack), 0)
+    if is_there[start..end + 1].count(there => there) > limit.allowed { return end }
+  }
+
+  none
+}
+
+// Of all the futures' weight, how much has its first breach on each day.
+pub data Tally { by_day: [Int; day_count], out_of: Int }
+
+pub fn tally(limits: [SmallLimit], trips: [SmallTrip], certain: [Visit] = []) -> Tally {
+  var counted = Tally { by_day: [0; day_count], out_of: 0 }
+  for future in futures(trips, certain) {
+    counted.out_of += future.weight
+    if limits.filter_map(limit => first_breach(limit, future.visits)).min() is some(day) {
+      counted.by_day[day] += future.weight
+    }
+  }
+
+  counted
+}
