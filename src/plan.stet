@@ -37,3 +37,7 @@ pub fn Trip.reach(self) -> Span? {
     last: try spans.map(span => span.last).max(),
   }
 }
+
+// Past travel is among the trips, with one outcome each. The tolerance is the highest overall risk
+// that the client accepts.
+pub data Plan { limits: List<Limit>, trips: List<Trip>, tolerance: Chance }

@@ -1,0 +1,168 @@
+// Reads a plan from the text that the adviser writes. README.md describes the format.
+import time
+import unicode
+import ./chance { Chance }
+import ./days { Day, Span }
+import ./limits { DayCount, Rule }
+import ./plan { Country, Limit, Outcome, Plan, Trip }
+
+pub table Problem    | message: Str {
+  not_utf8           | "this isn't UTF-8 text"
+  unknown_line       | "expected limit, tolerance, past, trip, or an outcome such as `10% canceled`"
+  bad_limit          | "write a limit as `limit 90 days in any 180: France, Spain`"
+  bad_tolerance      | "write the tolerance as `tolerance 5%`"
+  bad_travel         | "write travel as `past 2026-03-01 to 2026-03-20: France`, or with `trip` if it's planned"
+  bad_outcome        | "after the odds, write `canceled`, `delayed 7 days`, `extended 3 days` or `delayed 7 days and extended 3 days`"
+  bad_chance         | "write a chance from 0% to 100%, as 25%, 2.5% or 1/3"
+  bad_count          | "a number of days has to be a whole number that fits in the calendar"
+  bad_date           | "a date has to be a real one, written as 2027-03-01"
+  no_country         | "expected a colon and then a country"
+  several_countries  | "a trip is to one country, so give each country a line of its own"
+  unbreakable_limit  | "the days allowed have to be fewer than the days in the window"
+  second_tolerance   | "the tolerance was already given"
+  ends_before_start  | "the last day is before the first"
+  past_calendar      | "this would end after the year 9999"
+  stray_outcome      | "an outcome has to come under a `trip` line"
+  impossible_outcome | "an outcome with no chance can't happen, so leave it out"
+  odds_too_high      | "this trip's odds add up to more than 100%"
+  no_limits          | "there's no limit to check, such as `limit 90 days in any 180: France`"
+}
+
+// `line` is none if the problem is with the plan as a whole.
+pub data Mistake { line: Int?, problem: Problem }
+
+pub fn Mistake.message(self) -> Text {
+  if @line is some(line) { "line {line}: {@problem.message}" } else { @problem.message }
+}
+
+pub fn parse(input: [u8]) -> Plan {
+  var draft = Draft {}, line = 0
+  for bytes in input.split('\n') {
+    line += 1
+    text = bytes.utf8() else fail Mistake { line, problem: :not_utf8 }
+    draft.add_line(text) catch problem { fail Mistake { line, problem } }
+  }
+
+  draft.close_trip()
+  if draft.limits.is_empty() { fail Mistake { line: none, problem: :no_limits } }
+  Plan { limits: draft.limits, trips: draft.trips, tolerance: draft.tolerance else Chance.zero() }
+}
+
+type Draft {
+  limits: List<Limit> = [],
+  trips: List<Trip> = [],
+  tolerance: Chance? = none,
+  open_trip: OpenTrip? = none,
+}
+
+// A trip whose outcomes are still being read. Whatever chance they leave, it goes as planned.
+data OpenTrip { trip: Trip, planned: Span, unassigned: Chance }
+
+const byte_order_mark = "\u{feff}"
+
+fn Draft.add_line(edit self, line: Str) {
+  (content, _comment) = line.trim_prefix(byte_order_mark).cut('#')
+  if unicode.trim(content).is_empty() { return }
+
+  (head, tail) = content.cut(':')
+  lowered = head.lower_ascii()
+  words = unicode.words(lowered)
+  keyword = words.first() else fail Problem.unknown_line
+  if keyword[0] is '0'..='9' | '.' {
+    if tail is not none { fail Problem.bad_outcome }
+    edit open = @open_trip else fail Problem.stray_outcome
+    return open.add_outcome(parse_chance(keyword), words[1..])
+  }
+
+  @close_trip()
+  match keyword {
+    "limit" =>
+      @limits.push(Limit { rule: parse_rule(words[1..]), countries: parse_countries(tail) })
+    "tolerance" => {
+      if words.size != 2 or tail is not none { fail Problem.bad_tolerance }
+      if @tolerance is not none { fail Problem.second_tolerance }
+      @tolerance = parse_chance(words[1])
+    }
+    "past" => {
+      span = parse_span(words[1..])
+      @trips.push(Trip.certain(parse_country(tail), span))
+    }
+    "trip" => {
+      planned = parse_span(words[1..])
+      trip = Trip { country: parse_country(tail), outcomes: [] }
+      @open_trip = OpenTrip { trip, planned, unassigned: Chance.one() }
+    }
+    else => fail Problem.unknown_line
+  }
+}
+
+fn Draft.close_trip(edit self) {
+  var open = @open_trip.take() else return
+  if not open.unassigned.is_zero() {
+    open.trip.outcomes.push(Outcome { span: open.planned, chance: open.unassigned })
+  }
+
+  @trips.push(open.trip)
+}
+
+fn OpenTrip.add_outcome(edit self, odds: Chance, words: [Str]) {
+  span: Span? = match words {
+    ["canceled" | "cancelled"] => none
+    ["delayed", delay, "days" | "day"] => changed(@planned, parse_count(delay), 0)
+    ["extended", longer, "days" | "day"] => changed(@planned, 0, parse_count(longer))
+    ["delayed", delay, "days" | "day", "and", "extended", longer, "days" | "day"] =>
+      changed(@planned, parse_count(delay), parse_count(longer))
+    else => fail Problem.bad_outcome
+  }
+
+  if odds.is_zero() { fail Problem.impossible_outcome }
+  @unassigned = @unassigned.minus(odds) else fail Problem.odds_too_high
+  @trip.outcomes.push(Outcome { span, chance: odds })
+}
+
+// A delay moves the whole trip, and an extension moves only its end.
+fn changed(planned: Span, delay: DayCount, extension: DayCount) -> Span {
+  last = Day.of(planned.last + delay + extension) else fail Problem.past_calendar
+  Span { first: planned.first + delay, last }
+}
+
+fn parse_rule(words: [Str]) -> Rule {
+  without_unit = if words.last() is some("days" | "day") { words[..words.size - 1] } else { words }
+  [most, "days" | "day", "in", "any", length] = without_unit else fail Problem.bad_limit
+  allowed = parse_count(most)
+  window = parse_count(length)
+  if allowed >= window { fail Problem.unbreakable_limit }
+  Rule { allowed, window }
+}
+
+fn parse_span(words: [Str]) -> Span {
+  [from, "to", until] = words else fail Problem.bad_travel
+  first = parse_day(from)
+  last = parse_day(until)
+  if last < first { fail Problem.ends_before_start }
+  Span { first, last }
+}
+
+fn parse_countries(text: Str?) -> List<Country> {
+  names = text else fail Problem.no_country
+  countries = names.split(',').map(name => Country(name))
+  if countries.any(country => country.name.is_empty()) { fail Problem.no_country }
+  countries
+}
+
+fn parse_country(text: Str?) -> Country {
+  [country] = parse_countries(text) else fail Problem.several_countries
+  country
+}
+
+fn parse_day(word: Str) -> Day {
+  date = time.Date.parse(word) else fail Problem.bad_date
+  date.day_number()
+}
+
+fn parse_count(word: Str) -> DayCount {
+  number = word.parse_digits(10) else fail Problem.bad_count
+  DayCount.of(number) else fail Problem.bad_count
+}
+
+fn parse_chance(word: Str) -> Chance { Chance.parse(word) else fail Problem.bad_chance }

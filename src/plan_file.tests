@@ -1,0 +1,93 @@
+import ./model { fraction }
+
+// Day 0 is 1970-01-01.
+const every_kind_of_line = """
+  tolerance 2.5%  # agreed with the client
+  limit 90 days in any 180: France, San  Marino
+
+  past 1970-01-01 to 1970-01-01: France
+  trip 1970-01-11 to 1970-01-21: Spain
+    10% canceled
+    # A comment doesn't end the trip.
+    1/5 delayed 1 day
+    5% extended 3 days
+    5% delayed 7 days and extended 2 days
+  """
+
+fn outcome(first: Day, last: Day, percent: Int) -> Outcome {
+  Outcome { span: Span { first, last }, chance: fraction(percent, 100) }
+}
+
+test "reads every kind of line" {
+  parsed = parse(every_kind_of_line)
+  expect parsed.tolerance == fraction(1, 40)
+  countries: List<Country> = [Country("France"), Country("San Marino")]
+  expect parsed.limits == [Limit { rule: Rule { allowed: 90, window: 180 }, countries }]
+  expect parsed.trips.map(trip => trip.country.name) == ["France", "Spain"]
+  expect parsed.trips[0].outcomes == [outcome(0, 0, 100)]
+  expect parsed.trips[1].outcomes == [
+    Outcome { span: none, chance: fraction(1, 10) },
+    outcome(11, 21, 20),
+    outcome(10, 23, 5),
+    outcome(17, 29, 5),
+    outcome(10, 20, 60),
+  ]
+}
+
+test "reads a file from a Windows editor" {
+  expect parse("\u{feff}" + every_kind_of_line.replace("\n", "\r\n")) == parse(every_kind_of_line)
+}
+
+const one_trip = "Limit 1 day in any 2 days: Peru\ntrip 1970-01-01 to 1970-01-02: Peru\n"
+
+test "the tolerance is 0% unless it's given" { expect parse(one_trip).tolerance.is_zero() }
+
+test "a trip whose odds add up to 100% never goes as planned" {
+  expect parse(one_trip + "1/3 canceled\n2/3 delayed 1 day").trips[0].outcomes.size == 2
+}
+
+test "a mistake is reported with its line" {
+  (lines, problem) = each(
+    ("visit Peru", Problem.unknown_line),
+    (": Peru", Problem.unknown_line),
+    ("limit 3 months in any 6: Peru", Problem.bad_limit),
+    ("limit 180 days in any 90: Peru", Problem.unbreakable_limit),
+    ("limit 0 days in any 0: Peru", Problem.unbreakable_limit),
+    ("limit -1 days in any 9: Peru", Problem.bad_count),
+    ("limit 1 day in any 99999999999999999999: Peru", Problem.bad_count),
+    ("limit 1 day in any 9", Problem.no_country),
+    ("limit 1 day in any 9: Peru,", Problem.no_country),
+    ("tolerance", Problem.bad_tolerance),
+    ("tolerance 0.05", Problem.bad_chance),
+    ("tolerance 1%\ntolerance 2%", Problem.second_tolerance),
+    ("past 2026-01-01: Peru", Problem.bad_travel),
+    ("past 2026-02-01 to 2026-02-29: Peru", Problem.bad_date),
+    ("trip 2026-02-02 to 2026-02-01: Peru", Problem.ends_before_start),
+    ("trip 2026-02-01 to 2026-02-02: Peru, Chile", Problem.several_countries),
+    ("past 2026-02-01 to 2026-02-02: Peru\n5% canceled", Problem.stray_outcome),
+    ("5% postponed", Problem.bad_outcome),
+    ("5% canceled: Peru", Problem.bad_outcome),
+    ("0% canceled", Problem.impossible_outcome),
+    ("60% canceled\n40.01% delayed 2 days", Problem.odds_too_high),
+    ("5% delayed 3000000 days", Problem.past_calendar),
+  )
+
+  expect parse(one_trip + lines) fails Mistake { line: 3 + lines.count("\n"), problem }
+}
+
+test "a plan needs a limit, and has to be text" {
+  expect parse("") fails Mistake { line: none, problem: :no_limits }
+  expect parse([10, 0xff]) fails Mistake { line: 2, problem: :not_utf8 }
+}
+
+test "a damaged plan is refused, or each trip's odds still add up to 100%" (at: u16, byte: u8?) {
+  var input = copy every_kind_of_line.bytes
+  index = Int(at) % input.size
+  if byte is some(changed_to) { input[index] = changed_to } else { input.truncate(index) }
+  parsed = parse(input) catch _ { return }
+  for trip in parsed.trips {
+    var total = Chance.zero()
+    for possible in trip.outcomes { total = total.plus(possible.chance) }
+    expect total == Chance.one()
+  }
+}
