@@ -41,3 +41,15 @@ pub fn Trip.reach(self) -> Span? {
 // Past travel is among the trips, with one outcome each. The tolerance is the highest overall risk
 // that the client accepts.
 pub data Plan { limits: List<Limit>, trips: List<Trip>, tolerance: Chance }
+
+// The countries of trips that no limit covers. One of them may be a misspelling.
+pub fn Plan.uncounted_countries(self) -> List<Country> {
+  var uncounted = Map<Text, Country>()
+  for country in @trips.map(trip => trip.country) {
+    if not @limits.any(limit => limit.covers(country)) and not uncounted.has(country.key) {
+      uncounted[country.key] = country
+    }
+  }
+
+  uncounted.values()
+}

@@ -1,0 +1,77 @@
+// Words the answers for the adviser.
+import printf
+import time
+import unicode
+import ./chance { Chance }
+import ./days { Day }
+import ./forecast { Forecast, follow }
+import ./plan { Country, Limit, Plan }
+
+type Verdict = certain_to_comply | within_tolerance | above_tolerance
+
+fn verdict(overall: Forecast, tolerance: Chance) -> Verdict {
+  if overall.is_certain_to_comply() { return :certain_to_comply }
+  if overall.risk().is_within(tolerance) { :within_tolerance } else { :above_tolerance }
+}
+
+pub fn write(entered: Plan) -> Text {
+  overall = follow(entered.limits, entered.trips)
+  var sections: List<Text> = [summary(entered, overall)]
+  if entered.limits is [only] {
+    sections.push(limit_section(only, overall))
+  } else {
+    for limit in entered.limits {
+      sections.push(limit_section(limit, follow([limit], entered.trips)))
+    }
+
+    if not overall.is_certain_to_comply() {
+      sections.push("Any limit, counting each future once\n" + breaches(overall))
+    }
+  }
+
+  sections.join("\n")
+}
+
+fn summary(entered: Plan, overall: Forecast) -> Text {
+  tolerance = entered.tolerance.in_full()
+  var text = match verdict(overall, entered.tolerance) {
+    :certain_to_comply =>
+      "Certain to comply with the entered limits: no listed combination breaks any.\n"
+    :within_tolerance => "At risk, but within the tolerance of {tolerance}.\n"
+    :above_tolerance => "At risk, and above the tolerance of {tolerance}.\n"
+  }
+
+  text.add("Overall risk: {overall.risk().in_full()}\n")
+  uncounted = entered.uncounted_countries()
+  if not uncounted.is_empty() {
+    text.add("Warning: no limit covers {names(uncounted)}, so days there aren't counted.\n")
+  }
+
+  text
+}
+
+fn limit_section(limit: Limit, own: Forecast) -> Text {
+  rule = "at most {days_text(limit.rule.allowed)} in any {limit.rule.window}"
+  "{names(limit.countries)}: {rule}\n" + breaches(own)
+}
+
+fn breaches(found: Forecast) -> Text {
+  if found.is_certain_to_comply() { return "  No listed combination breaks it.\n" }
+
+  var rows: List<List<Text>> = [["First breach", "Chance", "By then"]], so_far = Chance.zero()
+  for breach in found.first_breaches {
+    so_far = so_far.plus(breach.chance)
+    rows.push([date_text(breach.day), breach.chance.percent(), so_far.percent()])
+  }
+
+  var text = "  Chance of a breach: {found.risk().in_full()}\n"
+  for line in unicode.format_table(rows, [:left, :right, :right]).lines() { text.add("  {line}\n") }
+  text
+}
+
+fn names(countries: [Country]) -> Text {
+  printf.replace_control_chars(countries.map(country => country.name).join(", "))
+}
+
+fn date_text(day: Day) -> Text { "{time.Date.from_day_number(day)}" }
+fn days_text(count: Int) -> Text { count.with_noun("day", "days") }

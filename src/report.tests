@@ -1,0 +1,78 @@
+import ./plan_file
+
+fn report_of(text: Str) -> Text { write(plan_file.parse(text)) }
+
+const coin_toss = """
+  limit 5 days in any 30: Peru
+  trip 2027-03-01 to 2027-03-05: Peru
+    50% extended 1 day
+
+  """
+
+test "a risk that equals the tolerance is within it" {
+  expect report_of(coin_toss + "tolerance 50%")
+    .starts_with("At risk, but within the tolerance of 50%.")
+  expect report_of(coin_toss + "tolerance 49.99%").starts_with("At risk, and above")
+}
+
+test "the smallest risk is still a risk" {
+  text = report_of(coin_toss.replace("50%", "1/1000000000000000000000000000000") + "tolerance 100%")
+  expect text.lines()[..2] == [
+    "At risk, but within the tolerance of 100%.",
+    "Overall risk: under 0.01% (exactly 1/1000000000000000000000000000000)",
+  ]
+}
+
+test "a breach in past travel counts" {
+  text = report_of("limit 1 day in any 9: Peru\npast 2001-01-01 to 2001-01-02: Peru")
+  expect text.contains("Overall risk: 100%") and text.contains("2001-01-02")
+}
+
+test "a misspelled country is pointed out beside the verdict" {
+  trips = "past 2027-01-01 to 2027-01-09: Preu\npast 2027-02-01 to 2027-02-09: preu"
+  expect report_of("limit 5 days in any 30: Peru\n{trips}") == """
+    Certain to comply with the entered limits: no listed combination breaks any.
+    Overall risk: 0%
+    Warning: no limit covers Preu, so days there aren't counted.
+
+    Peru: at most 5 days in any 30
+      No listed combination breaks it.
+
+    """
+}
+
+test "each limit has its own chance, and the overall risk isn't their sum" {
+  more = """
+    limit 7 days in any 30: Peru, Chile
+    trip 2027-03-10 to 2027-03-11: Chile
+      1/3 canceled
+      1/3 extended 1 day
+    """
+
+  expect report_of(coin_toss + more) == """
+    At risk, and above the tolerance of 0%.
+    Overall risk: about 66.67% (exactly 2/3)
+
+    Peru: at most 5 days in any 30
+      Chance of a breach: 50%
+      First breach  Chance  By then
+      2027-03-06       50%      50%
+
+    Peru, Chile: at most 7 days in any 30
+      Chance of a breach: 50%
+      First breach        Chance       By then
+      2027-03-11    about 33.33%  about 33.33%
+      2027-03-12    about 16.67%           50%
+
+    Any limit, counting each future once
+      Chance of a breach: about 66.67% (exactly 2/3)
+      First breach        Chance       By then
+      2027-03-06             50%           50%
+      2027-03-12    about 16.67%  about 66.67%
+
+    """
+}
+
+test "a country's name can't control the terminal" {
+  expect not report_of("limit 1 day in any 9: Pe\u{1b}[2Jru").contains("\u{1b}")
+}
