@@ -38,3 +38,26 @@ test "sets with the same days are equal" (stays: List<Stay>) {
 
   expect days_of(stays) == one_by_one
 }
+
+test "condensing changes no window that's still to come" (
+  stays: List<Stay>,
+  ends: Stay,
+  more_days: Near,
+) {
+  window = more_days + 1
+  last_end = ends.first + ends.more_days
+  var days = days_of(stays)
+  days.condense(window, Span { first: ends.first, last: last_end })
+  for end in ends.first..=last_end {
+    expect days.count(end - window + 1, end) == plain_count(stays, end - window + 1, end)
+    expect days.count(end, end) == plain_count(stays, end, end)
+  }
+}
+
+test "sets that no remaining window can tell apart become equal" {
+  var early = days_of([Stay { first: 0, more_days: 3 }, Stay { first: 12, more_days: 2 }])
+  var late = days_of([Stay { first: 14, more_days: 0 }, Stay { first: 17, more_days: 1 }])
+  early.condense(15, Span { first: 20, last: 25 })
+  late.condense(15, Span { first: 20, last: 25 })
+  expect early == late
+}

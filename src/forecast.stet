@@ -1,4 +1,5 @@
 // Follows every combination of the trips' outcomes, one trip at a time, to its first breach.
+// Histories that no longer differ within any window are merged, and followed as one.
 import big { Nat }
 import ./chance { Chance }
 import ./days { Day, Days, Span }
@@ -23,8 +24,9 @@ pub fn Forecast.risk(self) -> Chance {
 // quicker to add and multiply than fractions are.
 data Branch { span: Span?, weight: Nat }
 
-// One of the limits that a trip counts toward, and its position among all the limits.
-data Check { at: Size, rule: Rule }
+// One of the limits that a trip counts toward, and its position among all the limits. After this
+// trip, earlier days only matter to the windows that end in `ahead`. It's none after the last trip.
+data Check { at: Size, rule: Rule, ahead: Span? = none }
 
 // A trip that counts toward some limit.
 data Step { reach: Span, branches: List<Branch>, checks: List<Check> }
@@ -45,7 +47,32 @@ fn steps_of(limits: [Limit], trips: [Trip]) -> List<Step> {
   }
 
   steps.sort_by(step => step.reach.first)
+  for at, limit in limits { look_ahead(edit steps, at, limit.rule) }
   steps
+}
+
+// Sets `ahead` in each check of one limit.
+fn look_ahead(edit steps: [Step], limit_at: Size, rule: Rule) {
+  counted = steps.filter(step => step.checks.any(check => check.at == limit_at))
+  reaches = counted.map(step => step.reach)
+  var next = 0
+  for edit step in steps {
+    edit check = step.checks.first_where(each => each.at == limit_at) else continue
+    next += 1
+    check.ahead = reaches.get(next).map(reach => days_ahead(reach.first, rule, reaches))
+  }
+}
+
+// Returns the days from `first` on which the days before it could still be part of a first breach.
+// That's always on a day of some trip, which may be one that began earlier and is then tipped over.
+// A trip that starts a whole window after `first` shares no window with the days before it.
+fn days_ahead(first: Day, rule: Rule, reaches: [Span]) -> Span {
+  var last = first
+  for reach in reaches {
+    if reach.first < first + rule.window { last = max(last, reach.last) }
+  }
+
+  Span { first, last }
 }
 
 fn branches_of(trip: Trip) -> List<Branch> {
@@ -65,6 +92,16 @@ fn History.travel(edit self, span: Span, checks: [Check]) {
     last_day = present.last_day() else panic("a span was just added")
     if check.rule.first_breach(present, span.first, last_day) is some(day) {
       @first_breach = min(day, @first_breach else day)
+    }
+  }
+}
+
+// Drops what later trips can't depend on, so that histories which differ only in that are equal.
+fn History.condense(edit self, checks: [Check]) {
+  for check in checks {
+    match check.ahead {
+      some(ahead) => @present[check.at].condense(check.rule.window, ahead)
+      none => @present[check.at] = Days.new()
     }
   }
 }
@@ -96,6 +133,7 @@ pub fn follow(limits: [Limit], trips: [Trip]) -> Forecast {
       for branch in step.branches {
         var next = history
         if branch.span is some(span) { next.travel(span, step.checks) }
+        next.condense(step.checks)
         match next.settled_breach(next_start) {
           some(day) => add_weight(edit settled, day, weight.mul(branch.weight))
           none => add_weight(edit open, next, weight.mul(branch.weight))

@@ -1,3 +1,4 @@
+import random
 import ./model { SmallLimits, SmallTrips, fraction }
 import ./plan { Country, Outcome }
 
@@ -30,7 +31,7 @@ test "a trip that starts later can bring a breach forward" {
     == [Breach { day: 7, chance: fraction(1, 2) }, Breach { day: 21, chance: fraction(1, 2) }]
 }
 
-test "agrees with trying every combination" (bounds: SmallLimits, trips: SmallTrips) {
+fn expect_agreement(bounds: SmallLimits, trips: SmallTrips) {
   tally = model.tally(bounds, trips)
   var expected = List<Breach>()
   for day, weight in tally.by_day {
@@ -43,4 +44,40 @@ test "agrees with trying every combination" (bounds: SmallLimits, trips: SmallTr
   expect forecast.first_breaches == expected
   expect forecast.risk() == fraction(tally.by_day.sum(), tally.out_of)
   expect forecast.is_certain_to_comply() == (tally.by_day.sum() == 0)
+}
+
+test "agrees with trying every combination" (bounds: SmallLimits, trips: SmallTrips) {
+  expect_agreement(bounds, trips)
+}
+
+test "a short trip can tip over a long one that began before it" {
+  trips = [sure_trip("Peru", 1, 2), sure_trip("Peru", 10, 17), even_odds("Peru", 4, 4)]
+  expect follow([limit_in("Peru", 10, 17)], trips).first_breaches
+    == [Breach { day: 17, chance: fraction(1, 2) }]
+}
+
+test "61 trips in one window are merged by their number of days" {
+  trips = List.filled_by(61, at => even_odds("Peru", at * 5, at * 5))
+  expect follow([limit_in("Peru", 30, 365)], trips).risk() == fraction(1, 2)
+
+  // A trip that's years later doesn't keep them apart.
+  later = trips + [sure_trip("Peru", 2000, 2001)]
+  expect follow([limit_in("Peru", 30, 365)], later).risk() == fraction(1, 2)
+}
+
+test "100 trips over many windows are merged as their days expire" {
+  trips = List.filled_by(100, at => even_odds("Peru", at * 10, at * 10))
+
+  // Of the ways to toss 100 coins, Fibonacci's 102nd number never have two heads in a row.
+  expect Chance.one().minus(follow([limit_in("Peru", 1, 11)], trips).risk())
+    == Chance.parse("927372692193078999176/1267650600228229401496703205376")
+}
+
+// Generated parameters lean toward tiny plans, so this draws many full ones.
+test "agrees with trying every combination, on crowded plans" {
+  var rng = random.new(1)
+  for _ in 0..1500 {
+    (bounds, trips) = model.crowded_plan(edit rng)
+    expect_agreement(bounds, trips)
+  }
 }

@@ -1,5 +1,6 @@
 // Small generated plans, and a slow model that tries each combination and each window in turn.
 import big { Nat }
+import random
 import ./chance { Chance }
 import ./days { Span }
 import ./limits { Rule }
@@ -44,6 +45,31 @@ pub fn SmallTrip.real(self) -> Trip {
   })
 
   Trip { country: Country(@place.name), outcomes }
+}
+
+pub fn crowded_plan(edit rng: random.Rng) -> (SmallLimits, SmallTrips) {
+  var bounds = List<SmallLimit>(), trips = List<SmallTrip>()
+  for _ in 0..=rng.below(2) {
+    place = Place.all[rng.below(2)]
+    also = Place.all[rng.below(3)]
+    bounds.push(SmallLimit { place, also, allowed: 2 + rng.below(8), slack: 1 + rng.below(16) })
+  }
+
+  for _ in 0..6 {
+    var outcomes = List<SmallOutcome>()
+    for _ in 0..=rng.below(3) {
+      outcomes.push(SmallOutcome {
+        weight: 1 + rng.below(3),
+        is_canceled: rng.below(5) == 0,
+        delay: rng.below(5),
+        more_days: rng.below(5),
+      })
+    }
+
+    trips.push(SmallTrip { place: Place.all[rng.below(2)], start: rng.below(25), outcomes })
+  }
+
+  (bounds, trips)
 }
 
 // A day that's spent in a place.
