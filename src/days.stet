@@ -3,6 +3,8 @@ import time
 
 pub type Day = time.DayNumber
 
+pub const last_in_calendar: Day = 2_932_896  // 9999-12-31
+
 // The days from `first` to `last`, including both.
 pub data Span { first: Day, last: Day } where first <= last
 

@@ -8,7 +8,8 @@ import system
 import ./plan_file
 import ./report
 
-// Finds the exact chance that uncertain trips break a day-count limit.
+// Finds the exact chance that uncertain trips break a day-count limit, and how long a new trip
+// can safely be.
 // A plan has lines like these:
 //   tolerance 5%
 //   limit 90 days in any 180: France, Spain
@@ -17,6 +18,7 @@ import ./report
 //     10% canceled
 //     15% delayed 7 days
 //     5% extended 14 days
+//   extra from 2027-06-01: France
 data Options { plan: cli.File? }
 
 Options is cli.Cli { plan as "PLAN" }

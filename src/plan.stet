@@ -1,7 +1,7 @@
 // What the adviser enters: the client's limits and travel.
 import unicode
 import ./chance { Chance }
-import ./days { Span }
+import ./days { Day, Span }
 import ./limits { Rule }
 
 // Countries are compared by `key`, so that "france" is France.
@@ -38,14 +38,22 @@ pub fn Trip.reach(self) -> Span? {
   }
 }
 
+// A trip that the client may add, whose length is to be found.
+pub data ExtraTrip { country: Country, first: Day }
+
 // Past travel is among the trips, with one outcome each. The tolerance is the highest overall risk
 // that the client accepts.
-pub data Plan { limits: List<Limit>, trips: List<Trip>, tolerance: Chance }
+pub data Plan {
+  limits: List<Limit>,
+  trips: List<Trip>,
+  tolerance: Chance,
+  extra_trips: List<ExtraTrip>,
+}
 
 // The countries of trips that no limit covers. One of them may be a misspelling.
 pub fn Plan.uncounted_countries(self) -> List<Country> {
   var uncounted = Map<Text, Country>()
-  for country in @trips.map(trip => trip.country) {
+  for country in @trips.map(trip => trip.country) + @extra_trips.map(extra => extra.country) {
     if not @limits.any(limit => limit.covers(country)) and not uncounted.has(country.key) {
       uncounted[country.key] = country
     }

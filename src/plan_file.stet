@@ -4,14 +4,15 @@ import unicode
 import ./chance { Chance }
 import ./days { Day, Span }
 import ./limits { DayCount, Rule }
-import ./plan { Country, Limit, Outcome, Plan, Trip }
+import ./plan { Country, ExtraTrip, Limit, Outcome, Plan, Trip }
 
 pub table Problem    | message: Str {
   not_utf8           | "this isn't UTF-8 text"
-  unknown_line       | "expected limit, tolerance, past, trip, or an outcome such as `10% canceled`"
+  unknown_line       | "expected limit, tolerance, past, trip, extra, or an outcome such as `10% canceled`"
   bad_limit          | "write a limit as `limit 90 days in any 180: France, Spain`"
   bad_tolerance      | "write the tolerance as `tolerance 5%`"
   bad_travel         | "write travel as `past 2026-03-01 to 2026-03-20: France`, or with `trip` if it's planned"
+  bad_extra          | "ask about an extra trip as `extra from 2027-06-01: France`"
   bad_outcome        | "after the odds, write `canceled`, `delayed 7 days`, `extended 3 days` or `delayed 7 days and extended 3 days`"
   bad_chance         | "write a chance from 0% to 100%, as 25%, 2.5% or 1/3"
   bad_count          | "a number of days has to be a whole number that fits in the calendar"
@@ -45,13 +46,19 @@ pub fn parse(input: [u8]) -> Plan {
 
   draft.close_trip()
   if draft.limits.is_empty() { fail Mistake { line: none, problem: :no_limits } }
-  Plan { limits: draft.limits, trips: draft.trips, tolerance: draft.tolerance else Chance.zero() }
+  Plan {
+    limits: draft.limits,
+    trips: draft.trips,
+    tolerance: draft.tolerance else Chance.zero(),
+    extra_trips: draft.extra_trips,
+  }
 }
 
 type Draft {
   limits: List<Limit> = [],
   trips: List<Trip> = [],
   tolerance: Chance? = none,
+  extra_trips: List<ExtraTrip> = [],
   open_trip: OpenTrip? = none,
 }
 
@@ -91,6 +98,10 @@ fn Draft.add_line(edit self, line: Str) {
       planned = parse_span(words[1..])
       trip = Trip { country: parse_country(tail), outcomes: [] }
       @open_trip = OpenTrip { trip, planned, unassigned: Chance.one() }
+    }
+    "extra" => {
+      [_, "from", first] = words[..] else fail Problem.bad_extra
+      @extra_trips.push(ExtraTrip { first: parse_day(first), country: parse_country(tail) })
     }
     else => fail Problem.unknown_line
   }

@@ -12,6 +12,7 @@ const every_kind_of_line = """
     1/5 delayed 1 day
     5% extended 3 days
     5% delayed 7 days and extended 2 days
+  extra from 1970-02-01: France
   """
 
 fn outcome(first: Day, last: Day, percent: Int) -> Outcome {
@@ -24,6 +25,7 @@ test "reads every kind of line" {
   countries: List<Country> = [Country("France"), Country("San Marino")]
   expect parsed.limits == [Limit { rule: Rule { allowed: 90, window: 180 }, countries }]
   expect parsed.trips.map(trip => trip.country.name) == ["France", "Spain"]
+  expect parsed.extra_trips == [ExtraTrip { country: Country("France"), first: 31 }]
   expect parsed.trips[0].outcomes == [outcome(0, 0, 100)]
   expect parsed.trips[1].outcomes == [
     Outcome { span: none, chance: fraction(1, 10) },
@@ -65,6 +67,7 @@ test "a mistake is reported with its line" {
     ("trip 2026-02-02 to 2026-02-01: Peru", Problem.ends_before_start),
     ("trip 2026-02-01 to 2026-02-02: Peru, Chile", Problem.several_countries),
     ("past 2026-02-01 to 2026-02-02: Peru\n5% canceled", Problem.stray_outcome),
+    ("extra 2026-02-01: Peru", Problem.bad_extra),
     ("5% postponed", Problem.bad_outcome),
     ("5% canceled: Peru", Problem.bad_outcome),
     ("0% canceled", Problem.impossible_outcome),

@@ -4,8 +4,9 @@ import time
 import unicode
 import ./chance { Chance }
 import ./days { Day }
+import ./extra_trip
 import ./forecast { Forecast, follow }
-import ./plan { Country, Limit, Plan }
+import ./plan { Country, ExtraTrip, Limit, Plan }
 
 type Verdict = certain_to_comply | within_tolerance | above_tolerance
 
@@ -29,6 +30,7 @@ pub fn write(entered: Plan) -> Text {
     }
   }
 
+  for extra in entered.extra_trips { sections.push(extra_section(entered, extra)) }
   sections.join("\n")
 }
 
@@ -64,10 +66,27 @@ fn breaches(found: Forecast) -> Text {
     rows.push([date_text(breach.day), breach.chance.percent(), so_far.percent()])
   }
 
-  var text = "  Chance of a breach: {found.risk().in_full()}\n"
-  for line in unicode.format_table(rows, [:left, :right, :right]).lines() { text.add("  {line}\n") }
-  text
+  dates = unicode.format_table(rows, [:left, :right, :right])
+  indented("Chance of a breach: {found.risk().in_full()}\n{dates}")
 }
+
+fn extra_section(entered: Plan, extra: ExtraTrip) -> Text {
+  heading = "Extra trip to {names([extra.country])} from {date_text(extra.first)}"
+  label = "Longest within the tolerance"
+  lines: List<Text> = match extra_trip.longest(entered, extra) {
+    :no_days(risk) => ["{label}: none", "Overall risk with even one day: {risk.in_full()}"]
+    :until(last, risk, risk_a_day_later) => [
+      "{label}: {days_text(last - extra.first + 1)}, through {date_text(last)}",
+      "Overall risk with it: {risk.in_full()}",
+      "With one more day: {risk_a_day_later.in_full()}",
+    ]
+    :any_length => ["{label}: any length"]
+  }
+
+  "{heading}\n" + indented(lines.join("\n"))
+}
+
+fn indented(text: Str) -> Text { text.lines().map(line => "  {line}\n").join("") }
 
 fn names(countries: [Country]) -> Text {
   printf.replace_control_chars(countries.map(country => country.name).join(", "))

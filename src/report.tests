@@ -76,3 +76,31 @@ test "each limit has its own chance, and the overall risk isn't their sum" {
 test "a country's name can't control the terminal" {
   expect not report_of("limit 1 day in any 9: Pe\u{1b}[2Jru").contains("\u{1b}")
 }
+
+test "an extra trip leaves room for the trips after it" {
+  asked = "tolerance 50%\nextra from 2027-02-01: Peru"
+  expect report_of(coin_toss + asked).ends_with("""
+    Extra trip to Peru from 2027-02-01
+      Longest within the tolerance: 3 days, through 2027-02-03
+      Overall risk with it: 50%
+      With one more day: 100%
+
+    """)
+}
+
+test "there's no extra trip if the plan is already too risky" {
+  expect report_of(coin_toss + "extra from 2030-01-01: Peru")
+    .ends_with("tolerance: none\n  Overall risk with even one day: 50%\n")
+}
+
+test "an extra trip can be of any length if nothing stops it" {
+  asked = each(
+    "tolerance 100%\nextra from 2027-02-01: Peru",
+    "tolerance 50%\nextra from 2027-02-01: Chile",
+    "tolerance 50%\nextra from 9999-12-30: Peru",
+  )
+
+  text = report_of(coin_toss + asked)
+  expect text.ends_with("any length\n")
+  expect text.contains("Warning: no limit covers Chile") == asked.contains("Chile")
+}
