@@ -10,12 +10,51 @@ pub data Span { first: Day, last: Day } where first <= last
 
 // The spans are in order, with gaps between them, so two sets with the same days are equal.
 pub type Days { spans: List<Span> }
+  claim are_apart(@spans)
 
-pub fn Days.new() -> Days { Days { spans: [] } }
+spec fn are_apart(spans: [Span]) -> Bool {
+  every i in 0..spans.size, j in i + 1..spans.size { spans[i].last + 1 < spans[j].first }
+}
+
+spec fn covers(spans: [Span], day: Int) -> Bool {
+  any span in spans { span.first <= day <= span.last }
+}
+
+pub spec fn Days.has(self, day: Int) -> Bool { covers(@spans, day) }
+
+// Goes through the calendar from `first` to `last`, and counts each day that's in the set once.
+pub spec fn Days.tally(self, first: Int, last: Int) -> Int {
+  decreases last - first + 1
+  claim 0 <= result <= max(last - first + 1, 0)
+
+  if last < first {
+    0
+  } else {
+    @tally(first, last - 1) + if @has(last) { 1 } else { 0 }
+  }
+}
+
+pub fn Days.new() -> Days {
+  claim every day: Int { not result.has(day) }
+
+  Days { spans: [] }
+}
 
 pub fn Days.add(edit self, added: Span) {
+  claim every day: Int {
+    @has(day) == ((old self).has(day) or added.first <= day <= added.last)
+  }
+
   var spans = List<Span>(), pending = added
-  for span in @spans {
+  for at, span in @spans {
+    invariant are_apart(spans)
+    invariant every done in spans { done.last + 1 < pending.first }
+    invariant every done in spans, later in at..@spans.size { done.last + 1 < @spans[later].first }
+    invariant every day: Int {
+      (covers(spans, day) or pending.first <= day <= pending.last)
+        == (covers(@spans[..at], day) or added.first <= day <= added.last)
+    }
+
     if span.last + 1 < pending.first {
       spans.push(span)
     } else if pending.last + 1 < span.first {
@@ -32,7 +71,33 @@ pub fn Days.add(edit self, added: Span) {
 
 // Counts the set's days from `first` to `last`, including both.
 pub fn Days.count(self, first: Int, last: Int) -> Int {
+  claim result == @tally(first, last)
+
+  proof overlaps_add_up(self, first, last)
   @spans.sum(span => max(min(span.last, last) - max(span.first, first) + 1, 0))
+}
+
+spec fn overlap(spans: [Span], first: Int, last: Int) -> Int {
+  spans.sum(span => max(min(span.last, last) - max(span.first, first) + 1, 0))
+}
+
+proof fn overlaps_add_up(days: Days, first: Int, last: Int) {
+  decreases last - first + 1
+  claim overlap(days.spans, first, last) == days.tally(first, last)
+
+  if first <= last {
+    overlaps_add_up(days, first, last - 1)
+    one_more_day(days.spans, first, last)
+  }
+}
+
+// A day adds at most 1, since it's in at most one span.
+proof fn one_more_day(spans: [Span], first: Int, last: Int) {
+  require are_apart(spans), first <= last
+  claim overlap(spans, first, last)
+    == overlap(spans, first, last - 1) + if covers(spans, last) { 1 } else { 0 }
+
+  if spans.size > 0 { one_more_day(spans[..spans.size - 1], first, last) }
 }
 
 pub fn Days.last_day(self) -> Day? { @spans.last()?.last }
@@ -40,9 +105,18 @@ pub fn Days.last_day(self) -> Day? { @spans.last()?.last }
 // Takes out the days from `first` to `last`, including both.
 fn Days.remove(edit self, first: Int, last: Int) {
   require first <= last
+  claim every day: Int {
+    @has(day) == ((old self).has(day) and not first <= day <= last)
+  }
 
   var spans = List<Span>()
-  for span in @spans {
+  for at, span in @spans {
+    invariant are_apart(spans)
+    invariant every done in spans, later in at..@spans.size { done.last + 1 < @spans[later].first }
+    invariant every day: Int {
+      covers(spans, day) == (covers(@spans[..at], day) and not first <= day <= last)
+    }
+
     if span.first < first {
       spans.push(Span { first: span.first, last: min(span.last, first - 1) })
     }
@@ -72,4 +146,12 @@ pub fn Days.condense(edit self, window: Size, ends: Span) {
   if shared > 0 {
     @add(Span { first: ends.first - shared, last: ends.first - 1 })
   }
+}
+
+pub proof fn tally_splits(days: Days, first: Int, middle: Int, last: Int) {
+  require first - 1 <= middle <= last
+  decreases last - middle
+  claim days.tally(first, last) == days.tally(first, middle) + days.tally(middle + 1, last)
+
+  if middle < last { tally_splits(days, first, middle, last - 1) }
 }

@@ -8,14 +8,33 @@ pub type DayCount = Int where 0 <= it <= calendar_days
 // At most `allowed` days in any `window` days in a row.
 pub data Rule { allowed: DayCount, window: DayCount } where allowed < window
 
+// Whether the window that ends on this day has too many days in it.
+pub spec fn Rule.is_broken(self, present: Days, end: Int) -> Bool {
+  present.tally(end - @window + 1, end) > @allowed
+}
+
 // Returns the first day from `from` to `until` that ends a window with too many days in it.
 pub fn Rule.first_breach(self, present: Days, from: Day, until: Day) -> Day? {
+  claim match result {
+    some(found) => from <= found <= until
+      and @is_broken(present, found)
+      and every end in from..found { not @is_broken(present, end) }
+    none => every end in from..=until { not @is_broken(present, end) }
+  }
+
   var day: Int = from
   while day <= until {
+    invariant from <= day and every end in from..day { not @is_broken(present, end) }
+
     spare = @allowed - present.count(day - @window + 1, day)
     if spare < 0 { return day }
 
     // A window gains at most one day each time it moves, so the spare days have to go first.
+    prove every end in day..=day + spare { not @is_broken(present, end) } by {
+      days.tally_splits(present, day - @window + 1, day, end)
+      days.tally_splits(present, day - @window + 1, end - @window, end)
+    }
+
     day += spare + 1
   }
 
