@@ -134,18 +134,47 @@ fn Days.remove(edit self, first: Int, last: Int) {
 // trips can still be added there.
 pub fn Days.condense(edit self, window: Size, ends: Span) {
   require window > 0
+  claim every day: Int {
+    if day >= ends.first { @has(day) == (old self).has(day) }
+  }
+
+  claim every end in ends.first..=ends.last {
+    @tally(end - window + 1, end) == (old self).tally(end - window + 1, end)
+  }
 
   // These days are before the first window.
+  spec whole = self
   @remove(Int.min_value(), ends.first - window)
+  prove every end in ends.first..=ends.last {
+    @tally(end - window + 1, end) == whole.tally(end - window + 1, end)
+  } by {
+    same_days_same_tally(self, whole, end - window + 1, end)
+  }
 
   // These are in every window, so only their number matters.
   first_shared = ends.last - window + 1
   if first_shared >= ends.first { return }
-  shared = @count(first_shared, ends.first - 1)
-  @remove(first_shared, ends.first - 1)
-  if shared > 0 {
-    @add(Span { first: ends.first - shared, last: ends.first - 1 })
+  spec scattered = self
+  @pack(first_shared, ends.first - 1)
+  prove every end in ends.first..=ends.last {
+    @tally(end - window + 1, end) == scattered.tally(end - window + 1, end)
+  } by {
+    same_around(self, scattered, end - window + 1, first_shared, ends.first - 1, end)
   }
+}
+
+// Moves the set's days from `first` to `last` together, at the end of that range.
+fn Days.pack(edit self, first: Int, last: Int) {
+  require first <= last
+  claim @tally(first, last) == (old self).tally(first, last)
+  claim every day: Int {
+    if not first <= day <= last { @has(day) == (old self).has(day) }
+  }
+
+  count = @count(first, last)
+  @remove(first, last)
+  if count > 0 { @add(Span { first: last - count + 1, last }) }
+  proof tally_of_run(self, first, last - count + 1, last)
 }
 
 pub proof fn tally_splits(days: Days, first: Int, middle: Int, last: Int) {
@@ -154,4 +183,34 @@ pub proof fn tally_splits(days: Days, first: Int, middle: Int, last: Int) {
   claim days.tally(first, last) == days.tally(first, middle) + days.tally(middle + 1, last)
 
   if middle < last { tally_splits(days, first, middle, last - 1) }
+}
+
+proof fn same_days_same_tally(a: Days, b: Days, first: Int, last: Int) {
+  require every day in first..=last { a.has(day) == b.has(day) }
+  decreases last - first + 1
+  claim a.tally(first, last) == b.tally(first, last)
+
+  if first <= last { same_days_same_tally(a, b, first, last - 1) }
+}
+
+// Days can be moved about within a part of a window without changing its tally.
+proof fn same_around(a: Days, b: Days, first: Int, from: Int, until: Int, last: Int) {
+  require first <= from <= until <= last, a.tally(from, until) == b.tally(from, until)
+  require every day in first..=last { from <= day <= until or a.has(day) == b.has(day) }
+  claim a.tally(first, last) == b.tally(first, last)
+
+  tally_splits(a, first, from - 1, last)
+  tally_splits(b, first, from - 1, last)
+  tally_splits(a, from, until, last)
+  tally_splits(b, from, until, last)
+  same_days_same_tally(a, b, first, from - 1)
+  same_days_same_tally(a, b, until + 1, last)
+}
+
+proof fn tally_of_run(days: Days, first: Int, start: Int, last: Int) {
+  require first <= start, every day in first..=last { days.has(day) == (day >= start) }
+  decreases last - first + 1
+  claim days.tally(first, last) == max(last - start + 1, 0)
+
+  if first <= last { tally_of_run(days, first, start, last - 1) }
 }
