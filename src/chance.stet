@@ -1,11 +1,12 @@
 // Exact chances, and how they're read and shown.
 import big { Nat }
 
-// A fraction in its lowest terms, so that equal chances compare as equal.
-pub type Chance { pub readonly ways: Nat, pub readonly out_of: Nat } where not out_of.is_zero()
+// A fraction from 0 to 1 in its lowest terms, so that equal chances compare as equal.
+pub type Chance { pub readonly ways: Nat, pub readonly out_of: Nat }
+  where not out_of.is_zero(), ways.compare(out_of) <= 0
 
 pub fn Chance.of(ways: Nat, out_of: Nat) -> Chance {
-  require not out_of.is_zero()
+  require not out_of.is_zero(), ways.compare(out_of) <= 0
 
   common = ways.gcd(out_of)
   Chance { ways: quotient(ways, common), out_of: quotient(out_of, common) }
@@ -22,6 +23,8 @@ fn quotient(dividend: Nat, divisor: Nat) -> Nat {
 pub fn Chance.is_zero(self) -> Bool { @ways.is_zero() }
 
 pub fn Chance.is_within(self, bound: Chance) -> Bool {
+  claim result == (@ways.value() * bound.out_of.value() <= bound.ways.value() * @out_of.value())
+
   @ways.mul(bound.out_of).compare(bound.ways.mul(@out_of)) <= 0
 }
 
@@ -68,6 +71,18 @@ type Percent = Decimal(2)
 type Rounded = exactly(Percent) | about(Percent) | nearly_none | nearly_all
 
 fn Chance.rounded(self) -> Rounded {
+  // Only the impossible is shown as 0%, and only the certain as 100%.
+  claim (result == :exactly(0)) == (@ways.value() == 0)
+  claim (result == :exactly(100)) == (@ways.value() == @out_of.value())
+  claim result != :about(0) and result != :about(100)
+  claim match result {
+    :exactly(percent) => percent.units * @out_of.value() == 10_000 * @ways.value()
+    :about(percent) =>
+      2 * (percent.units * @out_of.value() - 10_000 * @ways.value()).abs() <= @out_of.value()
+    :nearly_none => 10_000 * @ways.value() < @out_of.value()
+    :nearly_all => 10_000 * @ways.value() > 9_999 * @out_of.value()
+  }
+
   scaled = @ways.mul(Nat.from_u64(10_000)).div_rem(@out_of) else panic("out_of isn't zero")
   hundredths = Int(scaled.quotient.to_u64() else panic("a chance is at most 1"))
   if scaled.remainder.is_zero() { return :exactly(Percent.units(hundredths)) }
