@@ -26,6 +26,18 @@ fn last_day_to_try(entered: Plan, extra: ExtraTrip) -> Day {
 
 // A longer trip has all the days of a shorter one, so it's never safer, and a binary search works.
 pub fn longest(entered: Plan, extra: ExtraTrip) -> Room {
+  // The trip that's offered is within the tolerance, and one more day isn't.
+  claim if result is :until(last, risk, risk_a_day_later) {
+    last >= extra.first
+      and risk == risk_until(entered, extra, last)
+      and risk.is_within(entered.tolerance)
+      and risk_a_day_later == risk_until(entered, extra, last + 1)
+      and not risk_a_day_later.is_within(entered.tolerance)
+  }
+
+  claim (result is :no_days(_))
+    == not risk_until(entered, extra, extra.first).is_within(entered.tolerance)
+
   var safe = extra.first, safe_risk = risk_until(entered, extra, safe)
   if not safe_risk.is_within(entered.tolerance) { return :no_days(safe_risk) }
 
@@ -33,6 +45,12 @@ pub fn longest(entered: Plan, extra: ExtraTrip) -> Room {
   if high_risk.is_within(entered.tolerance) { return :any_length }
 
   while risky - safe > 1 {
+    invariant extra.first <= safe < risky
+    invariant safe_risk == risk_until(entered, extra, safe)
+      and safe_risk.is_within(entered.tolerance)
+    invariant high_risk == risk_until(entered, extra, risky)
+      and not high_risk.is_within(entered.tolerance)
+
     middle = safe + (risky - safe) / 2
     risk = risk_until(entered, extra, middle)
     if risk.is_within(entered.tolerance) {
