@@ -29,6 +29,16 @@ test "reads a plan from a file or from standard input" with scenarios {
   })
 }
 
+const example_plan: [u8] = embed "../examples/client.plan"
+const example_report: [u8] = embed "../examples/client.report"
+
+test "the example gives its report" with scenarios {
+  with_tool(() => {
+    expect run_command("", input: example_plan)
+      == CommandResult { stdout: example_report.utf8_lossy() }
+  })
+}
+
 test "a plan that's wrong or missing gets no report" with scenarios {
   with_tool(() => {
     expect run_command("", input: plan + "\n80% canceled") == CommandResult {
