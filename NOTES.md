@@ -16,3 +16,16 @@
 5. A breach is dated on the first day that some window holds more days than the limit allows.
 6. Merging histories never changes an answer.
 7. The extra trip that I'm offered is within my tolerance, and one more day wouldn't be.
+
+## Other rules
+- A window is a number of days. There are no windows of months, calendar years or weighted days.
+- A limit that can't be broken, such as 180 days in any 90, is refused as a likely slip.
+- An outcome listed at 0% is refused. If a trip's odds add up to 100%, it never goes as planned.
+- Countries are matched by name, ignoring case and spacing. Travel to one that no limit covers isn't
+  counted, and a warning under the verdict names it.
+- Trips never shorten or move each other. A day with trips to two countries counts in both, but only
+  once toward a limit that covers both.
+- A risk that equals the tolerance is within it. A plan that's already above it has room for no
+  extra trip.
+- Today's date plays no part. `past` is a trip with no odds, whatever its dates.
+- Dates run to 9999-12-31. An extra trip that could last until then is of "any length".
