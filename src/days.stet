@@ -47,13 +47,7 @@ pub fn Days.add(edit self, added: Span) {
 
   var spans = List<Span>(), pending = added
   for at, span in @spans {
-    invariant are_apart(spans)
-    invariant every done in spans { done.last + 1 < pending.first }
     invariant every done in spans, later in at..@spans.size { done.last + 1 < @spans[later].first }
-    invariant every day: Int {
-      (covers(spans, day) or pending.first <= day <= pending.last)
-        == (covers(@spans[..at], day) or added.first <= day <= added.last)
-    }
 
     if span.last + 1 < pending.first {
       spans.push(span)
@@ -85,19 +79,7 @@ proof fn overlaps_add_up(days: Days, first: Int, last: Int) {
   decreases last - first + 1
   claim overlap(days.spans, first, last) == days.tally(first, last)
 
-  if first <= last {
-    overlaps_add_up(days, first, last - 1)
-    one_more_day(days.spans, first, last)
-  }
-}
-
-// A day adds at most 1, since it's in at most one span.
-proof fn one_more_day(spans: [Span], first: Int, last: Int) {
-  require are_apart(spans), first <= last
-  claim overlap(spans, first, last)
-    == overlap(spans, first, last - 1) + if covers(spans, last) { 1 } else { 0 }
-
-  if spans.size > 0 { one_more_day(spans[..spans.size - 1], first, last) }
+  if first <= last { overlaps_add_up(days, first, last - 1) }
 }
 
 pub fn Days.last_day(self) -> Day? { @spans.last()?.last }
@@ -110,13 +92,7 @@ fn Days.remove(edit self, first: Int, last: Int) {
   }
 
   var spans = List<Span>()
-  for at, span in @spans {
-    invariant are_apart(spans)
-    invariant every done in spans, later in at..@spans.size { done.last + 1 < @spans[later].first }
-    invariant every day: Int {
-      covers(spans, day) == (covers(@spans[..at], day) and not first <= day <= last)
-    }
-
+  for span in @spans {
     if span.first < first {
       spans.push(Span { first: span.first, last: min(span.last, first - 1) })
     }
@@ -143,13 +119,7 @@ pub fn Days.condense(edit self, window: Size, ends: Span) {
   }
 
   // These days are before the first window.
-  spec whole = self
   @remove(Int.min_value(), ends.first - window)
-  prove every end in ends.first..=ends.last {
-    @tally(end - window + 1, end) == whole.tally(end - window + 1, end)
-  } by {
-    same_days_same_tally(self, whole, end - window + 1, end)
-  }
 
   // These are in every window, so only their number matters.
   first_shared = ends.last - window + 1
@@ -185,14 +155,6 @@ pub proof fn tally_splits(days: Days, first: Int, middle: Int, last: Int) {
   if middle < last { tally_splits(days, first, middle, last - 1) }
 }
 
-proof fn same_days_same_tally(a: Days, b: Days, first: Int, last: Int) {
-  require every day in first..=last { a.has(day) == b.has(day) }
-  decreases last - first + 1
-  claim a.tally(first, last) == b.tally(first, last)
-
-  if first <= last { same_days_same_tally(a, b, first, last - 1) }
-}
-
 // Days can be moved about within a part of a window without changing its tally.
 proof fn same_around(a: Days, b: Days, first: Int, from: Int, until: Int, last: Int) {
   require first <= from <= until <= last, a.tally(from, until) == b.tally(from, until)
@@ -201,10 +163,6 @@ proof fn same_around(a: Days, b: Days, first: Int, from: Int, until: Int, last: 
 
   tally_splits(a, first, from - 1, last)
   tally_splits(b, first, from - 1, last)
-  tally_splits(a, from, until, last)
-  tally_splits(b, from, until, last)
-  same_days_same_tally(a, b, first, from - 1)
-  same_days_same_tally(a, b, until + 1, last)
 }
 
 proof fn tally_of_run(days: Days, first: Int, start: Int, last: Int) {

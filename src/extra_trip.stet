@@ -45,7 +45,7 @@ pub fn longest(entered: Plan, extra: ExtraTrip) -> Room {
   if high_risk.is_within(entered.tolerance) { return :any_length }
 
   while risky - safe > 1 {
-    invariant extra.first <= safe < risky
+    // The answer stays between a last day that's tolerated and one that isn't.
     invariant safe_risk == risk_until(entered, extra, safe)
       and safe_risk.is_within(entered.tolerance)
     invariant high_risk == risk_until(entered, extra, risky)

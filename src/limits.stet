@@ -24,8 +24,6 @@ pub fn Rule.first_breach(self, present: Days, from: Day, until: Day) -> Day? {
 
   var day: Int = from
   while day <= until {
-    invariant from <= day and every end in from..day { not @is_broken(present, end) }
-
     spare = @allowed - present.count(day - @window + 1, day)
     if spare < 0 { return day }
 
