@@ -9,6 +9,7 @@ import ./plan { Country, ExtraTrip, Limit, Outcome, Plan, Trip }
 pub table Problem    | message: Str {
   not_utf8           | "this isn't UTF-8 text"
   unknown_line       | "expected limit, tolerance, past, trip, extra, or an outcome such as `10% canceled`"
+  joined_lines       | "this looks like several lines, so end each with a plain line break"
   bad_limit          | "write a limit as `limit 90 days in any 180: France, Spain`"
   bad_tolerance      | "write the tolerance as `tolerance 5%`"
   bad_travel         | "write travel as `past 2026-03-01 to 2026-03-20: France`, or with `trip` if it's planned"
@@ -67,7 +68,13 @@ data OpenTrip { trip: Trip, planned: Span, unassigned: Chance }
 
 const byte_order_mark = "\u{feff}"
 
+// An editor may show these as line breaks. What follows one would be lost in a comment or a name.
+fn is_line_break(c: Char) -> Bool {
+  c is '\r' | '\u{b}' | '\u{c}' | '\u{85}' | '\u{2028}' | '\u{2029}'
+}
+
 fn Draft.add_line(edit self, line: Str) {
+  if unicode.trim(line).chars.any(is_line_break) { fail Problem.joined_lines }
   (content, _comment) = line.trim_prefix(byte_order_mark).cut('#')
   if unicode.trim(content).is_empty() { return }
 
@@ -156,6 +163,7 @@ fn parse_span(words: [Str]) -> Span {
 
 fn parse_countries(text: Str?) -> List<Country> {
   names = text else fail Problem.no_country
+  if names.has(':') { fail Problem.joined_lines }
   countries = names.split(',').map(name => Country(name))
   if countries.any(country => country.name.is_empty()) { fail Problem.no_country }
   countries

@@ -78,6 +78,21 @@ test "a mistake is reported with its line" {
   expect parse(one_trip + lines) fails Mistake { line: 3 + lines.count("\n"), problem }
 }
 
+test "a trip can't be lost in the line before it" {
+  trip = "trip 2027-03-01 to 2027-03-20: Peru"
+  expect parse("limit 5 days in any 30: Peru {trip}") fails Mistake {
+    line: 1,
+    problem: :joined_lines,
+  }
+
+  line_break = each("\r", "\u{b}", "\u{c}", "\u{85}", "\u{2028}", "\u{2029}")
+  comment = each("", " # visa")
+  expect parse("limit 5 days in any 30: Peru{comment}{line_break}{trip}") fails Mistake {
+    line: 1,
+    problem: :joined_lines,
+  }
+}
+
 test "a plan needs a limit, and has to be text" {
   expect parse("") fails Mistake { line: none, problem: :no_limits }
   expect parse([10, 0xff]) fails Mistake { line: 2, problem: :not_utf8 }
