@@ -5,18 +5,37 @@ import big { Nat }
 pub type Chance { pub readonly ways: Nat, pub readonly out_of: Nat }
   where not out_of.is_zero(), ways.compare(out_of) <= 0
 
+// Whether the chance is exactly this fraction.
+pub spec fn Chance.is_exactly(self, ways: Int, out_of: Int) -> Bool {
+  out_of > 0 and @ways.value() * out_of == ways * @out_of.value()
+}
+
 pub fn Chance.of(ways: Nat, out_of: Nat) -> Chance {
   require not out_of.is_zero(), ways.compare(out_of) <= 0
+  claim result.is_exactly(ways.value(), out_of.value())
 
   common = ways.gcd(out_of)
   Chance { ways: quotient(ways, common), out_of: quotient(out_of, common) }
 }
 
-pub fn Chance.zero() -> Chance { Chance { ways: Nat.zero(), out_of: Nat.from_u64(1) } }
-pub fn Chance.one() -> Chance { Chance { ways: Nat.from_u64(1), out_of: Nat.from_u64(1) } }
+pub fn Chance.zero() -> Chance {
+  claim result.is_exactly(0, 1)
 
-fn quotient(dividend: Nat, divisor: Nat) -> Nat {
+  Chance { ways: Nat.zero(), out_of: Nat.from_u64(1) }
+}
+
+pub fn Chance.one() -> Chance {
+  claim result.is_exactly(1, 1)
+
+  Chance { ways: Nat.from_u64(1), out_of: Nat.from_u64(1) }
+}
+
+// The library doesn't prove its `gcd`, so this checks that nothing is left over.
+pub fn quotient(dividend: Nat, divisor: Nat) -> Nat {
+  claim divisor.value() > 0 and result.value() * divisor.value() == dividend.value()
+
   division = dividend.div_rem(divisor) else panic("the divisor isn't zero")
+  if not division.remainder.is_zero() { panic("the divisor is a factor") }
   division.quotient
 }
 
@@ -29,23 +48,43 @@ pub fn Chance.is_within(self, bound: Chance) -> Bool {
 }
 
 pub fn Chance.plus(self, other: Chance) -> Chance {
+  claim result.is_exactly(
+    @ways.value() * other.out_of.value() + other.ways.value() * @out_of.value(),
+    @out_of.value() * other.out_of.value(),
+  )
+
   Chance.of(@ways.mul(other.out_of).add(other.ways.mul(@out_of)), @out_of.mul(other.out_of))
 }
 
 // Returns none if `other` is the larger.
 pub fn Chance.minus(self, other: Chance) -> Chance? {
+  spec difference = @ways.value() * other.out_of.value() - other.ways.value() * @out_of.value()
+  claim match result {
+    some(left) => left.is_exactly(difference, @out_of.value() * other.out_of.value())
+    none => difference < 0
+  }
+
   ways = try @ways.mul(other.out_of).checked_sub(other.ways.mul(@out_of))
   Chance.of(ways, @out_of.mul(other.out_of))
 }
 
-// Returns whole numbers in the same proportions as the chances.
-pub fn weights(chances: [Chance]) -> List<Nat> {
+// Writes the chances as whole numbers over one denominator, which comes second.
+pub fn weights(chances: [Chance]) -> (List<Nat>, Nat) {
+  claim result.0.size == chances.size and result.1.value() > 0
+  claim every at, chance in chances { chance.is_exactly(result.0[at].value(), result.1.value()) }
+
   var common = Nat.from_u64(1)
   for chance in chances {
     common = common.mul(quotient(chance.out_of, common.gcd(chance.out_of)))
   }
 
-  chances.map(chance => chance.ways.mul(quotient(common, chance.out_of)))
+  (chances.map(chance => chance.weight_out_of(common)), common)
+}
+
+fn Chance.weight_out_of(self, common: Nat) -> Nat {
+  claim @ways.value() * common.value() == result.value() * @out_of.value()
+
+  @ways.mul(quotient(common, @out_of))
 }
 
 // Reads a chance from 0 to 1 that's written as 25%, 2.5% or 1/3.

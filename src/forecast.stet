@@ -76,7 +76,7 @@ fn days_ahead(first: Day, rule: Rule, reaches: [Span]) -> Span {
 }
 
 fn branches_of(trip: Trip) -> List<Branch> {
-  weights = chance.weights(trip.outcomes.map(outcome => outcome.chance))
+  (weights, _) = chance.weights(trip.outcomes.map(outcome => outcome.chance))
   List.filled_by(weights.size, at => Branch { span: trip.outcomes[at].span, weight: weights[at] })
 }
 
