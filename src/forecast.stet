@@ -20,16 +20,12 @@ pub fn Forecast.risk(self) -> Chance {
   total
 }
 
-// One outcome of a trip. Its chance is its share of the trip's weights. Whole numbers are much
-// quicker to add and multiply than fractions are.
-data Branch { span: Span?, weight: Nat }
-
 // One of the limits that a trip counts toward, and its position among all the limits. After this
 // trip, earlier days only matter to the windows that end in `ahead`. It's none after the last trip.
 data Check { at: Size, rule: Rule, ahead: Span? = none }
 
 // A trip that counts toward some limit.
-data Step { reach: Span, branches: List<Branch>, checks: List<Check> }
+data Step { reach: Span, trip: Trip, checks: List<Check> }
 
 // The steps are in the order of their earliest days, so none can change a day before its own.
 fn steps_of(limits: [Limit], trips: [Trip]) -> List<Step> {
@@ -41,9 +37,7 @@ fn steps_of(limits: [Limit], trips: [Trip]) -> List<Step> {
       if limit.covers(trip.country) { checks.push(Check { at, rule: limit.rule }) }
     }
 
-    if not checks.is_empty() {
-      steps.push(Step { reach, branches: branches_of(trip), checks })
-    }
+    if not checks.is_empty() { steps.push(Step { reach, trip, checks }) }
   }
 
   steps.sort_by(step => step.reach.first)
@@ -73,11 +67,6 @@ fn days_ahead(first: Day, rule: Rule, reaches: [Span]) -> Span {
   }
 
   Span { first, last }
-}
-
-fn branches_of(trip: Trip) -> List<Branch> {
-  (weights, _) = chance.weights(trip.outcomes.map(outcome => outcome.chance))
-  List.filled_by(weights.size, at => Branch { span: trip.outcomes[at].span, weight: weights[at] })
 }
 
 // How the trips so far turned out: the days that count toward each limit, and the first breach.
@@ -130,7 +119,7 @@ pub fn follow(limits: [Limit], trips: [Trip]) -> Forecast {
     next_start = steps.get(at + 1)?.reach.first
     var open = Map<History, Nat>(), settled = Map<Day, Nat>()
     for history, weight in histories {
-      for branch in step.branches {
+      for branch in step.trip.branches {
         var next = history
         if branch.span is some(span) { next.travel(span, step.checks) }
         next.condense(step.checks)
@@ -142,7 +131,7 @@ pub fn follow(limits: [Limit], trips: [Trip]) -> Forecast {
     }
 
     histories = open
-    out_of = out_of.mul(step.total_weight())
+    out_of = out_of.mul(step.trip.out_of)
     for day, weight in settled {
       edit total = chances.get_or_insert(day, Chance.zero())
       total = total.plus(Chance.of(weight, out_of))
@@ -151,10 +140,4 @@ pub fn follow(limits: [Limit], trips: [Trip]) -> Forecast {
 
   breaches = chances.map((day, total) => Breach { day, chance: total })
   Forecast { first_breaches: breaches.sorted_by(breach => breach.day) }
-}
-
-fn Step.total_weight(self) -> Nat {
-  var total = Nat.zero()
-  for branch in @branches { total = total.add(branch.weight) }
-  total
 }

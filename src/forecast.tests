@@ -12,7 +12,7 @@ fn sure_trip(country: Str, first: Day, last: Day) -> Trip {
 
 fn even_odds(country: Str, first: Day, last: Day) -> Trip {
   taken = Outcome { span: Span { first, last }, chance: fraction(1, 2) }
-  Trip { country: Country(country), outcomes: [taken, Outcome { ..taken, span: none }] }
+  Trip.of(Country(country), [taken, Outcome { ..taken, span: none }]) else panic("the odds add up")
 }
 
 test "overlapping trips don't break a limit that their days fit in" {

@@ -44,7 +44,7 @@ pub fn SmallTrip.real(self) -> Trip {
     Outcome { span, chance: fraction(outcome.weight, total) }
   })
 
-  Trip { country: Country(@place.name), outcomes }
+  Trip.of(Country(@place.name), outcomes) else panic("the odds add up to 1")
 }
 
 pub fn crowded_plan(edit rng: random.Rng) -> (SmallLimits, SmallTrips) {

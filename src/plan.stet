@@ -1,4 +1,5 @@
 // What the adviser enters: the client's limits and travel.
+import big { Nat }
 import unicode
 import ./chance { Chance }
 import ./days { Day, Span }
@@ -22,16 +23,57 @@ pub fn Limit.covers(self, country: Country) -> Bool {
 // One way that a trip can turn out. A canceled trip has no span.
 pub data Outcome { span: Span?, chance: Chance } where not chance.is_zero()
 
-// Exactly one of the outcomes happens, so their chances add up to 1.
-pub data Trip { country: Country, outcomes: List<Outcome> }
+// An outcome whose chance is its weight divided by its trip's `out_of`. Whole numbers are much
+// quicker to add and multiply than fractions are.
+pub data Branch { span: Span?, weight: Nat }
+
+pub type Trip {
+  pub readonly country: Country,
+  pub readonly branches: List<Branch>,
+  pub readonly out_of: Nat,
+}
+  // Exactly one of the branches happens, and any of them can.
+  claim @branches.sum(branch => branch.weight.value()) == @out_of.value() and @out_of.value() > 0
+  claim every branch in @branches { branch.weight.value() > 0 }
+
+// Returns none unless the outcomes' chances add up to 1.
+pub fn Trip.of(country: Country, outcomes: [Outcome]) -> Trip? {
+  // The trip has the outcomes that were listed, each with the chance that it was given.
+  claim if result is some(trip) {
+    trip.country == country
+      and trip.branches.size == outcomes.size
+      and every at, branch in trip.branches {
+        branch.span == outcomes[at].span
+          and outcomes[at].chance.is_exactly(branch.weight.value(), trip.out_of.value())
+      }
+  }
+
+  (weights, out_of) = chance.weights(outcomes.map(outcome => outcome.chance))
+  var branches = List<Branch>(), total = Nat.zero()
+  for at, outcome in outcomes {
+    invariant total.value() == branches.sum(branch => branch.weight.value())
+    invariant every done, branch in branches {
+      branch.span == outcomes[done].span and branch.weight == weights[done]
+    }
+
+    branches.push(Branch { span: outcome.span, weight: weights[at] })
+    total = total.add(weights[at])
+  }
+
+  if total.compare(out_of) != 0 { return none }
+  Trip { country, branches, out_of }
+}
 
 pub fn Trip.certain(country: Country, span: Span) -> Trip {
-  Trip { country, outcomes: [Outcome { span, chance: Chance.one() }] }
+  claim result.country == country and result.out_of.value() == 1
+  claim result.branches is [only] and only.span == span
+
+  Trip { country, branches: [Branch { span, weight: Nat.from_u64(1) }], out_of: Nat.from_u64(1) }
 }
 
 // From the first to the last day that the trip could cover, or none if it's sure to be canceled.
 pub fn Trip.reach(self) -> Span? {
-  spans = @outcomes.filter_map(outcome => outcome.span)
+  spans = @branches.filter_map(branch => branch.span)
   Span {
     first: try spans.map(span => span.first).min(),
     last: try spans.map(span => span.last).max(),

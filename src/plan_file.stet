@@ -64,7 +64,7 @@ type Draft {
 }
 
 // A trip whose outcomes are still being read. Whatever chance they leave, it goes as planned.
-data OpenTrip { trip: Trip, planned: Span, unassigned: Chance }
+data OpenTrip { country: Country, outcomes: List<Outcome> = [], planned: Span, unassigned: Chance }
 
 const byte_order_mark = "\u{feff}"
 
@@ -103,8 +103,7 @@ fn Draft.add_line(edit self, line: Str) {
     }
     "trip" => {
       planned = parse_span(words[1..])
-      trip = Trip { country: parse_country(tail), outcomes: [] }
-      @open_trip = OpenTrip { trip, planned, unassigned: Chance.one() }
+      @open_trip = OpenTrip { country: parse_country(tail), planned, unassigned: Chance.one() }
     }
     "extra" => {
       [_, "from", first] = words[..] else fail Problem.bad_extra
@@ -117,10 +116,10 @@ fn Draft.add_line(edit self, line: Str) {
 fn Draft.close_trip(edit self) {
   var open = @open_trip.take() else return
   if not open.unassigned.is_zero() {
-    open.trip.outcomes.push(Outcome { span: open.planned, chance: open.unassigned })
+    open.outcomes.push(Outcome { span: open.planned, chance: open.unassigned })
   }
 
-  @trips.push(open.trip)
+  @trips.push(Trip.of(open.country, open.outcomes) else panic("all of its odds were assigned"))
 }
 
 fn OpenTrip.add_outcome(edit self, odds: Chance, words: [Str]) {
@@ -135,7 +134,7 @@ fn OpenTrip.add_outcome(edit self, odds: Chance, words: [Str]) {
 
   if odds.is_zero() { fail Problem.impossible_outcome }
   @unassigned = @unassigned.minus(odds) else fail Problem.odds_too_high
-  @trip.outcomes.push(Outcome { span, chance: odds })
+  @outcomes.push(Outcome { span, chance: odds })
 }
 
 // A delay moves the whole trip, and an extension moves only its end.

@@ -19,6 +19,12 @@ fn outcome(first: Day, last: Day, percent: Int) -> Outcome {
   Outcome { span: Span { first, last }, chance: fraction(percent, 100) }
 }
 
+fn outcomes_of(trip: Trip) -> List<Outcome> {
+  trip.branches.map(branch => {
+    Outcome { span: branch.span, chance: Chance.of(branch.weight, trip.out_of) }
+  })
+}
+
 test "reads every kind of line" {
   parsed = parse(every_kind_of_line)
   expect parsed.tolerance == fraction(1, 40)
@@ -26,8 +32,8 @@ test "reads every kind of line" {
   expect parsed.limits == [Limit { rule: Rule { allowed: 90, window: 180 }, countries }]
   expect parsed.trips.map(trip => trip.country.name) == ["France", "Spain"]
   expect parsed.extra_trips == [ExtraTrip { country: Country("France"), first: 31 }]
-  expect parsed.trips[0].outcomes == [outcome(0, 0, 100)]
-  expect parsed.trips[1].outcomes == [
+  expect outcomes_of(parsed.trips[0]) == [outcome(0, 0, 100)]
+  expect outcomes_of(parsed.trips[1]) == [
     Outcome { span: none, chance: fraction(1, 10) },
     outcome(11, 21, 20),
     outcome(10, 23, 5),
@@ -45,7 +51,7 @@ const one_trip = "Limit 1 day in any 2 days: Peru\ntrip 1970-01-01 to 1970-01-02
 test "the tolerance is 0% unless it's given" { expect parse(one_trip).tolerance.is_zero() }
 
 test "a trip whose odds add up to 100% never goes as planned" {
-  expect parse(one_trip + "1/3 canceled\n2/3 delayed 1 day").trips[0].outcomes.size == 2
+  expect parse(one_trip + "1/3 canceled\n2/3 delayed 1 day").trips[0].branches.size == 2
 }
 
 test "a mistake is reported with its line" {
@@ -105,7 +111,7 @@ test "a damaged plan is refused, or each trip's odds still add up to 100%" (at: 
   parsed = parse(input) catch _ { return }
   for trip in parsed.trips {
     var total = Chance.zero()
-    for possible in trip.outcomes { total = total.plus(possible.chance) }
+    for possible in outcomes_of(trip) { total = total.plus(possible.chance) }
     expect total == Chance.one()
   }
 }
