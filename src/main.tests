@@ -1,5 +1,7 @@
 // These tests run the real main on a simulated machine.
+import random
 import server/scenarios { CommandResult, run_command, start_command }
+import ./whole_report
 
 const plan = """
   limit 5 days in any 30: Peru
@@ -36,6 +38,14 @@ test "the example gives its report" with scenarios {
   with_tool(() => {
     expect run_command("", input: example_plan)
       == CommandResult { stdout: example_report.utf8_lossy() }
+  })
+}
+
+test "a drawn plan's text gives the model's report" (seed: u64) with scenarios {
+  var rng = random.new(seed)
+  drawn = whole_report.draw(edit rng, 6 + rng.below(40))
+  with_tool(() => {
+    expect run_command("", input: drawn.text()) == CommandResult { stdout: drawn.report() }
   })
 }
 

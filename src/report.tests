@@ -1,4 +1,6 @@
+import random
 import ./plan_file
+import ./whole_report
 
 fn report_of(text: Str) -> Text { write(plan_file.parse(text)) }
 
@@ -103,4 +105,42 @@ test "an extra trip can be of any length if nothing stops it" {
   text = report_of(coin_toss + asked)
   expect text.ends_with("any length\n")
   expect text.contains("Warning: no limit covers Chile") == asked.contains("Chile")
+}
+
+// The plan is on both sides so that a failure shows it.
+fn expect_whole_report(drawn: whole_report.DrawnPlan) -> Text {
+  text = drawn.text()
+  expected = drawn.report()
+  expect text + report_of(text) == text + expected
+  expected
+}
+
+test "drawn plans get the model's report, and every kind of answer comes up" {
+  set_time_limit(120s)
+  (window, count) = each((6, 600), (20, 400), (180, 40))
+  var rng = random.new(u64(window))
+  reports = List.filled_by(count, _ => expect_whole_report(whole_report.draw(edit rng, window)))
+  kinds: List<Str> = [
+    "Certain", "but within", "and above", "Warning", "Any limit", ": none", "through", "any length",
+  ]
+  for kind in kinds { expect reports.any(report => report.contains(kind)) }
+}
+
+test "a delay can carry a trip out of one window and into another" {
+  text = report_of("""
+    limit 90 days in any 180: France
+    past 2027-01-01 to 2027-03-01: France
+    trip 2027-04-01 to 2027-05-10: France
+      1/4 delayed 200 days
+      1/4 delayed 400 days
+    trip 2028-06-20 to 2028-08-18: France
+    """)
+
+  expect text.ends_with("""
+      Chance of a breach: 75%
+      First breach  Chance  By then
+      2027-05-01       50%      50%
+      2028-08-09       25%      75%
+
+    """)
 }

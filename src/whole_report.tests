@@ -1,0 +1,253 @@
+// Draws a plan, writes it out as an adviser would, and works out its whole report the slow way.
+// This uses none of the program's code, not even for dates or percentages.
+import random
+
+const places: List<Text> = ["Peru", "San Marino", "Chile"]
+
+// Days count from 2027-12-01, so plans cross a new year and a leap day. Odds are in 120ths, which
+// can be written as fractions, and often as percentages.
+const whole = 120
+
+data DrawnLimit { places: List<Size>, allowed: Int, window: Int }
+data Change { odds: Int, is_canceled: Bool, delay: Int, extension: Int }
+data DrawnTrip { place: Size, first: Int, last: Int, changes: List<Change> }
+data DrawnExtra { place: Size, first: Int }
+
+pub data DrawnPlan {
+  limits: List<DrawnLimit>,
+  trips: List<DrawnTrip>,
+  tolerance: Int,
+  extra: DrawnExtra?,
+}
+
+// Lengths are drawn in proportion to `window`, and a delay can be three times as long as that.
+pub fn draw(edit rng: random.Rng, window: Int) -> DrawnPlan {
+  var limits = List<DrawnLimit>(), trips = List<DrawnTrip>()
+  for _ in 0..=rng.below(3) {
+    first_place = rng.below(2)
+    covered: List<Size> = if rng.below(2) == 0 {
+      [first_place]
+    } else {
+      [first_place, 1 - first_place]
+    }
+
+    size = window / 2 + rng.below(window)
+    limits.push(DrawnLimit {
+      places: covered,
+      allowed: size / 4 + rng.below(size / 2),
+      window: size,
+    })
+  }
+
+  for _ in 0..2 + rng.below(4) {
+    var changes = List<Change>(), left = whole
+    for _ in 0..rng.below(3) {
+      odds = if rng.below(8) == 0 { left } else { 1 + rng.below(min(left, whole / 2)) }
+      delay = [0, rng.below(5), rng.below(window), rng.below(3 * window)][rng.below(4)]
+      extension = [0, rng.below(5), rng.below(window)][rng.below(3)]
+      changes.push(Change { odds, is_canceled: rng.below(4) == 0, delay, extension })
+      left -= odds
+      if left == 0 { break }
+    }
+
+    first = rng.below(2 * window)
+    last = first + rng.below(window / 3)
+    trips.push(DrawnTrip { place: rng.below(7) / 3, first, last, changes })
+  }
+
+  extra = DrawnExtra { place: rng.below(7) / 3, first: rng.below(4 * window) }
+  DrawnPlan {
+    limits,
+    trips,
+    tolerance: [0, rng.below(whole), rng.below(whole), whole][rng.below(4)],
+    extra: if rng.below(3) == 0 { none } else { extra },
+  }
+}
+
+fn date(day: Int) -> Text {
+  var year = 2027, month = 12, left = day
+  loop {
+    february = if year % 4 == 0 { 29 } else { 28 }
+    length = [31, february, 31, 30, 31, 30, 31, 31, 30, 31, 30, 31][month - 1]
+    if left < length { return "{year}-{month.zero_pad(2)}-{(left + 1).zero_pad(2)}" }
+    left -= length
+    year += month / 12
+    month = month % 12 + 1
+  }
+}
+
+fn days(count: Int) -> Text {
+  if count == 1 { "1 day" } else { "{count} days" }
+}
+
+fn written_odds(odds: Int) -> Text {
+  if odds % 3 == 0 { percent(odds, whole) } else { "{odds}/{whole}" }
+}
+
+fn Change.text(self) -> Text {
+  if @is_canceled { return "canceled" }
+  if @extension == 0 { return "delayed {days(@delay)}" }
+  if @delay == 0 { return "extended {days(@extension)}" }
+  "delayed {days(@delay)} and extended {days(@extension)}"
+}
+
+fn DrawnLimit.names(self) -> Text { @places.map(place => places[place]).join(", ") }
+
+pub fn DrawnPlan.text(self) -> Text {
+  var text = ""
+  if @tolerance > 0 { text.add("tolerance {written_odds(@tolerance)}\n") }
+  for trip in @trips {
+    keyword = if trip.changes.is_empty() and trip.first % 2 == 0 { "past" } else { "trip" }
+    text.add("{keyword} {date(trip.first)} to {date(trip.last)}: {places[trip.place]}\n")
+    for change in trip.changes { text.add("  {written_odds(change.odds)} {change.text()}\n") }
+  }
+
+  if @extra is some(extra) {
+    text.add("extra from {date(extra.first)}: {places[extra.place]}\n")
+  }
+
+  for limit in @limits {
+    text.add("limit {days(limit.allowed)} in any {limit.window}: {limit.names()}\n")
+  }
+
+  text
+}
+
+data Stay { place: Size, first: Int, last: Int }
+data Future { stays: List<Stay>, weight: Int }
+
+fn futures_of(trips: [DrawnTrip]) -> List<Future> {
+  trip = trips.first() else return [Future { stays: [], weight: 1 }]
+  left = whole - trip.changes.sum(change => change.odds)
+  changes = trip.changes + [Change { odds: left, is_canceled: false, delay: 0, extension: 0 }]
+  futures_of(trips[1..])
+    .flat_map(future => changes.filter(change => change.odds > 0).map(change => {
+      var stays = future.stays
+      last = trip.last + change.delay + change.extension
+      if not change.is_canceled {
+        stays.push(Stay { place: trip.place, first: trip.first + change.delay, last })
+      }
+
+      Future { stays, weight: future.weight * change.odds }
+    }))
+}
+
+fn first_breach(limit: DrawnLimit, stays: [Stay]) -> Int? {
+  var is_there = List.filled(1 + (stays.map(stay => stay.last).max() else 0), false)
+  for stay in stays {
+    if not limit.places.has(stay.place) { continue }
+    for day in stay.first..=stay.last { is_there[day] = true }
+  }
+
+  var count = 0
+  for day, there in is_there {
+    if there { count += 1 }
+    if day >= limit.window and is_there[day - limit.window] { count -= 1 }
+    if count > limit.allowed { return day }
+  }
+
+  none
+}
+
+// The weight of the futures that have their first breach on each day.
+fn by_day(limits: [DrawnLimit], futures: [Future], added: [Stay] = []) -> Map<Int, Int> {
+  var weights = Map<Int, Int>()
+  for future in futures {
+    stays = future.stays + added
+    day = limits.filter_map(limit => first_breach(limit, stays)).min() else continue
+    weights.get_or_insert(day, 0) += future.weight
+  }
+
+  weights
+}
+
+fn percent(ways: Int, out_of: Int) -> Text {
+  hundredths = (20_000 * ways + out_of) / (2 * out_of)
+  digits = "{hundredths / 100}.{(hundredths % 100).zero_pad(2)}"
+  if 10_000 * ways % out_of == 0 { return digits.trim_suffix("0").trim_suffix(".0") + "%" }
+  if 10_000 * ways < out_of { return "under 0.01%" }
+  if 10_000 * ways > 9_999 * out_of { "over 99.99%" } else { "about {digits}%" }
+}
+
+fn in_full(ways: Int, out_of: Int) -> Text {
+  if 10_000 * ways % out_of == 0 { return percent(ways, out_of) }
+  common = ways.gcd(out_of)
+  "{percent(ways, out_of)} (exactly {ways / common}/{out_of / common})"
+}
+
+fn breach_lines(weights: Map<Int, Int>, out_of: Int) -> Text {
+  if weights.is_empty() { return "  No listed combination breaks it.\n" }
+
+  var rows: List<(Text, Text, Text)> = [("First breach", "Chance", "By then")], so_far = 0
+  for day in weights.keys().sorted() {
+    so_far += weights[day]
+    rows.push((date(day), percent(weights[day], out_of), percent(so_far, out_of)))
+  }
+
+  middle = rows.map(row => row.1.size).max() else 0
+  right = rows.map(row => row.2.size).max() else 0
+  lines =
+    rows.map(row => "  {row.0.pad_end(12)}  {row.1.pad_start(middle)}  {row.2.pad_start(right)}\n")
+  "  Chance of a breach: {in_full(so_far, out_of)}\n" + lines.join("")
+}
+
+// Tries each length in turn, up to one that fills every window.
+fn DrawnPlan.extra_lines(self, extra: DrawnExtra, futures: [Future], out_of: Int) -> Text {
+  label = "  Longest within the tolerance"
+  var previous = 0
+  for length in 1..=(@limits.map(limit => limit.window).max() else 0) {
+    stay = Stay { place: extra.place, first: extra.first, last: extra.first + length - 1 }
+    ways = by_day(@limits, futures, [stay]).values().sum()
+    if ways * whole > @tolerance * out_of {
+      risk = in_full(ways, out_of)
+      if length == 1 {
+        return "{label}: none\n  Overall risk with even one day: {risk}\n"
+      }
+
+      return "{label}: {days(length - 1)}, through {date(stay.last - 1)}\n"
+        + "  Overall risk with it: {in_full(previous, out_of)}\n  With one more day: {risk}\n"
+    }
+
+    previous = ways
+  }
+
+  "{label}: any length\n"
+}
+
+pub fn DrawnPlan.report(self) -> Text {
+  futures = futures_of(@trips)
+  out_of = whole.pow(@trips.size)
+  overall = by_day(@limits, futures)
+  ways = overall.values().sum()
+  var text = if ways == 0 {
+    "Certain to comply with the entered limits: no listed combination breaks any.\n"
+  } else {
+    side = if ways * whole <= @tolerance * out_of { "but within" } else { "and above" }
+    "At risk, {side} the tolerance of {in_full(@tolerance, whole)}.\n"
+  }
+
+  text.add("Overall risk: {in_full(ways, out_of)}\n")
+  var visited = Set.of(@trips.map(trip => trip.place))
+  if @extra is some(extra) { visited.add(extra.place) }
+  uncounted = visited.keys().filter(place => not @limits.any(limit => limit.places.has(place)))
+  if not uncounted.is_empty() {
+    names = uncounted.map(place => places[place]).join(", ")
+    text.add("Warning: no limit covers {names}, so days there aren't counted.\n")
+  }
+
+  for limit in @limits {
+    text.add("\n{limit.names()}: at most {days(limit.allowed)} in any {limit.window}\n")
+    text.add(breach_lines(by_day([limit], futures), out_of))
+  }
+
+  if @limits.size > 1 and ways > 0 {
+    text.add("\nAny limit, counting each future once\n" + breach_lines(overall, out_of))
+  }
+
+  if @extra is some(extra) {
+    text.add("\nExtra trip to {places[extra.place]} from {date(extra.first)}\n")
+    text.add(@extra_lines(extra, futures, out_of))
+  }
+
+  text
+}
