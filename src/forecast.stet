@@ -3,6 +3,7 @@
 import big { Nat }
 import ./chance { Chance }
 import ./days { Day, Days, Span }
+import ./futures
 import ./limits { Rule }
 import ./plan { Limit, Trip }
 

@@ -1,0 +1,77 @@
+// What a plan means, for claims to use: each combination of outcomes, and each window, in turn.
+// Nothing here runs. It shares no code with the sweep in forecast.stet, and must never come to.
+part proofs/futures
+
+import ./days { Day, Span }
+import ./plan { Branch, Country, Limit, Trip }
+
+// How one trip turned out. A canceled one has no span.
+pub spec data Stay { country: Country, span: Span? }
+
+pub spec fn counts(limit: Limit, country: Country) -> Bool {
+  any listed in limit.countries { listed.key == country.key }
+}
+
+pub spec fn Stay.has(self, day: Int) -> Bool {
+  @span is some(span) and span.first <= day <= span.last
+}
+
+pub spec fn is_there(limit: Limit, stays: [Stay], day: Int) -> Bool {
+  any stay in stays { counts(limit, stay.country) and stay.has(day) }
+}
+
+// Goes through the window's days, so each counts once, however many stays cover it.
+pub spec fn days_used(limit: Limit, stays: [Stay], end: Int) -> Int {
+  range_list(end - limit.rule.window + 1, end + 1).count(day => is_there(limit, stays, day))
+}
+
+// Whether some limit has been broken, on this day or before it.
+pub spec fn breaks_by(limits: [Limit], stays: [Stay], day: Int) -> Bool {
+  any limit in limits, end: Day {
+    end <= day and days_used(limit, stays, end) > limit.rule.allowed
+  }
+}
+
+pub spec fn stay_of(trip: Trip, branch: Branch) -> Stay {
+  Stay { country: trip.country, span: branch.span }
+}
+
+// The weight of all the trips' combinations.
+pub spec fn all_ways(trips: [Trip]) -> Int {
+  claim result > 0
+
+  if trips.size == 0 { 1 } else { trips[0].out_of.value() * all_ways(trips[1..]) }
+}
+
+// The weight of those that, on top of `stays`, have broken some limit by this day. A combination
+// counts once, however many limits it breaks.
+pub spec fn breaking_ways(limits: [Limit], trips: [Trip], stays: [Stay], day: Int) -> Int {
+  decreases trips.size
+
+  if trips.size == 0 {
+    return if breaks_by(limits, stays, day) { 1 } else { 0 }
+  }
+
+  trips[0].branches.sum(branch => {
+    branch.weight.value()
+      * breaking_ways(limits, trips[1..], stays + [stay_of(trips[0], branch)], day)
+  })
+}
+
+// Whether the stays are a listed outcome of each trip.
+pub spec fn is_combination(trips: [Trip], stays: [Stay]) -> Bool {
+  stays.size == trips.size and every at in 0..trips.size {
+    any branch in trips[at].branches { stays[at] == stay_of(trips[at], branch) }
+  }
+}
+
+pub spec data Future { stays: List<Stay> }
+
+// No listed combination ever breaks any limit. This takes no account of the odds.
+pub spec fn always_complies(limits: [Limit], trips: [Trip]) -> Bool {
+  every future: Future {
+    if is_combination(trips, future.stays) {
+      not breaks_by(limits, future.stays, days.last_in_calendar)
+    }
+  }
+}
