@@ -150,3 +150,199 @@ pub proof fn no_ways_is_complying(limits: [Limit], trips: [Trip]) {
     }
   }
 }
+
+// Any trip can be taken first.
+proof fn take_first(limits: [Limit], trips: [Trip], at: Int, stays: [Stay], day: Int) {
+  require 0 <= at < trips.size
+  decreases trips.size
+  claim all_ways(trips) == trips[at].out_of.value() * all_ways(trips.without(at))
+  claim breaking_ways(limits, trips, stays, day)
+    == breaking_ways(limits, [trips[at]] + trips.without(at), stays, day)
+
+  if at == 0 {
+    prove [trips[at]] + trips.without(at) == trips
+    return
+  }
+
+  rest = trips[1..]
+  others = rest.without(at - 1)
+  prove trips.without(at) == [trips[0]] + others
+  take_first(limits, rest, at - 1, stays, day)
+  prove every branch in trips[0].branches {
+    breaking_ways(limits, rest, stays + [stay_of(trips[0], branch)], day)
+      == breaking_ways(limits, [trips[at]] + others, stays + [stay_of(trips[0], branch)], day)
+  } by {
+    take_first(limits, rest, at - 1, stays + [stay_of(trips[0], branch)], day)
+  }
+
+  ways_by_branch(limits, trips[0], [trips[at]] + others, stays, day)
+  swap_two(limits, trips[0], trips[at], others, stays, day)
+}
+
+proof fn ways_by_branch(limits: [Limit], trip: Trip, rest: [Trip], stays: [Stay], day: Int) {
+  claim breaking_ways(limits, [trip] + rest, stays, day) == trip.branches.sum(branch => {
+    branch.weight.value() * breaking_ways(limits, rest, stays + [stay_of(trip, branch)], day)
+  })
+
+  prove ([trip] + rest)[1..] == rest
+}
+
+proof fn swap_two(limits: [Limit], a: Trip, b: Trip, rest: [Trip], stays: [Stay], day: Int) {
+  claim breaking_ways(limits, [a] + ([b] + rest), stays, day)
+    == breaking_ways(limits, [b] + ([a] + rest), stays, day)
+
+  ways_by_branch(limits, a, [b] + rest, stays, day)
+  ways_by_branch(limits, b, [a] + rest, stays, day)
+  prove every x in a.branches {
+    x.weight.value() * breaking_ways(limits, [b] + rest, stays + [stay_of(a, x)], day)
+      == b.branches.sum(y => pair_ways(limits, a, x, b, y, rest, stays, day))
+  } by {
+    ways_by_pair(limits, a, x, b, rest, stays, day)
+  }
+
+  prove every x in a.branches, y in b.branches {
+    pair_ways(limits, a, x, b, y, rest, stays, day)
+      == pair_ways(limits, b, y, a, x, rest, stays, day)
+  } by {
+    same_days_same_ways(
+      limits,
+      rest,
+      stays + [stay_of(a, x)] + [stay_of(b, y)],
+      stays + [stay_of(b, y)] + [stay_of(a, x)],
+      day,
+    )
+  }
+
+  prove every y in b.branches {
+    y.weight.value() * breaking_ways(limits, [a] + rest, stays + [stay_of(b, y)], day)
+      == a.branches.sum(x => pair_ways(limits, a, x, b, y, rest, stays, day))
+  } by {
+    ways_by_pair(limits, b, y, a, rest, stays, day)
+  }
+
+  sum_by_rows_or_columns(
+    a.branches,
+    b.branches,
+    (x, y) => pair_ways(limits, a, x, b, y, rest, stays, day),
+    x => x.weight.value() * breaking_ways(limits, [b] + rest, stays + [stay_of(a, x)], day),
+    y => y.weight.value() * breaking_ways(limits, [a] + rest, stays + [stay_of(b, y)], day),
+  )
+}
+
+// The breaking ways in which trip `a` goes by branch `x`, and `b` by `y`.
+spec fn pair_ways(
+  limits: [Limit],
+  a: Trip,
+  x: Branch,
+  b: Trip,
+  y: Branch,
+  rest: [Trip],
+  stays: [Stay],
+  day: Int,
+) -> Int {
+  x.weight.value() * (
+    y.weight.value() * breaking_ways(limits, rest, stays + [stay_of(a, x)] + [stay_of(b, y)], day)
+  )
+}
+
+proof fn ways_by_pair(
+  limits: [Limit],
+  a: Trip,
+  x: Branch,
+  b: Trip,
+  rest: [Trip],
+  stays: [Stay],
+  day: Int,
+) {
+  claim x.weight.value() * breaking_ways(limits, [b] + rest, stays + [stay_of(a, x)], day)
+    == b.branches.sum(y => pair_ways(limits, a, x, b, y, rest, stays, day))
+
+  ways_by_branch(limits, b, rest, stays + [stay_of(a, x)], day)
+  sum_scaled(
+    b.branches,
+    x.weight.value(),
+    y => y.weight.value()
+      * breaking_ways(limits, rest, stays + [stay_of(a, x)] + [stay_of(b, y)], day),
+    y => pair_ways(limits, a, x, b, y, rest, stays, day),
+  )
+}
+
+// The order of the trips makes no difference.
+pub proof fn order_is_ignored(limits: [Limit], a: [Trip], b: [Trip], stays: [Stay], day: Int) {
+  require is_permutation(a, b)
+  decreases a.size
+  claim all_ways(a) == all_ways(b)
+  claim breaking_ways(limits, a, stays, day) == breaking_ways(limits, b, stays, day)
+
+  permutation_size(a, b)
+  if a.size == 0 { return }
+  permutation_has_same_items(a, b)
+  at = b.find_where(trip => identical(trip, a[0])) else 0
+  prove identical(b[at], a[0])
+  prove is_permutation(a[1..], b.without(at))
+  take_first(limits, b, at, stays, day)
+  ways_by_branch(limits, a[0], b.without(at), stays, day)
+  order_is_ignored(limits, a[1..], b.without(at), stays, day)
+  prove every branch in a[0].branches {
+    breaking_ways(limits, a[1..], stays + [stay_of(a[0], branch)], day)
+      == breaking_ways(limits, b.without(at), stays + [stay_of(a[0], branch)], day)
+  } by {
+    order_is_ignored(limits, a[1..], b.without(at), stays + [stay_of(a[0], branch)], day)
+  }
+}
+
+// Whether the trip could add a day that some limit counts.
+pub spec fn matters(limits: [Limit], trip: Trip) -> Bool {
+  (any limit in limits { counts(limit, trip.country) })
+    and any branch in trip.branches { branch.span is not none }
+}
+
+// The trips that don't matter only multiply each weight by the same number.
+pub proof fn others_only_scale(limits: [Limit], trips: [Trip], stays: [Stay], day: Int) {
+  spec kept = trips.filter(trip => matters(limits, trip))
+  spec scale = all_ways(trips.filter(trip => not matters(limits, trip)))
+
+  decreases trips.size
+
+  claim all_ways(trips) == scale * all_ways(kept)
+  claim breaking_ways(limits, trips, stays, day) == scale * breaking_ways(limits, kept, stays, day)
+
+  if trips.size == 0 { return }
+  first = trips[0]
+  rest = trips[1..]
+  kept_rest = rest.filter(trip => matters(limits, trip))
+  left_rest = rest.filter(trip => not matters(limits, trip))
+  prove trips == [first] + rest
+  others_only_scale(limits, rest, stays, day)
+  if matters(limits, first) {
+    prove kept == [first] + kept_rest and scale == all_ways(left_rest)
+    prove every branch in first.branches {
+      breaking_ways(limits, rest, stays + [stay_of(first, branch)], day)
+        == scale * breaking_ways(limits, kept_rest, stays + [stay_of(first, branch)], day)
+    } by {
+      others_only_scale(limits, rest, stays + [stay_of(first, branch)], day)
+    }
+
+    ways_by_branch(limits, first, kept_rest, stays, day)
+    sum_scaled(
+      first.branches,
+      scale,
+      branch => branch.weight.value()
+        * breaking_ways(limits, kept_rest, stays + [stay_of(first, branch)], day),
+      branch => branch.weight.value()
+        * breaking_ways(limits, rest, stays + [stay_of(first, branch)], day),
+    )
+  } else {
+    prove kept == kept_rest
+      and trips.filter(trip => not matters(limits, trip)) == [first] + left_rest
+    prove scale == first.out_of.value() * all_ways(left_rest)
+    prove every branch in first.branches {
+      breaking_ways(limits, rest, stays + [stay_of(first, branch)], day)
+        == breaking_ways(limits, rest, stays, day)
+    } by {
+      same_days_same_ways(limits, rest, stays + [stay_of(first, branch)], stays, day)
+    }
+
+    weighs_in_full(first, breaking_ways(limits, rest, stays, day))
+  }
+}
