@@ -1,4 +1,5 @@
 import random
+import ./limits { Rule }
 import ./model { SmallLimits, SmallTrips, fraction }
 import ./plan { Country, Outcome }
 

@@ -71,8 +71,17 @@ pub fn Trip.certain(country: Country, span: Span) -> Trip {
   Trip { country, branches: [Branch { span, weight: Nat.from_u64(1) }], out_of: Nat.from_u64(1) }
 }
 
+pub spec fn Trip.stays_within(self, reach: Span) -> Bool {
+  every branch in @branches {
+    if branch.span is some(span) { reach.first <= span.first and span.last <= reach.last }
+  }
+}
+
 // From the first to the last day that the trip could cover, or none if it's sure to be canceled.
 pub fn Trip.reach(self) -> Span? {
+  claim (result is none) == every branch in @branches { branch.span is none }
+  claim if result is some(reach) { @stays_within(reach) }
+
   spans = @branches.filter_map(branch => branch.span)
   Span {
     first: try spans.map(span => span.first).min(),
