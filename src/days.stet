@@ -82,7 +82,13 @@ proof fn overlaps_add_up(days: Days, first: Int, last: Int) {
   if first <= last { overlaps_add_up(days, first, last - 1) }
 }
 
-pub fn Days.last_day(self) -> Day? { @spans.last()?.last }
+pub fn Days.last_day(self) -> Day? {
+  claim every day: Int {
+    if @has(day) { result is some(last) and day <= last }
+  }
+
+  @spans.last()?.last
+}
 
 // Takes out the days from `first` to `last`, including both.
 fn Days.remove(edit self, first: Int, last: Int) {
@@ -153,6 +159,13 @@ pub proof fn tally_splits(days: Days, first: Int, middle: Int, last: Int) {
   claim days.tally(first, last) == days.tally(first, middle) + days.tally(middle + 1, last)
 
   if middle < last { tally_splits(days, first, middle, last - 1) }
+}
+
+pub proof fn tally_is_count(days: Days, first: Int, last: Int) {
+  decreases last - first + 1
+  claim days.tally(first, last) == range_list(first, last + 1).count(day => days.has(day))
+
+  if first <= last { tally_is_count(days, first, last - 1) }
 }
 
 // Days can be moved about within a part of a window without changing its tally.

@@ -1,96 +1,281 @@
 // Follows every combination of the trips' outcomes, one trip at a time, to its first breach.
 // Histories that no longer differ within any window are merged, and followed as one.
+part proofs/forecast
+
 import big { Nat }
 import ./chance { Chance }
-import ./days { Day, Days, Span }
-import ./plan { Limit, Trip }
-import ./route { Check, Route }
+import ./days { Day, last_in_calendar }
+import ./futures { all_ways, always_complies, breaking_ways }
+import ./history { History }
+import ./plan { Branch, Limit, Trip }
+import ./route { Route, trips_of }
 
 // The chance that the first breach comes on this day.
 pub data Breach { day: Day, chance: Chance }
 
-// Each future has at most one first breach, so these chances can be added. They're in date order.
-pub data Forecast { first_breaches: List<Breach> }
+// Of the weight of all futures, `out_of`, how much has its first breach on each day.
+pub type Forecast { by_day: List<MapEntry<Day, Nat>>, pub readonly out_of: Nat }
+  claim @out_of.value() > 0 and every entry in @by_day { entry.value.value() > 0 }
+  claim every i in 0..@by_day.size, j in i + 1..@by_day.size { @by_day[i].key < @by_day[j].key }
 
-pub fn Forecast.is_certain_to_comply(self) -> Bool { @first_breaches.is_empty() }
+// The weight of the futures whose first breach is on this day or before it.
+pub spec fn Forecast.weight_by(self, day: Int) -> Int { weight_until(@by_day, day) }
+
+// For every day, the chance of a breach by then is the one that trying each combination gives.
+pub spec fn Forecast.is_right_for(self, limits: [Limit], trips: [Trip]) -> Bool {
+  every day: Day {
+    @weight_by(day) * all_ways(trips) == breaking_ways(limits, trips, [], day) * @out_of.value()
+  }
+}
+
+pub fn Forecast.is_certain_to_comply(self) -> Bool {
+  claim result == (@weight_by(last_in_calendar) == 0)
+
+  @by_day.is_empty()
+}
 
 pub fn Forecast.risk(self) -> Chance {
-  var total = Chance.zero()
-  for breach in @first_breaches { total = total.plus(breach.chance) }
-  total
+  claim result.is_exactly(@weight_by(last_in_calendar), @out_of.value())
+
+  var total = Nat.zero()
+  for at, entry in @by_day {
+    invariant total.value() == weight_until(@by_day[..at], last_in_calendar)
+
+    total = total.add(entry.value)
+  }
+
+  Chance.of(total, @out_of)
 }
 
-// How the trips so far turned out: the days that count toward each limit, and the first breach.
-data History { present: List<Days>, first_breach: Day? }
+// Lists each day on which the first breach could come, in date order.
+pub fn Forecast.first_breaches(self) -> List<Breach> {
+  claim every i in 0..result.size, j in i + 1..result.size { result[i].day < result[j].day }
+  claim every breach in result {
+    breach.chance.is_exactly(@weight_by(breach.day) - @weight_by(breach.day - 1), @out_of.value())
+  }
 
-fn History.travel(edit self, span: Span, checks: [Check?]) {
-  for which, entry in checks {
-    check = entry else continue
-    edit present = @present[which]
-    present.add(span)
+  claim every day: Day {
+    (any breach in result { breach.day == day }) == (@weight_by(day) > @weight_by(day - 1))
+  }
 
-    // The windows that end before this span haven't changed.
-    last_day = present.last_day() else panic("a span was just added")
-    if check.rule.first_breach(present, span.first, last_day) is some(day) {
-      @first_breach = min(day, @first_breach else day)
+  prove every day: Day {
+    @weight_by(day) - @weight_by(day - 1)
+      == @by_day.sum(entry => if entry.key == day { entry.value.value() } else { 0 })
+  }
+
+  prove every at, entry in @by_day {
+    @weight_by(entry.key) - @weight_by(entry.key - 1) == entry.value.value()
+  } by {
+    only_entry(@by_day, at)
+  }
+
+  @by_day.map(entry => Breach { day: entry.key, chance: Chance.of(entry.value, @out_of) })
+}
+
+// Finds when any of these limits would first be broken.
+pub fn follow(limits: [Limit], trips: [Trip]) -> Forecast {
+  claim result.is_right_for(limits, trips)
+
+  // This one doesn't depend on how the odds are counted.
+  claim result.is_certain_to_comply() == always_complies(limits, trips)
+
+  way = Route(limits, trips)
+  found = sweep(way)
+  proof route_is_the_plan(found, way, trips)
+  proof certain_is_complying(found, limits, trips)
+  found
+}
+
+fn sweep(way: Route) -> Forecast {
+  claim result.out_of.value() == all_ways(trips_of(way.steps))
+  claim every day: Day {
+    result.weight_by(day) == breaking_ways(way.limits, trips_of(way.steps), [], day)
+  }
+
+  out_of = weight_of_all(way)
+
+  // A breach that's settled is there in all the ways that the later steps can go.
+  var later_ways = out_of, by_day = Map<Day, Nat>()
+  var histories = Map.of_pairs([(History(way), Nat.from_u64(1))])
+  for at, step in way.steps {
+    invariant later_ways.value() == all_ways(trips_of(way.steps[at..]))
+    invariant are_open(histories, way, at) and have_weight(by_day)
+    invariant every day: Day {
+      weight_until(by_day.entry_list(), day) + open_ways(histories.entry_list(), way, at, day)
+        == breaking_ways(way.limits, trips_of(way.steps), [], day)
     }
+
+    prove trips_of(way.steps[at..])[1..] == trips_of(way.steps[at + 1..])
+    prove later_ways.value() == step.trip.out_of.value() * all_ways(trips_of(way.steps[at + 1..]))
+    later_ways = chance.quotient(later_ways, step.trip.out_of)
+    proof scaling_keeps_order(
+      later_ways.value(),
+      all_ways(trips_of(way.steps[at + 1..])),
+      step.trip.out_of.value(),
+    )
+    prove later_ways.value() == all_ways(trips_of(way.steps[at + 1..]))
+    next = take_step(histories, way, at)
+    add_scaled(edit by_day, next.settled, later_ways)
+    histories = next.open
+  }
+
+  prove every day: Day {
+    open_ways(histories.entry_list(), way, way.steps.size, day) == 0
+  } by {
+    none_left(histories, way, day)
+  }
+
+  Forecast { by_day: by_day.entry_list().sorted_by(entry => entry.key), out_of }
+}
+
+fn weight_of_all(way: Route) -> Nat {
+  claim result.value() == all_ways(trips_of(way.steps))
+
+  var product = Nat.from_u64(1)
+  for at, step in reverse way.steps {
+    invariant product.value() == all_ways(trips_of(way.steps[at..]))
+
+    prove trips_of(way.steps[at..])[1..] == trips_of(way.steps[at + 1..])
+    product = step.trip.out_of.mul(product)
+  }
+
+  product
+}
+
+// The weights after a step: of each history that's still followed, and of each first breach that
+// the step settled.
+data Weights { open: Map<History, Nat>, settled: Map<Day, Nat> }
+
+fn take_step(histories: Map<History, Nat>, way: Route, at: Size) -> Weights {
+  proved require at < way.steps.size and are_open(histories, way, at)
+  claim result.is_ready_for(way, at + 1)
+
+  // No breach is lost, added or moved to another day.
+  claim every day: Day {
+    result.ways(way, at + 1, day) == open_ways(histories.entry_list(), way, at, day)
+  }
+
+  var next = Weights { open: Map(), settled: Map() }
+  for index in 0..histories.size {
+    invariant next.is_ready_for(way, at + 1)
+    invariant every day: Day {
+      next.ways(way, at + 1, day) == open_ways(histories.entry_list()[..index], way, at, day)
+    }
+
+    next.add_branches(histories.key_at(index), histories.value_at(index), way, at)
+  }
+
+  next
+}
+
+fn Weights.add_branches(edit self, past: History, weight: Nat, way: Route, at: Size) {
+  proved require at < way.steps.size and past.is_ready_for(way, at) and weight.value() > 0
+  proved require @is_ready_for(way, at + 1)
+  claim @is_ready_for(way, at + 1)
+  claim every day: Day {
+    @ways(way, at + 1, day)
+      == (old self).ways(way, at + 1, day) + weight.value() * past.ways(way, at, [], day)
+  }
+
+  trip = way.steps[at].trip
+  for done, branch in trip.branches {
+    invariant @is_ready_for(way, at + 1)
+    invariant every day: Day {
+      @ways(way, at + 1, day)
+        == (old self).ways(way, at + 1, day)
+          + weight.value() * branch_ways(past, way, at, trip.branches[..done], day)
+    }
+
+    prove every day: Day {
+      branch_ways(past, way, at, trip.branches[..done + 1], day)
+        == branch_ways(past, way, at, trip.branches[..done], day)
+          + branch.weight.value() * past.ways(way, at + 1, [futures.stay_of(trip, branch)], day)
+    }
+
+    @add(past.after(way, at, branch), weight.mul(branch.weight), way, at + 1)
+  }
+
+  prove every day: Day {
+    past.ways(way, at, [], day) == branch_ways(past, way, at, trip.branches, day)
   }
 }
 
-// Drops what later trips can't depend on, so that histories which differ only in that are equal.
-fn History.condense(edit self, checks: [Check?]) {
-  for which, entry in checks {
-    check = entry else continue
-    match check.ahead {
-      some(ahead) => @present[which].condense(check.rule.window, ahead)
-      none => @present[which] = Days.new()
-    }
+// This is where equal histories merge.
+fn Weights.add(edit self, take past: History, weight: Nat, way: Route, next: Size) {
+  proved require next <= way.steps.size and past.is_ready_for(way, next) and weight.value() > 0
+  proved require @is_ready_for(way, next)
+  claim @is_ready_for(way, next)
+  claim every day: Day {
+    @ways(way, next, day)
+      == (old self).ways(way, next, day) + weight.value() * (old past).ways(way, next, [], day)
+  }
+
+  match past.settled_breach(way, next) {
+    some(day) => add_to_day(edit @settled, day, weight)
+    none => add_to_history(edit @open, past, weight, way, next)
   }
 }
 
-// A breach isn't settled while a trip that's still to come could start before it, since that trip
-// could bring it forward.
-fn History.settled_breach(self, next_start: Day?) -> Day? {
-  day = try @first_breach
-  if next_start is some(start) and start < day { none } else { day }
+fn add_to_history(
+  edit weights: Map<History, Nat>,
+  take past: History,
+  weight: Nat,
+  way: Route,
+  next: Size,
+) {
+  proved require are_open(weights, way, next) and is_open(past, way, next) and weight.value() > 0
+  claim are_open(weights, way, next)
+  claim every day: Day {
+    open_ways(weights.entry_list(), way, next, day)
+      == open_ways((old weights).entry_list(), way, next, day)
+        + weight.value() * (old past).ways(way, next, [], day)
+  }
+
+  spec before = weights.entry_list()
+  spec added = past
+  add_weight(edit weights, past, weight)
+  prove every day: Day {
+    open_ways(weights.entry_list(), way, next, day)
+      == open_ways(before, way, next, day) + weight.value() * added.ways(way, next, [], day)
+  } by {
+    merge_adds(before, weights.entry_list(), added, weight.value(), way, next, day)
+  }
+}
+
+fn add_to_day(edit weights: Map<Day, Nat>, found: Day, weight: Nat) {
+  proved require have_weight(weights) and weight.value() > 0
+  claim have_weight(weights)
+  claim every day: Day {
+    weight_until(weights.entry_list(), day)
+      == weight_until((old weights).entry_list(), day)
+        + if found <= day { weight.value() } else { 0 }
+  }
+
+  add_weight(edit weights, found, weight)
+}
+
+fn add_scaled(edit weights: Map<Day, Nat>, added: Map<Day, Nat>, scale: Nat) {
+  proved require have_weight(weights) and have_weight(added) and scale.value() > 0
+  claim have_weight(weights)
+  claim every day: Day {
+    weight_until(weights.entry_list(), day)
+      == weight_until((old weights).entry_list(), day)
+        + weight_until(added.entry_list(), day) * scale.value()
+  }
+
+  for index in 0..added.size {
+    invariant have_weight(weights)
+    invariant every day: Day {
+      weight_until(weights.entry_list(), day)
+        == weight_until((old weights).entry_list(), day)
+          + weight_until(added.entry_list()[..index], day) * scale.value()
+    }
+
+    add_to_day(edit weights, added.key_at(index), added.value_at(index).mul(scale))
+  }
 }
 
 fn add_weight<K: Key + Copy>(edit weights: Map<K, Nat>, take key: K, weight: Nat) {
   edit total = weights.get_or_insert(key, Nat.zero())
   total = total.add(weight)
-}
-
-// Finds when any of these limits would first be broken.
-pub fn follow(limits: [Limit], trips: [Trip]) -> Forecast {
-  way = Route(limits, trips)
-  start = History { present: List.filled(limits.size, Days.new()), first_breach: none }
-
-  // A history's chance is its weight divided by `out_of`.
-  var histories = Map.of_pairs([(start, Nat.from_u64(1))]), out_of = Nat.from_u64(1)
-  var chances = Map<Day, Chance>()
-  for at, step in way.steps {
-    next_start = way.steps.get(at + 1)?.reach.first
-    var open = Map<History, Nat>(), settled = Map<Day, Nat>()
-    for history, weight in histories {
-      for branch in step.trip.branches {
-        var next = history
-        if branch.span is some(span) { next.travel(span, way.checks[at]) }
-        next.condense(way.checks[at])
-        match next.settled_breach(next_start) {
-          some(day) => add_weight(edit settled, day, weight.mul(branch.weight))
-          none => add_weight(edit open, next, weight.mul(branch.weight))
-        }
-      }
-    }
-
-    histories = open
-    out_of = out_of.mul(step.trip.out_of)
-    for day, weight in settled {
-      edit total = chances.get_or_insert(day, Chance.zero())
-      total = total.plus(Chance.of(weight, out_of))
-    }
-  }
-
-  breaches = chances.map((day, total) => Breach { day, chance: total })
-  Forecast { first_breaches: breaches.sorted_by(breach => breach.day) }
 }

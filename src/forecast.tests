@@ -1,4 +1,5 @@
 import random
+import ./days { Span }
 import ./limits { Rule }
 import ./model { SmallLimits, SmallTrips, fraction }
 import ./plan { Country, Outcome }
@@ -23,12 +24,12 @@ test "overlapping trips don't break a limit that their days fit in" {
 
 test "a future that breaks two limits counts once, on the earlier day" {
   forecast = follow([limit_in("Peru", 7, 30), limit_in("Peru", 5, 10)], [even_odds("Peru", 1, 9)])
-  expect forecast.first_breaches == [Breach { day: 6, chance: fraction(1, 2) }]
+  expect forecast.first_breaches() == [Breach { day: 6, chance: fraction(1, 2) }]
 }
 
 test "a trip that starts later can bring a breach forward" {
   bounds = [limit_in("Peru", 20, 30), limit_in("Chile", 2, 30)]
-  expect follow(bounds, [sure_trip("Peru", 1, 25), even_odds("Chile", 5, 9)]).first_breaches
+  expect follow(bounds, [sure_trip("Peru", 1, 25), even_odds("Chile", 5, 9)]).first_breaches()
     == [Breach { day: 7, chance: fraction(1, 2) }, Breach { day: 21, chance: fraction(1, 2) }]
 }
 
@@ -42,7 +43,7 @@ fn expect_agreement(bounds: SmallLimits, trips: SmallTrips) {
   }
 
   forecast = follow(bounds.map(limit => limit.real()), trips.map(trip => trip.real()))
-  expect forecast.first_breaches == expected
+  expect forecast.first_breaches() == expected
   expect forecast.risk() == fraction(tally.by_day.sum(), tally.out_of)
   expect forecast.is_certain_to_comply() == (tally.by_day.sum() == 0)
 }
@@ -53,7 +54,7 @@ test "agrees with trying every combination" (bounds: SmallLimits, trips: SmallTr
 
 test "a short trip can tip over a long one that began before it" {
   trips = [sure_trip("Peru", 1, 2), sure_trip("Peru", 10, 17), even_odds("Peru", 4, 4)]
-  expect follow([limit_in("Peru", 10, 17)], trips).first_breaches
+  expect follow([limit_in("Peru", 10, 17)], trips).first_breaches()
     == [Breach { day: 17, chance: fraction(1, 2) }]
 }
 

@@ -38,3 +38,23 @@ pub fn Rule.first_breach(self, present: Days, from: Day, until: Day) -> Day? {
 
   none
 }
+
+// Returns the first such day from `from` on, however late.
+pub fn Rule.first_breach_from(self, present: Days, from: Day) -> Day? {
+  claim if result is some(found) { from <= found and @is_broken(present, found) }
+  claim every end: Day {
+    if from <= end and @is_broken(present, end) { result is some(found) and found <= end }
+  }
+
+  // After the last day, a window only loses days.
+  until = max(present.last_day() else from, from)
+  prove every end: Day {
+    if until < end and @is_broken(present, end) { @is_broken(present, until) }
+  } by {
+    days.tally_is_count(present, until + 1, end)
+    days.tally_splits(present, until - @window + 1, until, end)
+    days.tally_splits(present, until - @window + 1, end - @window, end)
+  }
+
+  @first_breach(present, from, until)
+}

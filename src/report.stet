@@ -61,7 +61,7 @@ fn breaches(found: Forecast) -> Text {
   if found.is_certain_to_comply() { return "  No listed combination breaks it.\n" }
 
   var rows: List<List<Text>> = [["First breach", "Chance", "By then"]], so_far = Chance.zero()
-  for breach in found.first_breaches {
+  for breach in found.first_breaches() {
     so_far = so_far.plus(breach.chance)
     rows.push([date_text(breach.day), breach.chance.percent(), so_far.percent()])
   }

@@ -1,0 +1,131 @@
+// How the sweep's weights add up.
+part of forecast
+
+spec fn weight_until(by_day: [MapEntry<Day, Nat>], day: Int) -> Int {
+  by_day.sum(entry => if entry.key <= day { entry.value.value() } else { 0 })
+}
+
+// The weight of the futures of these histories that have a breach by this day.
+spec fn open_ways(histories: [MapEntry<History, Nat>], way: Route, at: Int, day: Int) -> Int {
+  histories.sum(entry => entry.value.value() * entry.key.ways(way, at, [], day))
+}
+
+spec fn branch_ways(past: History, way: Route, at: Int, branches: [Branch], day: Int) -> Int {
+  require 0 <= at < way.steps.size
+
+  branches.sum(
+    branch => branch.weight.value()
+      * past.ways(way, at + 1, [futures.stay_of(way.steps[at].trip, branch)], day)
+  )
+}
+
+spec fn Weights.ways(self, way: Route, at: Int, day: Int) -> Int {
+  require 0 <= at <= way.steps.size
+
+  weight_until(@settled.entry_list(), day) * all_ways(trips_of(way.steps[at..]))
+    + open_ways(@open.entry_list(), way, at, day)
+}
+
+spec fn have_weight(by_day: Map<Day, Nat>) -> Bool {
+  every _, weight in by_day { weight.value() > 0 }
+}
+
+// After the last step, every breach has been settled.
+spec fn is_open(past: History, way: Route, at: Int) -> Bool {
+  past.is_ready_for(way, at) and (at < way.steps.size or past.first_breach is none)
+}
+
+spec fn are_open(histories: Map<History, Nat>, way: Route, at: Int) -> Bool {
+  every past, weight in histories { is_open(past, way, at) and weight.value() > 0 }
+}
+
+spec fn Weights.is_ready_for(self, way: Route, at: Int) -> Bool {
+  are_open(@open, way, at) and have_weight(@settled)
+}
+
+proof fn merge_adds(
+  before: [MapEntry<History, Nat>],
+  after: [MapEntry<History, Nat>],
+  past: History,
+  weight: Int,
+  way: Route,
+  next: Int,
+  day: Day,
+) {
+  spec at = map_index(before, past)
+
+  require if at < 0 {
+    after.size == before.size + 1
+      and after[..before.size] == before
+      and after[before.size].key == past
+      and after[before.size].value.value() == weight
+  } else {
+    after.size == before.size
+      and after == before.with_item_at(at, after[at])
+      and after[at].key == past
+      and after[at].value.value() == before[at].value.value() + weight
+  }
+
+  claim open_ways(after, way, next, day)
+    == open_ways(before, way, next, day) + weight * past.ways(way, next, [], day)
+
+  if at >= 0 {
+    sum_with(
+      before,
+      at,
+      after[at],
+      entry => entry.value.value() * entry.key.ways(way, next, [], day),
+    )
+  } else {
+    prove after == before + [after[before.size]]
+  }
+}
+
+proof fn none_left(histories: Map<History, Nat>, way: Route, day: Day) {
+  require are_open(histories, way, way.steps.size)
+  claim open_ways(histories.entry_list(), way, way.steps.size, day) == 0
+
+  prove every entry in histories.entry_list() { entry.key.ways(way, way.steps.size, [], day) == 0 }
+}
+
+proof fn only_entry(by_day: [MapEntry<Day, Nat>], at: Int) {
+  require 0 <= at < by_day.size,
+    every other, entry in by_day { other == at or entry.key != by_day[at].key }
+  claim weight_until(by_day, by_day[at].key) - weight_until(by_day, by_day[at].key - 1)
+    == by_day[at].value.value()
+
+  day = by_day[at].key
+  sum_differs_at(
+    by_day,
+    at,
+    entry => if entry.key <= day { entry.value.value() } else { 0 },
+    entry => if entry.key <= day - 1 { entry.value.value() } else { 0 },
+  )
+}
+
+proof fn route_is_the_plan(found: Forecast, way: Route, trips: [Trip]) {
+  spec kept = trips.filter(trip => futures.matters(way.limits, trip))
+
+  require is_permutation(trips_of(way.steps), kept),
+    found.out_of.value() == all_ways(trips_of(way.steps))
+  require every day: Day {
+    found.weight_by(day) == breaking_ways(way.limits, trips_of(way.steps), [], day)
+  }
+
+  claim found.is_right_for(way.limits, trips)
+
+  prove every day: Day {
+    found.weight_by(day) * all_ways(trips)
+      == breaking_ways(way.limits, trips, [], day) * found.out_of.value()
+  } by {
+    futures.order_is_ignored(way.limits, trips_of(way.steps), kept, [], day)
+    futures.others_only_scale(way.limits, trips, [], day)
+  }
+}
+
+pub proof fn certain_is_complying(found: Forecast, limits: [Limit], trips: [Trip]) {
+  require found.is_right_for(limits, trips)
+  claim (found.weight_by(last_in_calendar) == 0) == always_complies(limits, trips)
+
+  futures.no_ways_is_complying(limits, trips)
+}

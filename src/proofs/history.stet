@@ -1,0 +1,535 @@
+// Why a history can stand for all the trips that led to it.
+part of history
+
+spec fn History.is_broken_by(self, day: Int) -> Bool {
+  @first_breach is some(found) and found <= day
+}
+
+// The days in a window that are in the history or in the later stays.
+spec fn days_with(present: Days, limit: Limit, stays: [Stay], end: Int) -> Int {
+  range_list(end - limit.rule.window + 1, end + 1)
+    .count(day => present.has(day) or is_there(limit, stays, day))
+}
+
+spec fn has_begun(limit: Limit, stays: [Stay], end: Int) -> Bool {
+  any stay in stays {
+    counts(limit, stay.country) and stay.span is some(span) and span.first <= end
+  }
+}
+
+// The windows that end before the stays begin are left out. A condensed history has lost those, but
+// `first_breach` speaks for them.
+spec fn tips_by(present: Days, limit: Limit, stays: [Stay], day: Int) -> Bool {
+  any end: Day {
+    end <= day
+      and has_begun(limit, stays, end)
+      and days_with(present, limit, stays, end) > limit.rule.allowed
+  }
+}
+
+spec fn History.breaks_by(self, limits: [Limit], stays: [Stay], day: Int) -> Bool {
+  @is_broken_by(day) or any which in 0..min(limits.size, @present.size) {
+    tips_by(@present[which], limits[which], stays, day)
+  }
+}
+
+spec fn is_in_reach(limit: Limit, steps: [Step], day: Int) -> Bool {
+  any step in steps {
+    counts(limit, step.trip.country) and step.reach.first <= day <= step.reach.last
+  }
+}
+
+// Condensing moves days, but only those before all of the limit's steps that are left.
+spec fn is_in_place(present: Days, limit: Limit, steps: [Step], at: Int) -> Bool {
+  every day: Int, later, step in steps {
+    if present.has(day)
+        and later >= at
+        and counts(limit, step.trip.country)
+        and step.reach.first <= day {
+      is_in_reach(limit, steps, day)
+    }
+  }
+}
+
+pub spec fn History.is_ready_for(self, way: Route, at: Int) -> Bool {
+  @present.size == way.limits.size and every which in 0..way.limits.size {
+    is_in_place(@present[which], way.limits[which], way.steps, at)
+  }
+}
+
+// The start
+
+proof fn blank_tips(present: Days, limit: Limit, stays: [Stay], end: Day) {
+  require every day: Int { not present.has(day) }
+  claim days_with(present, limit, stays, end) == futures.days_used(limit, stays, end)
+  claim if days_with(present, limit, stays, end) > 0 { has_begun(limit, stays, end) }
+}
+
+proof fn blank_history_ways(start: History, way: Route, at: Int, stays: [Stay], day: Day) {
+  require 0 <= at <= way.steps.size,
+    start.first_breach is none,
+    start.present.size == way.limits.size
+  require every present in start.present, each: Int { not present.has(each) }
+  decreases way.steps.size - at
+  claim start.ways(way, at, stays, day)
+    == breaking_ways(way.limits, trips_of(way.steps[at..]), stays, day)
+
+  if at == way.steps.size {
+    prove every which in 0..way.limits.size, end: Day {
+      days_with(start.present[which], way.limits[which], stays, end)
+          == futures.days_used(way.limits[which], stays, end)
+        and (futures.days_used(way.limits[which], stays, end) == 0
+          or has_begun(way.limits[which], stays, end))
+    } by {
+      blank_tips(start.present[which], way.limits[which], stays, end)
+    }
+
+    prove every which in 0..way.limits.size {
+      tips_by(start.present[which], way.limits[which], stays, day) == any end: Day {
+        end <= day
+          and futures.days_used(way.limits[which], stays, end) > way.limits[which].rule.allowed
+      }
+    }
+
+    prove start.breaks_by(way.limits, stays, day) == futures.breaks_by(way.limits, stays, day)
+    return
+  }
+
+  trip = way.steps[at].trip
+  prove trips_of(way.steps[at..])[1..] == trips_of(way.steps[at + 1..])
+  prove every branch in trip.branches {
+    start.ways(way, at + 1, stays + [stay_of(trip, branch)], day) == breaking_ways(
+      way.limits,
+      trips_of(way.steps[at + 1..]),
+      stays + [stay_of(trip, branch)],
+      day,
+    )
+  } by {
+    blank_history_ways(start, way, at + 1, stays + [stay_of(trip, branch)], day)
+  }
+}
+
+// Traveling
+
+spec fn has_added(before: Days, after: Days, span: Span, entry: Check?) -> Bool {
+  every day: Int {
+    after.has(day) == (before.has(day) or (entry is not none and span.first <= day <= span.last))
+  }
+}
+
+spec fn is_found(present: Days, span: Span, entry: Check?, day: Int) -> Bool {
+  entry is some(check) and any end: Day {
+    span.first <= end <= day and check.rule.is_broken(present, end)
+  }
+}
+
+spec fn has_traveled(before: History, after: History, span: Span, checks: [Check?]) -> Bool {
+  before.present.size == checks.size
+    and after.present.size == checks.size
+    and (every which in 0..checks.size {
+      has_added(before.present[which], after.present[which], span, checks[which])
+    })
+    and every day: Day {
+      after.is_broken_by(day)
+        == (before.is_broken_by(day) or any which in 0..checks.size {
+          is_found(after.present[which], span, checks[which], day)
+        })
+    }
+}
+
+spec fn has_stay(before: Days, after: Days, limit: Limit, stay: Stay) -> Bool {
+  every day: Int {
+    after.has(day) == (before.has(day) or (counts(limit, stay.country) and stay.has(day)))
+  }
+}
+
+// The same as `has_traveled`, in terms of the limits and not of the checks.
+spec fn has_taken(before: History, after: History, limits: [Limit], stay: Stay) -> Bool {
+  before.present.size == limits.size
+    and after.present.size == limits.size
+    and (every which in 0..limits.size {
+      has_stay(before.present[which], after.present[which], limits[which], stay)
+    })
+    and every day: Day {
+      after.is_broken_by(day) == before.breaks_by(limits, [stay], day)
+    }
+}
+
+proof fn found_is_tipped(
+  before: Days,
+  after: Days,
+  limit: Limit,
+  stay: Stay,
+  span: Span,
+  entry: Check?,
+  day: Day,
+) {
+  require stay.span == span, has_stay(before, after, limit, stay)
+  require match entry {
+    some(check) => check.rule == limit.rule and counts(limit, stay.country)
+    none => not counts(limit, stay.country)
+  }
+
+  claim is_found(after, span, entry, day) == tips_by(before, limit, [stay], day)
+
+  prove every end: Day {
+    days_with(before, limit, [stay], end) == after.tally(end - limit.rule.window + 1, end)
+  } by {
+    days.tally_is_count(after, end - limit.rule.window + 1, end)
+  }
+
+  prove every end: Day {
+    has_begun(limit, [stay], end) == (entry is not none and span.first <= end)
+  }
+}
+
+proof fn travel_adds_the_stay(
+  before: History,
+  after: History,
+  way: Route,
+  at: Int,
+  branch: Branch,
+) {
+  require 0 <= at < way.steps.size,
+    way.steps[at].trip.branches.has(branch),
+    before.is_ready_for(way, at)
+  require match branch.span {
+    some(span) => has_traveled(before, after, span, way.checks[at])
+    none => after == before
+  }
+
+  claim has_taken(before, after, way.limits, stay_of(way.steps[at].trip, branch))
+  claim after.is_ready_for(way, at)
+
+  stay = stay_of(way.steps[at].trip, branch)
+  prove every which in 0..way.limits.size {
+    has_stay(before.present[which], after.present[which], way.limits[which], stay)
+  }
+
+  if branch.span is some(span) {
+    prove every which in 0..way.limits.size, day: Day {
+      is_found(after.present[which], span, way.checks[at][which], day)
+        == tips_by(before.present[which], way.limits[which], [stay], day)
+    } by {
+      found_is_tipped(
+        before.present[which],
+        after.present[which],
+        way.limits[which],
+        stay,
+        span,
+        way.checks[at][which],
+        day,
+      )
+    }
+  }
+}
+
+proof fn stay_moves_into_history(
+  before: Days,
+  after: Days,
+  limit: Limit,
+  stay: Stay,
+  stays: [Stay],
+  day: Day,
+) {
+  require has_stay(before, after, limit, stay)
+  claim tips_by(before, limit, [stay] + stays, day)
+    == (tips_by(before, limit, [stay], day) or tips_by(after, limit, stays, day))
+
+  prove every each: Int {
+    is_there(limit, [stay] + stays, each)
+      == (is_there(limit, [stay], each) or is_there(limit, stays, each))
+  }
+
+  prove every end: Day {
+    has_begun(limit, [stay] + stays, end)
+      == (has_begun(limit, [stay], end) or has_begun(limit, stays, end))
+  }
+
+  prove every end: Day {
+    days_with(before, limit, [stay] + stays, end) == days_with(after, limit, stays, end)
+  }
+
+  prove every end: Day {
+    days_with(before, limit, [stay], end) <= days_with(after, limit, stays, end)
+  }
+
+  prove every end: Day {
+    if not has_begun(limit, stays, end) {
+      days_with(before, limit, [stay], end) == days_with(after, limit, stays, end)
+    }
+  }
+}
+
+proof fn travel_keeps_ways(
+  before: History,
+  after: History,
+  stay: Stay,
+  way: Route,
+  at: Int,
+  stays: [Stay],
+  day: Day,
+) {
+  require 0 <= at <= way.steps.size, has_taken(before, after, way.limits, stay)
+  decreases way.steps.size - at
+  claim before.ways(way, at, [stay] + stays, day) == after.ways(way, at, stays, day)
+
+  if at == way.steps.size {
+    prove every which in 0..way.limits.size {
+      tips_by(before.present[which], way.limits[which], [stay] + stays, day)
+        == (tips_by(before.present[which], way.limits[which], [stay], day)
+          or tips_by(after.present[which], way.limits[which], stays, day))
+    } by {
+      stay_moves_into_history(
+        before.present[which],
+        after.present[which],
+        way.limits[which],
+        stay,
+        stays,
+        day,
+      )
+    }
+
+    return
+  }
+
+  trip = way.steps[at].trip
+  prove every branch in trip.branches {
+    before.ways(way, at + 1, [stay] + stays + [stay_of(trip, branch)], day)
+      == after.ways(way, at + 1, stays + [stay_of(trip, branch)], day)
+  } by {
+    prove [stay] + stays + [stay_of(trip, branch)] == [stay] + (stays + [stay_of(trip, branch)])
+    travel_keeps_ways(before, after, stay, way, at + 1, stays + [stay_of(trip, branch)], day)
+  }
+}
+
+// Condensing
+
+spec fn look_alike(a: Days, b: Days, window: Int, ahead: Span) -> Bool {
+  (every day: Int {
+    if day >= ahead.first { a.has(day) == b.has(day) }
+  })
+    and every end in ahead.first..=ahead.last {
+      a.tally(end - window + 1, end) == b.tally(end - window + 1, end)
+    }
+}
+
+spec fn has_kept(before: Days, after: Days, entry: Check?) -> Bool {
+  check = entry else return after == before
+  ahead = check.ahead else return true
+  look_alike(before, after, check.rule.window, ahead)
+}
+
+spec fn has_condensed(before: History, after: History, checks: [Check?]) -> Bool {
+  before.present.size == checks.size
+    and after.present.size == checks.size
+    and after.first_breach == before.first_breach
+    and every which in 0..checks.size {
+      has_kept(before.present[which], after.present[which], checks[which])
+    }
+}
+
+proof fn condensed_is_ready(before: History, after: History, way: Route, at: Int) {
+  require 0 <= at < way.steps.size,
+    before.is_ready_for(way, at),
+    has_condensed(before, after, way.checks[at])
+  claim after.is_ready_for(way, at + 1)
+
+  prove every which in 0..way.limits.size {
+    is_in_place(after.present[which], way.limits[which], way.steps, at + 1)
+  } by {
+    prove route.is_check_for(way.checks[at][which], way.limits[which], way.steps, at)
+    prove has_kept(before.present[which], after.present[which], way.checks[at][which])
+    prove is_in_place(before.present[which], way.limits[which], way.steps, at)
+  }
+}
+
+// Each stay is an outcome of a step from `next` on.
+spec fn come_from(stays: [Stay], steps: [Step], next: Int) -> Bool {
+  every stay in stays {
+    any later, step in steps {
+      later >= next
+        and stay.country == step.trip.country
+        and if stay.span is some(span) {
+          step.reach.first <= span.first and span.last <= step.reach.last
+        }
+    }
+  }
+}
+
+proof fn kept_window(a: Days, b: Days, limit: Limit, stays: [Stay], ahead: Span, end: Day) {
+  require look_alike(a, b, limit.rule.window, ahead), not has_begun(limit, stays, ahead.first - 1)
+  require ahead.first <= end <= ahead.last or ahead.first + limit.rule.window <= end + 1
+  claim days_with(a, limit, stays, end) == days_with(b, limit, stays, end)
+
+  first = end - limit.rule.window + 1
+  if first >= ahead.first { return }
+  days.tally_splits(a, first, ahead.first - 1, end)
+  days.tally_splits(b, first, ahead.first - 1, end)
+  prove a.tally(ahead.first, end) == b.tally(ahead.first, end)
+  days_split(a, limit, stays, ahead.first, end)
+  days_split(b, limit, stays, ahead.first, end)
+  prove range_list(ahead.first, end + 1).count(day => a.has(day) or is_there(limit, stays, day))
+    == range_list(ahead.first, end + 1).count(day => b.has(day) or is_there(limit, stays, day))
+}
+
+proof fn days_split(present: Days, limit: Limit, stays: [Stay], middle: Day, end: Day) {
+  require end - limit.rule.window < middle <= end, not has_begun(limit, stays, middle - 1)
+  claim days_with(present, limit, stays, end)
+    == present.tally(end - limit.rule.window + 1, middle - 1)
+      + range_list(middle, end + 1).count(day => present.has(day) or is_there(limit, stays, day))
+
+  first = end - limit.rule.window + 1
+  range_list_join(first, middle, end + 1)
+  days.tally_is_count(present, first, middle - 1)
+  prove range_list(first, middle).count(day => present.has(day) or is_there(limit, stays, day))
+    == range_list(first, middle).count(day => present.has(day))
+}
+
+// A window that rolls on over empty days gains none.
+proof fn empty_days_add_nothing(present: Days, limit: Limit, stays: [Stay], last: Day, end: Day) {
+  require last <= end,
+    every day in last + 1..=end { not present.has(day) and not is_there(limit, stays, day) }
+  claim days_with(present, limit, stays, end) <= days_with(present, limit, stays, last)
+
+  window = limit.rule.window
+  range_list_join(last - window + 1, last + 1, end + 1)
+  range_list_join(last - window + 1, end - window + 1, end + 1)
+  prove range_list(last + 1, end + 1).count(day => present.has(day) or is_there(limit, stays, day))
+    == 0
+}
+
+proof fn kept_windows_are_enough(
+  a: Days,
+  b: Days,
+  limit: Limit,
+  stays: [Stay],
+  ahead: Span,
+  day: Day,
+) {
+  spec beyond = ahead.first + limit.rule.window
+
+  require look_alike(a, b, limit.rule.window, ahead), not has_begun(limit, stays, ahead.first - 1)
+  require every each in ahead.last + 1..beyond {
+    not a.has(each) and not is_there(limit, stays, each)
+  }
+
+  claim if tips_by(a, limit, stays, day) { tips_by(b, limit, stays, day) }
+
+  prove every end: Day {
+    if end <= day
+        and has_begun(limit, stays, end)
+        and days_with(a, limit, stays, end) > limit.rule.allowed {
+      tips_by(b, limit, stays, day)
+    }
+  } by {
+    if ahead.last < end < beyond {
+      empty_days_add_nothing(a, limit, stays, ahead.last, end)
+      kept_window(a, b, limit, stays, ahead, ahead.last)
+      prove every stay in stays {
+        if stay.span is some(span) and counts(limit, stay.country) {
+          is_there(limit, stays, span.first)
+        }
+      }
+
+      prove has_begun(limit, stays, ahead.last)
+    } else {
+      kept_window(a, b, limit, stays, ahead, end)
+    }
+  }
+}
+
+proof fn kept_days_tip_alike(
+  before: Days,
+  after: Days,
+  entry: Check?,
+  limit: Limit,
+  steps: [Step],
+  at: Int,
+  stays: [Stay],
+  day: Day,
+) {
+  require 0 <= at < steps.size,
+    route.is_check_for(entry, limit, steps, at),
+    has_kept(before, after, entry)
+  require is_in_place(before, limit, steps, at), come_from(stays, steps, at + 1)
+  claim tips_by(before, limit, stays, day) == tips_by(after, limit, stays, day)
+
+  if entry is some(check) and check.ahead is some(ahead) {
+    prove every each in ahead.last + 1..ahead.first + limit.rule.window {
+      not is_in_reach(limit, steps, each)
+    }
+
+    kept_windows_are_enough(before, after, limit, stays, ahead, day)
+    kept_windows_are_enough(after, before, limit, stays, ahead, day)
+  }
+}
+
+proof fn condense_keeps_ways(
+  before: History,
+  after: History,
+  way: Route,
+  step: Int,
+  at: Int,
+  stays: [Stay],
+  day: Day,
+) {
+  require 0 <= step < at <= way.steps.size, come_from(stays, way.steps, step + 1)
+  require before.is_ready_for(way, step), has_condensed(before, after, way.checks[step])
+  decreases way.steps.size - at
+  claim before.ways(way, at, stays, day) == after.ways(way, at, stays, day)
+
+  if at == way.steps.size {
+    prove every which in 0..way.limits.size {
+      tips_by(before.present[which], way.limits[which], stays, day)
+        == tips_by(after.present[which], way.limits[which], stays, day)
+    } by {
+      kept_days_tip_alike(
+        before.present[which],
+        after.present[which],
+        way.checks[step][which],
+        way.limits[which],
+        way.steps,
+        step,
+        stays,
+        day,
+      )
+    }
+
+    return
+  }
+
+  trip = way.steps[at].trip
+  prove every branch in trip.branches {
+    before.ways(way, at + 1, stays + [stay_of(trip, branch)], day)
+      == after.ways(way, at + 1, stays + [stay_of(trip, branch)], day)
+  } by {
+    condense_keeps_ways(before, after, way, step, at + 1, stays + [stay_of(trip, branch)], day)
+  }
+}
+
+// Settling
+
+proof fn settled_ways(past: History, found: Day, way: Route, at: Int, stays: [Stay], day: Day) {
+  require 0 <= at <= way.steps.size, past.first_breach == found
+  require every later in at..way.steps.size { found <= way.steps[later].reach.first }
+  require every stay in stays {
+    if stay.span is some(span) { found <= span.first }
+  }
+
+  decreases way.steps.size - at
+  claim past.ways(way, at, stays, day)
+    == if found <= day { all_ways(trips_of(way.steps[at..])) } else { 0 }
+
+  if at == way.steps.size { return }
+  trip = way.steps[at].trip
+  later = if found <= day { all_ways(trips_of(way.steps[at + 1..])) } else { 0 }
+  prove trips_of(way.steps[at..])[1..] == trips_of(way.steps[at + 1..])
+  prove every branch in trip.branches {
+    past.ways(way, at + 1, stays + [stay_of(trip, branch)], day) == later
+  } by {
+    settled_ways(past, found, way, at + 1, stays + [stay_of(trip, branch)], day)
+  }
+
+  futures.weighs_in_full(trip, later)
+}
