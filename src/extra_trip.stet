@@ -1,8 +1,11 @@
 // Finds how long one more trip can be.
+part proofs/extra_trip
+
 import ./chance { Chance }
-import ./days { Day, Span }
+import ./days { Day, Span, last_in_calendar }
 import ./forecast { follow }
-import ./plan { ExtraTrip, Plan, Trip }
+import ./futures { Stay, all_ways, breaking_ways, counts }
+import ./plan { ExtraTrip, Limit, Plan, Trip }
 
 // The risks are overall ones, for the whole plan with the extra trip in it.
 pub type Room =
@@ -10,46 +13,114 @@ pub type Room =
   | until(last: Day, risk: Chance, risk_a_day_later: Chance)
   | any_length
 
+spec fn stay_until(extra: ExtraTrip, last: Day) -> Stay {
+  Stay {
+    country: extra.country,
+    span: if extra.first <= last { Span { first: extra.first, last } } else { none },
+  }
+}
+
+// The weight of the combinations that break a limit, if the extra trip lasts through this day.
+spec fn ways_until(entered: Plan, extra: ExtraTrip, last: Day) -> Int {
+  breaking_ways(entered.limits, entered.trips, [stay_until(extra, last)], last_in_calendar)
+}
+
+spec fn is_risk_until(risk: Chance, entered: Plan, extra: ExtraTrip, last: Day) -> Bool {
+  risk.is_exactly(ways_until(entered, extra, last), all_ways(entered.trips))
+}
+
+spec fn is_tolerated(entered: Plan, extra: ExtraTrip, last: Day) -> Bool {
+  entered.tolerance.allows(ways_until(entered, extra, last), all_ways(entered.trips))
+}
+
 // The extra trip is certain, and the other trips go on as they would without it.
 fn risk_until(entered: Plan, extra: ExtraTrip, last: Day) -> Chance {
+  require extra.first <= last
+  claim is_risk_until(result, entered, extra, last)
+  claim entered.tolerance.allows(result.ways.value(), result.out_of.value())
+    == is_tolerated(entered, extra, last)
+
   trip = Trip.certain(extra.country, Span { first: extra.first, last })
-  follow(entered.limits, entered.trips + [trip]).risk()
+  trips = [trip] + entered.trips
+  found = follow(entered.limits, trips)
+  risk = found.risk()
+  proof {
+    futures.ways_by_branch(entered.limits, trips[0], entered.trips, [], last_in_calendar)
+    prove trips[1..] == entered.trips and all_ways(trips) == all_ways(entered.trips)
+    prove breaking_ways(entered.limits, trips, [], last_in_calendar)
+      == ways_until(entered, extra, last)
+    chance.same_fraction(
+      risk,
+      found.weight_by(last_in_calendar),
+      found.out_of.value(),
+      ways_until(entered, extra, last),
+      all_ways(entered.trips),
+    )
+    chance.compares_as_fraction(
+      risk,
+      ways_until(entered, extra, last),
+      all_ways(entered.trips),
+      entered.tolerance,
+    )
+  }
+
+  risk
 }
 
 // Staying past this day changes nothing: by then the trip has broken a limit by itself, or the
 // calendar has ended, or no limit counts it.
 fn last_day_to_try(entered: Plan, extra: ExtraTrip) -> Day {
+  claim result >= extra.first
+  claim ways_until(entered, extra, last_in_calendar) <= ways_until(entered, extra, result)
+
   covering = entered.limits.filter(limit => limit.covers(extra.country))
-  strictest = covering.map(limit => limit.rule.allowed).min() else return extra.first
-  min(extra.first + strictest, days.last_in_calendar)
+  strictest = covering.min_by(limit => limit.rule.allowed) else {
+    proof uncounted_adds_nothing(entered, extra)
+    return extra.first
+  }
+
+  proof if extra.first + strictest.rule.allowed <= last_in_calendar {
+    breaks_by_itself(entered, extra, strictest)
+  }
+
+  min(extra.first + strictest.rule.allowed, last_in_calendar)
 }
 
 // A longer trip has all the days of a shorter one, so it's never safer, and a binary search works.
 pub fn longest(entered: Plan, extra: ExtraTrip) -> Room {
-  // The trip that's offered is within the tolerance, and one more day isn't.
-  claim if result is :until(last, risk, risk_a_day_later) {
-    last >= extra.first
-      and risk == risk_until(entered, extra, last)
-      and risk.is_within(entered.tolerance)
-      and risk_a_day_later == risk_until(entered, extra, last + 1)
-      and not risk_a_day_later.is_within(entered.tolerance)
+  // Every length that's offered is within the tolerance, and no other is.
+  claim every day in extra.first..=last_in_calendar {
+    is_tolerated(entered, extra, day) == match result {
+      :no_days(_) => false
+      :until(last, _, _) => day <= last
+      :any_length => true
+    }
   }
 
-  claim (result is :no_days(_))
-    == not risk_until(entered, extra, extra.first).is_within(entered.tolerance)
+  claim match result {
+    :no_days(risk) => is_risk_until(risk, entered, extra, extra.first)
+    :until(last, risk, risk_a_day_later) => extra.first <= last < last_in_calendar
+      and is_risk_until(risk, entered, extra, last)
+      and is_risk_until(risk_a_day_later, entered, extra, last + 1)
+    :any_length => true
+  }
 
   var safe = extra.first, safe_risk = risk_until(entered, extra, safe)
+  proof shorter_is_tolerated(entered, extra, safe)
   if not safe_risk.is_within(entered.tolerance) { return :no_days(safe_risk) }
 
   var risky = last_day_to_try(entered, extra), high_risk = risk_until(entered, extra, risky)
-  if high_risk.is_within(entered.tolerance) { return :any_length }
+  if high_risk.is_within(entered.tolerance) {
+    proof shorter_is_tolerated(entered, extra, last_in_calendar)
+    return :any_length
+  }
 
   while risky - safe > 1 {
     // The answer stays between a last day that's tolerated and one that isn't.
-    invariant safe_risk == risk_until(entered, extra, safe)
-      and safe_risk.is_within(entered.tolerance)
-    invariant high_risk == risk_until(entered, extra, risky)
-      and not high_risk.is_within(entered.tolerance)
+    invariant extra.first <= safe < risky
+    invariant is_risk_until(safe_risk, entered, extra, safe) and is_tolerated(entered, extra, safe)
+    invariant is_risk_until(high_risk, entered, extra, risky)
+      and not is_tolerated(entered, extra, risky)
 
     middle = safe + (risky - safe) / 2
     risk = risk_until(entered, extra, middle)
@@ -62,5 +133,7 @@ pub fn longest(entered: Plan, extra: ExtraTrip) -> Room {
     }
   }
 
+  proof shorter_is_tolerated(entered, extra, safe)
+  proof shorter_is_tolerated(entered, extra, risky)
   :until(last: safe, risk: safe_risk, risk_a_day_later: high_risk)
 }

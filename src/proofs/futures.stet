@@ -179,7 +179,7 @@ proof fn take_first(limits: [Limit], trips: [Trip], at: Int, stays: [Stay], day:
   swap_two(limits, trips[0], trips[at], others, stays, day)
 }
 
-proof fn ways_by_branch(limits: [Limit], trip: Trip, rest: [Trip], stays: [Stay], day: Int) {
+pub proof fn ways_by_branch(limits: [Limit], trip: Trip, rest: [Trip], stays: [Stay], day: Int) {
   claim breaking_ways(limits, [trip] + rest, stays, day) == trip.branches.sum(branch => {
     branch.weight.value() * breaking_ways(limits, rest, stays + [stay_of(trip, branch)], day)
   })

@@ -1,0 +1,76 @@
+// How the risk grows with the extra trip's length.
+part of extra_trip
+
+proof fn shorter_is_tolerated(entered: Plan, extra: ExtraTrip, last: Day) {
+  claim every day: Day {
+    if day <= last and is_tolerated(entered, extra, last) { is_tolerated(entered, extra, day) }
+  }
+
+  claim every day: Day {
+    if last <= day and is_tolerated(entered, extra, day) { is_tolerated(entered, extra, last) }
+  }
+
+  prove every day: Day {
+    if day <= last {
+      ways_until(entered, extra, day) <= ways_until(entered, extra, last)
+    }
+  } by {
+    longer_is_riskier(entered, extra, day, last)
+  }
+
+  prove every day: Day {
+    if last <= day {
+      ways_until(entered, extra, last) <= ways_until(entered, extra, day)
+    }
+  } by {
+    longer_is_riskier(entered, extra, last, day)
+  }
+}
+
+proof fn longer_is_riskier(entered: Plan, extra: ExtraTrip, sooner: Day, later: Day) {
+  require sooner <= later
+  claim ways_until(entered, extra, sooner) <= ways_until(entered, extra, later)
+
+  futures.more_days_more_ways(
+    entered.limits,
+    entered.trips,
+    [stay_until(extra, sooner)],
+    [stay_until(extra, later)],
+    last_in_calendar,
+  )
+}
+
+proof fn uncounted_adds_nothing(entered: Plan, extra: ExtraTrip) {
+  require every limit in entered.limits { not counts(limit, extra.country) }
+  claim ways_until(entered, extra, last_in_calendar) <= ways_until(entered, extra, extra.first)
+
+  futures.more_days_more_ways(
+    entered.limits,
+    entered.trips,
+    [stay_until(extra, last_in_calendar)],
+    [stay_until(extra, extra.first)],
+    last_in_calendar,
+  )
+}
+
+// One day more than a limit allows breaks it in every combination.
+proof fn breaks_by_itself(entered: Plan, extra: ExtraTrip, limit: Limit) {
+  spec last = extra.first + limit.rule.allowed
+
+  require entered.limits.has(limit), counts(limit, extra.country), last <= last_in_calendar
+
+  claim ways_until(entered, extra, last_in_calendar) <= ways_until(entered, extra, last)
+
+  stays = [stay_until(extra, last)]
+  range_list_join(last - limit.rule.window + 1, extra.first, last + 1)
+  prove range_list(extra.first, last + 1).count(day => futures.is_there(limit, stays, day))
+    == limit.rule.allowed + 1
+  prove futures.days_used(limit, stays, last) > limit.rule.allowed
+  futures.ways_in_range(entered.limits, entered.trips, stays, last_in_calendar)
+  futures.ways_in_range(
+    entered.limits,
+    entered.trips,
+    [stay_until(extra, last_in_calendar)],
+    last_in_calendar,
+  )
+}
