@@ -49,19 +49,7 @@ fn risk_until(entered: Plan, extra: ExtraTrip, last: Day) -> Chance {
     prove trips[1..] == entered.trips and all_ways(trips) == all_ways(entered.trips)
     prove breaking_ways(entered.limits, trips, [], last_in_calendar)
       == ways_until(entered, extra, last)
-    chance.same_fraction(
-      risk,
-      found.weight_by(last_in_calendar),
-      found.out_of.value(),
-      ways_until(entered, extra, last),
-      all_ways(entered.trips),
-    )
-    chance.compares_as_fraction(
-      risk,
-      ways_until(entered, extra, last),
-      all_ways(entered.trips),
-      entered.tolerance,
-    )
+    forecast.risk_is_exact(found, risk, entered.limits, trips, entered.tolerance)
   }
 
   risk

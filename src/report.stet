@@ -3,19 +3,42 @@ import printf
 import time
 import unicode
 import ./chance { Chance }
-import ./days { Day }
+import ./days { Day, last_in_calendar }
 import ./extra_trip
 import ./forecast { Forecast, follow }
+import ./futures { all_ways, always_complies, breaking_ways }
 import ./plan { Country, ExtraTrip, Limit, Plan }
 
 type Verdict = certain_to_comply | within_tolerance | above_tolerance
 
-fn verdict(overall: Forecast, tolerance: Chance) -> Verdict {
+fn verdict(entered: Plan, overall: Forecast) -> Verdict {
+  spec ways = breaking_ways(entered.limits, entered.trips, [], last_in_calendar)
+  proved require overall.is_right_for(entered.limits, entered.trips)
+  claim (result == :certain_to_comply) == always_complies(entered.limits, entered.trips)
+  claim (result == :above_tolerance) == not entered.tolerance.allows(ways, all_ways(entered.trips))
+
+  proof forecast.certain_is_complying(overall, entered.limits, entered.trips)
   if overall.is_certain_to_comply() { return :certain_to_comply }
-  if overall.risk().is_within(tolerance) { :within_tolerance } else { :above_tolerance }
+  risk = overall.risk()
+  proof forecast.risk_is_exact(overall, risk, entered.limits, entered.trips, entered.tolerance)
+  if risk.is_within(entered.tolerance) { :within_tolerance } else { :above_tolerance }
+}
+
+// Whether the report begins with the words that are true of this plan.
+spec fn has_right_verdict(text: [u8], entered: Plan) -> Bool {
+  ways = breaking_ways(entered.limits, entered.trips, [], last_in_calendar)
+  if always_complies(entered.limits, entered.trips) {
+    "Certain to comply".is_prefix_of(text)
+  } else if entered.tolerance.allows(ways, all_ways(entered.trips)) {
+    "At risk, but within".is_prefix_of(text)
+  } else {
+    "At risk, and above".is_prefix_of(text)
+  }
 }
 
 pub fn write(entered: Plan) -> Text {
+  claim has_right_verdict(result, entered)
+
   overall = follow(entered.limits, entered.trips)
   var sections: List<Text> = [summary(entered, overall)]
   if entered.limits is [only] {
@@ -35,8 +58,11 @@ pub fn write(entered: Plan) -> Text {
 }
 
 fn summary(entered: Plan, overall: Forecast) -> Text {
+  proved require overall.is_right_for(entered.limits, entered.trips)
+  claim has_right_verdict(result, entered)
+
   tolerance = entered.tolerance.in_full()
-  var text = match verdict(overall, entered.tolerance) {
+  var text = match verdict(entered, overall) {
     :certain_to_comply =>
       "Certain to comply with the entered limits: no listed combination breaks any.\n"
     :within_tolerance => "At risk, but within the tolerance of {tolerance}.\n"

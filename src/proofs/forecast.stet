@@ -129,3 +129,30 @@ pub proof fn certain_is_complying(found: Forecast, limits: [Limit], trips: [Trip
 
   futures.no_ways_is_complying(limits, trips)
 }
+
+// A forecast's risk is the plan's, and compares with a tolerance as the plan's does.
+pub proof fn risk_is_exact(
+  found: Forecast,
+  risk: Chance,
+  limits: [Limit],
+  trips: [Trip],
+  tolerance: Chance,
+) {
+  spec ways = breaking_ways(limits, trips, [], last_in_calendar)
+
+  require found.is_right_for(limits, trips)
+  require risk.is_exactly(found.weight_by(last_in_calendar), found.out_of.value())
+
+  claim risk.is_exactly(ways, all_ways(trips))
+  claim tolerance.allows(risk.ways.value(), risk.out_of.value())
+    == tolerance.allows(ways, all_ways(trips))
+
+  chance.same_fraction(
+    risk,
+    found.weight_by(last_in_calendar),
+    found.out_of.value(),
+    ways,
+    all_ways(trips),
+  )
+  chance.compares_as_fraction(risk, ways, all_ways(trips), tolerance)
+}
