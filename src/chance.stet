@@ -10,44 +10,9 @@ pub spec fn Chance.is_exactly(self, ways: Int, out_of: Int) -> Bool {
   out_of > 0 and @ways.value() * out_of == ways * @out_of.value()
 }
 
-pub proof fn same_fraction(
-  chance: Chance,
-  ways: Int,
-  out_of: Int,
-  other_ways: Int,
-  other_out_of: Int,
-) {
-  require chance.is_exactly(ways, out_of),
-    other_out_of > 0,
-    ways * other_out_of == other_ways * out_of
-  claim chance.is_exactly(other_ways, other_out_of)
-
-  scaling_keeps_order(
-    chance.ways.value() * other_out_of,
-    other_ways * chance.out_of.value(),
-    out_of,
-  )
-}
-
 // Whether this fraction is within the chance.
 pub spec fn Chance.allows(self, ways: Int, out_of: Int) -> Bool {
   ways * @out_of.value() <= @ways.value() * out_of
-}
-
-pub proof fn compares_as_fraction(chance: Chance, ways: Int, out_of: Int, bound: Chance) {
-  require chance.is_exactly(ways, out_of)
-  claim bound.allows(chance.ways.value(), chance.out_of.value()) == bound.allows(ways, out_of)
-
-  scaling_keeps_order(
-    chance.ways.value() * bound.out_of.value(),
-    bound.ways.value() * chance.out_of.value(),
-    out_of,
-  )
-  scaling_keeps_order(
-    ways * bound.out_of.value(),
-    bound.ways.value() * out_of,
-    chance.out_of.value(),
-  )
 }
 
 pub fn Chance.of(ways: Nat, out_of: Nat) -> Chance {

@@ -58,11 +58,6 @@ pub fn Forecast.first_breaches(self) -> List<Breach> {
     (any breach in result { breach.day == day }) == (@weight_by(day) > @weight_by(day - 1))
   }
 
-  prove every day: Day {
-    @weight_by(day) - @weight_by(day - 1)
-      == @by_day.sum(entry => if entry.key == day { entry.value.value() } else { 0 })
-  }
-
   prove every at, entry in @by_day {
     @weight_by(entry.key) - @weight_by(entry.key - 1) == entry.value.value()
   } by {
@@ -133,8 +128,6 @@ fn weight_of_all(way: Route) -> Nat {
 
   var product = Nat.from_u64(1)
   for at, step in reverse way.steps {
-    invariant product.value() == all_ways(trips_of(way.steps[at..]))
-
     prove trips_of(way.steps[at..])[1..] == trips_of(way.steps[at + 1..])
     product = step.trip.out_of.mul(product)
   }
@@ -157,7 +150,6 @@ fn take_step(histories: Map<History, Nat>, way: Route, at: Size) -> Weights {
 
   var next = Weights { open: Map(), settled: Map() }
   for index in 0..histories.size {
-    invariant next.is_ready_for(way, at + 1)
     invariant every day: Day {
       next.ways(way, at + 1, day) == open_ways(histories.entry_list()[..index], way, at, day)
     }
@@ -186,17 +178,7 @@ fn Weights.add_branches(edit self, past: History, weight: Nat, way: Route, at: S
           + weight.value() * branch_ways(past, way, at, trip.branches[..done], day)
     }
 
-    prove every day: Day {
-      branch_ways(past, way, at, trip.branches[..done + 1], day)
-        == branch_ways(past, way, at, trip.branches[..done], day)
-          + branch.weight.value() * past.ways(way, at + 1, [futures.stay_of(trip, branch)], day)
-    }
-
     @add(past.after(way, at, branch), weight.mul(branch.weight), way, at + 1)
-  }
-
-  prove every day: Day {
-    past.ways(way, at, [], day) == branch_ways(past, way, at, trip.branches, day)
   }
 }
 
@@ -264,7 +246,6 @@ fn add_scaled(edit weights: Map<Day, Nat>, added: Map<Day, Nat>, scale: Nat) {
   }
 
   for index in 0..added.size {
-    invariant have_weight(weights)
     invariant every day: Day {
       weight_until(weights.entry_list(), day)
         == weight_until((old weights).entry_list(), day)

@@ -54,7 +54,6 @@ pub fn History.after(self, way: Route, at: Size, branch: Branch) -> History {
   spec whole = next
   proof travel_adds_the_stay(self, whole, way, at, branch)
   next.condense(way.checks[at])
-  proof condensed_is_ready(whole, next, way, at)
   prove every day: Day {
     next.ways(way, at + 1, [], day) == @ways(way, at + 1, [stay], day)
   } by {
@@ -70,12 +69,7 @@ fn History.travel(edit self, span: Span, checks: [Check?]) {
   claim has_traveled(old self, self, span, checks)
 
   for which, entry in checks {
-    invariant @present.size == checks.size
-    invariant every left in which..checks.size { @present[left] == (old @present)[left] }
-    invariant every done in 0..which {
-      has_added((old @present)[done], @present[done], span, checks[done])
-    }
-
+    // The first breach is the earliest of the one before and those that were found so far.
     invariant every day: Day {
       @is_broken_by(day)
         == ((old self).is_broken_by(day)
@@ -99,12 +93,6 @@ fn History.condense(edit self, checks: [Check?]) {
   claim has_condensed(old self, self, checks)
 
   for which, entry in checks {
-    invariant @present.size == checks.size
-    invariant every left in which..checks.size { @present[left] == (old @present)[left] }
-    invariant every done in 0..which {
-      has_kept((old @present)[done], @present[done], checks[done])
-    }
-
     check = entry else continue
     match check.ahead {
       some(ahead) => @present[which].condense(check.rule.window, ahead)

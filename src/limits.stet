@@ -52,8 +52,6 @@ pub fn Rule.first_breach_from(self, present: Days, from: Day) -> Day? {
     if until < end and @is_broken(present, end) { @is_broken(present, until) }
   } by {
     days.tally_is_count(present, until + 1, end)
-    days.tally_splits(present, until - @window + 1, until, end)
-    days.tally_splits(present, until - @window + 1, end - @window, end)
   }
 
   @first_breach(present, from, until)

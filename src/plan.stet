@@ -52,9 +52,6 @@ pub fn Trip.of(country: Country, outcomes: [Outcome]) -> Trip? {
   var branches = List<Branch>(), total = Nat.zero()
   for at, outcome in outcomes {
     invariant total.value() == branches.sum(branch => branch.weight.value())
-    invariant every done, branch in branches {
-      branch.span == outcomes[done].span and branch.weight == weights[done]
-    }
 
     branches.push(Branch { span: outcome.span, weight: weights[at] })
     total = total.add(weights[at])

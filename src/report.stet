@@ -20,7 +20,6 @@ fn verdict(entered: Plan, overall: Forecast) -> Verdict {
   proof forecast.certain_is_complying(overall, entered.limits, entered.trips)
   if overall.is_certain_to_comply() { return :certain_to_comply }
   risk = overall.risk()
-  proof forecast.risk_is_exact(overall, risk, entered.limits, entered.trips, entered.tolerance)
   if risk.is_within(entered.tolerance) { :within_tolerance } else { :above_tolerance }
 }
 

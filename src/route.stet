@@ -78,9 +78,7 @@ fn steps_of(limits: [Limit], trips: [Trip]) -> List<Step> {
     if limits.any(limit => limit.covers(trip.country)) { steps.push(Step { trip, reach }) }
   }
 
-  spec unsorted = steps
   steps.sort_by(step => step.reach.first)
-  proof permutation_map(steps, unsorted, step => step.trip)
   steps
 }
 
@@ -97,9 +95,7 @@ fn checks_of(limit: Limit, steps: [Step]) -> List<Check?> {
 
   var checks = List<Check?>.filled(steps.size, none), next_start: Day? = none
   for at, step in reverse steps {
-    invariant checks.size == steps.size
     invariant every done in at..steps.size { is_check_for(checks[done], limit, steps, done) }
-    invariant every left in 0..at { checks[left] is none }
     invariant every done in at..steps.size {
       if counts(limit, steps[done].trip.country) {
         next_start is some(start) and start <= steps[done].reach.first

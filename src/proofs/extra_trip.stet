@@ -65,7 +65,6 @@ proof fn breaks_by_itself(entered: Plan, extra: ExtraTrip, limit: Limit) {
   range_list_join(last - limit.rule.window + 1, extra.first, last + 1)
   prove range_list(extra.first, last + 1).count(day => futures.is_there(limit, stays, day))
     == limit.rule.allowed + 1
-  prove futures.days_used(limit, stays, last) > limit.rule.allowed
   futures.ways_in_range(entered.limits, entered.trips, stays, last_in_calendar)
   futures.ways_in_range(
     entered.limits,

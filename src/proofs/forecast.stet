@@ -68,24 +68,11 @@ proof fn merge_adds(
 
   claim open_ways(after, way, next, day)
     == open_ways(before, way, next, day) + weight * past.ways(way, next, [], day)
-
-  if at >= 0 {
-    sum_with(
-      before,
-      at,
-      after[at],
-      entry => entry.value.value() * entry.key.ways(way, next, [], day),
-    )
-  } else {
-    prove after == before + [after[before.size]]
-  }
 }
 
 proof fn none_left(histories: Map<History, Nat>, way: Route, day: Day) {
   require are_open(histories, way, way.steps.size)
   claim open_ways(histories.entry_list(), way, way.steps.size, day) == 0
-
-  prove every entry in histories.entry_list() { entry.key.ways(way, way.steps.size, [], day) == 0 }
 }
 
 proof fn only_entry(by_day: [MapEntry<Day, Nat>], at: Int) {
@@ -93,14 +80,6 @@ proof fn only_entry(by_day: [MapEntry<Day, Nat>], at: Int) {
     every other, entry in by_day { other == at or entry.key != by_day[at].key }
   claim weight_until(by_day, by_day[at].key) - weight_until(by_day, by_day[at].key - 1)
     == by_day[at].value.value()
-
-  day = by_day[at].key
-  sum_differs_at(
-    by_day,
-    at,
-    entry => if entry.key <= day { entry.value.value() } else { 0 },
-    entry => if entry.key <= day - 1 { entry.value.value() } else { 0 },
-  )
 }
 
 proof fn route_is_the_plan(found: Forecast, way: Route, trips: [Trip]) {
@@ -146,13 +125,4 @@ pub proof fn risk_is_exact(
   claim risk.is_exactly(ways, all_ways(trips))
   claim tolerance.allows(risk.ways.value(), risk.out_of.value())
     == tolerance.allows(ways, all_ways(trips))
-
-  chance.same_fraction(
-    risk,
-    found.weight_by(last_in_calendar),
-    found.out_of.value(),
-    ways,
-    all_ways(trips),
-  )
-  chance.compares_as_fraction(risk, ways, all_ways(trips), tolerance)
 }

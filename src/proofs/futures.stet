@@ -8,22 +8,6 @@ pub spec fn is_covered_by(limits: [Limit], fewer: [Stay], more: [Stay]) -> Bool 
   }
 }
 
-pub proof fn one_more_stay(limit: Limit, stays: [Stay], stay: Stay) {
-  claim every day: Int {
-    is_there(limit, stays + [stay], day)
-      == (is_there(limit, stays, day) or (counts(limit, stay.country) and stay.has(day)))
-  }
-}
-
-proof fn more_days_break_more(limits: [Limit], fewer: [Stay], more: [Stay], day: Int) {
-  require is_covered_by(limits, fewer, more), breaks_by(limits, fewer, day)
-  claim breaks_by(limits, more, day)
-
-  prove every limit in limits, end: Day {
-    days_used(limit, fewer, end) <= days_used(limit, more, end)
-  }
-}
-
 // More travel is never safer.
 pub proof fn more_days_more_ways(
   limits: [Limit],
@@ -36,10 +20,7 @@ pub proof fn more_days_more_ways(
   decreases trips.size
   claim breaking_ways(limits, trips, fewer, day) <= breaking_ways(limits, trips, more, day)
 
-  if trips.size == 0 {
-    if breaks_by(limits, fewer, day) { more_days_break_more(limits, fewer, more, day) }
-    return
-  }
+  if trips.size == 0 { return }
 
   prove every branch in trips[0].branches {
     breaking_ways(limits, trips[1..], fewer + [stay_of(trips[0], branch)], day)
@@ -60,7 +41,6 @@ pub proof fn same_days_same_ways(limits: [Limit], trips: [Trip], a: [Stay], b: [
   claim breaking_ways(limits, trips, a, day) == breaking_ways(limits, trips, b, day)
 
   more_days_more_ways(limits, trips, a, b, day)
-  more_days_more_ways(limits, trips, b, a, day)
 }
 
 // Once a limit is broken, it's broken in every combination.
@@ -81,9 +61,6 @@ pub proof fn ways_in_range(limits: [Limit], trips: [Trip], stays: [Stay], day: I
       }
   } by {
     ways_in_range(limits, rest, stays + [stay_of(trip, branch)], day)
-    if breaks_by(limits, stays, day) {
-      more_days_break_more(limits, stays, stays + [stay_of(trip, branch)], day)
-    }
   }
 
   weighs_in_full(trip, all_ways(rest))
@@ -91,13 +68,6 @@ pub proof fn ways_in_range(limits: [Limit], trips: [Trip], stays: [Stay], day: I
 
 pub proof fn weighs_in_full(trip: Trip, ways: Int) {
   claim trip.branches.sum(branch => branch.weight.value() * ways) == trip.out_of.value() * ways
-
-  sum_scaled(
-    trip.branches,
-    ways,
-    branch => branch.weight.value(),
-    branch => branch.weight.value() * ways,
-  )
 }
 
 // A combination that breaks a limit has some weight.
@@ -107,7 +77,6 @@ proof fn breach_has_weight(limits: [Limit], trips: [Trip], stays: [Stay], later:
   claim breaking_ways(limits, trips, stays, day) > 0
 
   if trips.size == 0 { return }
-  prove stays + [later[0]] + later[1..] == stays + later
   breach_has_weight(limits, trips[1..], stays + [later[0]], later[1..], day)
   prove every branch in trips[0].branches {
     breaking_ways(limits, trips[1..], stays + [stay_of(trips[0], branch)], day) >= 0
@@ -183,16 +152,12 @@ pub proof fn ways_by_branch(limits: [Limit], trip: Trip, rest: [Trip], stays: [S
   claim breaking_ways(limits, [trip] + rest, stays, day) == trip.branches.sum(branch => {
     branch.weight.value() * breaking_ways(limits, rest, stays + [stay_of(trip, branch)], day)
   })
-
-  prove ([trip] + rest)[1..] == rest
 }
 
 proof fn swap_two(limits: [Limit], a: Trip, b: Trip, rest: [Trip], stays: [Stay], day: Int) {
   claim breaking_ways(limits, [a] + ([b] + rest), stays, day)
     == breaking_ways(limits, [b] + ([a] + rest), stays, day)
 
-  ways_by_branch(limits, a, [b] + rest, stays, day)
-  ways_by_branch(limits, b, [a] + rest, stays, day)
   prove every x in a.branches {
     x.weight.value() * breaking_ways(limits, [b] + rest, stays + [stay_of(a, x)], day)
       == b.branches.sum(y => pair_ways(limits, a, x, b, y, rest, stays, day))
@@ -257,7 +222,6 @@ proof fn ways_by_pair(
   claim x.weight.value() * breaking_ways(limits, [b] + rest, stays + [stay_of(a, x)], day)
     == b.branches.sum(y => pair_ways(limits, a, x, b, y, rest, stays, day))
 
-  ways_by_branch(limits, b, rest, stays + [stay_of(a, x)], day)
   sum_scaled(
     b.branches,
     x.weight.value(),
@@ -274,12 +238,9 @@ pub proof fn order_is_ignored(limits: [Limit], a: [Trip], b: [Trip], stays: [Sta
   claim all_ways(a) == all_ways(b)
   claim breaking_ways(limits, a, stays, day) == breaking_ways(limits, b, stays, day)
 
-  permutation_size(a, b)
   if a.size == 0 { return }
-  permutation_has_same_items(a, b)
   at = b.find_where(trip => identical(trip, a[0])) else 0
   prove identical(b[at], a[0])
-  prove is_permutation(a[1..], b.without(at))
   take_first(limits, b, at, stays, day)
   ways_by_branch(limits, a[0], b.without(at), stays, day)
   order_is_ignored(limits, a[1..], b.without(at), stays, day)
@@ -312,7 +273,6 @@ pub proof fn others_only_scale(limits: [Limit], trips: [Trip], stays: [Stay], da
   rest = trips[1..]
   kept_rest = rest.filter(trip => matters(limits, trip))
   left_rest = rest.filter(trip => not matters(limits, trip))
-  prove trips == [first] + rest
   others_only_scale(limits, rest, stays, day)
   if matters(limits, first) {
     prove kept == [first] + kept_rest and scale == all_ways(left_rest)

@@ -59,12 +59,6 @@ pub spec fn History.is_ready_for(self, way: Route, at: Int) -> Bool {
 
 // The start
 
-proof fn blank_tips(present: Days, limit: Limit, stays: [Stay], end: Day) {
-  require every day: Int { not present.has(day) }
-  claim days_with(present, limit, stays, end) == futures.days_used(limit, stays, end)
-  claim if days_with(present, limit, stays, end) > 0 { has_begun(limit, stays, end) }
-}
-
 proof fn blank_history_ways(start: History, way: Route, at: Int, stays: [Stay], day: Day) {
   require 0 <= at <= way.steps.size,
     start.first_breach is none,
@@ -74,26 +68,7 @@ proof fn blank_history_ways(start: History, way: Route, at: Int, stays: [Stay], 
   claim start.ways(way, at, stays, day)
     == breaking_ways(way.limits, trips_of(way.steps[at..]), stays, day)
 
-  if at == way.steps.size {
-    prove every which in 0..way.limits.size, end: Day {
-      days_with(start.present[which], way.limits[which], stays, end)
-          == futures.days_used(way.limits[which], stays, end)
-        and (futures.days_used(way.limits[which], stays, end) == 0
-          or has_begun(way.limits[which], stays, end))
-    } by {
-      blank_tips(start.present[which], way.limits[which], stays, end)
-    }
-
-    prove every which in 0..way.limits.size {
-      tips_by(start.present[which], way.limits[which], stays, day) == any end: Day {
-        end <= day
-          and futures.days_used(way.limits[which], stays, end) > way.limits[which].rule.allowed
-      }
-    }
-
-    prove start.breaks_by(way.limits, stays, day) == futures.breaks_by(way.limits, stays, day)
-    return
-  }
+  if at == way.steps.size { return }
 
   trip = way.steps[at].trip
   prove trips_of(way.steps[at..])[1..] == trips_of(way.steps[at + 1..])
@@ -171,16 +146,6 @@ proof fn found_is_tipped(
   }
 
   claim is_found(after, span, entry, day) == tips_by(before, limit, [stay], day)
-
-  prove every end: Day {
-    days_with(before, limit, [stay], end) == after.tally(end - limit.rule.window + 1, end)
-  } by {
-    days.tally_is_count(after, end - limit.rule.window + 1, end)
-  }
-
-  prove every end: Day {
-    has_begun(limit, [stay], end) == (entry is not none and span.first <= end)
-  }
 }
 
 proof fn travel_adds_the_stay(
@@ -202,9 +167,6 @@ proof fn travel_adds_the_stay(
   claim after.is_ready_for(way, at)
 
   stay = stay_of(way.steps[at].trip, branch)
-  prove every which in 0..way.limits.size {
-    has_stay(before.present[which], after.present[which], way.limits[which], stay)
-  }
 
   if branch.span is some(span) {
     prove every which in 0..way.limits.size, day: Day {
@@ -239,25 +201,6 @@ proof fn stay_moves_into_history(
   prove every each: Int {
     is_there(limit, [stay] + stays, each)
       == (is_there(limit, [stay], each) or is_there(limit, stays, each))
-  }
-
-  prove every end: Day {
-    has_begun(limit, [stay] + stays, end)
-      == (has_begun(limit, [stay], end) or has_begun(limit, stays, end))
-  }
-
-  prove every end: Day {
-    days_with(before, limit, [stay] + stays, end) == days_with(after, limit, stays, end)
-  }
-
-  prove every end: Day {
-    days_with(before, limit, [stay], end) <= days_with(after, limit, stays, end)
-  }
-
-  prove every end: Day {
-    if not has_begun(limit, stays, end) {
-      days_with(before, limit, [stay], end) == days_with(after, limit, stays, end)
-    }
   }
 }
 
@@ -298,7 +241,6 @@ proof fn travel_keeps_ways(
     before.ways(way, at + 1, [stay] + stays + [stay_of(trip, branch)], day)
       == after.ways(way, at + 1, stays + [stay_of(trip, branch)], day)
   } by {
-    prove [stay] + stays + [stay_of(trip, branch)] == [stay] + (stays + [stay_of(trip, branch)])
     travel_keeps_ways(before, after, stay, way, at + 1, stays + [stay_of(trip, branch)], day)
   }
 }
@@ -329,21 +271,6 @@ spec fn has_condensed(before: History, after: History, checks: [Check?]) -> Bool
     }
 }
 
-proof fn condensed_is_ready(before: History, after: History, way: Route, at: Int) {
-  require 0 <= at < way.steps.size,
-    before.is_ready_for(way, at),
-    has_condensed(before, after, way.checks[at])
-  claim after.is_ready_for(way, at + 1)
-
-  prove every which in 0..way.limits.size {
-    is_in_place(after.present[which], way.limits[which], way.steps, at + 1)
-  } by {
-    prove route.is_check_for(way.checks[at][which], way.limits[which], way.steps, at)
-    prove has_kept(before.present[which], after.present[which], way.checks[at][which])
-    prove is_in_place(before.present[which], way.limits[which], way.steps, at)
-  }
-}
-
 // Each stay is an outcome of a step from `next` on.
 spec fn come_from(stays: [Stay], steps: [Step], next: Int) -> Bool {
   every stay in stays {
@@ -369,8 +296,6 @@ proof fn kept_window(a: Days, b: Days, limit: Limit, stays: [Stay], ahead: Span,
   prove a.tally(ahead.first, end) == b.tally(ahead.first, end)
   days_split(a, limit, stays, ahead.first, end)
   days_split(b, limit, stays, ahead.first, end)
-  prove range_list(ahead.first, end + 1).count(day => a.has(day) or is_there(limit, stays, day))
-    == range_list(ahead.first, end + 1).count(day => b.has(day) or is_there(limit, stays, day))
 }
 
 proof fn days_split(present: Days, limit: Limit, stays: [Stay], middle: Day, end: Day) {
@@ -380,10 +305,7 @@ proof fn days_split(present: Days, limit: Limit, stays: [Stay], middle: Day, end
       + range_list(middle, end + 1).count(day => present.has(day) or is_there(limit, stays, day))
 
   first = end - limit.rule.window + 1
-  range_list_join(first, middle, end + 1)
   days.tally_is_count(present, first, middle - 1)
-  prove range_list(first, middle).count(day => present.has(day) or is_there(limit, stays, day))
-    == range_list(first, middle).count(day => present.has(day))
 }
 
 // A window that rolls on over empty days gains none.
@@ -392,9 +314,6 @@ proof fn empty_days_add_nothing(present: Days, limit: Limit, stays: [Stay], last
     every day in last + 1..=end { not present.has(day) and not is_there(limit, stays, day) }
   claim days_with(present, limit, stays, end) <= days_with(present, limit, stays, last)
 
-  window = limit.rule.window
-  range_list_join(last - window + 1, last + 1, end + 1)
-  range_list_join(last - window + 1, end - window + 1, end + 1)
   prove range_list(last + 1, end + 1).count(day => present.has(day) or is_there(limit, stays, day))
     == 0
 }
@@ -431,8 +350,6 @@ proof fn kept_windows_are_enough(
           is_there(limit, stays, span.first)
         }
       }
-
-      prove has_begun(limit, stays, ahead.last)
     } else {
       kept_window(a, b, limit, stays, ahead, end)
     }
@@ -456,10 +373,6 @@ proof fn kept_days_tip_alike(
   claim tips_by(before, limit, stays, day) == tips_by(after, limit, stays, day)
 
   if entry is some(check) and check.ahead is some(ahead) {
-    prove every each in ahead.last + 1..ahead.first + limit.rule.window {
-      not is_in_reach(limit, steps, each)
-    }
-
     kept_windows_are_enough(before, after, limit, stays, ahead, day)
     kept_windows_are_enough(after, before, limit, stays, ahead, day)
   }
