@@ -74,61 +74,61 @@ pub fn follow(limits: [Limit], trips: [Trip]) -> Forecast {
   // This one doesn't depend on how the odds are counted.
   claim result.is_certain_to_comply() == always_complies(limits, trips)
 
-  way = Route(limits, trips)
-  found = sweep(way)
-  proof route_is_the_plan(found, way, trips)
+  route = Route(limits, trips)
+  found = sweep(route)
+  proof route_is_the_plan(found, route, trips)
   proof certain_is_complying(found, limits, trips)
   found
 }
 
-fn sweep(way: Route) -> Forecast {
-  claim result.out_of.value() == all_ways(trips_of(way.steps))
+fn sweep(route: Route) -> Forecast {
+  claim result.out_of.value() == all_ways(trips_of(route.steps))
   claim every day: Day {
-    result.weight_by(day) == breaking_ways(way.limits, trips_of(way.steps), [], day)
+    result.weight_by(day) == breaking_ways(route.limits, trips_of(route.steps), [], day)
   }
 
-  out_of = weight_of_all(way)
+  out_of = weight_of_all(route)
 
   // A breach that's settled is there in all the ways that the later steps can go.
   var later_ways = out_of, by_day = Map<Day, Nat>()
-  var histories = Map.of_pairs([(History(way), Nat.from_u64(1))])
-  for at, step in way.steps {
-    invariant later_ways.value() == all_ways(trips_of(way.steps[at..]))
-    invariant are_open(histories, way, at) and have_weight(by_day)
+  var histories = Map.of_pairs([(History(route), Nat.from_u64(1))])
+  for at, step in route.steps {
+    invariant later_ways.value() == all_ways(trips_of(route.steps[at..]))
+    invariant are_open(histories, route, at) and have_weight(by_day)
     invariant every day: Day {
-      weight_until(by_day.entry_list(), day) + open_ways(histories.entry_list(), way, at, day)
-        == breaking_ways(way.limits, trips_of(way.steps), [], day)
+      weight_until(by_day.entry_list(), day) + open_ways(histories.entry_list(), route, at, day)
+        == breaking_ways(route.limits, trips_of(route.steps), [], day)
     }
 
-    prove trips_of(way.steps[at..])[1..] == trips_of(way.steps[at + 1..])
-    prove later_ways.value() == step.trip.out_of.value() * all_ways(trips_of(way.steps[at + 1..]))
+    prove trips_of(route.steps[at..])[1..] == trips_of(route.steps[at + 1..])
+    prove later_ways.value() == step.trip.out_of.value() * all_ways(trips_of(route.steps[at + 1..]))
     later_ways = chance.quotient(later_ways, step.trip.out_of)
     proof scaling_keeps_order(
       later_ways.value(),
-      all_ways(trips_of(way.steps[at + 1..])),
+      all_ways(trips_of(route.steps[at + 1..])),
       step.trip.out_of.value(),
     )
-    prove later_ways.value() == all_ways(trips_of(way.steps[at + 1..]))
-    next = take_step(histories, way, at)
+    prove later_ways.value() == all_ways(trips_of(route.steps[at + 1..]))
+    next = take_step(histories, route, at)
     add_scaled(edit by_day, next.settled, later_ways)
     histories = next.open
   }
 
   prove every day: Day {
-    open_ways(histories.entry_list(), way, way.steps.size, day) == 0
+    open_ways(histories.entry_list(), route, route.steps.size, day) == 0
   } by {
-    none_left(histories, way, day)
+    none_left(histories, route, day)
   }
 
   Forecast { by_day: by_day.entry_list().sorted_by(entry => entry.key), out_of }
 }
 
-fn weight_of_all(way: Route) -> Nat {
-  claim result.value() == all_ways(trips_of(way.steps))
+fn weight_of_all(route: Route) -> Nat {
+  claim result.value() == all_ways(trips_of(route.steps))
 
   var product = Nat.from_u64(1)
-  for at, step in reverse way.steps {
-    prove trips_of(way.steps[at..])[1..] == trips_of(way.steps[at + 1..])
+  for at, step in reverse route.steps {
+    prove trips_of(route.steps[at..])[1..] == trips_of(route.steps[at + 1..])
     product = step.trip.out_of.mul(product)
   }
 
@@ -139,62 +139,62 @@ fn weight_of_all(way: Route) -> Nat {
 // the step settled.
 data Weights { open: Map<History, Nat>, settled: Map<Day, Nat> }
 
-fn take_step(histories: Map<History, Nat>, way: Route, at: Size) -> Weights {
-  proved require at < way.steps.size and are_open(histories, way, at)
-  claim result.is_ready_for(way, at + 1)
+fn take_step(histories: Map<History, Nat>, route: Route, at: Size) -> Weights {
+  proved require at < route.steps.size and are_open(histories, route, at)
+  claim result.is_ready_for(route, at + 1)
 
   // No breach is lost, added or moved to another day.
   claim every day: Day {
-    result.ways(way, at + 1, day) == open_ways(histories.entry_list(), way, at, day)
+    result.ways(route, at + 1, day) == open_ways(histories.entry_list(), route, at, day)
   }
 
   var next = Weights { open: Map(), settled: Map() }
   for index in 0..histories.size {
     invariant every day: Day {
-      next.ways(way, at + 1, day) == open_ways(histories.entry_list()[..index], way, at, day)
+      next.ways(route, at + 1, day) == open_ways(histories.entry_list()[..index], route, at, day)
     }
 
-    next.add_branches(histories.key_at(index), histories.value_at(index), way, at)
+    next.add_branches(histories.key_at(index), histories.value_at(index), route, at)
   }
 
   next
 }
 
-fn Weights.add_branches(edit self, past: History, weight: Nat, way: Route, at: Size) {
-  proved require at < way.steps.size and past.is_ready_for(way, at) and weight.value() > 0
-  proved require @is_ready_for(way, at + 1)
-  claim @is_ready_for(way, at + 1)
+fn Weights.add_branches(edit self, past: History, weight: Nat, route: Route, at: Size) {
+  proved require at < route.steps.size and past.is_ready_for(route, at) and weight.value() > 0
+  proved require @is_ready_for(route, at + 1)
+  claim @is_ready_for(route, at + 1)
   claim every day: Day {
-    @ways(way, at + 1, day)
-      == (old self).ways(way, at + 1, day) + weight.value() * past.ways(way, at, [], day)
+    @ways(route, at + 1, day)
+      == (old self).ways(route, at + 1, day) + weight.value() * past.ways(route, at, [], day)
   }
 
-  trip = way.steps[at].trip
+  trip = route.steps[at].trip
   for done, branch in trip.branches {
-    invariant @is_ready_for(way, at + 1)
+    invariant @is_ready_for(route, at + 1)
     invariant every day: Day {
-      @ways(way, at + 1, day)
-        == (old self).ways(way, at + 1, day)
-          + weight.value() * branch_ways(past, way, at, trip.branches[..done], day)
+      @ways(route, at + 1, day)
+        == (old self).ways(route, at + 1, day)
+          + weight.value() * branch_ways(past, route, at, trip.branches[..done], day)
     }
 
-    @add(past.after(way, at, branch), weight.mul(branch.weight), way, at + 1)
+    @add(past.after(route, at, branch), weight.mul(branch.weight), route, at + 1)
   }
 }
 
 // This is where equal histories merge.
-fn Weights.add(edit self, take past: History, weight: Nat, way: Route, next: Size) {
-  proved require next <= way.steps.size and past.is_ready_for(way, next) and weight.value() > 0
-  proved require @is_ready_for(way, next)
-  claim @is_ready_for(way, next)
+fn Weights.add(edit self, take past: History, weight: Nat, route: Route, next: Size) {
+  proved require next <= route.steps.size and past.is_ready_for(route, next) and weight.value() > 0
+  proved require @is_ready_for(route, next)
+  claim @is_ready_for(route, next)
   claim every day: Day {
-    @ways(way, next, day)
-      == (old self).ways(way, next, day) + weight.value() * (old past).ways(way, next, [], day)
+    @ways(route, next, day)
+      == (old self).ways(route, next, day) + weight.value() * (old past).ways(route, next, [], day)
   }
 
-  match past.settled_breach(way, next) {
+  match past.settled_breach(route, next) {
     some(day) => add_to_day(edit @settled, day, weight)
-    none => add_to_history(edit @open, past, weight, way, next)
+    none => add_to_history(edit @open, past, weight, route, next)
   }
 }
 
@@ -202,25 +202,27 @@ fn add_to_history(
   edit weights: Map<History, Nat>,
   take past: History,
   weight: Nat,
-  way: Route,
+  route: Route,
   next: Size,
 ) {
-  proved require are_open(weights, way, next) and is_open(past, way, next) and weight.value() > 0
-  claim are_open(weights, way, next)
+  proved require are_open(weights, route, next)
+    and is_open(past, route, next)
+    and weight.value() > 0
+  claim are_open(weights, route, next)
   claim every day: Day {
-    open_ways(weights.entry_list(), way, next, day)
-      == open_ways((old weights).entry_list(), way, next, day)
-        + weight.value() * (old past).ways(way, next, [], day)
+    open_ways(weights.entry_list(), route, next, day)
+      == open_ways((old weights).entry_list(), route, next, day)
+        + weight.value() * (old past).ways(route, next, [], day)
   }
 
   spec before = weights.entry_list()
   spec added = past
   add_weight(edit weights, past, weight)
   prove every day: Day {
-    open_ways(weights.entry_list(), way, next, day)
-      == open_ways(before, way, next, day) + weight.value() * added.ways(way, next, [], day)
+    open_ways(weights.entry_list(), route, next, day)
+      == open_ways(before, route, next, day) + weight.value() * added.ways(route, next, [], day)
   } by {
-    merge_adds(before, weights.entry_list(), added, weight.value(), way, next, day)
+    merge_adds(before, weights.entry_list(), added, weight.value(), route, next, day)
   }
 }
 

@@ -12,53 +12,54 @@ pub data History { present: List<Days>, first_breach: Day? }
 
 // The weight of the combinations of the steps from `at` on that, after this history and `stays`,
 // have broken some limit by this day. Only the proofs read a history this way.
-pub spec fn History.ways(self, way: Route, at: Int, stays: [Stay], day: Int) -> Int {
-  decreases way.steps.size - at
+pub spec fn History.ways(self, route: Route, at: Int, stays: [Stay], day: Int) -> Int {
+  decreases route.steps.size - at
 
-  step = way.steps.get(at) else return if @breaks_by(way.limits, stays, day) { 1 } else { 0 }
+  step = route.steps.get(at) else return if @breaks_by(route.limits, stays, day) { 1 } else { 0 }
   step.trip.branches.sum(branch => {
-    branch.weight.value() * @ways(way, at + 1, stays + [stay_of(step.trip, branch)], day)
+    branch.weight.value() * @ways(route, at + 1, stays + [stay_of(step.trip, branch)], day)
   })
 }
 
-pub fn History.new(way: Route) -> History {
-  claim result.is_ready_for(way, 0) and result.first_breach is none
+pub fn History.new(route: Route) -> History {
+  claim result.is_ready_for(route, 0) and result.first_breach is none
   claim every day: Day {
-    result.ways(way, 0, [], day) == breaking_ways(way.limits, trips_of(way.steps), [], day)
+    result.ways(route, 0, [], day) == breaking_ways(route.limits, trips_of(route.steps), [], day)
   }
 
-  start = History { present: List.filled(way.limits.size, Days.new()), first_breach: none }
+  start = History { present: List.filled(route.limits.size, Days.new()), first_breach: none }
   prove every day: Day {
-    start.ways(way, 0, [], day) == breaking_ways(way.limits, trips_of(way.steps[0..]), [], day)
+    start.ways(route, 0, [], day)
+      == breaking_ways(route.limits, trips_of(route.steps[0..]), [], day)
   } by {
-    blank_history_ways(start, way, 0, [], day)
+    blank_history_ways(start, route, 0, [], day)
   }
 
   start
 }
 
 // Returns the history after step `at` has gone by this branch.
-pub fn History.after(self, way: Route, at: Size, branch: Branch) -> History {
-  spec stay = stay_of(way.steps[at].trip, branch)
-  proved require at < way.steps.size and way.steps[at].trip.branches.has(branch)
-  proved require @is_ready_for(way, at)
-  claim result.is_ready_for(way, at + 1)
+pub fn History.after(self, route: Route, at: Size, branch: Branch) -> History {
+  spec stay = stay_of(route.steps[at].trip, branch)
+  proved require at < route.steps.size and route.steps[at].trip.branches.has(branch)
+  proved require @is_ready_for(route, at)
+  claim result.is_ready_for(route, at + 1)
 
   // What's forgotten changes no answer.
   claim every day: Day {
-    result.ways(way, at + 1, [], day) == @ways(way, at + 1, [stay], day)
+    result.ways(route, at + 1, [], day) == @ways(route, at + 1, [stay], day)
   }
 
   var next = self
-  if branch.span is some(span) { next.travel(span, way.checks[at]) }
+  if branch.span is some(span) { next.travel(span, route.checks[at]) }
   spec whole = next
-  proof travel_adds_the_stay(self, whole, way, at, branch)
-  next.condense(way.checks[at])
+  proof travel_adds_the_stay(self, whole, route, at, branch)
+  next.condense(route.checks[at])
   prove every day: Day {
-    next.ways(way, at + 1, [], day) == @ways(way, at + 1, [stay], day)
+    next.ways(route, at + 1, [], day) == @ways(route, at + 1, [stay], day)
   } by {
-    travel_keeps_ways(self, whole, stay, way, at + 1, [], day)
-    condense_keeps_ways(whole, next, way, at, at + 1, [], day)
+    travel_keeps_ways(self, whole, stay, route, at + 1, [], day)
+    condense_keeps_ways(whole, next, route, at, at + 1, [], day)
   }
 
   next
@@ -103,26 +104,26 @@ fn History.condense(edit self, checks: [Check?]) {
 
 // A breach isn't settled while a step from `next` on could start before it, since that trip could
 // bring it forward.
-pub fn History.settled_breach(self, way: Route, next: Size) -> Day? {
-  proved require next <= way.steps.size
+pub fn History.settled_breach(self, route: Route, next: Size) -> Day? {
+  proved require next <= route.steps.size
 
   // However the later trips turn out, the first breach is on that day.
   claim if result is some(found) {
     every day: Day {
-      @ways(way, next, [], day)
-        == if found <= day { all_ways(trips_of(way.steps[next..])) } else { 0 }
+      @ways(route, next, [], day)
+        == if found <= day { all_ways(trips_of(route.steps[next..])) } else { 0 }
     }
   }
 
-  claim if next == way.steps.size { result == @first_breach }
+  claim if next == route.steps.size { result == @first_breach }
 
   found = try @first_breach
-  if way.steps.get(next) is some(step) and step.reach.first < found { return none }
+  if route.steps.get(next) is some(step) and step.reach.first < found { return none }
   prove every day: Day {
-    @ways(way, next, [], day)
-      == if found <= day { all_ways(trips_of(way.steps[next..])) } else { 0 }
+    @ways(route, next, [], day)
+      == if found <= day { all_ways(trips_of(route.steps[next..])) } else { 0 }
   } by {
-    settled_ways(self, found, way, next, [], day)
+    settled_ways(self, found, route, next, [], day)
   }
 
   found

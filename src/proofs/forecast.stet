@@ -6,24 +6,24 @@ spec fn weight_until(by_day: [MapEntry<Day, Nat>], day: Int) -> Int {
 }
 
 // The weight of the futures of these histories that have a breach by this day.
-spec fn open_ways(histories: [MapEntry<History, Nat>], way: Route, at: Int, day: Int) -> Int {
-  histories.sum(entry => entry.value.value() * entry.key.ways(way, at, [], day))
+spec fn open_ways(histories: [MapEntry<History, Nat>], route: Route, at: Int, day: Int) -> Int {
+  histories.sum(entry => entry.value.value() * entry.key.ways(route, at, [], day))
 }
 
-spec fn branch_ways(past: History, way: Route, at: Int, branches: [Branch], day: Int) -> Int {
-  require 0 <= at < way.steps.size
+spec fn branch_ways(past: History, route: Route, at: Int, branches: [Branch], day: Int) -> Int {
+  require 0 <= at < route.steps.size
 
   branches.sum(
     branch => branch.weight.value()
-      * past.ways(way, at + 1, [futures.stay_of(way.steps[at].trip, branch)], day)
+      * past.ways(route, at + 1, [futures.stay_of(route.steps[at].trip, branch)], day)
   )
 }
 
-spec fn Weights.ways(self, way: Route, at: Int, day: Int) -> Int {
-  require 0 <= at <= way.steps.size
+spec fn Weights.ways(self, route: Route, at: Int, day: Int) -> Int {
+  require 0 <= at <= route.steps.size
 
-  weight_until(@settled.entry_list(), day) * all_ways(trips_of(way.steps[at..]))
-    + open_ways(@open.entry_list(), way, at, day)
+  weight_until(@settled.entry_list(), day) * all_ways(trips_of(route.steps[at..]))
+    + open_ways(@open.entry_list(), route, at, day)
 }
 
 spec fn have_weight(by_day: Map<Day, Nat>) -> Bool {
@@ -31,16 +31,16 @@ spec fn have_weight(by_day: Map<Day, Nat>) -> Bool {
 }
 
 // After the last step, every breach has been settled.
-spec fn is_open(past: History, way: Route, at: Int) -> Bool {
-  past.is_ready_for(way, at) and (at < way.steps.size or past.first_breach is none)
+spec fn is_open(past: History, route: Route, at: Int) -> Bool {
+  past.is_ready_for(route, at) and (at < route.steps.size or past.first_breach is none)
 }
 
-spec fn are_open(histories: Map<History, Nat>, way: Route, at: Int) -> Bool {
-  every past, weight in histories { is_open(past, way, at) and weight.value() > 0 }
+spec fn are_open(histories: Map<History, Nat>, route: Route, at: Int) -> Bool {
+  every past, weight in histories { is_open(past, route, at) and weight.value() > 0 }
 }
 
-spec fn Weights.is_ready_for(self, way: Route, at: Int) -> Bool {
-  are_open(@open, way, at) and have_weight(@settled)
+spec fn Weights.is_ready_for(self, route: Route, at: Int) -> Bool {
+  are_open(@open, route, at) and have_weight(@settled)
 }
 
 proof fn merge_adds(
@@ -48,7 +48,7 @@ proof fn merge_adds(
   after: [MapEntry<History, Nat>],
   past: History,
   weight: Int,
-  way: Route,
+  route: Route,
   next: Int,
   day: Day,
 ) {
@@ -66,13 +66,13 @@ proof fn merge_adds(
       and after[at].value.value() == before[at].value.value() + weight
   }
 
-  claim open_ways(after, way, next, day)
-    == open_ways(before, way, next, day) + weight * past.ways(way, next, [], day)
+  claim open_ways(after, route, next, day)
+    == open_ways(before, route, next, day) + weight * past.ways(route, next, [], day)
 }
 
-proof fn none_left(histories: Map<History, Nat>, way: Route, day: Day) {
-  require are_open(histories, way, way.steps.size)
-  claim open_ways(histories.entry_list(), way, way.steps.size, day) == 0
+proof fn none_left(histories: Map<History, Nat>, route: Route, day: Day) {
+  require are_open(histories, route, route.steps.size)
+  claim open_ways(histories.entry_list(), route, route.steps.size, day) == 0
 }
 
 proof fn only_entry(by_day: [MapEntry<Day, Nat>], at: Int) {
@@ -82,23 +82,23 @@ proof fn only_entry(by_day: [MapEntry<Day, Nat>], at: Int) {
     == by_day[at].value.value()
 }
 
-proof fn route_is_the_plan(found: Forecast, way: Route, trips: [Trip]) {
-  spec kept = trips.filter(trip => futures.matters(way.limits, trip))
+proof fn route_is_the_plan(found: Forecast, route: Route, trips: [Trip]) {
+  spec kept = trips.filter(trip => futures.matters(route.limits, trip))
 
-  require is_permutation(trips_of(way.steps), kept),
-    found.out_of.value() == all_ways(trips_of(way.steps))
+  require is_permutation(trips_of(route.steps), kept),
+    found.out_of.value() == all_ways(trips_of(route.steps))
   require every day: Day {
-    found.weight_by(day) == breaking_ways(way.limits, trips_of(way.steps), [], day)
+    found.weight_by(day) == breaking_ways(route.limits, trips_of(route.steps), [], day)
   }
 
-  claim found.is_right_for(way.limits, trips)
+  claim found.is_right_for(route.limits, trips)
 
   prove every day: Day {
     found.weight_by(day) * all_ways(trips)
-      == breaking_ways(way.limits, trips, [], day) * found.out_of.value()
+      == breaking_ways(route.limits, trips, [], day) * found.out_of.value()
   } by {
-    futures.order_is_ignored(way.limits, trips_of(way.steps), kept, [], day)
-    futures.others_only_scale(way.limits, trips, [], day)
+    futures.order_is_ignored(route.limits, trips_of(route.steps), kept, [], day)
+    futures.others_only_scale(route.limits, trips, [], day)
   }
 }
 

@@ -51,36 +51,36 @@ spec fn is_in_place(present: Days, limit: Limit, steps: [Step], at: Int) -> Bool
   }
 }
 
-pub spec fn History.is_ready_for(self, way: Route, at: Int) -> Bool {
-  @present.size == way.limits.size and every which in 0..way.limits.size {
-    is_in_place(@present[which], way.limits[which], way.steps, at)
+pub spec fn History.is_ready_for(self, route: Route, at: Int) -> Bool {
+  @present.size == route.limits.size and every which in 0..route.limits.size {
+    is_in_place(@present[which], route.limits[which], route.steps, at)
   }
 }
 
 // The start
 
-proof fn blank_history_ways(start: History, way: Route, at: Int, stays: [Stay], day: Day) {
-  require 0 <= at <= way.steps.size,
+proof fn blank_history_ways(start: History, route: Route, at: Int, stays: [Stay], day: Day) {
+  require 0 <= at <= route.steps.size,
     start.first_breach is none,
-    start.present.size == way.limits.size
+    start.present.size == route.limits.size
   require every present in start.present, each: Int { not present.has(each) }
-  decreases way.steps.size - at
-  claim start.ways(way, at, stays, day)
-    == breaking_ways(way.limits, trips_of(way.steps[at..]), stays, day)
+  decreases route.steps.size - at
+  claim start.ways(route, at, stays, day)
+    == breaking_ways(route.limits, trips_of(route.steps[at..]), stays, day)
 
-  if at == way.steps.size { return }
+  if at == route.steps.size { return }
 
-  trip = way.steps[at].trip
-  prove trips_of(way.steps[at..])[1..] == trips_of(way.steps[at + 1..])
+  trip = route.steps[at].trip
+  prove trips_of(route.steps[at..])[1..] == trips_of(route.steps[at + 1..])
   prove every branch in trip.branches {
-    start.ways(way, at + 1, stays + [stay_of(trip, branch)], day) == breaking_ways(
-      way.limits,
-      trips_of(way.steps[at + 1..]),
+    start.ways(route, at + 1, stays + [stay_of(trip, branch)], day) == breaking_ways(
+      route.limits,
+      trips_of(route.steps[at + 1..]),
       stays + [stay_of(trip, branch)],
       day,
     )
   } by {
-    blank_history_ways(start, way, at + 1, stays + [stay_of(trip, branch)], day)
+    blank_history_ways(start, route, at + 1, stays + [stay_of(trip, branch)], day)
   }
 }
 
@@ -151,35 +151,35 @@ proof fn found_is_tipped(
 proof fn travel_adds_the_stay(
   before: History,
   after: History,
-  way: Route,
+  route: Route,
   at: Int,
   branch: Branch,
 ) {
-  require 0 <= at < way.steps.size,
-    way.steps[at].trip.branches.has(branch),
-    before.is_ready_for(way, at)
+  require 0 <= at < route.steps.size,
+    route.steps[at].trip.branches.has(branch),
+    before.is_ready_for(route, at)
   require match branch.span {
-    some(span) => has_traveled(before, after, span, way.checks[at])
+    some(span) => has_traveled(before, after, span, route.checks[at])
     none => after == before
   }
 
-  claim has_taken(before, after, way.limits, stay_of(way.steps[at].trip, branch))
-  claim after.is_ready_for(way, at)
+  claim has_taken(before, after, route.limits, stay_of(route.steps[at].trip, branch))
+  claim after.is_ready_for(route, at)
 
-  stay = stay_of(way.steps[at].trip, branch)
+  stay = stay_of(route.steps[at].trip, branch)
 
   if branch.span is some(span) {
-    prove every which in 0..way.limits.size, day: Day {
-      is_found(after.present[which], span, way.checks[at][which], day)
-        == tips_by(before.present[which], way.limits[which], [stay], day)
+    prove every which in 0..route.limits.size, day: Day {
+      is_found(after.present[which], span, route.checks[at][which], day)
+        == tips_by(before.present[which], route.limits[which], [stay], day)
     } by {
       found_is_tipped(
         before.present[which],
         after.present[which],
-        way.limits[which],
+        route.limits[which],
         stay,
         span,
-        way.checks[at][which],
+        route.checks[at][which],
         day,
       )
     }
@@ -208,25 +208,25 @@ proof fn travel_keeps_ways(
   before: History,
   after: History,
   stay: Stay,
-  way: Route,
+  route: Route,
   at: Int,
   stays: [Stay],
   day: Day,
 ) {
-  require 0 <= at <= way.steps.size, has_taken(before, after, way.limits, stay)
-  decreases way.steps.size - at
-  claim before.ways(way, at, [stay] + stays, day) == after.ways(way, at, stays, day)
+  require 0 <= at <= route.steps.size, has_taken(before, after, route.limits, stay)
+  decreases route.steps.size - at
+  claim before.ways(route, at, [stay] + stays, day) == after.ways(route, at, stays, day)
 
-  if at == way.steps.size {
-    prove every which in 0..way.limits.size {
-      tips_by(before.present[which], way.limits[which], [stay] + stays, day)
-        == (tips_by(before.present[which], way.limits[which], [stay], day)
-          or tips_by(after.present[which], way.limits[which], stays, day))
+  if at == route.steps.size {
+    prove every which in 0..route.limits.size {
+      tips_by(before.present[which], route.limits[which], [stay] + stays, day)
+        == (tips_by(before.present[which], route.limits[which], [stay], day)
+          or tips_by(after.present[which], route.limits[which], stays, day))
     } by {
       stay_moves_into_history(
         before.present[which],
         after.present[which],
-        way.limits[which],
+        route.limits[which],
         stay,
         stays,
         day,
@@ -236,12 +236,12 @@ proof fn travel_keeps_ways(
     return
   }
 
-  trip = way.steps[at].trip
+  trip = route.steps[at].trip
   prove every branch in trip.branches {
-    before.ways(way, at + 1, [stay] + stays + [stay_of(trip, branch)], day)
-      == after.ways(way, at + 1, stays + [stay_of(trip, branch)], day)
+    before.ways(route, at + 1, [stay] + stays + [stay_of(trip, branch)], day)
+      == after.ways(route, at + 1, stays + [stay_of(trip, branch)], day)
   } by {
-    travel_keeps_ways(before, after, stay, way, at + 1, stays + [stay_of(trip, branch)], day)
+    travel_keeps_ways(before, after, stay, route, at + 1, stays + [stay_of(trip, branch)], day)
   }
 }
 
@@ -381,28 +381,28 @@ proof fn kept_days_tip_alike(
 proof fn condense_keeps_ways(
   before: History,
   after: History,
-  way: Route,
+  route: Route,
   step: Int,
   at: Int,
   stays: [Stay],
   day: Day,
 ) {
-  require 0 <= step < at <= way.steps.size, come_from(stays, way.steps, step + 1)
-  require before.is_ready_for(way, step), has_condensed(before, after, way.checks[step])
-  decreases way.steps.size - at
-  claim before.ways(way, at, stays, day) == after.ways(way, at, stays, day)
+  require 0 <= step < at <= route.steps.size, come_from(stays, route.steps, step + 1)
+  require before.is_ready_for(route, step), has_condensed(before, after, route.checks[step])
+  decreases route.steps.size - at
+  claim before.ways(route, at, stays, day) == after.ways(route, at, stays, day)
 
-  if at == way.steps.size {
-    prove every which in 0..way.limits.size {
-      tips_by(before.present[which], way.limits[which], stays, day)
-        == tips_by(after.present[which], way.limits[which], stays, day)
+  if at == route.steps.size {
+    prove every which in 0..route.limits.size {
+      tips_by(before.present[which], route.limits[which], stays, day)
+        == tips_by(after.present[which], route.limits[which], stays, day)
     } by {
       kept_days_tip_alike(
         before.present[which],
         after.present[which],
-        way.checks[step][which],
-        way.limits[which],
-        way.steps,
+        route.checks[step][which],
+        route.limits[which],
+        route.steps,
         step,
         stays,
         day,
@@ -412,36 +412,36 @@ proof fn condense_keeps_ways(
     return
   }
 
-  trip = way.steps[at].trip
+  trip = route.steps[at].trip
   prove every branch in trip.branches {
-    before.ways(way, at + 1, stays + [stay_of(trip, branch)], day)
-      == after.ways(way, at + 1, stays + [stay_of(trip, branch)], day)
+    before.ways(route, at + 1, stays + [stay_of(trip, branch)], day)
+      == after.ways(route, at + 1, stays + [stay_of(trip, branch)], day)
   } by {
-    condense_keeps_ways(before, after, way, step, at + 1, stays + [stay_of(trip, branch)], day)
+    condense_keeps_ways(before, after, route, step, at + 1, stays + [stay_of(trip, branch)], day)
   }
 }
 
 // Settling
 
-proof fn settled_ways(past: History, found: Day, way: Route, at: Int, stays: [Stay], day: Day) {
-  require 0 <= at <= way.steps.size, past.first_breach == found
-  require every later in at..way.steps.size { found <= way.steps[later].reach.first }
+proof fn settled_ways(past: History, found: Day, route: Route, at: Int, stays: [Stay], day: Day) {
+  require 0 <= at <= route.steps.size, past.first_breach == found
+  require every later in at..route.steps.size { found <= route.steps[later].reach.first }
   require every stay in stays {
     if stay.span is some(span) { found <= span.first }
   }
 
-  decreases way.steps.size - at
-  claim past.ways(way, at, stays, day)
-    == if found <= day { all_ways(trips_of(way.steps[at..])) } else { 0 }
+  decreases route.steps.size - at
+  claim past.ways(route, at, stays, day)
+    == if found <= day { all_ways(trips_of(route.steps[at..])) } else { 0 }
 
-  if at == way.steps.size { return }
-  trip = way.steps[at].trip
-  later = if found <= day { all_ways(trips_of(way.steps[at + 1..])) } else { 0 }
-  prove trips_of(way.steps[at..])[1..] == trips_of(way.steps[at + 1..])
+  if at == route.steps.size { return }
+  trip = route.steps[at].trip
+  later = if found <= day { all_ways(trips_of(route.steps[at + 1..])) } else { 0 }
+  prove trips_of(route.steps[at..])[1..] == trips_of(route.steps[at + 1..])
   prove every branch in trip.branches {
-    past.ways(way, at + 1, stays + [stay_of(trip, branch)], day) == later
+    past.ways(route, at + 1, stays + [stay_of(trip, branch)], day) == later
   } by {
-    settled_ways(past, found, way, at + 1, stays + [stay_of(trip, branch)], day)
+    settled_ways(past, found, route, at + 1, stays + [stay_of(trip, branch)], day)
   }
 
   futures.weighs_in_full(trip, later)
