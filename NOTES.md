@@ -15,7 +15,9 @@
 4. Every chance is exact, and a risk is never rounded to 0% or 100%.
 5. A breach is dated on the first day that some window holds more days than the limit allows.
 6. Merging histories never changes an answer.
-7. The extra trip that I'm offered is within my tolerance, and one more day wouldn't be.
+7. The extra trip that I'm offered is within my tolerance, as is any shorter one, and one more day
+   wouldn't be.
+8. A trip's odds add up to exactly 1, and are never rescaled.
 
 ## Other rules
 - A window is a number of days. There are no windows of months, calendar years or weighted days.

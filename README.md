@@ -38,21 +38,36 @@ each, six such trips take well under a second, nine take seconds, and twelve tak
 
 ## How sure it is
 
-Proved, for every input:
-- Adding a trip to a set of days adds just its days, and a day that's covered twice counts once.
-- In the stretch of days that's searched, the breach that's found is the first day whose window is
-  over the limit. If none is found, there's none in that stretch.
-- Shortening a history, so that it can merge with others, changes the count of no window that it's
-  asked to keep.
-- A chance is compared with the tolerance exactly, and is never rounded to 0% or 100%.
-- When the extra trip has a longest length, its computed risk is within the tolerance, and that of
-  one more day isn't.
+The proofs compare the program with [src/futures.stet](src/futures.stet), which says what a plan
+means by going through each combination and each window. There a day counts once however many trips
+cover it, and a future counts once however many limits it breaks.
 
-Only tested, against a model that tries every combination, window and length on small plans:
-- The chances and dates themselves, including which days are searched and which windows are kept.
-- That a future which breaks several limits counts once, and that a plan is called certain to comply
-  only when no listed combination breaks a limit.
-- That no longer extra trip would do, and the answer "any length".
+Proved, for every plan once it has been read:
+- The report begins "Certain to comply" exactly when no listed combination breaks any limit.
+  Otherwise it begins by saying, rightly, whether the overall risk is within the tolerance.
+- The chance of a breach that's worked out, for one limit or for all together, is exact. So are the
+  dates on which a first breach could come, and the chance of each. Merging histories therefore
+  changes no answer.
+- A trip's odds add up to exactly 1, and each outcome keeps the chance that it was given.
+- Every length of an extra trip up to the one that's found is within the tolerance, and no longer one
+  is. That includes the answers "none" and "any length", and the risks that go with them are exact.
+- Adding, subtracting, reducing and comparing chances is exact. A chance is rounded to the nearest
+  0.01%, but never to 0% or 100%.
 
-Reading a plan and wording the report are tested by examples. That a chance is never above 100% is
-checked at run time.
+The proofs are about runs that finish. They don't show that there's enough time or memory, or that
+no check below stops the program. They rely on the claims of Stet's library for big integers.
+
+Only tested:
+- Reading a plan: its dates, its odds, what a delay or an extension does, the chance that's left for
+  going as planned, and which spellings name the same country.
+- The report after its first words: putting each answer in its place, the "By then" column, the
+  warning, and writing out dates, lengths and chances, with fractions in their lowest terms.
+- That histories do merge, which keeps large plans quick.
+
+The first two are tested by examples, and by drawing plans as text and comparing the whole report
+with that of a slow model, which shares no code with the program. Those plans have up to five trips,
+windows of up to 269 days, and delays that carry a trip out of its window. Spellings and mistakes in
+a plan are tested by examples and by damaging a sample. Speed is tested on two large plans.
+
+Checked at run time, and the program stops if one fails: that a chance is never above 100%, that a
+common factor divides exactly, and that the odds which were read for a trip add up to 1.
