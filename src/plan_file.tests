@@ -99,6 +99,13 @@ test "a trip can't be lost in the line before it" {
   }
 }
 
+test "an outcome can't be lost in its trip's country" {
+  outcome = each("25% extended 1 day", "1/4 extended 1 day")
+  expect parse(
+    "limit 5 days in any 30: Peru\ntrip 2027-03-01 to 2027-03-05: Peru {outcome}"
+  ) fails Mistake { line: 2, problem: :joined_lines }
+}
+
 test "a plan needs a limit, and has to be text" {
   expect parse("") fails Mistake { line: none, problem: :no_limits }
   expect parse([10, 0xff]) fails Mistake { line: 2, problem: :not_utf8 }
