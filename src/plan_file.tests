@@ -1,4 +1,6 @@
+import random
 import ./model { fraction }
+import ./whole_report
 
 // Day 0 is 1970-01-01.
 const every_kind_of_line = """
@@ -104,6 +106,19 @@ test "an outcome can't be lost in its trip's country" {
   expect parse(
     "limit 5 days in any 30: Peru\ntrip 2027-03-01 to 2027-03-05: Peru {outcome}"
   ) fails Mistake { line: 2, problem: :joined_lines }
+}
+
+test "a plan is refused if any two of its lines have run together" (seed: u64) {
+  var rng = random.new(seed)
+  text = whole_report.draw(edit rng, 20).text()
+  lines = text.lines().map(line => line.trim())
+  for first in lines {
+    for second in lines {
+      for gap in ["", " ", "\t", ", "] {
+        expect parse("{one_trip}{first}{gap}{second}") fails Mistake { line: 3, .. }
+      }
+    }
+  }
 }
 
 test "a plan needs a limit, and has to be text" {
