@@ -25,8 +25,9 @@
 - An outcome listed at 0% is refused. If a trip's odds add up to 100%, it never goes as planned.
 - Countries are matched by name, ignoring case and spacing. Travel to one that no limit covers isn't
   counted, and a warning under the verdict names it.
-- Lines end in LF or CR LF. Any other line break within a line is refused, and so is a colon in a
-  country's name, since either could hide a trip in the line before it.
+- Lines end in LF or CR LF. Any other line break within a line is refused, and so is a colon, a
+  percent sign or a fraction in a country's name, since these could hide one line in the line before
+  it. A line that has run into a comment is part of the comment.
 - Trips never shorten or move each other. A day with trips to two countries counts in both, but only
   once toward a limit that covers both.
 - A risk that equals the tolerance is within it. A plan that's already above it has room for no

@@ -160,9 +160,18 @@ fn parse_span(words: [Str]) -> Span {
   Span { first, last }
 }
 
+// Every kind of line has a colon or a chance in it, and no country's name has either.
+fn holds_another_line(names: Str) -> Bool {
+  for at in 1..names.size {
+    if names[at - 1].is_digit() and names[at] == '/' { return true }
+  }
+
+  names.has(':') or names.has('%')
+}
+
 fn parse_countries(text: Str?) -> List<Country> {
   names = text else fail Problem.no_country
-  if names.has(':') { fail Problem.joined_lines }
+  if holds_another_line(names) { fail Problem.joined_lines }
   countries = names.split(',').map(name => Country(name))
   if countries.any(country => country.name.is_empty()) { fail Problem.no_country }
   countries

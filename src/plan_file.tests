@@ -121,6 +121,11 @@ test "a plan is refused if any two of its lines have run together" (seed: u64) {
   }
 }
 
+test "a name may have a digit or a slash, if they aren't a fraction" {
+  name = each("EU27", "Zone 1", "Bosnia/Herzegovina")
+  expect parse("limit 1 day in any 2: {name}").limits[0].countries[0].name == name
+}
+
 test "a plan needs a limit, and has to be text" {
   expect parse("") fails Mistake { line: none, problem: :no_limits }
   expect parse([10, 0xff]) fails Mistake { line: 2, problem: :not_utf8 }
