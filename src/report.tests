@@ -43,6 +43,22 @@ test "a misspelled country is pointed out beside the verdict" {
     """
 }
 
+test "a limit counts a country whose name differs only in how it was typed" {
+  (in_limit, in_trip) = each(
+    ("France\u{200b}", "France"),
+    ("Côte d’Ivoire", "Côte d'Ivoire"),
+    ("Türkiye", "TÜRKİYE"),
+    ("Viet Nam", "Vietnam"),
+  )
+
+  expect report_of("""
+    limit 90 days in any 180: {in_trip}
+    limit 5 days in any 30: {in_limit}
+    trip 2027-03-01 to 2027-03-20: {in_trip}
+    """)
+    .contains("Overall risk: 100%")
+}
+
 test "each limit has its own chance, and the overall risk isn't their sum" {
   more = """
     limit 7 days in any 30: Peru, Chile
