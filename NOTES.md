@@ -23,8 +23,9 @@
 - A window is a number of days. There are no windows of months, calendar years or weighted days.
 - A limit that can't be broken, such as 180 days in any 90, is refused as a likely slip.
 - An outcome listed at 0% is refused. If a trip's odds add up to 100%, it never goes as planned.
-- Countries are matched by name, ignoring case and spacing. Travel to one that no limit covers isn't
-  counted, and a warning under the verdict names it.
+- Countries are matched by name, ignoring case, spaces, punctuation, symbols and invisible
+  characters. Accents count. A name with nothing else in it is refused.
+- Travel to a country that no limit covers isn't counted, and a warning under the verdict names it.
 - Lines end in LF or CR LF. Any other line break within a line is refused, and so is a colon, a
   percent sign or a fraction in a country's name, since these could hide one line in the line before
   it. A line that has run into a comment is part of the comment.

@@ -173,7 +173,7 @@ fn parse_countries(text: Str?) -> List<Country> {
   names = text else fail Problem.no_country
   if holds_another_line(names) { fail Problem.joined_lines }
   countries = names.split(',').map(name => Country(name))
-  if countries.any(country => country.name.is_empty()) { fail Problem.no_country }
+  if countries.any(country => country.key.is_empty()) { fail Problem.no_country }
   countries
 }
 

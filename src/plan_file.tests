@@ -67,6 +67,8 @@ test "a mistake is reported with its line" {
     ("limit 1 day in any 99999999999999999999: Peru", Problem.bad_count),
     ("limit 1 day in any 9", Problem.no_country),
     ("limit 1 day in any 9: Peru,", Problem.no_country),
+    ("limit 1 day in any 9: \u{200b}", Problem.no_country),
+    ("past 2026-02-01 to 2026-02-02: ?", Problem.no_country),
     ("tolerance", Problem.bad_tolerance),
     ("tolerance 0.05", Problem.bad_chance),
     ("tolerance 1%\ntolerance 2%", Problem.second_tolerance),
