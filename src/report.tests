@@ -43,6 +43,16 @@ test "a misspelled country is pointed out beside the verdict" {
     """
 }
 
+test "a country that's misspelled in just one limit is pointed out under that limit" {
+  text = report_of("""
+    limit 90 days in any 180: Portgual, Spain
+    limit 182 days in any 365: Portugal
+    trip 2027-03-01 to 2027-06-30: Portugal
+    """)
+
+  expect text.contains("Portgual, Spain: at most 90 days in any 180\n  Not counted: Portugal\n")
+}
+
 test "a limit counts a country whose name differs only in how it was typed" {
   (in_limit, in_trip) = each(
     ("France\u{200b}", "France"),
