@@ -147,6 +147,7 @@ test "drawn plans get the model's report, and every kind of answer comes up" {
   var rng = random.new(u64(window))
   reports = List.filled_by(count, _ => expect_whole_report(whole_report.draw(edit rng, window)))
   kinds: List<Str> = [
+    "Not counted",
     "Certain", "but within", "and above", "Warning", "Any limit", ": none", "through", "any length",
   ]
   for kind in kinds { expect reports.any(report => report.contains(kind)) }

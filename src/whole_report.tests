@@ -91,7 +91,7 @@ fn Change.text(self) -> Text {
   "delayed {days(@delay)} and extended {days(@extension)}"
 }
 
-fn DrawnLimit.names(self) -> Text { @places.map(place => places[place]).join(", ") }
+fn names_of(listed: [Size]) -> Text { listed.map(place => places[place]).join(", ") }
 
 pub fn DrawnPlan.text(self) -> Text {
   var text = ""
@@ -107,7 +107,7 @@ pub fn DrawnPlan.text(self) -> Text {
   }
 
   for limit in @limits {
-    text.add("limit {days(limit.allowed)} in any {limit.window}: {limit.names()}\n")
+    text.add("limit {days(limit.allowed)} in any {limit.window}: {names_of(limit.places)}\n")
   }
 
   text
@@ -231,12 +231,13 @@ pub fn DrawnPlan.report(self) -> Text {
   if @extra is some(extra) { visited.add(extra.place) }
   uncounted = visited.keys().filter(place => not @limits.any(limit => limit.places.has(place)))
   if not uncounted.is_empty() {
-    names = uncounted.map(place => places[place]).join(", ")
-    text.add("Warning: no limit covers {names}, so days there aren't counted.\n")
+    text.add("Warning: no limit covers {names_of(uncounted)}, so days there aren't counted.\n")
   }
 
   for limit in @limits {
-    text.add("\n{limit.names()}: at most {days(limit.allowed)} in any {limit.window}\n")
+    text.add("\n{names_of(limit.places)}: at most {days(limit.allowed)} in any {limit.window}\n")
+    left_out = visited.keys().filter(place => not limit.places.has(place))
+    if not left_out.is_empty() { text.add("  Not counted: {names_of(left_out)}\n") }
     text.add(breach_lines(by_day([limit], futures), out_of))
   }
 
