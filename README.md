@@ -30,7 +30,8 @@ that it can't read, and 3 if the report couldn't be written.
 
 The report gives the verdict, then each limit's chance of a breach with the dates on which it could
 first come, and the same for all the limits together. A percentage that was rounded says so, and a
-total also has its exact fraction.
+total also has its exact fraction. Under each limit, "Not counted" names the countries in your trips
+that it doesn't cover. Read that line, since it's where a misspelling shows.
 
 Time depends on how many uncertain trips share a window as it rolls past them. With four outcomes
 each, six such trips take well under a second, nine take seconds, and twelve take over a minute and
@@ -51,6 +52,8 @@ Proved, for every plan once it has been read:
 - A trip's odds add up to exactly 1, and each outcome keeps the chance that it was given.
 - Every length of an extra trip up to the one that's found is within the tolerance, and no longer one
   is. That includes the answers "none" and "any length", and the risks that go with them are exact.
+- The countries that are found for the warning and for "Not counted" include that of every trip
+  that's left out, and none that's counted.
 - Adding, subtracting, reducing and comparing chances is exact. A chance is rounded to the nearest
   0.01%, but never to 0% or 100%.
 
@@ -61,7 +64,8 @@ Only tested:
 - Reading a plan: its dates, its odds, what a delay or an extension does, the chance that's left for
   going as planned, and which spellings name the same country.
 - The report after its first words: putting each answer in its place, the "By then" column, the
-  warning, and writing out dates, lengths and chances, with fractions in their lowest terms.
+  lines that name uncounted countries, and writing out dates, lengths and chances, with fractions in
+  their lowest terms.
 - That histories do merge, which keeps large plans quick.
 
 The first two are tested by examples, and by drawing plans as text and comparing the whole report

@@ -3,6 +3,7 @@ import big { Nat }
 import unicode
 import ./chance { Chance }
 import ./days { Day, Span }
+import ./futures { counts }
 import ./limits { Rule }
 
 // Countries are compared by `key`, so that "france" is France.
@@ -113,14 +114,26 @@ pub data Plan {
   extra_trips: List<ExtraTrip>,
 }
 
-// The countries of trips that no limit covers. One of them may be a misspelling.
-pub fn Plan.uncounted_countries(self) -> List<Country> {
-  var uncounted = Map<Text, Country>()
-  for country in @trips.map(trip => trip.country) + @extra_trips.map(extra => extra.country) {
-    if not @limits.any(limit => limit.covers(country)) and not uncounted.has(country.key) {
-      uncounted[country.key] = country
-    }
+// The countries of trips that none of these limits covers. That may be down to a misspelling.
+pub fn Plan.uncounted_countries(self, bounds: [Limit]) -> List<Country> {
+  // No trip is left out unless its country is listed, and none that's listed is counted.
+  claim every trip in @trips { is_counted_or_listed(trip.country, bounds, result) }
+  claim every extra in @extra_trips { is_counted_or_listed(extra.country, bounds, result) }
+  claim every country in result, limit in bounds { not counts(limit, country) }
+
+  visited = @trips.map(trip => trip.country) + @extra_trips.map(extra => extra.country)
+  var uncounted = List<Country>()
+  for at, country in visited {
+    invariant every done in visited[..at] { is_counted_or_listed(done, bounds, uncounted) }
+
+    if bounds.any(limit => limit.covers(country)) { continue }
+    if not uncounted.any(listed => listed.key == country.key) { uncounted.push(country) }
   }
 
-  uncounted.values()
+  uncounted
+}
+
+spec fn is_counted_or_listed(country: Country, bounds: [Limit], uncounted: [Country]) -> Bool {
+  (any limit in bounds { counts(limit, country) })
+    or any listed in uncounted { listed.key == country.key }
 }

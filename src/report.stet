@@ -41,10 +41,10 @@ pub fn write(entered: Plan) -> Text {
   overall = follow(entered.limits, entered.trips)
   var sections: List<Text> = [summary(entered, overall)]
   if entered.limits is [only] {
-    sections.push(limit_section(only, overall))
+    sections.push(limit_section(entered, only, overall))
   } else {
     for limit in entered.limits {
-      sections.push(limit_section(limit, follow([limit], entered.trips)))
+      sections.push(limit_section(entered, limit, follow([limit], entered.trips)))
     }
 
     if not overall.is_certain_to_comply() {
@@ -69,7 +69,7 @@ fn summary(entered: Plan, overall: Forecast) -> Text {
   }
 
   text.add("Overall risk: {overall.risk().in_full()}\n")
-  uncounted = entered.uncounted_countries()
+  uncounted = entered.uncounted_countries(entered.limits)
   if not uncounted.is_empty() {
     text.add("Warning: no limit covers {names(uncounted)}, so days there aren't counted.\n")
   }
@@ -77,9 +77,14 @@ fn summary(entered: Plan, overall: Forecast) -> Text {
   text
 }
 
-fn limit_section(limit: Limit, own: Forecast) -> Text {
+fn limit_section(entered: Plan, limit: Limit, own: Forecast) -> Text {
   rule = "at most {days_text(limit.rule.allowed)} in any {limit.rule.window}"
-  "{names(limit.countries)}: {rule}\n" + breaches(own)
+  var text = "{names(limit.countries)}: {rule}\n"
+
+  // The summary has no warning for a name that's misspelled here but right in another limit.
+  uncounted = entered.uncounted_countries([limit])
+  if not uncounted.is_empty() { text.add("  Not counted: {names(uncounted)}\n") }
+  text + breaches(own)
 }
 
 fn breaches(found: Forecast) -> Text {

@@ -38,6 +38,7 @@ test "a misspelled country is pointed out beside the verdict" {
     Warning: no limit covers Preu, so days there aren't counted.
 
     Peru: at most 5 days in any 30
+      Not counted: Preu
       No listed combination breaks it.
 
     """
@@ -82,6 +83,7 @@ test "each limit has its own chance, and the overall risk isn't their sum" {
     Overall risk: about 66.67% (exactly 2/3)
 
     Peru: at most 5 days in any 30
+      Not counted: Chile
       Chance of a breach: 50%
       First breach  Chance  By then
       2027-03-06       50%      50%
