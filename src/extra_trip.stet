@@ -93,6 +93,12 @@ pub fn longest(entered: Plan, extra: ExtraTrip) -> Room {
     :any_length => true
   }
 
+  // A long trip can cost far more to follow than a short one, since it rolls the window past the
+  // others. So no length is tried that's more than twice one that's tolerated.
+  claim before risk_until(_, _, tried) {
+    tried == extra.first or is_tolerated(entered, extra, extra.first + (tried - extra.first) / 2)
+  }
+
   var safe = extra.first, safe_risk = risk_until(entered, extra, safe)
   proof shorter_is_tolerated(entered, extra, safe)
   if not safe_risk.is_within(entered.tolerance) { return :no_days(safe_risk) }
