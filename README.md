@@ -35,7 +35,8 @@ that it doesn't cover. Read that line, since it's where a misspelling shows.
 
 Time depends on how many uncertain trips share a window as it rolls past them. With four outcomes
 each, six such trips take well under a second, nine take seconds, and twelve take over a minute and
-8 GB. Each extra trip repeats that work up to about ten times.
+8 GB. Each extra trip repeats the work for up to about twenty lengths, none more than twice the
+answer. It rolls the window further, so a long answer can cost far more than the plan alone.
 
 ## How sure it is
 
@@ -51,7 +52,8 @@ Proved, for every plan once it has been read:
   changes no answer.
 - A trip's odds add up to exactly 1, and each outcome keeps the chance that it was given.
 - Every length of an extra trip up to the one that's found is within the tolerance, and no longer one
-  is. That includes the answers "none" and "any length", and the risks that go with them are exact.
+  is. That includes the answers "none" and "any length", and any risk that's found with them is exact.
+  No length is tried that's more than twice one within the tolerance, apart from the first day.
 - The countries that are found for the warning and for "Not counted" include that of every trip
   that's left out, and none that's counted.
 - Adding, subtracting, reducing and comparing chances is exact. A chance is rounded to the nearest
@@ -71,7 +73,7 @@ Only tested:
 The first two are tested by examples, and by drawing plans as text and comparing the whole report
 with that of a slow model, which shares no code with the program. Those plans have up to five trips,
 windows of up to 269 days, and delays that carry a trip out of its window. Spellings and mistakes in
-a plan are tested by examples and by damaging a sample. Speed is tested on two large plans.
+a plan are tested by examples and by damaging a sample. Speed is tested on three large plans.
 
 Checked at run time, and the program stops if one fails: that a chance is never above 100%, that a
 common factor divides exactly, and that the odds which were read for a trip add up to 1.

@@ -103,20 +103,37 @@ pub fn longest(entered: Plan, extra: ExtraTrip) -> Room {
   proof shorter_is_tolerated(entered, extra, safe)
   if not safe_risk.is_within(entered.tolerance) { return :no_days(safe_risk) }
 
-  var risky = last_day_to_try(entered, extra), high_risk = risk_until(entered, extra, risky)
-  if high_risk.is_within(entered.tolerance) {
-    proof shorter_is_tolerated(entered, extra, last_in_calendar)
-    return :any_length
+  // Double the length until it's too risky.
+  latest = last_day_to_try(entered, extra)
+  var risky = safe, high_risk = safe_risk
+  while high_risk.is_within(entered.tolerance) {
+    invariant extra.first <= safe <= risky <= latest and risky - safe <= safe - extra.first + 1
+    invariant is_risk_until(safe_risk, entered, extra, safe) and is_tolerated(entered, extra, safe)
+    invariant is_risk_until(high_risk, entered, extra, risky)
+    invariant entered.tolerance.allows(high_risk.ways.value(), high_risk.out_of.value())
+      == is_tolerated(entered, extra, risky)
+
+    if risky == latest {
+      proof shorter_is_tolerated(entered, extra, last_in_calendar)
+      return :any_length
+    }
+
+    safe = risky
+    safe_risk = high_risk
+    risky = min(safe + (safe - extra.first + 1), latest)
+    proof shorter_is_tolerated(entered, extra, safe)
+    high_risk = risk_until(entered, extra, risky)
   }
 
   while risky - safe > 1 {
     // The answer stays between a last day that's tolerated and one that isn't.
-    invariant extra.first <= safe < risky
+    invariant extra.first <= safe < risky and risky - safe <= safe - extra.first + 1
     invariant is_risk_until(safe_risk, entered, extra, safe) and is_tolerated(entered, extra, safe)
     invariant is_risk_until(high_risk, entered, extra, risky)
       and not is_tolerated(entered, extra, risky)
 
     middle = safe + (risky - safe) / 2
+    proof shorter_is_tolerated(entered, extra, safe)
     risk = risk_until(entered, extra, middle)
     if risk.is_within(entered.tolerance) {
       safe = middle
