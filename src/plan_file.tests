@@ -56,6 +56,19 @@ test "a trip whose odds add up to 100% never goes as planned" {
   expect parse(one_trip + "1/3 canceled\n2/3 delayed 1 day").trips[0].branches.size == 2
 }
 
+test "canceled can be spelled with one l or two" {
+  expect parse(one_trip + "5% cancelled") == parse(one_trip + "5% canceled")
+}
+
+test "a comment begins at the first #" {
+  expect parse("limit 1 day in any 9: Peru # visa #2") == parse("limit 1 day in any 9: Peru")
+}
+
+test "a limit can allow all but one day of its window" {
+  expect parse("limit 364 days in any 365: Peru").limits[0].rule
+    == Rule { allowed: 364, window: 365 }
+}
+
 test "a mistake is reported with its line" {
   (lines, problem) = each(
     ("visit Peru", Problem.unknown_line),
@@ -77,6 +90,9 @@ test "a mistake is reported with its line" {
     ("trip 2026-02-02 to 2026-02-01: Peru", Problem.ends_before_start),
     ("trip 2026-02-01 to 2026-02-02: Peru, Chile", Problem.several_countries),
     ("past 2026-02-01 to 2026-02-02: Peru\n5% canceled", Problem.stray_outcome),
+    ("tolerance 1%\n5% canceled", Problem.stray_outcome),
+    ("limit 1 day in any 9: Peru\n5% canceled", Problem.stray_outcome),
+    ("extra from 2026-02-01: Peru\n5% canceled", Problem.stray_outcome),
     ("extra 2026-02-01: Peru", Problem.bad_extra),
     ("5% postponed", Problem.bad_outcome),
     ("5% canceled: Peru", Problem.bad_outcome),
