@@ -7,6 +7,15 @@
   comply. To ask only about the future, leave out the travel that has left every window.
 - **Where and when is the extra trip?** The adviser gives its country and first day. The tolerance
   applies to the overall risk with that trip added, and not to the risk that the trip adds.
+- **Should a country that no limit covers stop the report?** It doesn't, so a plan with a misspelled
+  country can be called certain to comply, with a warning or a "Not counted" line. The alternative is
+  to have the adviser declare each country, and refuse any other name.
+- **How many planned trips is "a few"?** There's no cap. Two years of monthly trips with four
+  outcomes each, under a 365-day window, take many gigabytes, even far below the limit. A cap would
+  refuse such a plan at once, and also some that a large machine could finish.
+- **Does a comment end a trip?** It doesn't, so if a `trip` line is commented out and its outcomes
+  aren't, they go to the trip above and change its risk. The alternative is to refuse an outcome
+  under a commented-out trip, which would also refuse old dates that are kept as a comment.
 
 ## Rules that must always hold
 1. A plan is called certain to comply only when no listed combination breaks any limit.

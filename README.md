@@ -8,7 +8,7 @@ would first happen, and how long a new trip can safely be. It knows no law: you 
 
 That prints [examples/client.report](examples/client.report). With no file, it reads standard input.
 It exits with 0 after any report, 1 for a mistake in the plan, 2 for a wrong command line or a file
-that it can't read, and 3 if the report couldn't be written.
+that it can't read, 3 if the report couldn't be written, and 141 if its reader closed the pipe.
 
 ## Writing a plan
 
@@ -72,8 +72,9 @@ Only tested:
 
 The first two are tested by examples, and by drawing plans as text and comparing the whole report
 with that of a slow model, which shares no code with the program. Those plans have up to five trips,
-windows of up to 269 days, and delays that carry a trip out of its window. Spellings and mistakes in
-a plan are tested by examples and by damaging a sample. Speed is tested on three large plans.
+windows of up to 269 days, and delays that carry a trip out of its window. Spellings and lines that
+have run together are drawn too. Other mistakes in a plan are tested by examples and by damaging a
+sample. Speed is tested on three large plans.
 
 Checked at run time, and the program stops if one fails: that a chance is never above 100%, that a
 common factor divides exactly, and that the odds which were read for a trip add up to 1.
