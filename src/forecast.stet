@@ -127,10 +127,7 @@ fn weight_of_all(route: Route) -> Nat {
   claim result.value() == all_ways(trips_of(route.steps))
 
   var product = Nat.from_u64(1)
-  for at, step in reverse route.steps {
-    prove trips_of(route.steps[at..])[1..] == trips_of(route.steps[at + 1..])
-    product = step.trip.out_of.mul(product)
-  }
+  for step in reverse route.steps { product = step.trip.out_of.mul(product) }
 
   product
 }

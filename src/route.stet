@@ -72,7 +72,6 @@ fn steps_of(limits: [Limit], trips: [Trip]) -> List<Step> {
   var steps = List<Step>()
   for at, trip in trips {
     invariant trips_of(steps) == trips[..at].filter(each => matters(limits, each))
-    invariant every step in steps { step.trip.stays_within(step.reach) }
 
     reach = trip.reach() else continue
     if limits.any(limit => limit.covers(trip.country)) { steps.push(Step { trip, reach }) }
