@@ -61,6 +61,34 @@ test "a plan that's wrong or missing gets no report" with scenarios {
   })
 }
 
+const dropped_trip = """
+  limit 10 days in any 30: France
+  trip 2027-03-01 to 2027-03-11: France
+  #trip 2027-06-01 to 2027-06-05: France
+    40% canceled
+
+  """
+
+const dropped_trip_among_comments = """
+  limit 10 days in any 30: France
+  trip 2027-03-01 to 2027-03-10: France
+    10% delayed 2 days
+    ## Trip  2027-06-01 to 2027-06-05: France
+
+  # 5% canceled
+    40% extended 3 days
+
+  """
+
+test "an outcome under a commented-out trip gets no report" with scenarios {
+  (input, line) = each((dropped_trip, 4), (dropped_trip_among_comments, 7))
+  problem = "this outcome's trip is commented out, so comment out the outcome too"
+  with_tool(() => {
+    expect run_command("", input: input)
+      == CommandResult { exit_code: 1, stderr: "days-at-risk: line {line}: {problem}\n" }
+  })
+}
+
 test "the help shows how to write a plan" with scenarios {
   with_tool(() => {
     expect run_command("--help").stdout.contains("limit 90 days in any 180")

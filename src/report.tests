@@ -30,6 +30,33 @@ test "a breach in past travel counts" {
   expect text.contains("Overall risk: 100%") and text.contains("2001-01-02")
 }
 
+test "notes, and a trip that's commented out with its outcomes, change no odds" {
+  text = report_of("""
+    tolerance 30%
+    limit 10 days in any 30: France
+    trip 2027-03-01 to 2027-03-10: France  # trip 2027-02-20 was the old date
+      # trip depends on the visa
+      # 50% canceled
+      20% extended 3 days
+    # trip 2027-06-01 to 2027-06-05: France
+    #   40% canceled
+    trip 2027-09-01 to 2027-09-09: France
+      10% extended 2 days
+    """)
+
+  expect text == """
+    At risk, but within the tolerance of 30%.
+    Overall risk: 28%
+
+    France: at most 10 days in any 30
+      Chance of a breach: 28%
+      First breach  Chance  By then
+      2027-03-11       20%      20%
+      2027-09-11        8%      28%
+
+    """
+}
+
 test "a misspelled country is pointed out beside the verdict" {
   trips = "past 2027-01-01 to 2027-01-09: Preu\npast 2027-02-01 to 2027-02-09: preu"
   expect report_of("limit 5 days in any 30: Peru\n{trips}") == """
