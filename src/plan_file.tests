@@ -139,6 +139,83 @@ test "a plan is refused if any two of its lines have run together" (seed: u64) {
   }
 }
 
+fn one_of(edit rng: random.Rng, choices: [Str]) -> Text { choices[rng.below(choices.size)] }
+
+fn some_spaces(edit rng: random.Rng) -> Text {
+  one_of(edit rng, [" ", "   ", "\t", "\u{a0}", " \u{2003}", "\u{3000}"])
+}
+
+// Another way to type a `trip` line. Files that were joined can have a byte order mark on any line.
+fn retyped_trip(edit rng: random.Rng, line: Str) -> Text {
+  mark = one_of(edit rng, ["", "", byte_order_mark])
+  indent = some_spaces(edit rng).repeat(rng.below(2))
+  keyword = one_of(edit rng, ["trip", "Trip", "TRIP", "tRiP"])
+  mark + indent + keyword + line.trim_prefix("trip").replace(" ", some_spaces(edit rng))
+}
+
+fn commented_out(edit rng: random.Rng, line: Str) -> Text {
+  gap = some_spaces(edit rng)
+  one_of(edit rng, ["#", "###", "#{gap}", "{gap}#", "#{gap}#{gap}", "{byte_order_mark}#"]) + line
+}
+
+// Reads the lines with those from `from` up to `until` replaced.
+fn parse_edited(lines: [Text], from: Size, until: Size, edited: [Text]) -> Plan {
+  parse((lines[..from] + edited + lines[until..]).join("\n"))
+}
+
+test "commenting out a trip takes it out of the plan, or the plan is refused" (seed: u64) {
+  var rng = random.new(seed)
+  text = whole_report.draw(edit rng, 20).text()
+  lines = text.lines().map(line => "{line}")
+  for at, line in lines {
+    if not line.starts_with("trip") { continue }
+    trip = retyped_trip(edit rng, line)
+    expect parse_edited(lines, at, at + 1, [trip]) == parse(text)
+
+    // The adviser may go on to comment out some of its outcomes, or all of them.
+    var edited: List<Text> = [commented_out(edit rng, trip)]
+    while lines[at + edited.size].starts_with(" ") {
+      expect parse_edited(lines, at, at + edited.size, edited) fails Mistake {
+        line: at + edited.size + 1,
+        ..,
+      }
+
+      edited.push(commented_out(edit rng, lines[at + edited.size]))
+    }
+
+    until = at + edited.size
+    expect parse_edited(lines, at, until, edited) == parse_edited(lines, at, until, [])
+  }
+}
+
+test "any other comment changes nothing, wherever it is" (seed: u64) {
+  var rng = random.new(seed)
+  text = whole_report.draw(edit rng, 20).text()
+  lines = text.lines().map(line => "{line}")
+  notes: List<Str> = [
+    "",
+    "trip",
+    "trip ",
+    "trip depends on the visa",
+    "trip2027-06-01",
+    "trips 2 and 3",
+    "trip #2",
+    "trip: 2027-06-01",
+    "old trip 2027-06-01",
+    "past 2027-06-01 to 2027-06-05: Peru",
+    "5% canceled",
+  ]
+  for at, line in lines {
+    for note in notes {
+      expect parse_edited(lines, at, at, [commented_out(edit rng, note)]) == parse(text)
+    }
+
+    old_dates = commented_out(edit rng, "trip 2027-06-01 to 2027-06-05: Peru")
+    expect parse_edited(lines, at, at + 1, ["{line} {old_dates.trim_prefix(byte_order_mark)}"])
+      == parse(text)
+  }
+}
+
 test "a name may have a digit or a slash, if they aren't a fraction" {
   name = each("EU27", "Zone 1", "Bosnia/Herzegovina")
   expect parse("limit 1 day in any 2: {name}").limits[0].countries[0].name == name
