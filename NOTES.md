@@ -13,9 +13,6 @@
 - **How many planned trips is "a few"?** There's no cap. Two years of monthly trips with four
   outcomes each, under a 365-day window, take many gigabytes, even far below the limit. A cap would
   refuse such a plan at once, and also some that a large machine could finish.
-- **Does a comment end a trip?** It doesn't, so if a `trip` line is commented out and its outcomes
-  aren't, they go to the trip above and change its risk. The alternative is to refuse an outcome
-  under a commented-out trip, which would also refuse old dates that are kept as a comment.
 
 ## Rules that must always hold
 1. A plan is called certain to comply only when no listed combination breaks any limit.
@@ -27,6 +24,7 @@
 7. The extra trip that I'm offered is within my tolerance, as is any shorter one, and one more day
    wouldn't be.
 8. A trip's odds add up to exactly 1, and are never rescaled.
+9. Commenting out a `trip` line never changes another trip's odds.
 
 ## Other rules
 - A window is a number of days. There are no windows of months, calendar years or weighted days.
@@ -38,6 +36,8 @@
 - Lines end in LF or CR LF. Any other line break within a line is refused, and so is a colon, a
   percent sign or a fraction in a country's name, since these could hide one line in the line before
   it. A line that has run into a comment is part of the comment.
+- A comment ends a trip only if it's a commented-out trip, as README.md defines one. A byte order mark
+  before its word `trip` is passed over, since a real `trip` line may begin with one.
 - Trips never shorten or move each other. A day with trips to two countries counts in both, but only
   once toward a limit that covers both.
 - A risk that equals the tolerance is within it. A plan that's already above it has room for no

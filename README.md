@@ -26,6 +26,11 @@ that it can't read, 3 if the report couldn't be written, and 141 if its reader c
 - A trip's first and last days both count. A limit of 90 days is broken by the 91st.
 - The lines under a trip are alternatives. With whatever chance is left, it goes as planned.
   Different trips are taken to be independent.
+- A comment runs from `#` to the end of its line, and changes nothing unless it's a commented-out
+  trip. That's a line with only a comment on it, where after any `#` signs and spaces come the word
+  `trip`, in any case, then spaces, and then a digit. It ends the trip above, and an outcome after it,
+  before the next real `trip` line, is a mistake. So comment out a trip's outcomes with it, and keep
+  old dates at the end of a line or as `# was trip 2027-02-20`.
 - Each extra trip is answered by itself, as a sure trip on top of all the others.
 
 The report gives the verdict, then each limit's chance of a breach with the dates on which it could
@@ -63,8 +68,8 @@ The proofs are about runs that finish. They don't show that there's enough time 
 no check below stops the program. They rely on the claims of Stet's library for big integers.
 
 Only tested:
-- Reading a plan: its dates, its odds, what a delay or an extension does, the chance that's left for
-  going as planned, and which spellings name the same country.
+- Reading a plan: its dates, odds and comments, what a delay or an extension does, the chance that's
+  left for going as planned, and which spellings name the same country.
 - The report after its first words: putting each answer in its place, the "By then" column, the
   lines that name uncounted countries, and writing out dates, lengths and chances, with fractions in
   their lowest terms.
@@ -72,9 +77,9 @@ Only tested:
 
 The first two are tested by examples, and by drawing plans as text and comparing the whole report
 with that of a slow model, which shares no code with the program. Those plans have up to five trips,
-windows of up to 269 days, and delays that carry a trip out of its window. Spellings and lines that
-have run together are drawn too. Other mistakes in a plan are tested by examples and by damaging a
-sample. Speed is tested on three large plans.
+windows of up to 269 days, and delays that carry a trip out of its window. Spellings, commented-out
+trips and lines that have run together are drawn too. Other mistakes in a plan are tested by examples
+and by damaging a sample. Speed is tested on three large plans.
 
 Checked at run time, and the program stops if one fails: that a chance is never above 100%, that a
 common factor divides exactly, and that the odds which were read for a trip add up to 1.

@@ -25,6 +25,7 @@ pub table Problem    | message: Str {
   ends_before_start  | "the last day is before the first"
   past_calendar      | "this would end after the year 9999"
   stray_outcome      | "an outcome has to come under a `trip` line"
+  commented_out_trip | "this outcome's trip is commented out, so comment out the outcome too"
   impossible_outcome | "an outcome with no chance can't happen, so leave it out"
   odds_too_high      | "this trip's odds add up to more than 100%"
   no_limits          | "there's no limit to check, such as `limit 90 days in any 180: France`"
@@ -61,6 +62,7 @@ type Draft {
   tolerance: Chance? = none,
   extra_trips: List<ExtraTrip> = [],
   open_trip: OpenTrip? = none,
+  is_last_trip_commented_out: Bool = false,
 }
 
 // A trip whose outcomes are still being read. Whatever chance they leave, it goes as planned.
@@ -73,10 +75,20 @@ fn is_line_break(c: Char) -> Bool {
   c is '\r' | '\u{b}' | '\u{c}' | '\u{85}' | '\u{2028}' | '\u{2029}'
 }
 
+// Whether the text after a line's first # begins as a `trip` line does. Such a line may begin with
+// a byte order mark, so the # may have been put before one.
+fn is_commented_out_trip(comment: Str) -> Bool {
+  text = unicode.trim_where(comment, c => c is '#' | '\u{feff}' or c.is_space()).lower_ascii()
+  unicode.words(text) is ["trip", date, ..] and date[0].is_digit()
+}
+
 fn Draft.add_line(edit self, line: Str) {
   if unicode.trim(line).chars.any(is_line_break) { fail Problem.joined_lines }
-  (content, _comment) = line.trim_prefix(byte_order_mark).cut('#')
-  if unicode.trim(content).is_empty() { return }
+  (content, comment) = line.trim_prefix(byte_order_mark).cut('#')
+  if unicode.trim(content).is_empty() {
+    if comment is some(text) and is_commented_out_trip(text) { @is_last_trip_commented_out = true }
+    return
+  }
 
   (head, tail) = content.cut(':')
   lowered = head.lower_ascii()
@@ -84,6 +96,7 @@ fn Draft.add_line(edit self, line: Str) {
   keyword = words.first() else fail Problem.unknown_line
   if keyword[0] is '0'..='9' | '.' {
     if tail is not none { fail Problem.bad_outcome }
+    if @is_last_trip_commented_out { fail Problem.commented_out_trip }
     edit open = @open_trip else fail Problem.stray_outcome
     return open.add_outcome(parse_chance(keyword), words[1..])
   }
@@ -104,6 +117,7 @@ fn Draft.add_line(edit self, line: Str) {
     "trip" => {
       planned = parse_span(words[1..])
       @open_trip = OpenTrip { country: parse_country(tail), planned, unassigned: Chance.one() }
+      @is_last_trip_commented_out = false
     }
     "extra" => {
       [_, "from", first] = words[..] else fail Problem.bad_extra

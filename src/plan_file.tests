@@ -10,7 +10,7 @@ const every_kind_of_line = """
   past 1970-01-01 to 1970-01-01: France
   trip 1970-01-11 to 1970-01-21: Spain
     10% canceled
-    # A comment doesn't end the trip.
+    # This comment doesn't end the trip.
     1/5 delayed 1 day
     5% extended 3 days
     5% delayed 7 days and extended 2 days
@@ -93,6 +93,13 @@ test "a mistake is reported with its line" {
     ("tolerance 1%\n5% canceled", Problem.stray_outcome),
     ("limit 1 day in any 9: Peru\n5% canceled", Problem.stray_outcome),
     ("extra from 2026-02-01: Peru\n5% canceled", Problem.stray_outcome),
+    ("# trip 2 is unsure\n5% canceled", Problem.commented_out_trip),
+    ("tolerance 1%\n#trip 2026-02-01\n5% canceled", Problem.commented_out_trip),
+    (
+      "#trip 2026-02-01\npast 2026-02-01 to 2026-02-02: Peru\n5% canceled",
+      Problem.commented_out_trip,
+    ),
+    ("#trip 2026-02-01\n# a note\n5% canceled", Problem.commented_out_trip),
     ("extra 2026-02-01: Peru", Problem.bad_extra),
     ("5% postponed", Problem.bad_outcome),
     ("5% canceled: Peru", Problem.bad_outcome),
@@ -177,7 +184,7 @@ test "commenting out a trip takes it out of the plan, or the plan is refused" (s
     while lines[at + edited.size].starts_with(" ") {
       expect parse_edited(lines, at, at + edited.size, edited) fails Mistake {
         line: at + edited.size + 1,
-        ..,
+        problem: :commented_out_trip,
       }
 
       edited.push(commented_out(edit rng, lines[at + edited.size]))
