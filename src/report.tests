@@ -130,6 +130,43 @@ test "each limit has its own chance, and the overall risk isn't their sum" {
     """
 }
 
+test "a limit that one rare day breaks is told from those that are just out of reach" {
+  text = report_of("""
+    limit 10 days in any 30: Spain
+    limit 12 days in any 30: Spain
+    limit 11 days in any 30: Spain
+    trip 2027-03-01 to 2027-03-05: Spain
+      1/1000 extended 1 day
+      25% delayed 1 day
+    trip 2027-03-25 to 2027-03-29: Spain
+      25% delayed 1 day
+    """)
+
+  expect text == """
+    At risk, and above the tolerance of 0%.
+    Overall risk: 0.1%
+
+    Spain: at most 10 days in any 30
+      Chance of a breach: 0.1%
+      First breach       Chance      By then
+      2027-03-29    about 0.08%  about 0.08%
+      2027-03-30    about 0.03%         0.1%
+
+    Spain: at most 12 days in any 30
+      No listed combination breaks it.
+
+    Spain: at most 11 days in any 30
+      No listed combination breaks it.
+
+    Any limit, counting each future once
+      Chance of a breach: 0.1%
+      First breach       Chance      By then
+      2027-03-29    about 0.08%  about 0.08%
+      2027-03-30    about 0.03%         0.1%
+
+    """
+}
+
 test "a country's name can't control the terminal" {
   expect not report_of("limit 1 day in any 9: Pe\u{1b}[2Jru").contains("\u{1b}")
 }

@@ -1,0 +1,60 @@
+#!/bin/sh
+# A limit that no window could break has to cost next to nothing, however many trips it covers.
+set -eu
+
+# Two years of monthly trips with four outcomes each.
+commute() {
+  awk 'BEGIN {
+    for (year = 2027; year <= 2028; year++) for (month = 1; month <= 12; month++) {
+      printf "trip %d-%02d-05 to %d-%02d-09: Spain\n", year, month, year, month
+      print "  10% canceled\n  10% delayed 7 days\n  10% extended 3 days"
+    }
+  }'
+}
+
+{
+  echo 'tolerance 5%'
+  echo 'limit 183 days in any 365: Spain'
+  commute
+} > alone
+timeout 1 "$PROGRAM" alone > out
+diff - out <<'END'
+Certain to comply with the entered limits: no listed combination breaks any.
+Overall risk: 0%
+
+Spain: at most 183 days in any 365
+  No listed combination breaks it.
+END
+
+{
+  echo 'tolerance 10%'
+  echo 'limit 183 days in any 365: Spain'
+  echo 'limit 20 days in any 30: France, Spain'
+  commute
+  echo 'trip 2028-12-17 to 2028-12-30: France'
+  echo 'extra from 2029-01-03: France'
+} > beside
+timeout 1 "$PROGRAM" beside > out
+diff - out <<'END'
+At risk, but within the tolerance of 10%.
+Overall risk: 10%
+
+Spain: at most 183 days in any 365
+  Not counted: France
+  No listed combination breaks it.
+
+France, Spain: at most 20 days in any 30
+  Chance of a breach: 10%
+  First breach  Chance  By then
+  2028-12-29       10%      10%
+
+Any limit, counting each future once
+  Chance of a breach: 10%
+  First breach  Chance  By then
+  2028-12-29       10%      10%
+
+Extra trip to France from 2029-01-03
+  Longest within the tolerance: 1 day, through 2029-01-03
+  Overall risk with it: 10%
+  With one more day: 20%
+END
