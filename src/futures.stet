@@ -75,3 +75,18 @@ pub spec fn always_complies(limits: [Limit], trips: [Trip]) -> Bool {
     }
   }
 }
+
+// Whether some outcome of some trip has this day, in a country that the limit counts.
+pub spec fn could_be_there(limit: Limit, trips: [Trip], day: Int) -> Bool {
+  any trip in trips, branch in trip.branches {
+    counts(limit, trip.country) and stay_of(trip, branch).has(day)
+  }
+}
+
+// The limit would hold even if the client were there on every day that any outcome covers.
+pub spec fn is_out_of_reach(limit: Limit, trips: [Trip]) -> Bool {
+  every end: Day {
+    range_list(end - limit.rule.window + 1, end + 1).count(day => could_be_there(limit, trips, day))
+      <= limit.rule.allowed
+  }
+}

@@ -1,7 +1,7 @@
 // Puts the trips in the order that they're followed, and finds which days have to be kept after
 // each.
 import ./days { Day, Span }
-import ./futures { counts, matters }
+import ./futures { counts, is_out_of_reach, matters }
 import ./limits { Rule }
 import ./plan { Limit, Trip }
 
@@ -56,6 +56,8 @@ pub spec fn is_enough(ahead: Span, limit: Limit, steps: [Step], next: Int) -> Bo
 pub spec fn trips_of(steps: [Step]) -> [Trip] { steps.map(step => step.trip) }
 
 pub fn Route.new(limits: [Limit], trips: [Trip]) -> Route {
+  // Each limit on a route keeps histories apart, at a cost that can multiply with every trip.
+  proved require every limit in limits { not is_out_of_reach(limit, trips) }
   claim result.limits == limits
   claim is_permutation(trips_of(result.steps), trips.filter(trip => matters(limits, trip)))
 

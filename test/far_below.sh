@@ -58,3 +58,24 @@ Extra trip to France from 2029-01-03
   Overall risk with it: 10%
   With one more day: 20%
 END
+
+# 100,000 trips, each on one of two days that have a gap between them. Those days fill half of a
+# window of any even size, so each of the first three limits is reached exactly, and never passed.
+awk 'BEGIN {
+  print "limit 5 days in any 10: Spain\nlimit 183 days in any 366: Spain"
+  print "limit 100000 days in any 200000: Spain\nlimit 20 days in any 30: France"
+  split("31 28 31 30 31 30 31 31 30 31 30 31", lengths)
+  for (year = 2027; trips < 100000; year++) for (month = 1; month <= 12; month++) {
+    is_leap = month == 2 && year % 4 == 0 && (year % 100 != 0 || year % 400 == 0)
+    for (day = 1; day <= lengths[month] + is_leap; day++) {
+      if (days++ % 4 != 0 || trips++ >= 100000) continue
+      date = sprintf("%d-%02d-%02d", year, month, day)
+      printf "trip %s to %s: Spain\n10%% canceled\n10%% delayed 2 days\n", date, date
+    }
+  }
+  print "extra from 2030-01-01: France"
+}' > centuries
+timeout 30 "$PROGRAM" centuries > out
+grep -q '^Certain to comply' out
+test "$(grep -c 'No listed combination breaks it' out)" = 4
+grep -q 'Longest within the tolerance: 20 days, through 2030-01-20' out
