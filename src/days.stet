@@ -8,6 +8,8 @@ pub const last_in_calendar: Day = 2_932_896  // 9999-12-31
 // The days from `first` to `last`, including both.
 pub data Span { first: Day, last: Day } where first <= last
 
+fn Span.size(self) -> Int { @last - @first + 1 }
+
 // The spans are in order, with gaps between them, so two sets with the same days are equal.
 pub type Days { spans: List<Span> }
   claim are_apart(@spans)
@@ -38,6 +40,29 @@ pub fn Days.new() -> Days {
   claim every day: Int { not result.has(day) }
 
   Days { spans: [] }
+}
+
+// Adding the spans one at a time would copy the set for each.
+pub fn Days.of(listed: [Span]) -> Days {
+  claim every day: Int {
+    result.has(day) == any span in listed { span.first <= day <= span.last }
+  }
+
+  sorted = listed.sorted_by(span => span.first)
+  var spans = List<Span>()
+  for at, span in sorted {
+    invariant are_apart(spans)
+    invariant every done in spans, later in at..sorted.size { done.first <= sorted[later].first }
+    invariant every day: Int { covers(spans, day) == covers(sorted[..at], day) }
+
+    if spans.last() is some(latest) and span.first <= latest.last + 1 {
+      spans[spans.size - 1] = Span { first: latest.first, last: max(latest.last, span.last) }
+    } else {
+      spans.push(span)
+    }
+  }
+
+  Days { spans }
 }
 
 pub fn Days.add(edit self, added: Span) {
@@ -80,6 +105,88 @@ proof fn overlaps_add_up(days: Days, first: Int, last: Int) {
   claim overlap(days.spans, first, last) == days.tally(first, last)
 
   if first <= last { overlaps_add_up(days, first, last - 1) }
+}
+
+// The most days that any window of this size holds. It takes one pass, however long the window is.
+pub fn Days.most_in_any(self, window: Size) -> Int {
+  require window > 0
+  claim every end: Int { @tally(end - window + 1, end) <= result }
+  claim result == 0 or any end: Day { @tally(end - window + 1, end) == result }
+
+  // Some window that ends with a span is among the fullest. `total` is the days in the spans from
+  // `oldest` to that one.
+  var most = 0, oldest = 0, total = 0
+  for at, span in @spans {
+    invariant 0 <= oldest <= at and total == size_of(@spans[oldest..at])
+    invariant every gone in 0..oldest, later in at..@spans.size {
+      @spans[gone].last <= @spans[later].last - window
+    }
+
+    invariant every done in @spans[..at] { @tally(done.last - window + 1, done.last) <= most }
+    invariant most >= 0
+    invariant most == 0 or any end: Day { @tally(end - window + 1, end) == most }
+
+    first = span.last - window + 1
+    total += span.size()
+    while @spans[oldest].last < first {
+      invariant 0 <= oldest <= at and total == size_of(@spans[oldest..at + 1])
+      invariant every gone in 0..oldest { @spans[gone].last < first }
+
+      total -= @spans[oldest].size()
+      oldest += 1
+    }
+
+    proof window_holds_spans(self, oldest, at, first)
+    most = max(most, total - max(first - @spans[oldest].first, 0))
+  }
+
+  prove every end: Int { @tally(end - window + 1, end) <= most } by {
+    fullest_ends_a_span(self, window, most, end)
+  }
+
+  most
+}
+
+spec fn size_of(spans: [Span]) -> Int { spans.sum(span => span.size()) }
+
+// A window that ends with span `newest` has the spans from `oldest` on, less the start of that one.
+proof fn window_holds_spans(days: Days, oldest: Int, newest: Int, first: Int) {
+  require 0 <= oldest <= newest < days.spans.size, first <= days.spans[oldest].last
+  require every gone in 0..oldest { days.spans[gone].last < first }
+  claim days.tally(first, days.spans[newest].last)
+    == size_of(days.spans[oldest..newest + 1]) - max(first - days.spans[oldest].first, 0)
+
+  spans = days.spans
+  last = spans[newest].last
+  overlaps_add_up(days, first, last)
+  prove overlap(spans[..oldest], first, last) == 0
+  prove overlap(spans[newest + 1..], first, last) == 0
+  prove overlap(spans[oldest + 1..newest + 1], first, last)
+    == size_of(spans[oldest + 1..newest + 1])
+}
+
+// A window loses nothing by rolling on to the end of its span, or back over a gap.
+proof fn fullest_ends_a_span(days: Days, window: Int, most: Int, end: Int) {
+  require window > 0, most >= 0
+  require every span in days.spans { days.tally(span.last - window + 1, span.last) <= most }
+  claim days.tally(end - window + 1, end) <= most
+
+  first = end - window + 1
+  at = days.spans.find_last_where(span => span.first <= end) else {
+    tally_is_count(days, first, end)
+    return
+  }
+
+  last = days.spans[at].last
+  if end <= last {
+    tally_of_run(days, end + 1, end + 1, last)
+    tally_splits(days, first, end, last)
+    tally_splits(days, first, last - window, last)
+  } else {
+    tally_of_run(days, last + 1, end + 1, end)
+    tally_splits(days, last - window + 1, last, end)
+    tally_splits(days, last - window + 1, end - window, end)
+  }
 }
 
 pub fn Days.last_day(self) -> Day? {

@@ -39,6 +39,16 @@ test "sets with the same days are equal" (stays: List<Stay>) {
   expect days_of(stays) == one_by_one
 }
 
+test "a set can be made from all of its spans at once" (stays: List<Stay>) {
+  spans = stays.map(stay => Span { first: stay.first, last: stay.first + stay.more_days })
+  expect Days.of(spans) == days_of(stays)
+}
+
+test "the fullest window agrees with trying each" (stays: List<Stay>, more_days: Near) {
+  counts = List.filled_by(40, end => plain_count(stays, end - more_days, end))
+  expect days_of(stays).most_in_any(more_days + 1) == counts.max()
+}
+
 test "condensing changes no window that's still to come" (
   stays: List<Stay>,
   ends: Stay,
