@@ -25,6 +25,8 @@
    wouldn't be.
 8. A trip's odds add up to exactly 1, and are never rescaled.
 9. Commenting out a `trip` line never changes another trip's odds.
+10. A limit that's out of reach, as README.md defines it, adds next to nothing to the time and memory,
+    and keeps its part of the report.
 
 ## Other rules
 - A window is a number of days. There are no windows of months, calendar years or weighted days.

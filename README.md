@@ -38,10 +38,22 @@ first come, and the same for all the limits together. A percentage that was roun
 total also has its exact fraction. Under each limit, "Not counted" names the countries in your trips
 that it doesn't cover. Read that line, since it's where a misspelling shows.
 
-Time depends on how many uncertain trips share a window as it rolls past them. With four outcomes
-each, six such trips take well under a second, nine take seconds, and twelve take over a minute and
-8 GB. Each extra trip repeats the work for up to about twenty lengths, none more than twice the
-answer. It rolls the window further, so a long answer can cost far more than the plan alone.
+## Which plans are costly
+
+A limit is *out of reach* if it would hold even with the client there on every day that any outcome
+covers. Such a limit adds next to nothing to the time and memory, however many trips it covers: a
+plan of 100,000 trips under three of them takes about half a second and 90 MB.
+
+Any other limit can be costly, even if it turns out that no combination breaks it. Time then depends
+on how many uncertain trips share a window as it rolls past them. With four outcomes each, six such
+trips take well under a second, nine take seconds, and twelve take over a minute and 8 GB. One long
+delay or extension can bring a limit within reach.
+
+Each extra trip repeats the work for up to about twenty lengths, none more than twice the answer. It
+rolls the window further, so a long answer can cost far more than the plan alone. It also brings the
+limits that cover its country within reach as it grows. So two years of uncertain monthly trips to
+Spain, far below 183 days in any 365, are answered at once, but an extra trip to Spain in the midst
+of them can run out of memory.
 
 ## How sure it is
 
@@ -54,7 +66,9 @@ Proved, for every plan once it has been read:
   Otherwise it begins by saying, rightly, whether the overall risk is within the tolerance.
 - The chance of a breach that's worked out, for one limit or for all together, is exact. So are the
   dates on which a first breach could come, and the chance of each. Merging histories therefore
-  changes no answer.
+  changes no answer, and nor does leaving out a limit that's out of reach.
+- The combinations are never followed for a limit that's out of reach, whether for its own chance,
+  the overall risk or a length of an extra trip.
 - A trip's odds add up to exactly 1, and each outcome keeps the chance that it was given.
 - Every length of an extra trip up to the one that's found is within the tolerance, and no longer one
   is. That includes the answers "none" and "any length", and any risk that's found with them is exact.
@@ -73,13 +87,14 @@ Only tested:
 - The report after its first words: putting each answer in its place, the "By then" column, the
   lines that name uncounted countries, and writing out dates, lengths and chances, with fractions in
   their lowest terms.
-- That histories do merge, which keeps large plans quick.
+- That histories do merge, and that it takes little time to find which limits are out of reach. Those
+  keep large plans quick.
 
 The first two are tested by examples, and by drawing plans as text and comparing the whole report
 with that of a slow model, which shares no code with the program. Those plans have up to five trips,
 windows of up to 269 days, and delays that carry a trip out of its window. Spellings, commented-out
 trips and lines that have run together are drawn too. Other mistakes in a plan are tested by examples
-and by damaging a sample. Speed is tested on three large plans.
+and by damaging a sample. Speed is tested on six large plans.
 
 Checked at run time, and the program stops if one fails: that a chance is never above 100%, that a
 common factor divides exactly, and that the odds which were read for a trip add up to 1.

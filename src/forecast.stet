@@ -74,9 +74,16 @@ pub fn follow(limits: [Limit], trips: [Trip]) -> Forecast {
   // This one doesn't depend on how the odds are counted.
   claim result.is_certain_to_comply() == always_complies(limits, trips)
 
-  route = Route(limits, trips)
+  in_reach = limits.filter(limit => limit.is_in_reach(trips))
+  route = Route(in_reach, trips)
   found = sweep(route)
   proof route_is_the_plan(found, route, trips)
+  prove every day: Day {
+    breaking_ways(in_reach, trips, [], day) == breaking_ways(limits, trips, [], day)
+  } by {
+    futures.out_of_reach_is_ignored(limits, in_reach, trips, 0, [], day)
+  }
+
   proof certain_is_complying(found, limits, trips)
   found
 }

@@ -2,8 +2,8 @@
 import big { Nat }
 import unicode
 import ./chance { Chance }
-import ./days { Day, Span }
-import ./futures { counts }
+import ./days { Day, Days, Span }
+import ./futures { could_be_there, counts, is_out_of_reach }
 import ./limits { Rule }
 
 // Countries are compared by `key`, so that "france" is France.
@@ -34,6 +34,34 @@ pub data Limit { rule: Rule, countries: List<Country> }
 
 pub fn Limit.covers(self, country: Country) -> Bool {
   @countries.any(listed => listed.key == country.key)
+}
+
+// Whether being there on every day that any outcome covers would break the limit. If not, no
+// combination can, since each has only some of those days.
+pub fn Limit.is_in_reach(self, trips: [Trip]) -> Bool {
+  claim result == not is_out_of_reach(self, trips)
+
+  var spans = List<Span>()
+  for at, trip in trips {
+    invariant every day: Int {
+      (any span in spans { span.first <= day <= span.last })
+        == could_be_there(self, trips[..at], day)
+    }
+
+    if @covers(trip.country) {
+      spans.append(trip.branches.filter_map(branch => branch.span))
+    }
+  }
+
+  possible = Days.of(spans)
+  prove every end: Day {
+    possible.tally(end - @rule.window + 1, end)
+      == range_list(end - @rule.window + 1, end + 1).count(day => could_be_there(self, trips, day))
+  } by {
+    days.tally_is_count(possible, end - @rule.window + 1, end)
+  }
+
+  possible.most_in_any(@rule.window) > @rule.allowed
 }
 
 // One way that a trip can turn out. A canceled trip has no span.

@@ -306,3 +306,43 @@ pub proof fn others_only_scale(limits: [Limit], trips: [Trip], stays: [Stay], da
     weighs_in_full(first, breaking_ways(limits, rest, stays, day))
   }
 }
+
+// The stays have no day for any limit that the trips' outcomes don't have.
+pub spec fn are_possible(limits: [Limit], trips: [Trip], stays: [Stay]) -> Bool {
+  every limit in limits, day: Int {
+    if is_there(limit, stays, day) { could_be_there(limit, trips, day) }
+  }
+}
+
+// Leaving out limits that are out of reach changes no weight, for the trips from `at` on.
+pub proof fn out_of_reach_is_ignored(
+  limits: [Limit],
+  kept: [Limit],
+  trips: [Trip],
+  at: Int,
+  stays: [Stay],
+  day: Int,
+) {
+  require 0 <= at <= trips.size, are_possible(limits, trips, stays)
+  require every limit in kept { limits.has(limit) }
+  require every limit in limits { kept.has(limit) or is_out_of_reach(limit, trips) }
+  decreases trips.size - at
+  claim breaking_ways(kept, trips[at..], stays, day)
+    == breaking_ways(limits, trips[at..], stays, day)
+
+  if at == trips.size {
+    prove every limit in limits, end: Day {
+      if is_out_of_reach(limit, trips) { days_used(limit, stays, end) <= limit.rule.allowed }
+    }
+
+    return
+  }
+
+  prove trips[at..][1..] == trips[at + 1..]
+  prove every branch in trips[at].branches {
+    breaking_ways(kept, trips[at + 1..], stays + [stay_of(trips[at], branch)], day)
+      == breaking_ways(limits, trips[at + 1..], stays + [stay_of(trips[at], branch)], day)
+  } by {
+    out_of_reach_is_ignored(limits, kept, trips, at + 1, stays + [stay_of(trips[at], branch)], day)
+  }
+}
