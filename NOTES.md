@@ -1,19 +1,5 @@
 # Notes
 
-## Open questions about the spec
-- **Can a trip be both delayed and extended?** The lines under a trip are taken as alternatives, so
-  their odds add up. A line can name both changes. Different trips are independent of each other.
-- **Does a breach in past travel count?** It does, however old it is, since such a plan doesn't
-  comply. To ask only about the future, leave out the travel that has left every window.
-- **Where and when is the extra trip?** The adviser gives its country and first day. The tolerance
-  applies to the overall risk with that trip added, and not to the risk that the trip adds.
-- **Should a country that no limit covers stop the report?** It doesn't, so a plan with a misspelled
-  country can be called certain to comply, with a warning or a "Not counted" line. The alternative is
-  to have the adviser declare each country, and refuse any other name.
-- **How many planned trips is "a few"?** There's no cap. Two years of monthly trips with four
-  outcomes each, under a 365-day window, take many gigabytes, even far below the limit. A cap would
-  refuse such a plan at once, and also some that a large machine could finish.
-
 ## Rules that must always hold
 1. A plan is called certain to comply only when no listed combination breaks any limit.
 2. A day covered by two trips is counted once.
@@ -35,14 +21,20 @@
 - Countries are matched by name, ignoring case, spaces, punctuation, symbols and invisible
   characters. Accents count. A name with nothing else in it is refused.
 - Travel to a country that no limit covers isn't counted, and a warning under the verdict names it.
+  It doesn't stop the report, since real travel records are full of such countries.
 - Lines end in LF or CR LF. Any other line break within a line is refused, and so is a colon, a
   percent sign or a fraction in a country's name, since these could hide one line in the line before
   it. A line that has run into a comment is part of the comment.
 - A comment ends a trip only if it's a commented-out trip, as README.md defines one. A byte order mark
   before its word `trip` is passed over, since a real `trip` line may begin with one.
+- The lines under a trip are alternatives, so their odds add up. Different trips are independent.
+- There's no cap on the number of trips.
 - Trips never shorten or move each other. A day with trips to two countries counts in both, but only
   once toward a limit that covers both.
+- The adviser gives an extra trip's country and first day. The tolerance applies to the overall risk
+  with that trip, and not to the risk that it adds.
 - A risk that equals the tolerance is within it. A plan that's already above it has room for no
   extra trip.
 - Today's date plays no part. `past` is a trip with no odds, whatever its dates.
+- A breach in past travel counts, however old it is.
 - Dates run to 9999-12-31. An extra trip that could last until then is of "any length".
