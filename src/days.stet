@@ -51,7 +51,6 @@ pub fn Days.of(listed: [Span]) -> Days {
   sorted = listed.sorted_by(span => span.first)
   var spans = List<Span>()
   for at, span in sorted {
-    invariant are_apart(spans)
     invariant every done in spans, later in at..sorted.size { done.first <= sorted[later].first }
     invariant every day: Int { covers(spans, day) == covers(sorted[..at], day) }
 
@@ -118,19 +117,14 @@ pub fn Days.most_in_any(self, window: Size) -> Int {
   var most = 0, oldest = 0, total = 0
   for at, span in @spans {
     invariant 0 <= oldest <= at and total == size_of(@spans[oldest..at])
-    invariant every gone in 0..oldest, later in at..@spans.size {
-      @spans[gone].last <= @spans[later].last - window
-    }
 
+    // No window that ends with an earlier span holds more than `most`.
     invariant every done in @spans[..at] { @tally(done.last - window + 1, done.last) <= most }
-    invariant most >= 0
-    invariant most == 0 or any end: Day { @tally(end - window + 1, end) == most }
 
     first = span.last - window + 1
     total += span.size()
     while @spans[oldest].last < first {
       invariant 0 <= oldest <= at and total == size_of(@spans[oldest..at + 1])
-      invariant every gone in 0..oldest { @spans[gone].last < first }
 
       total -= @spans[oldest].size()
       oldest += 1
@@ -159,8 +153,6 @@ proof fn window_holds_spans(days: Days, oldest: Int, newest: Int, first: Int) {
   spans = days.spans
   last = spans[newest].last
   overlaps_add_up(days, first, last)
-  prove overlap(spans[..oldest], first, last) == 0
-  prove overlap(spans[newest + 1..], first, last) == 0
   prove overlap(spans[oldest + 1..newest + 1], first, last)
     == size_of(spans[oldest + 1..newest + 1])
 }
@@ -180,12 +172,9 @@ proof fn fullest_ends_a_span(days: Days, window: Int, most: Int, end: Int) {
   last = days.spans[at].last
   if end <= last {
     tally_of_run(days, end + 1, end + 1, last)
-    tally_splits(days, first, end, last)
     tally_splits(days, first, last - window, last)
   } else {
-    tally_of_run(days, last + 1, end + 1, end)
     tally_splits(days, last - window + 1, last, end)
-    tally_splits(days, last - window + 1, end - window, end)
   }
 }
 

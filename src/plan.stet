@@ -57,8 +57,6 @@ pub fn Limit.is_in_reach(self, trips: [Trip]) -> Bool {
   prove every end: Day {
     possible.tally(end - @rule.window + 1, end)
       == range_list(end - @rule.window + 1, end + 1).count(day => could_be_there(self, trips, day))
-  } by {
-    days.tally_is_count(possible, end - @rule.window + 1, end)
   }
 
   possible.most_in_any(@rule.window) > @rule.allowed

@@ -330,15 +330,8 @@ pub proof fn out_of_reach_is_ignored(
   claim breaking_ways(kept, trips[at..], stays, day)
     == breaking_ways(limits, trips[at..], stays, day)
 
-  if at == trips.size {
-    prove every limit in limits, end: Day {
-      if is_out_of_reach(limit, trips) { days_used(limit, stays, end) <= limit.rule.allowed }
-    }
+  if at == trips.size { return }
 
-    return
-  }
-
-  prove trips[at..][1..] == trips[at + 1..]
   prove every branch in trips[at].branches {
     breaking_ways(kept, trips[at + 1..], stays + [stay_of(trips[at], branch)], day)
       == breaking_ways(limits, trips[at + 1..], stays + [stay_of(trips[at], branch)], day)
