@@ -11,8 +11,9 @@
    wouldn't be.
 8. A trip's odds add up to exactly 1, and are never rescaled.
 9. Commenting out a `trip` line never changes another trip's odds.
-10. A limit that's out of reach, as README.md defines it, adds next to nothing to the time and memory,
-    and keeps its part of the report.
+10. A limit that's out of reach, as README.md defines it, adds next to nothing to the time and
+    memory, and keeps its part of the report. Only an extra trip to a country that it covers can
+    make it costly.
 
 ## Other rules
 - A window is a number of days. There are no windows of months, calendar years or weighted days.
@@ -25,8 +26,8 @@
 - Lines end in LF or CR LF. Any other line break within a line is refused, and so is a colon, a
   percent sign or a fraction in a country's name, since these could hide one line in the line before
   it. A line that has run into a comment is part of the comment.
-- A comment ends a trip only if it's a commented-out trip, as README.md defines one. A byte order mark
-  before its word `trip` is passed over, since a real `trip` line may begin with one.
+- A comment ends a trip only if it's a commented-out trip, as README.md defines one. A byte order
+  mark before its word `trip` is passed over, since a real `trip` line may begin with one.
 - The lines under a trip are alternatives, so their odds add up. Different trips are independent.
 - There's no cap on the number of trips.
 - Trips never shorten or move each other. A day with trips to two countries counts in both, but only

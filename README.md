@@ -28,9 +28,9 @@ that it can't read, 3 if the report couldn't be written, and 141 if its reader c
   Different trips are taken to be independent.
 - A comment runs from `#` to the end of its line, and changes nothing unless it's a commented-out
   trip. That's a line with only a comment on it, where after any `#` signs and spaces come the word
-  `trip`, in any case, then spaces, and then a digit. It ends the trip above, and an outcome after it,
-  before the next real `trip` line, is a mistake. So comment out a trip's outcomes with it, and keep
-  old dates at the end of a line or as `# was trip 2027-02-20`.
+  `trip`, in any case, then spaces, and then a digit. It ends the trip above, and an outcome after
+  it, before the next real `trip` line, is a mistake. So comment out a trip's outcomes with it, and
+  keep old dates at the end of a line or as `# was trip 2027-02-20`.
 - Each extra trip is answered by itself, as a sure trip on top of all the others.
 
 The report gives the verdict, then each limit's chance of a breach with the dates on which it could
@@ -68,11 +68,12 @@ Proved, for every plan once it has been read:
   dates on which a first breach could come, and the chance of each. Merging histories therefore
   changes no answer, and nor does leaving out a limit that's out of reach.
 - The combinations are never followed for a limit that's out of reach, whether for its own chance,
-  the overall risk or a length of an extra trip.
+  the overall risk or an extra trip. The days of the length that's being tried count toward reach.
 - A trip's odds add up to exactly 1, and each outcome keeps the chance that it was given.
-- Every length of an extra trip up to the one that's found is within the tolerance, and no longer one
-  is. That includes the answers "none" and "any length", and any risk that's found with them is exact.
-  No length is tried that's more than twice one within the tolerance, apart from the first day.
+- Every length of an extra trip up to the one that's found is within the tolerance, and no longer
+  one is. That includes the answers "none" and "any length", and any risk that's found with them is
+  exact. No length is tried that's more than twice one within the tolerance, apart from the first
+  day.
 - The countries that are found for the warning and for "Not counted" include that of every trip
   that's left out, and none that's counted.
 - Adding, subtracting, reducing and comparing chances is exact. A chance is rounded to the nearest
@@ -87,14 +88,14 @@ Only tested:
 - The report after its first words: putting each answer in its place, the "By then" column, the
   lines that name uncounted countries, and writing out dates, lengths and chances, with fractions in
   their lowest terms.
-- That histories do merge, and that it takes little time to find which limits are out of reach. Those
-  keep large plans quick.
+- That histories do merge, and that it takes little time to find which limits are out of reach.
+  Those keep large plans quick.
 
 The first two are tested by examples, and by drawing plans as text and comparing the whole report
 with that of a slow model, which shares no code with the program. Those plans have up to five trips,
 windows of up to 269 days, and delays that carry a trip out of its window. Spellings, commented-out
-trips and lines that have run together are drawn too. Other mistakes in a plan are tested by examples
-and by damaging a sample. Speed is tested on six large plans.
+trips and lines that have run together are drawn too. Other mistakes in a plan are tested by
+examples and by damaging a sample. Speed is tested on six large plans.
 
 Checked at run time, and the program stops if one fails: that a chance is never above 100%, that a
 common factor divides exactly, and that the odds which were read for a trip add up to 1.
