@@ -5,19 +5,29 @@
 2. A day covered by two trips is counted once.
 3. A future that breaks several limits counts once in the overall risk.
 4. Every chance is exact, and a risk is never rounded to 0% or 100%.
-5. A breach is dated on the first day that some window holds more days than the limit allows.
+5. A breach is dated on the first day that some window, or the year so far, holds more days than
+   the limit allows.
 6. Merging histories never changes an answer.
 7. The extra trip that I'm offered is within my tolerance, as is any shorter one, and one more day
    wouldn't be.
 8. A trip's odds add up to exactly 1, and are never rescaled.
 9. Commenting out a `trip` line never changes another trip's odds.
 10. A limit that's out of reach, as README.md defines it, adds next to nothing to the time and
-    memory, and keeps its part of the report. Only an extra trip to a country that it covers can
-    make it costly.
+    memory, and keeps its part of the report, table of years included. Only an extra trip to a
+    country that it covers can make it costly.
+11. A day counts toward exactly one year of a yearly limit, and a year's chance depends only on that
+    year's days.
+12. A future that breaks two years is in both of their rows, but counts once in the limit's chance.
+13. A yearly limit stays quick even within reach: two years of weekly trips with four outcomes each,
+    and an extra trip among them, take under five seconds.
 
 ## Other rules
-- A window is a number of days. There are no windows of months, calendar years or weighted days.
-- A limit that can't be broken, such as 180 days in any 90, is refused as a likely slip.
+- A limit is for any so many days, any 1 to 120 months, or each year. There are no weighted days.
+- A year's start is a month's full name and then the day in digits. One that not every year has is
+  refused.
+- A year or window that would begin before 0000-01-01 begins on that day, and so does its row.
+- A limit that can't be broken, such as 180 days in any 90, is refused as a likely slip. That goes by
+  its longest window, so 365 days in each year is accepted, though only a leap year can break it.
 - An outcome listed at 0% is refused. If a trip's odds add up to 100%, it never goes as planned.
 - Countries are matched by name, ignoring case, spaces, punctuation, symbols and invisible
   characters. Accents count. A name with nothing else in it is refused.
