@@ -1,5 +1,6 @@
 // Sets of days, in which a day that's added twice is there once.
 import time
+import ./windows { Window }
 
 pub type Day = time.DayNumber
 
@@ -106,11 +107,10 @@ proof fn overlaps_add_up(days: Days, first: Int, last: Int) {
   if first <= last { overlaps_add_up(days, first, last - 1) }
 }
 
-// The most days that any window of this size holds. It takes one pass, however long the window is.
-pub fn Days.most_in_any(self, window: Size) -> Int {
-  require window > 0
-  claim every end: Int { @tally(end - window + 1, end) <= result }
-  claim result == 0 or any end: Day { @tally(end - window + 1, end) == result }
+// The most days that any window holds. It takes one pass, however long the window is.
+pub fn Days.most_in_any(self, window: Window) -> Int {
+  claim every end: Int { @tally(window.start(end), end) <= result }
+  claim result == 0 or any end: Day { @tally(window.start(end), end) == result }
 
   // Some window that ends with a span is among the fullest. `total` is the days in the spans from
   // `oldest` to that one.
@@ -119,9 +119,9 @@ pub fn Days.most_in_any(self, window: Size) -> Int {
     invariant 0 <= oldest <= at and total == size_of(@spans[oldest..at])
 
     // No window that ends with an earlier span holds more than `most`.
-    invariant every done in @spans[..at] { @tally(done.last - window + 1, done.last) <= most }
+    invariant every done in @spans[..at] { @tally(window.start(done.last), done.last) <= most }
 
-    first = span.last - window + 1
+    first = window.first_day(span.last)
     total += span.size()
     while @spans[oldest].last < first {
       invariant 0 <= oldest <= at and total == size_of(@spans[oldest..at + 1])
@@ -134,7 +134,7 @@ pub fn Days.most_in_any(self, window: Size) -> Int {
     most = max(most, total - max(first - @spans[oldest].first, 0))
   }
 
-  prove every end: Int { @tally(end - window + 1, end) <= most } by {
+  prove every end: Int { @tally(window.start(end), end) <= most } by {
     fullest_ends_a_span(self, window, most, end)
   }
 
@@ -158,12 +158,12 @@ proof fn window_holds_spans(days: Days, oldest: Int, newest: Int, first: Int) {
 }
 
 // A window loses nothing by rolling on to the end of its span, or back over a gap.
-proof fn fullest_ends_a_span(days: Days, window: Int, most: Int, end: Int) {
-  require window > 0, most >= 0
-  require every span in days.spans { days.tally(span.last - window + 1, span.last) <= most }
-  claim days.tally(end - window + 1, end) <= most
+proof fn fullest_ends_a_span(days: Days, window: Window, most: Int, end: Int) {
+  require most >= 0
+  require every span in days.spans { days.tally(window.start(span.last), span.last) <= most }
+  claim days.tally(window.start(end), end) <= most
 
-  first = end - window + 1
+  first = window.start(end)
   at = days.spans.find_last_where(span => span.first <= end) else {
     tally_is_count(days, first, end)
     return
@@ -172,9 +172,9 @@ proof fn fullest_ends_a_span(days: Days, window: Int, most: Int, end: Int) {
   last = days.spans[at].last
   if end <= last {
     tally_of_run(days, end + 1, end + 1, last)
-    tally_splits(days, first, last - window, last)
+    tally_splits(days, first, window.start(last) - 1, last)
   } else {
-    tally_splits(days, last - window + 1, last, end)
+    tally_splits(days, window.start(last), last, end)
   }
 }
 
@@ -207,31 +207,30 @@ fn Days.remove(edit self, first: Int, last: Int) {
   @spans = spans
 }
 
-// Forgets all that makes no difference to the windows of this size that end within `ends`, so that
+// Forgets all that makes no difference to the windows that end within `ends`, so that
 // two sets which those windows can't tell apart become equal. The days in `ends` are left alone, so
 // trips can still be added there.
-pub fn Days.condense(edit self, window: Size, ends: Span) {
-  require window > 0
+pub fn Days.condense(edit self, window: Window, ends: Span) {
   claim every day: Int {
     if day >= ends.first { @has(day) == (old self).has(day) }
   }
 
   claim every end in ends.first..=ends.last {
-    @tally(end - window + 1, end) == (old self).tally(end - window + 1, end)
+    @tally(window.start(end), end) == (old self).tally(window.start(end), end)
   }
 
   // These days are before the first window.
-  @remove(Int.min_value(), ends.first - window)
+  @remove(Int.min_value(), window.first_day(ends.first) - 1)
 
   // These are in every window, so only their number matters.
-  first_shared = ends.last - window + 1
+  first_shared = window.first_day(ends.last)
   if first_shared >= ends.first { return }
   spec scattered = self
   @pack(first_shared, ends.first - 1)
   prove every end in ends.first..=ends.last {
-    @tally(end - window + 1, end) == scattered.tally(end - window + 1, end)
+    @tally(window.start(end), end) == scattered.tally(window.start(end), end)
   } by {
-    same_around(self, scattered, end - window + 1, first_shared, ends.first - 1, end)
+    same_around(self, scattered, window.start(end), first_shared, ends.first - 1, end)
   }
 }
 

@@ -46,7 +46,7 @@ test "a set can be made from all of its spans at once" (stays: List<Stay>) {
 
 test "the fullest window agrees with trying each" (stays: List<Stay>, more_days: Near) {
   counts = List.filled_by(40, end => plain_count(stays, end - more_days, end))
-  expect days_of(stays).most_in_any(more_days + 1) == counts.max()
+  expect days_of(stays).most_in_any(:days(more_days + 1)) == counts.max()
 }
 
 test "condensing changes no window that's still to come" (
@@ -57,7 +57,7 @@ test "condensing changes no window that's still to come" (
   window = more_days + 1
   last_end = ends.first + ends.more_days
   var days = days_of(stays)
-  days.condense(window, Span { first: ends.first, last: last_end })
+  days.condense(:days(window), Span { first: ends.first, last: last_end })
   for end in ends.first..=last_end {
     expect days.count(end - window + 1, end) == plain_count(stays, end - window + 1, end)
     expect days.count(end, end) == plain_count(stays, end, end)
@@ -67,7 +67,7 @@ test "condensing changes no window that's still to come" (
 test "sets that no remaining window can tell apart become equal" {
   var early = days_of([Stay { first: 0, more_days: 3 }, Stay { first: 12, more_days: 2 }])
   var late = days_of([Stay { first: 14, more_days: 0 }, Stay { first: 17, more_days: 1 }])
-  early.condense(15, Span { first: 20, last: 25 })
-  late.condense(15, Span { first: 20, last: 25 })
+  early.condense(:days(15), Span { first: 20, last: 25 })
+  late.condense(:days(15), Span { first: 20, last: 25 })
   expect early == late
 }

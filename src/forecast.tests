@@ -3,9 +3,10 @@ import ./days { Span }
 import ./limits { Rule }
 import ./model { SmallLimits, SmallTrips, fraction }
 import ./plan { Country, Outcome }
+import ./windows
 
-fn limit_in(country: Str, allowed: limits.DayCount, window: limits.DayCount) -> Limit {
-  Limit { rule: Rule { allowed, window }, countries: [Country(country)] }
+fn limit_in(country: Str, allowed: limits.DayCount, length: windows.Length) -> Limit {
+  Limit { rule: Rule { allowed, window: :days(length) }, countries: [Country(country)] }
 }
 
 fn sure_trip(country: Str, first: Day, last: Day) -> Trip {

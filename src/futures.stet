@@ -22,7 +22,7 @@ pub spec fn is_there(limit: Limit, stays: [Stay], day: Int) -> Bool {
 
 // Goes through the window's days, so each counts once, however many stays cover it.
 pub spec fn days_used(limit: Limit, stays: [Stay], end: Int) -> Int {
-  range_list(end - limit.rule.window + 1, end + 1).count(day => is_there(limit, stays, day))
+  range_list(limit.rule.window.start(end), end + 1).count(day => is_there(limit, stays, day))
 }
 
 // Whether some limit has been broken, on this day or before it.
@@ -86,7 +86,8 @@ pub spec fn could_be_there(limit: Limit, trips: [Trip], day: Int) -> Bool {
 // The limit would hold even if the client were there on every day that any outcome covers.
 pub spec fn is_out_of_reach(limit: Limit, trips: [Trip]) -> Bool {
   every end: Day {
-    range_list(end - limit.rule.window + 1, end + 1).count(day => could_be_there(limit, trips, day))
+    range_list(limit.rule.window.start(end), end + 1)
+        .count(day => could_be_there(limit, trips, day))
       <= limit.rule.allowed
   }
 }

@@ -1,16 +1,15 @@
-// A limit on the days in any rolling window, and when a set of days breaks it.
+// A limit on the days in any window, and when a set of days breaks it.
 import ./days { Day, Days }
+import ./windows { Window, calendar_days }
 
-// No window or delay can be longer than the calendar, which has the years 0 to 9999.
-pub const calendar_days = 3_652_425
 pub type DayCount = Int where 0 <= it <= calendar_days
 
-// At most `allowed` days in any `window` days in a row.
-pub data Rule { allowed: DayCount, window: DayCount } where allowed < window
+// At most `allowed` days in any window.
+pub data Rule { allowed: DayCount, window: Window } where allowed < window.size_bound()
 
 // Whether the window that ends on this day has too many days in it.
 pub spec fn Rule.is_broken(self, present: Days, end: Int) -> Bool {
-  present.tally(end - @window + 1, end) > @allowed
+  present.tally(@window.start(end), end) > @allowed
 }
 
 // Returns the first day from `from` to `until` that ends a window with too many days in it.
@@ -24,13 +23,14 @@ pub fn Rule.first_breach(self, present: Days, from: Day, until: Day) -> Day? {
 
   var day: Int = from
   while day <= until {
-    spare = @allowed - present.count(day - @window + 1, day)
+    spare = @allowed - present.count(@window.first_day(day), day)
     if spare < 0 { return day }
 
     // A window gains at most one day each time it moves, so the spare days have to go first.
     prove every end in day..=day + spare { not @is_broken(present, end) } by {
-      days.tally_splits(present, day - @window + 1, day, end)
-      days.tally_splits(present, day - @window + 1, end - @window, end)
+      windows.starts_in_order(@window, day, end)
+      days.tally_splits(present, @window.start(day), day, end)
+      days.tally_splits(present, @window.start(day), @window.start(end) - 1, end)
     }
 
     day += spare + 1
@@ -51,7 +51,10 @@ pub fn Rule.first_breach_from(self, present: Days, from: Day) -> Day? {
   prove every end: Day {
     if until < end and @is_broken(present, end) { @is_broken(present, until) }
   } by {
+    windows.starts_in_order(@window, until, end)
     days.tally_is_count(present, until + 1, end)
+    days.tally_splits(present, @window.start(until), until, end)
+    days.tally_splits(present, @window.start(until), @window.start(end) - 1, end)
   }
 
   @first_breach(present, from, until)

@@ -1,6 +1,6 @@
 import ./days { Span }
 
-const schengen = Rule { allowed: 90, window: 180 }
+const schengen = Rule { allowed: 90, window: :days(180) }
 
 fn days_of(spans: [(Day, Day)]) -> Days {
   var present = Days.new()
@@ -19,7 +19,7 @@ test "a window includes both of its ends" {
 }
 
 test "the first day breaks a limit of no days" {
-  expect Rule { allowed: 0, window: 1 }.first_breach(days_of([(7, 9)]), 0, 999) == 7
+  expect Rule { allowed: 0, window: :days(1) }.first_breach(days_of([(7, 9)]), 0, 999) == 7
 }
 
 type Near = Int where 0 <= it <= 20
@@ -36,6 +36,10 @@ test "the first breach agrees with trying each window" (
     if Set.of(present).count(day => end - window < day <= end) > allowed { expected = end }
   }
 
-  found = Rule { allowed, window }.first_breach(days_of(present.map(day => (day, day))), 0, 29)
+  found = Rule { allowed, window: :days(window) }.first_breach(
+    days_of(present.map(day => (day, day))),
+    0,
+    29,
+  )
   expect found == expected
 }

@@ -28,7 +28,7 @@ pub fn fraction(ways: Int, out_of: Int) -> Chance {
 pub fn SmallLimit.real(self) -> Limit {
   var countries: List<Country> = [Country(@place.name)]
   if @also is some(place) { countries.push(Country(place.name)) }
-  Limit { rule: Rule { allowed: @allowed, window: @allowed + @slack }, countries }
+  Limit { rule: Rule { allowed: @allowed, window: :days(@allowed + @slack) }, countries }
 }
 
 pub fn SmallTrip.real(self) -> Trip {

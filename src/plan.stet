@@ -55,8 +55,8 @@ pub fn Limit.is_in_reach(self, trips: [Trip]) -> Bool {
 
   possible = Days.of(spans)
   prove every end: Day {
-    possible.tally(end - @rule.window + 1, end)
-      == range_list(end - @rule.window + 1, end + 1).count(day => could_be_there(self, trips, day))
+    possible.tally(@rule.window.start(end), end)
+      == range_list(@rule.window.start(end), end + 1).count(day => could_be_there(self, trips, day))
   }
 
   possible.most_in_any(@rule.window) > @rule.allowed

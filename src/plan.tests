@@ -38,7 +38,7 @@ test "a limit covers its own country however it's typed, and no other" (seed: u6
   var rng = random.new(seed)
   for listed in names {
     country = Country(retyped(edit rng, listed))
-    limit = Limit { rule: Rule { allowed: 1, window: 2 }, countries: [country] }
+    limit = Limit { rule: Rule { allowed: 1, window: :days(2) }, countries: [country] }
     for visited in names {
       expect limit.covers(Country(retyped(edit rng, visited))) == (visited == listed)
     }

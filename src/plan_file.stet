@@ -163,7 +163,7 @@ fn parse_rule(words: [Str]) -> Rule {
   allowed = parse_count(most)
   window = parse_count(length)
   if allowed >= window { fail Problem.unbreakable_limit }
-  Rule { allowed, window }
+  Rule { allowed, window: :days(window) }
 }
 
 fn parse_span(words: [Str]) -> Span {

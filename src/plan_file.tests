@@ -31,7 +31,7 @@ test "reads every kind of line" {
   parsed = parse(every_kind_of_line)
   expect parsed.tolerance == fraction(1, 40)
   countries: List<Country> = [Country("France"), Country("San Marino")]
-  expect parsed.limits == [Limit { rule: Rule { allowed: 90, window: 180 }, countries }]
+  expect parsed.limits == [Limit { rule: Rule { allowed: 90, window: :days(180) }, countries }]
   expect parsed.trips.map(trip => trip.country.name) == ["France", "Spain"]
   expect parsed.extra_trips == [ExtraTrip { country: Country("France"), first: 31 }]
   expect outcomes_of(parsed.trips[0]) == [outcome(0, 0, 100)]
@@ -66,7 +66,7 @@ test "a comment begins at the first #" {
 
 test "a limit can allow all but one day of its window" {
   expect parse("limit 364 days in any 365: Peru").limits[0].rule
-    == Rule { allowed: 364, window: 365 }
+    == Rule { allowed: 364, window: :days(365) }
 }
 
 test "a mistake is reported with its line" {

@@ -8,6 +8,7 @@ import ./extra_trip
 import ./forecast { Forecast, follow }
 import ./futures { all_ways, always_complies, breaking_ways }
 import ./plan { Country, ExtraTrip, Limit, Plan }
+import ./windows { Window }
 
 type Verdict = certain_to_comply | within_tolerance | above_tolerance
 
@@ -78,13 +79,19 @@ fn summary(entered: Plan, overall: Forecast) -> Text {
 }
 
 fn limit_section(entered: Plan, limit: Limit, own: Forecast) -> Text {
-  rule = "at most {days_text(limit.rule.allowed)} in any {limit.rule.window}"
+  rule = "at most {days_text(limit.rule.allowed)} in {window_text(limit.rule.window)}"
   var text = "{names(limit.countries)}: {rule}\n"
 
   // The summary has no warning for a name that's misspelled here but right in another limit.
   uncounted = entered.uncounted_countries([limit])
   if not uncounted.is_empty() { text.add("  Not counted: {names(uncounted)}\n") }
   text + breaches(own)
+}
+
+fn window_text(window: Window) -> Text {
+  match window {
+    :days(length) => "any {length}"
+  }
 }
 
 fn breaches(found: Forecast) -> Text {

@@ -48,7 +48,8 @@ pub spec fn is_enough(ahead: Span, limit: Limit, steps: [Step], next: Int) -> Bo
   every at, step in steps {
     if counts(limit, step.trip.country) {
       (at < next or ahead.first <= step.reach.first)
-        and (ahead.first + limit.rule.window <= step.reach.first or step.reach.last <= ahead.last)
+        and (ahead.first + limit.rule.window.size_bound() <= step.reach.first
+          or step.reach.last <= ahead.last)
     }
   }
 }
@@ -122,12 +123,13 @@ fn checks_of(limit: Limit, steps: [Step]) -> List<Check?> {
 fn days_ahead(first: Day, rule: Rule, reaches: [Span]) -> Span {
   claim result.first == first
   claim every reach in reaches {
-    first + rule.window <= reach.first or reach.last <= result.last
+    first + rule.window.size_bound() <= reach.first or reach.last <= result.last
   }
 
+  beyond = first + rule.window.size_bound()
   var last = first
   for reach in reaches {
-    if reach.first < first + rule.window { last = max(last, reach.last) }
+    if reach.first < beyond { last = max(last, reach.last) }
   }
 
   Span { first, last }

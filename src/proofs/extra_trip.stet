@@ -62,7 +62,7 @@ proof fn breaks_by_itself(entered: Plan, extra: ExtraTrip, limit: Limit) {
   claim ways_until(entered, extra, last_in_calendar) <= ways_until(entered, extra, last)
 
   stays = [stay_until(extra, last)]
-  range_list_join(last - limit.rule.window + 1, extra.first, last + 1)
+  range_list_join(limit.rule.window.start(last), extra.first, last + 1)
   prove range_list(extra.first, last + 1).count(day => futures.is_there(limit, stays, day))
     == limit.rule.allowed + 1
   futures.ways_in_range(entered.limits, entered.trips, stays, last_in_calendar)

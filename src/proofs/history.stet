@@ -7,7 +7,7 @@ spec fn History.is_broken_by(self, day: Int) -> Bool {
 
 // The days in a window that are in the history or in the later stays.
 spec fn days_with(present: Days, limit: Limit, stays: [Stay], end: Int) -> Int {
-  range_list(end - limit.rule.window + 1, end + 1)
+  range_list(limit.rule.window.start(end), end + 1)
     .count(day => present.has(day) or is_there(limit, stays, day))
 }
 
@@ -247,12 +247,12 @@ proof fn travel_keeps_ways(
 
 // Condensing
 
-spec fn look_alike(a: Days, b: Days, window: Int, ahead: Span) -> Bool {
+spec fn look_alike(a: Days, b: Days, window: Window, ahead: Span) -> Bool {
   (every day: Int {
     if day >= ahead.first { a.has(day) == b.has(day) }
   })
     and every end in ahead.first..=ahead.last {
-      a.tally(end - window + 1, end) == b.tally(end - window + 1, end)
+      a.tally(window.start(end), end) == b.tally(window.start(end), end)
     }
 }
 
@@ -286,10 +286,11 @@ spec fn come_from(stays: [Stay], steps: [Step], next: Int) -> Bool {
 
 proof fn kept_window(a: Days, b: Days, limit: Limit, stays: [Stay], ahead: Span, end: Day) {
   require look_alike(a, b, limit.rule.window, ahead), not has_begun(limit, stays, ahead.first - 1)
-  require ahead.first <= end <= ahead.last or ahead.first + limit.rule.window <= end + 1
+  require ahead.first <= end <= ahead.last
+    or ahead.first + limit.rule.window.size_bound() <= end + 1
   claim days_with(a, limit, stays, end) == days_with(b, limit, stays, end)
 
-  first = end - limit.rule.window + 1
+  first = limit.rule.window.start(end)
   if first >= ahead.first { return }
   days.tally_splits(a, first, ahead.first - 1, end)
   days.tally_splits(b, first, ahead.first - 1, end)
@@ -299,12 +300,12 @@ proof fn kept_window(a: Days, b: Days, limit: Limit, stays: [Stay], ahead: Span,
 }
 
 proof fn days_split(present: Days, limit: Limit, stays: [Stay], middle: Day, end: Day) {
-  require end - limit.rule.window < middle <= end, not has_begun(limit, stays, middle - 1)
+  require limit.rule.window.start(end) <= middle <= end, not has_begun(limit, stays, middle - 1)
   claim days_with(present, limit, stays, end)
-    == present.tally(end - limit.rule.window + 1, middle - 1)
+    == present.tally(limit.rule.window.start(end), middle - 1)
       + range_list(middle, end + 1).count(day => present.has(day) or is_there(limit, stays, day))
 
-  first = end - limit.rule.window + 1
+  first = limit.rule.window.start(end)
   days.tally_is_count(present, first, middle - 1)
 }
 
@@ -326,7 +327,7 @@ proof fn kept_windows_are_enough(
   ahead: Span,
   day: Day,
 ) {
-  spec beyond = ahead.first + limit.rule.window
+  spec beyond = ahead.first + limit.rule.window.size_bound()
 
   require look_alike(a, b, limit.rule.window, ahead), not has_begun(limit, stays, ahead.first - 1)
   require every each in ahead.last + 1..beyond {
