@@ -4,6 +4,7 @@ import ./windows { Window }
 
 pub type Day = time.DayNumber
 
+pub const first_in_calendar: Day = -719_528  // 0000-01-01
 pub const last_in_calendar: Day = 2_932_896  // 9999-12-31
 
 // The days from `first` to `last`, including both.
@@ -112,26 +113,30 @@ pub fn Days.most_in_any(self, window: Window) -> Int {
   claim every end: Int { @tally(window.start(end), end) <= result }
   claim result == 0 or any end: Day { @tally(window.start(end), end) == result }
 
-  // Some window that ends with a span is among the fullest. `total` is the days in the spans from
+  // Some window that ends within a span is among the fullest. `total` is the days in the spans from
   // `oldest` to that one.
   var most = 0, oldest = 0, total = 0
   for at, span in @spans {
     invariant 0 <= oldest <= at and total == size_of(@spans[oldest..at])
 
-    // No window that ends with an earlier span holds more than `most`.
-    invariant every done in @spans[..at] { @tally(window.start(done.last), done.last) <= most }
+    // No window that ends within an earlier span holds more than `most`.
+    invariant every done in @spans[..at] { is_most_for(self, window, done, most) }
 
-    first = window.first_day(span.last)
     total += span.size()
-    while @spans[oldest].last < first {
+    for end in span.first_to_try(window)..span.last + 1 {
       invariant 0 <= oldest <= at and total == size_of(@spans[oldest..at + 1])
 
-      total -= @spans[oldest].size()
-      oldest += 1
-    }
+      first = window.first_day(end)
+      while @spans[oldest].last < first {
+        invariant 0 <= oldest <= at and total == size_of(@spans[oldest..at + 1])
 
-    proof window_holds_spans(self, oldest, at, first)
-    most = max(most, total - max(first - @spans[oldest].first, 0))
+        total -= @spans[oldest].size()
+        oldest += 1
+      }
+
+      proof window_holds_spans(self, oldest, at, first)
+      most = max(most, total - max(first - @spans[oldest].first, 0) - (span.last - end))
+    }
   }
 
   prove every end: Int { @tally(window.start(end), end) <= most } by {
@@ -139,6 +144,15 @@ pub fn Days.most_in_any(self, window: Window) -> Int {
   }
 
   most
+}
+
+// A window of days loses nothing by rolling on to the span's end. Any other can shrink on the way.
+fn Span.first_to_try(self, window: Window) -> Day {
+  if window is :days(_) { @last } else { @first }
+}
+
+spec fn is_most_for(days: Days, window: Window, span: Span, most: Int) -> Bool {
+  every end in span.first_to_try(window)..=span.last { days.tally(window.start(end), end) <= most }
 }
 
 spec fn size_of(spans: [Span]) -> Int { spans.sum(span => span.size()) }
@@ -160,7 +174,7 @@ proof fn window_holds_spans(days: Days, oldest: Int, newest: Int, first: Int) {
 // A window loses nothing by rolling on to the end of its span, or back over a gap.
 proof fn fullest_ends_a_span(days: Days, window: Window, most: Int, end: Int) {
   require most >= 0
-  require every span in days.spans { days.tally(window.start(span.last), span.last) <= most }
+  require every span in days.spans { is_most_for(days, window, span, most) }
   claim days.tally(window.start(end), end) <= most
 
   first = window.start(end)

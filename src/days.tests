@@ -49,6 +49,11 @@ test "the fullest window agrees with trying each" (stays: List<Stay>, more_days:
   expect days_of(stays).most_in_any(:days(more_days + 1)) == counts.max()
 }
 
+test "the fullest month needn't end with a span" {
+  // The month to 1970-02-28 has 31 days, and the month to March 1 has 28.
+  expect Days.of([Span { first: 28, last: 59 }]).most_in_any(:months(1)) == 31
+}
+
 test "condensing changes no window that's still to come" (
   stays: List<Stay>,
   ends: Stay,

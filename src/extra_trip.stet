@@ -2,7 +2,7 @@
 part proofs/extra_trip
 
 import ./chance { Chance }
-import ./days { Day, Span, last_in_calendar }
+import ./days { Day, Days, Span, last_in_calendar }
 import ./forecast { follow }
 import ./futures { Stay, all_ways, breaking_ways, counts }
 import ./plan { ExtraTrip, Limit, Plan, Trip }
@@ -62,16 +62,22 @@ fn last_day_to_try(entered: Plan, extra: ExtraTrip) -> Day {
   claim ways_until(entered, extra, last_in_calendar) <= ways_until(entered, extra, result)
 
   covering = entered.limits.filter(limit => limit.covers(extra.country))
-  strictest = covering.min_by(limit => limit.rule.allowed) else {
+  if covering.is_empty() {
     proof uncounted_adds_nothing(entered, extra)
     return extra.first
   }
 
-  proof if extra.first + strictest.rule.allowed <= last_in_calendar {
-    breaks_by_itself(entered, extra, strictest)
+  // That can take years, if only the longest windows have room for a breach.
+  endless = Days.of([Span { first: extra.first, last: last_in_calendar }])
+  var latest = last_in_calendar
+  for limit in covering {
+    if limit.rule.first_breach(endless, extra.first, latest) is some(day) {
+      proof breaks_by_itself(entered, extra, limit, endless, day)
+      latest = day
+    }
   }
 
-  min(extra.first + strictest.rule.allowed, last_in_calendar)
+  latest
 }
 
 // A longer trip has all the days of a shorter one, so it's never safer, and a binary search works.

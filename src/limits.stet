@@ -5,7 +5,7 @@ import ./windows { Window, calendar_days }
 pub type DayCount = Int where 0 <= it <= calendar_days
 
 // At most `allowed` days in any window.
-pub data Rule { allowed: DayCount, window: Window } where allowed < window.size_bound()
+pub data Rule { allowed: DayCount, window: Window } where allowed < window.longest()
 
 // Whether the window that ends on this day has too many days in it.
 pub spec fn Rule.is_broken(self, present: Days, end: Int) -> Bool {

@@ -5,18 +5,20 @@ import ./chance { Chance }
 import ./days { Day, Span }
 import ./limits { DayCount, Rule }
 import ./plan { Country, ExtraTrip, Limit, Outcome, Plan, Trip }
+import ./windows { Length, MonthCount, Window }
 
 pub table Problem    | message: Str {
   not_utf8           | "this isn't UTF-8 text"
   unknown_line       | "expected limit, tolerance, past, trip, extra, or an outcome such as `10% canceled`"
   joined_lines       | "this looks like several lines, so end each with a plain line break"
-  bad_limit          | "write a limit as `limit 90 days in any 180: France, Spain`"
+  bad_limit          | "write a limit as `limit 90 days in any 180: France, Spain`, or with `in any 12 months`"
   bad_tolerance      | "write the tolerance as `tolerance 5%`"
   bad_travel         | "write travel as `past 2026-03-01 to 2026-03-20: France`, or with `trip` if it's planned"
   bad_extra          | "ask about an extra trip as `extra from 2027-06-01: France`"
   bad_outcome        | "after the odds, write `canceled`, `delayed 7 days`, `extended 3 days` or `delayed 7 days and extended 3 days`"
   bad_chance         | "write a chance from 0% to 100%, as 25%, 2.5% or 1/3"
   bad_count          | "a number of days has to be a whole number that fits in the calendar"
+  bad_months         | "a number of months has to be a whole number from 1 to 120"
   bad_date           | "a date has to be a real one, written as 2027-03-01"
   no_country         | "expected a colon and then a country"
   several_countries  | "a trip is to one country, so give each country a line of its own"
@@ -158,12 +160,24 @@ fn changed(planned: Span, delay: DayCount, extension: DayCount) -> Span {
 }
 
 fn parse_rule(words: [Str]) -> Rule {
-  without_unit = if words.last() is some("days" | "day") { words[..words.size - 1] } else { words }
-  [most, "days" | "day", "in", "any", length] = without_unit else fail Problem.bad_limit
+  [most, "days" | "day", "in", ..] = words else fail Problem.bad_limit
+  window = parse_window(words[3..])
   allowed = parse_count(most)
-  window = parse_count(length)
-  if allowed >= window { fail Problem.unbreakable_limit }
-  Rule { allowed, window: :days(window) }
+  if allowed >= window.longest() { fail Problem.unbreakable_limit }
+  Rule { allowed, window }
+}
+
+fn parse_window(words: [Str]) -> Window {
+  match words {
+    ["any", count, "months" | "month"] => {
+      number = count.parse_digits(10) else fail Problem.bad_months
+      :months(MonthCount.of(number) else fail Problem.bad_months)
+    }
+    ["any", "days" | "day" | "months" | "month"] => fail Problem.bad_limit
+    ["any", count] | ["any", count, "days" | "day"] =>
+      :days(Length.of(parse_count(count)) else fail Problem.unbreakable_limit)
+    else => fail Problem.bad_limit
+  }
 }
 
 fn parse_span(words: [Str]) -> Span {

@@ -69,6 +69,17 @@ test "a limit can allow all but one day of its window" {
     == Rule { allowed: 364, window: :days(365) }
 }
 
+test "a limit can allow all but one day of its longest window" {
+  (text, allowed, window) = each(
+    ("183 days in any 6 months", 183, Window.months(6)),
+    ("30 days in any 1 month", 30, Window.months(1)),
+    ("365 days in any 12 MONTH", 365, Window.months(12)),
+    ("3652 days in any 120 months", 3652, Window.months(120)),
+  )
+
+  expect parse("limit {text}: Peru").limits[0].rule == Rule { allowed, window }
+}
+
 test "a mistake is reported with its line" {
   (lines, problem) = each(
     ("visit Peru", Problem.unknown_line),
@@ -76,6 +87,17 @@ test "a mistake is reported with its line" {
     ("limit 3 months in any 6: Peru", Problem.bad_limit),
     ("limit 180 days in any 90: Peru", Problem.unbreakable_limit),
     ("limit 0 days in any 0: Peru", Problem.unbreakable_limit),
+    ("limit 184 days in any 6 months: Peru", Problem.unbreakable_limit),
+    ("limit 31 days in any 1 month: Peru", Problem.unbreakable_limit),
+    ("limit 3653 days in any 120 months: Peru", Problem.unbreakable_limit),
+    ("limit 0 days in any 0 months: Peru", Problem.bad_months),
+    ("limit 1 day in any 121 months: Peru", Problem.bad_months),
+    ("limit 1 day in any -1 months: Peru", Problem.bad_months),
+    ("limit 1 day in any 1.5 months: Peru", Problem.bad_months),
+    ("limit 1 day in any 99999999999999999999 months: Peru", Problem.bad_months),
+    ("limit 1 day in any 6 months days: Peru", Problem.bad_limit),
+    ("limit 1 day in any days: Peru", Problem.bad_limit),
+    ("limit 1 day in any month: Peru", Problem.bad_limit),
     ("limit -1 days in any 9: Peru", Problem.bad_count),
     ("limit 1 day in any 99999999999999999999: Peru", Problem.bad_count),
     ("limit 1 day in any 9", Problem.no_country),

@@ -91,6 +91,7 @@ fn limit_section(entered: Plan, limit: Limit, own: Forecast) -> Text {
 fn window_text(window: Window) -> Text {
   match window {
     :days(length) => "any {length}"
+    :months(count) => "any {count.with_noun("month", "months")}"
   }
 }
 

@@ -237,3 +237,55 @@ test "a delay can carry a trip out of one window and into another" {
 
     """)
 }
+
+test "drawn plans with limits by the calendar get the model's report" {
+  set_time_limit(120s)
+  (window, count) = each((20, 300), (45, 200), (180, 30))
+  var rng = random.new(u64(window))
+  reports = List.filled_by(count, _ => {
+    expect_whole_report(whole_report.draw(edit rng, window, by_calendar: true))
+  })
+
+  kinds: List<Str> = ["month", "Certain", "and above", "Any limit", "through"]
+  for kind in kinds { expect reports.any(report => report.contains(kind)) }
+}
+
+test "an extra trip can go on until a window is long enough to be broken" {
+  (limit, first, longest) = each(
+    ("30 days in any 1 month", "2027-02-01", "58 days, through 2027-03-30"),
+    ("365 days in any 12 months", "2097-01-01", "2,614 days, through 2104-02-28"),
+    ("365 days in any 12 months", "9996-03-01", "any length"),
+  )
+
+  expect report_of("limit {limit}: Peru\nextra from {first}: Peru").contains(": {longest}\n")
+}
+
+test "twelve months with a leap day are longer than 365 days" {
+  text = report_of("""
+    limit 20 days in any 12 months: Portugal
+    limit 20 days in any 365: Portugal
+    past 2027-03-01 to 2027-03-10: Portugal
+    trip 2028-02-19 to 2028-02-28: Portugal
+      25% extended 1 day
+      25% delayed 1 day and extended 1 day
+    """)
+
+  expect text == """
+    At risk, and above the tolerance of 0%.
+    Overall risk: 25%
+
+    Portugal: at most 20 days in any 12 months
+      Chance of a breach: 25%
+      First breach  Chance  By then
+      2028-02-29       25%      25%
+
+    Portugal: at most 20 days in any 365
+      No listed combination breaks it.
+
+    Any limit, counting each future once
+      Chance of a breach: 25%
+      First breach  Chance  By then
+      2028-02-29       25%      25%
+
+    """
+}

@@ -8,7 +8,9 @@ const places: List<Text> = ["Peru", "San Marino", "Chile"]
 // can be written as fractions, and often as percentages.
 const whole = 120
 
-data DrawnLimit { places: List<Size>, allowed: Int, window: Int }
+type Period = days(Int) | months(Int)
+
+data DrawnLimit { places: List<Size>, allowed: Int, window: Period }
 data Change { odds: Int, is_canceled: Bool, delay: Int, extension: Int }
 data DrawnTrip { place: Size, first: Int, last: Int, changes: List<Change> }
 data DrawnExtra { place: Size, first: Int }
@@ -20,8 +22,12 @@ pub data DrawnPlan {
   extra: DrawnExtra?,
 }
 
+fn draw_period(edit rng: random.Rng, size: Int) -> Period {
+  if rng.below(4) == 0 { :days(size) } else { :months(1 + size / 30) }
+}
+
 // Lengths are drawn in proportion to `window`, and a delay can be three times as long as that.
-pub fn draw(edit rng: random.Rng, window: Int) -> DrawnPlan {
+pub fn draw(edit rng: random.Rng, window: Int, by_calendar: Bool = false) -> DrawnPlan {
   var limits = List<DrawnLimit>(), trips = List<DrawnTrip>()
   for _ in 0..=rng.below(3) {
     first_place = rng.below(2)
@@ -35,7 +41,7 @@ pub fn draw(edit rng: random.Rng, window: Int) -> DrawnPlan {
     limits.push(DrawnLimit {
       places: covered,
       allowed: size / 4 + rng.below(size / 2),
-      window: size,
+      window: if by_calendar { draw_period(edit rng, size) } else { :days(size) },
     })
   }
 
@@ -64,17 +70,27 @@ pub fn draw(edit rng: random.Rng, window: Int) -> DrawnPlan {
   }
 }
 
-fn date(day: Int) -> Text {
-  var year = 2027, month = 12, left = day
-  loop {
+data Date { year: Int, month: Int, day: Int }
+
+fn Date.months(self) -> Int { 12 * @year + @month }
+fn Date.text(self) -> Text { "{@year}-{@month.zero_pad(2)}-{@day.zero_pad(2)}" }
+
+fn list_dates() -> List<Date> {
+  var listed = List<Date>()
+  for year in 2027..2036 {
     february = if year % 4 == 0 { 29 } else { 28 }
-    length = [31, february, 31, 30, 31, 30, 31, 31, 30, 31, 30, 31][month - 1]
-    if left < length { return "{year}-{month.zero_pad(2)}-{(left + 1).zero_pad(2)}" }
-    left -= length
-    year += month / 12
-    month = month % 12 + 1
+    for at, length in [31, february, 31, 30, 31, 30, 31, 31, 30, 31, 30, 31] {
+      if year == 2027 and at < 11 { continue }
+      for day in 1..=length { listed.push(Date { year, month: at + 1, day }) }
+    }
   }
+
+  listed
 }
+
+const dates: List<Date> = list_dates()
+
+fn date(day: Int) -> Text { dates[day].text() }
 
 fn days(count: Int) -> Text {
   if count == 1 { "1 day" } else { "{count} days" }
@@ -89,6 +105,14 @@ fn Change.text(self) -> Text {
   if @extension == 0 { return "delayed {days(@delay)}" }
   if @delay == 0 { return "extended {days(@extension)}" }
   "delayed {days(@delay)} and extended {days(@extension)}"
+}
+
+fn Period.text(self) -> Text {
+  match self {
+    :days(count) => "any {count}"
+    :months(1) => "any 1 month"
+    :months(count) => "any {count} months"
+  }
 }
 
 fn names_of(listed: [Size]) -> Text { listed.map(place => places[place]).join(", ") }
@@ -107,7 +131,7 @@ pub fn DrawnPlan.text(self) -> Text {
   }
 
   for limit in @limits {
-    text.add("limit {days(limit.allowed)} in any {limit.window}: {names_of(limit.places)}\n")
+    text.add("limit {days(limit.allowed)} in {limit.window.text()}: {names_of(limit.places)}\n")
   }
 
   text
@@ -132,6 +156,17 @@ fn futures_of(trips: [DrawnTrip]) -> List<Future> {
     }))
 }
 
+// Whether the day is too early for the window that ends on `end`.
+fn Period.has_dropped(self, day: Int, end: Int) -> Bool {
+  match self {
+    :days(count) => day <= end - count
+
+    // A date such as February 30 needs no mending, since it sorts just after its month's last day.
+    :months(count) =>
+      (dates[day].months() + count, dates[day].day) <= (dates[end].months(), dates[end].day)
+  }
+}
+
 fn first_breach(limit: DrawnLimit, stays: [Stay]) -> Int? {
   var is_there = List.filled(1 + (stays.map(stay => stay.last).max() else 0), false)
   for stay in stays {
@@ -139,10 +174,14 @@ fn first_breach(limit: DrawnLimit, stays: [Stay]) -> Int? {
     for day in stay.first..=stay.last { is_there[day] = true }
   }
 
-  var count = 0
+  var count = 0, oldest = 0
   for day, there in is_there {
     if there { count += 1 }
-    if day >= limit.window and is_there[day - limit.window] { count -= 1 }
+    while limit.window.has_dropped(oldest, day) {
+      if is_there[oldest] { count -= 1 }
+      oldest += 1
+    }
+
     if count > limit.allowed { return day }
   }
 
@@ -191,11 +230,11 @@ fn breach_lines(weights: Map<Int, Int>, out_of: Int) -> Text {
   "  Chance of a breach: {in_full(so_far, out_of)}\n" + lines.join("")
 }
 
-// Tries each length in turn, up to one that fills every window.
+// Tries each length in turn, up to one that's longer than any limit allows.
 fn DrawnPlan.extra_lines(self, extra: DrawnExtra, futures: [Future], out_of: Int) -> Text {
   label = "  Longest within the tolerance"
   var previous = 0
-  for length in 1..=(@limits.map(limit => limit.window).max() else 0) {
+  for length in 1..=1 + (@limits.map(limit => limit.allowed).max() else 0) {
     stay = Stay { place: extra.place, first: extra.first, last: extra.first + length - 1 }
     ways = by_day(@limits, futures, [stay]).values().sum()
     if ways * whole > @tolerance * out_of {
@@ -235,7 +274,7 @@ pub fn DrawnPlan.report(self) -> Text {
   }
 
   for limit in @limits {
-    text.add("\n{names_of(limit.places)}: at most {days(limit.allowed)} in any {limit.window}\n")
+    text.add("\n{names_of(limit.places)}: at most {days(limit.allowed)} in {limit.window.text()}\n")
     left_out = visited.keys().filter(place => not limit.places.has(place))
     if not left_out.is_empty() { text.add("  Not counted: {names_of(left_out)}\n") }
     text.add(breach_lines(by_day([limit], futures), out_of))

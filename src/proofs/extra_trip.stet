@@ -53,18 +53,16 @@ proof fn uncounted_adds_nothing(entered: Plan, extra: ExtraTrip) {
   )
 }
 
-// One day more than a limit allows breaks it in every combination.
-proof fn breaks_by_itself(entered: Plan, extra: ExtraTrip, limit: Limit) {
-  spec last = extra.first + limit.rule.allowed
-
-  require entered.limits.has(limit), counts(limit, extra.country), last <= last_in_calendar
-
+// A trip that breaks a limit by itself does so in every combination.
+proof fn breaks_by_itself(entered: Plan, extra: ExtraTrip, limit: Limit, endless: Days, last: Day) {
+  require entered.limits.has(limit), counts(limit, extra.country), extra.first <= last
+  require every day: Int { endless.has(day) == (extra.first <= day <= last_in_calendar) }
+  require limit.rule.is_broken(endless, last)
   claim ways_until(entered, extra, last_in_calendar) <= ways_until(entered, extra, last)
 
   stays = [stay_until(extra, last)]
-  range_list_join(limit.rule.window.start(last), extra.first, last + 1)
-  prove range_list(extra.first, last + 1).count(day => futures.is_there(limit, stays, day))
-    == limit.rule.allowed + 1
+  days.tally_is_count(endless, limit.rule.window.start(last), last)
+  prove futures.days_used(limit, stays, last) > limit.rule.allowed
   futures.ways_in_range(entered.limits, entered.trips, stays, last_in_calendar)
   futures.ways_in_range(
     entered.limits,
