@@ -236,15 +236,17 @@ pub fn Days.condense(edit self, window: Window, ends: Span) {
   // These days are before the first window.
   @remove(Int.min_value(), window.first_day(ends.first) - 1)
 
-  // These are in every window, so only their number matters.
-  first_shared = window.first_day(ends.last)
+  // No window has just some of these, so only their number matters.
+  first_shared = window.first_shared(ends)
   if first_shared >= ends.first { return }
   spec scattered = self
   @pack(first_shared, ends.first - 1)
   prove every end in ends.first..=ends.last {
     @tally(window.start(end), end) == scattered.tally(window.start(end), end)
   } by {
-    same_around(self, scattered, window.start(end), first_shared, ends.first - 1, end)
+    if window.start(end) <= first_shared {
+      same_around(self, scattered, window.start(end), first_shared, ends.first - 1, end)
+    }
   }
 }
 

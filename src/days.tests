@@ -69,6 +69,15 @@ test "condensing changes no window that's still to come" (
   }
 }
 
+test "only the number of a year's days is kept, even if a later trip runs into the next year" {
+  var early = days_of([Stay { first: 0, more_days: 1 }, Stay { first: 6, more_days: 2 }])
+  var late = days_of([Stay { first: 10, more_days: 0 }, Stay { first: 17, more_days: 1 }])
+  from_january_5 = Window.year(windows.NewYear { month: 1, day: 5 })
+  early.condense(from_january_5, Span { first: 20, last: 400 })
+  late.condense(from_january_5, Span { first: 20, last: 400 })
+  expect early == late
+}
+
 test "sets that no remaining window can tell apart become equal" {
   var early = days_of([Stay { first: 0, more_days: 3 }, Stay { first: 12, more_days: 2 }])
   var late = days_of([Stay { first: 14, more_days: 0 }, Stay { first: 17, more_days: 1 }])

@@ -14,6 +14,8 @@ import ./report
 //   tolerance 5%
 //   limit 90 days in any 180: France, Spain
 //   limit 183 days in any 12 months: Portugal
+//   limit 182 days in each year: Spain
+//   limit 182 days in each year from April 6: United Kingdom
 //   past 2026-11-02 to 2026-12-11: France
 //   trip 2027-03-01 to 2027-04-10: Spain
 //     10% canceled

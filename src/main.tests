@@ -95,6 +95,42 @@ test "the help shows how to write a plan" with scenarios {
   })
 }
 
+test "the help and the message for a malformed limit show each kind of limit" with scenarios {
+  form = each("in any 180", "in any 12 months", "in each year", "in each year from April 6")
+  with_tool(() => {
+    expect run_command("--help").stdout.contains(form)
+    expect run_command("", input: "limit 182 days a year: Spain").stderr.contains(form)
+  })
+}
+
+const unbreakable_months = """
+  limit 183 days in any 6 months: Peru
+  limit 184 days in any 6 months: Chile
+
+  """
+
+const leap_day_start = """
+  limit 182 days in each year from February 28: Peru
+
+  limit 182 days in each year from February 29: Chile
+
+  """
+
+test "a limit that can't be broken, or whose year can't start, gets no report" with scenarios {
+  (input, message) = each(
+    (unbreakable_months, "line 2: the days allowed have to be fewer than the days in the window"),
+    (
+      leap_day_start,
+      "line 3: a year has to start on a date that every year has, written as April 6",
+    ),
+  )
+
+  with_tool(() => {
+    expect run_command("", input: input)
+      == CommandResult { exit_code: 1, stderr: "days-at-risk: {message}\n" }
+  })
+}
+
 test "a reader that goes away ends the tool with 141" with scenarios {
   with_tool(() => {
     process = start_command("plan")

@@ -5,13 +5,13 @@ import ./chance { Chance }
 import ./days { Day, Span }
 import ./limits { DayCount, Rule }
 import ./plan { Country, ExtraTrip, Limit, Outcome, Plan, Trip }
-import ./windows { Length, MonthCount, Window }
+import ./windows { Length, MonthCount, NewYear, Window, common_year, january_1 }
 
 pub table Problem    | message: Str {
   not_utf8           | "this isn't UTF-8 text"
   unknown_line       | "expected limit, tolerance, past, trip, extra, or an outcome such as `10% canceled`"
   joined_lines       | "this looks like several lines, so end each with a plain line break"
-  bad_limit          | "write a limit as `limit 90 days in any 180: France, Spain`, or with `in any 12 months`"
+  bad_limit          | "write a limit as `limit 90 days in any 180: France, Spain`, or with `in any 12 months`, `in each year` or `in each year from April 6`"
   bad_tolerance      | "write the tolerance as `tolerance 5%`"
   bad_travel         | "write travel as `past 2026-03-01 to 2026-03-20: France`, or with `trip` if it's planned"
   bad_extra          | "ask about an extra trip as `extra from 2027-06-01: France`"
@@ -19,6 +19,7 @@ pub table Problem    | message: Str {
   bad_chance         | "write a chance from 0% to 100%, as 25%, 2.5% or 1/3"
   bad_count          | "a number of days has to be a whole number that fits in the calendar"
   bad_months         | "a number of months has to be a whole number from 1 to 120"
+  bad_new_year       | "a year has to start on a date that every year has, written as April 6"
   bad_date           | "a date has to be a real one, written as 2027-03-01"
   no_country         | "expected a colon and then a country"
   several_countries  | "a trip is to one country, so give each country a line of its own"
@@ -169,15 +170,24 @@ fn parse_rule(words: [Str]) -> Rule {
 
 fn parse_window(words: [Str]) -> Window {
   match words {
+    ["each", "year"] => :year(january_1)
+    ["each", "year", "from", month, day] =>
+      :year(parse_new_year(month, day) else fail Problem.bad_new_year)
     ["any", count, "months" | "month"] => {
       number = count.parse_digits(10) else fail Problem.bad_months
       :months(MonthCount.of(number) else fail Problem.bad_months)
     }
-    ["any", "days" | "day" | "months" | "month"] => fail Problem.bad_limit
+    ["any", "days" | "day" | "months" | "month" | "year"] => fail Problem.bad_limit
     ["any", count] | ["any", count, "days" | "day"] =>
       :days(Length.of(parse_count(count)) else fail Problem.unbreakable_limit)
     else => fail Problem.bad_limit
   }
+}
+
+fn parse_new_year(month_name: Str, day: Str) -> NewYear? {
+  at = try time.month_names.find_where(name => name.equals_no_case_ascii(month_name))
+  date = try time.Date.of(common_year, at + 1, try day.parse_digits(10))
+  NewYear { month: date.month, day: date.day }
 }
 
 fn parse_span(words: [Str]) -> Span {

@@ -75,6 +75,10 @@ test "a limit can allow all but one day of its longest window" {
     ("30 days in any 1 month", 30, Window.months(1)),
     ("365 days in any 12 MONTH", 365, Window.months(12)),
     ("3652 days in any 120 months", 3652, Window.months(120)),
+    ("365 days in each year", 365, Window.year(january_1)),
+    ("365 days in Each Year from JANUARY 01", 365, Window.year(january_1)),
+    ("365 days in each year from february 28", 365, Window.year(NewYear { month: 2, day: 28 })),
+    ("365 days in each year from December 31", 365, Window.year(NewYear { month: 12, day: 31 })),
   )
 
   expect parse("limit {text}: Peru").limits[0].rule == Rule { allowed, window }
@@ -98,6 +102,17 @@ test "a mistake is reported with its line" {
     ("limit 1 day in any 6 months days: Peru", Problem.bad_limit),
     ("limit 1 day in any days: Peru", Problem.bad_limit),
     ("limit 1 day in any month: Peru", Problem.bad_limit),
+    ("limit 366 days in each year: Peru", Problem.unbreakable_limit),
+    ("limit 366 days in each year from March 1: Peru", Problem.unbreakable_limit),
+    ("limit 1 day in each year from February 29: Peru", Problem.bad_new_year),
+    ("limit 1 day in each year from April 31: Peru", Problem.bad_new_year),
+    ("limit 1 day in each year from April 0: Peru", Problem.bad_new_year),
+    ("limit 1 day in each year from Apr 6: Peru", Problem.bad_new_year),
+    ("limit 1 day in each year from 6 April: Peru", Problem.bad_new_year),
+    ("limit 1 day in each year from April: Peru", Problem.bad_limit),
+    ("limit 1 day in each year from April 6 2027: Peru", Problem.bad_limit),
+    ("limit 1 day in each year days: Peru", Problem.bad_limit),
+    ("limit 1 day in any year: Peru", Problem.bad_limit),
     ("limit -1 days in any 9: Peru", Problem.bad_count),
     ("limit 1 day in any 99999999999999999999: Peru", Problem.bad_count),
     ("limit 1 day in any 9", Problem.no_country),

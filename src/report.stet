@@ -8,7 +8,7 @@ import ./extra_trip
 import ./forecast { Forecast, follow }
 import ./futures { all_ways, always_complies, breaking_ways }
 import ./plan { Country, ExtraTrip, Limit, Plan }
-import ./windows { Window }
+import ./windows { Window, january_1 }
 
 type Verdict = certain_to_comply | within_tolerance | above_tolerance
 
@@ -92,6 +92,8 @@ fn window_text(window: Window) -> Text {
   match window {
     :days(length) => "any {length}"
     :months(count) => "any {count.with_noun("month", "months")}"
+    :year(new_year) if new_year == january_1 => "each year"
+    :year(new_year) => "each year from {time.month_names[new_year.month - 1]} {new_year.day}"
   }
 }
 

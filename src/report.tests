@@ -246,7 +246,9 @@ test "drawn plans with limits by the calendar get the model's report" {
     expect_whole_report(whole_report.draw(edit rng, window, by_calendar: true))
   })
 
-  kinds: List<Str> = ["month", "Certain", "and above", "Any limit", "through"]
+  kinds: List<Str> = [
+    "month", "year\n", "year from", "Certain", "and above", "Any limit", "through",
+  ]
   for kind in kinds { expect reports.any(report => report.contains(kind)) }
 }
 
@@ -254,6 +256,10 @@ test "an extra trip can go on until a window is long enough to be broken" {
   (limit, first, longest) = each(
     ("30 days in any 1 month", "2027-02-01", "58 days, through 2027-03-30"),
     ("365 days in any 12 months", "2097-01-01", "2,614 days, through 2104-02-28"),
+    ("182 days in each year", "2027-07-03", "364 days, through 2028-06-30"),
+    ("182 days in each year", "2027-07-02", "182 days, through 2027-12-30"),
+    ("365 days in each year", "2097-01-01", "2,920 days, through 2104-12-30"),
+    ("365 days in each year", "9997-01-01", "any length"),
     ("365 days in any 12 months", "9996-03-01", "any length"),
   )
 
@@ -288,4 +294,11 @@ test "twelve months with a leap day are longer than 365 days" {
       2028-02-29       25%      25%
 
     """
+}
+
+test "a trip across a new year is split between the two" {
+  trip = "trip 2027-08-12 to 2028-05-22: Spain"
+  expect report_of("limit 143 days in each year: Spain\n{trip}").starts_with("Certain to comply")
+  expect report_of("limit 142 days in each year: Spain\n{trip}").contains("\n  2028-05-22 ")
+  expect report_of("limit 141 days in each year: Spain\n{trip}").contains("\n  2027-12-31 ")
 }

@@ -4,11 +4,16 @@ import random
 
 const places: List<Text> = ["Peru", "San Marino", "Chile"]
 
+const month_names: List<Text> = [
+  "January", "February", "March", "April", "May", "June", "July", "August", "September", "October",
+  "November", "December",
+]
+
 // Days count from 2027-12-01, so plans cross a new year and a leap day. Odds are in 120ths, which
 // can be written as fractions, and often as percentages.
 const whole = 120
 
-type Period = days(Int) | months(Int)
+type Period = days(Int) | months(Int) | year(month: Int, day: Int)
 
 data DrawnLimit { places: List<Size>, allowed: Int, window: Period }
 data Change { odds: Int, is_canceled: Bool, delay: Int, extension: Int }
@@ -22,8 +27,16 @@ pub data DrawnPlan {
   extra: DrawnExtra?,
 }
 
+// A year starts among the trips, so that they often cross from one into the next.
 fn draw_period(edit rng: random.Rng, size: Int) -> Period {
-  if rng.below(4) == 0 { :days(size) } else { :months(1 + size / 30) }
+  start = dates[rng.below(3 * size)]
+  match rng.below(6) {
+    0 => :days(size)
+    1 | 2 => :months(1 + size / 30)
+    3 => :year(month: 1, day: 1)
+    else =>
+      :year(month: start.month, day: if start.month == 2 { min(start.day, 28) } else { start.day })
+  }
 }
 
 // Lengths are drawn in proportion to `window`, and a delay can be three times as long as that.
@@ -112,6 +125,8 @@ fn Period.text(self) -> Text {
     :days(count) => "any {count}"
     :months(1) => "any 1 month"
     :months(count) => "any {count} months"
+    :year(1, 1) => "each year"
+    :year(month, day) => "each year from {month_names[month - 1]} {day}"
   }
 }
 
@@ -156,6 +171,12 @@ fn futures_of(trips: [DrawnTrip]) -> List<Future> {
     }))
 }
 
+// The first date of the year that this day is in.
+fn year_from(month: Int, start: Int, day: Int) -> Date {
+  is_early = (dates[day].month, dates[day].day) < (month, start)
+  Date { year: dates[day].year - if is_early { 1 } else { 0 }, month, day: start }
+}
+
 // Whether the day is too early for the window that ends on `end`.
 fn Period.has_dropped(self, day: Int, end: Int) -> Bool {
   match self {
@@ -164,6 +185,7 @@ fn Period.has_dropped(self, day: Int, end: Int) -> Bool {
     // A date such as February 30 needs no mending, since it sorts just after its month's last day.
     :months(count) =>
       (dates[day].months() + count, dates[day].day) <= (dates[end].months(), dates[end].day)
+    :year(month, start) => year_from(month, start, day) != year_from(month, start, end)
   }
 }
 
@@ -230,11 +252,11 @@ fn breach_lines(weights: Map<Int, Int>, out_of: Int) -> Text {
   "  Chance of a breach: {in_full(so_far, out_of)}\n" + lines.join("")
 }
 
-// Tries each length in turn, up to one that's longer than any limit allows.
+// Tries each length in turn, up to one that's too long even if it's split between two years.
 fn DrawnPlan.extra_lines(self, extra: DrawnExtra, futures: [Future], out_of: Int) -> Text {
   label = "  Longest within the tolerance"
   var previous = 0
-  for length in 1..=1 + (@limits.map(limit => limit.allowed).max() else 0) {
+  for length in 1..=1 + 2 * (@limits.map(limit => limit.allowed).max() else 0) {
     stay = Stay { place: extra.place, first: extra.first, last: extra.first + length - 1 }
     ways = by_day(@limits, futures, [stay]).values().sum()
     if ways * whole > @tolerance * out_of {

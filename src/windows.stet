@@ -1,15 +1,24 @@
 // Which days a limit counts together.
 import time
 import ./calendar { first_of, month_of }
-import ./days { Day, first_in_calendar }
+import ./days { Day, Span, first_in_calendar }
 
 // No window or delay can be longer than the calendar, which has the years 0 to 9999.
 pub const calendar_days = 3_652_425
 pub type Length = Int where 1 <= it <= calendar_days
 pub type MonthCount = Int where 1 <= it <= 120
 
-// Every day ends one window.
-pub type Window = days(Length) | months(MonthCount)
+// A year with no leap day, so every year has its dates.
+pub const common_year = 1970
+
+// The date on which a yearly count starts afresh.
+pub data NewYear { month: time.Month, day: time.Day }
+  where day <= time.days_in_month(common_year, month)
+
+pub const january_1 = NewYear { month: 1, day: 1 }
+
+// Every day ends one window. For a yearly limit, that's the year so far.
+pub type Window = days(Length) | months(MonthCount) | year(NewYear)
 
 // The first day of the window that ends on this day.
 pub spec fn Window.start(self, end: Int) -> Int {
@@ -18,6 +27,7 @@ pub spec fn Window.start(self, end: Int) -> Int {
   match self {
     :days(length) => end - length + 1
     :months(count) => start_of_months(count, end)
+    :year(new_year) => min(new_year.day_in(new_year.year_of(end)), end)
   }
 }
 
@@ -29,6 +39,19 @@ spec fn start_of_months(count: MonthCount, end: Int) -> Int {
   min(same_date + 1, first_of(earlier + 1))
 }
 
+// The day on which the year of this number starts. The one before year 0 starts with the calendar.
+pub spec fn NewYear.day_in(self, year: Int) -> Int {
+  if year < 0 { first_in_calendar } else { first_of(12 * year + @month - 1) + @day - 1 }
+}
+
+pub spec fn NewYear.year_of(self, day: Int) -> Int {
+  year = month_of(day) / 12
+  if @day_in(year) <= day { year } else { year - 1 }
+}
+
+// Returns none if the calendar doesn't have that year.
+fn NewYear.day_number(self, year: Int) -> Day? { time.Date.of(year, @month, @day)?.day_number() }
+
 pub fn Window.first_day(self, end: Day) -> Int {
   claim result == @start(end)
 
@@ -38,7 +61,20 @@ pub fn Window.first_day(self, end: Day) -> Int {
       earlier = time.Date.from_day_number(end).plus_months(-count) else return first_in_calendar
       earlier.day_number() + 1
     }
+    :year(new_year) => {
+      date = time.Date.from_day_number(end)
+      has_begun = (date.month, date.day) >= (new_year.month, new_year.day)
+      new_year.day_number(if has_begun { date.year } else { date.year - 1 }) else first_in_calendar
+    }
   }
+}
+
+// Each window that ends within `ends` has all of the days from this one up to `ends`, or none.
+pub fn Window.first_shared(self, ends: Span) -> Int {
+  claim every end in ends.first..=ends.last { @start(end) <= result or ends.first <= @start(end) }
+
+  // A year's start doesn't roll. It stays put, and then jumps past all of the days before.
+  @first_day(if self is :year(_) { ends.first } else { ends.last })
 }
 
 // No window has more days than this, though there may be none with so many.
@@ -46,6 +82,7 @@ pub fn Window.size_bound(self) -> Length {
   match self {
     :days(length) => length
     :months(count) => 31 * count
+    :year(_) => 31 * 12
   }
 }
 
