@@ -12,6 +12,12 @@ pub data Span { first: Day, last: Day } where first <= last
 
 fn Span.size(self) -> Int { @last - @first + 1 }
 
+pub fn Span.overlap_with(self, other: Span) -> Span? {
+  first = max(@first, other.first)
+  last = min(@last, other.last)
+  if first <= last { Span { first, last } } else { none }
+}
+
 // The spans are in order, with gaps between them, so two sets with the same days are equal.
 pub type Days { spans: List<Span> }
   claim are_apart(@spans)

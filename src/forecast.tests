@@ -14,8 +14,10 @@ fn sure_trip(country: Str, first: Day, last: Day) -> Trip {
 }
 
 fn even_odds(country: Str, first: Day, last: Day) -> Trip {
-  taken = Outcome { span: Span { first, last }, chance: fraction(1, 2) }
-  Trip.of(Country(country), [taken, Outcome { ..taken, span: none }]) else panic("the odds add up")
+  planned = Span { first, last }
+  taken = Outcome { span: planned, chance: fraction(1, 2) }
+  Trip.of(Country(country), planned, [taken, Outcome { ..taken, span: none }])
+    else panic("the odds add up")
 }
 
 test "overlapping trips don't break a limit that their days fit in" {

@@ -83,6 +83,29 @@ pub spec fn could_be_there(limit: Limit, trips: [Trip], day: Int) -> Bool {
   }
 }
 
+// Whether some trip has this day on its own dates, whatever its odds, and the limit counts it.
+pub spec fn is_entered(limit: Limit, trips: [Trip], day: Int) -> Bool {
+  any trip in trips {
+    counts(limit, trip.country) and trip.planned.first <= day <= trip.planned.last
+  }
+}
+
+// The weight of the combinations that, on top of `stays`, have more days in this year than the
+// limit allows. No day outside the year is looked at.
+pub spec fn year_breaking_ways(limit: Limit, year: Span, trips: [Trip], stays: [Stay]) -> Int {
+  decreases trips.size
+
+  if trips.size == 0 {
+    used = range_list(year.first, year.last + 1).count(day => is_there(limit, stays, day))
+    return if used > limit.rule.allowed { 1 } else { 0 }
+  }
+
+  trips[0].branches.sum(branch => {
+    branch.weight.value()
+      * year_breaking_ways(limit, year, trips[1..], stays + [stay_of(trips[0], branch)])
+  })
+}
+
 // The limit would hold even if the client were there on every day that any outcome covers.
 pub spec fn is_out_of_reach(limit: Limit, trips: [Trip]) -> Bool {
   every end: Day {

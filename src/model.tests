@@ -44,7 +44,8 @@ pub fn SmallTrip.real(self) -> Trip {
     Outcome { span, chance: fraction(outcome.weight, total) }
   })
 
-  Trip.of(Country(@place.name), outcomes) else panic("the odds add up to 1")
+  planned = Span { first: @start, last: @start }
+  Trip.of(Country(@place.name), planned, outcomes) else panic("the odds add up to 1")
 }
 
 pub fn crowded_plan(edit rng: random.Rng) -> (SmallLimits, SmallTrips) {

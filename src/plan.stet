@@ -3,7 +3,7 @@ import big { Nat }
 import unicode
 import ./chance { Chance }
 import ./days { Day, Days, Span }
-import ./futures { could_be_there, counts, is_out_of_reach }
+import ./futures { could_be_there, counts, is_entered, is_out_of_reach }
 import ./limits { Rule }
 
 // Countries are compared by `key`, so that "france" is France.
@@ -41,6 +41,19 @@ pub fn Limit.covers(self, country: Country) -> Bool {
 pub fn Limit.is_in_reach(self, trips: [Trip]) -> Bool {
   claim result == not is_out_of_reach(self, trips)
 
+  possible = @possible_days(trips)
+  prove every end: Day {
+    possible.tally(@rule.window.start(end), end)
+      == range_list(@rule.window.start(end), end + 1).count(day => could_be_there(self, trips, day))
+  }
+
+  possible.most_in_any(@rule.window) > @rule.allowed
+}
+
+// The days that count toward the limit in any outcome.
+pub fn Limit.possible_days(self, trips: [Trip]) -> Days {
+  claim every day: Int { result.has(day) == could_be_there(self, trips, day) }
+
   var spans = List<Span>()
   for at, trip in trips {
     invariant every day: Int {
@@ -53,13 +66,14 @@ pub fn Limit.is_in_reach(self, trips: [Trip]) -> Bool {
     }
   }
 
-  possible = Days.of(spans)
-  prove every end: Day {
-    possible.tally(@rule.window.start(end), end)
-      == range_list(@rule.window.start(end), end + 1).count(day => could_be_there(self, trips, day))
-  }
+  Days.of(spans)
+}
 
-  possible.most_in_any(@rule.window) > @rule.allowed
+// The days that count toward the limit with every trip on its own dates.
+pub fn Limit.entered_days(self, trips: [Trip]) -> Days {
+  claim every day: Int { result.has(day) == is_entered(self, trips, day) }
+
+  Days.of(trips.filter_map(trip => if @covers(trip.country) { trip.planned } else { none }))
 }
 
 // One way that a trip can turn out. A canceled trip has no span.
@@ -69,8 +83,10 @@ pub data Outcome { span: Span?, chance: Chance } where not chance.is_zero()
 // quicker to add and multiply than fractions are.
 pub data Branch { span: Span?, weight: Nat }
 
+// `planned` is the dates on the trip's own line, which may be those of none of its branches.
 pub type Trip {
   pub readonly country: Country,
+  pub readonly planned: Span,
   pub readonly branches: List<Branch>,
   pub readonly out_of: Nat,
 }
@@ -79,10 +95,11 @@ pub type Trip {
   claim every branch in @branches { branch.weight.value() > 0 }
 
 // Returns none unless the outcomes' chances add up to 1.
-pub fn Trip.of(country: Country, outcomes: [Outcome]) -> Trip? {
+pub fn Trip.of(country: Country, planned: Span, outcomes: [Outcome]) -> Trip? {
   // The trip has the outcomes that were listed, each with the chance that it was given.
   claim if result is some(trip) {
     trip.country == country
+      and trip.planned == planned
       and trip.branches.size == outcomes.size
       and every at, branch in trip.branches {
         branch.span == outcomes[at].span
@@ -100,14 +117,37 @@ pub fn Trip.of(country: Country, outcomes: [Outcome]) -> Trip? {
   }
 
   if total.compare(out_of) != 0 { return none }
-  Trip { country, branches, out_of }
+  Trip { country, planned, branches, out_of }
 }
 
 pub fn Trip.certain(country: Country, span: Span) -> Trip {
-  claim result.country == country and result.out_of.value() == 1
+  claim result.country == country and result.planned == span and result.out_of.value() == 1
   claim result.branches is [only] and only.span == span
 
-  Trip { country, branches: [Branch { span, weight: Nat.from_u64(1) }], out_of: Nat.from_u64(1) }
+  Trip {
+    country,
+    planned: span,
+    branches: [Branch { span, weight: Nat.from_u64(1) }],
+    out_of: Nat.from_u64(1),
+  }
+}
+
+// The same trip, with each outcome cut down to its days in `part`.
+pub fn Trip.during(self, part: Span) -> Trip {
+  claim result.is_part_of(self, part)
+
+  branches = @branches.map(branch => Branch { ..branch, span: branch.span?.overlap_with(part) })
+  Trip { ..self, branches }
+}
+
+pub spec fn Trip.is_part_of(self, whole: Trip, part: Span) -> Bool {
+  @country == whole.country
+    and @out_of.value() == whole.out_of.value()
+    and @branches.size == whole.branches.size
+    and every at, branch in whole.branches {
+      @branches[at].weight.value() == branch.weight.value()
+        and @branches[at].span == branch.span?.overlap_with(part)
+    }
 }
 
 pub spec fn Trip.stays_within(self, reach: Span) -> Bool {

@@ -2,7 +2,8 @@ import random
 import ./model { fraction }
 
 fn trip_with(sixths: [Int]) -> Trip? {
-  Trip.of(Country("Peru"), sixths.map(ways => Outcome { span: none, chance: fraction(ways, 6) }))
+  outcomes = sixths.map(ways => Outcome { span: none, chance: fraction(ways, 6) })
+  Trip.of(Country("Peru"), Span { first: 0, last: 0 }, outcomes)
 }
 
 test "a trip's odds have to add up to 1" {

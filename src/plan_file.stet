@@ -136,7 +136,8 @@ fn Draft.close_trip(edit self) {
     open.outcomes.push(Outcome { span: open.planned, chance: open.unassigned })
   }
 
-  @trips.push(Trip.of(open.country, open.outcomes) else panic("all of its odds were assigned"))
+  trip = Trip.of(open.country, open.planned, open.outcomes)
+  @trips.push(trip else panic("all of its odds were assigned"))
 }
 
 fn OpenTrip.add_outcome(edit self, odds: Chance, words: [Str]) {

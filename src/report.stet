@@ -9,6 +9,7 @@ import ./forecast { Forecast, follow }
 import ./futures { all_ways, always_complies, breaking_ways }
 import ./plan { Country, ExtraTrip, Limit, Plan }
 import ./windows { Window, january_1 }
+import ./years { Year }
 
 type Verdict = certain_to_comply | within_tolerance | above_tolerance
 
@@ -85,7 +86,20 @@ fn limit_section(entered: Plan, limit: Limit, own: Forecast) -> Text {
   // The summary has no warning for a name that's misspelled here but right in another limit.
   uncounted = entered.uncounted_countries([limit])
   if not uncounted.is_empty() { text.add("  Not counted: {names(uncounted)}\n") }
-  text + breaches(own)
+  text.add(breaches(own))
+  if limit.rule.window is :year(_) { text.add(year_table(years.of(limit, entered.trips))) }
+  text
+}
+
+fn year_table(listed: [Year]) -> Text {
+  if listed.is_empty() { return "" }
+
+  var rows: List<List<Text>> = [["Year from", "Days as entered", "Chance"]]
+  for year in listed {
+    rows.push([date_text(year.span.first), "{year.days_as_entered}", year.chance.percent()])
+  }
+
+  indented(unicode.format_table(rows, [:left, :right, :right]))
 }
 
 fn window_text(window: Window) -> Text {

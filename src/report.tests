@@ -247,7 +247,7 @@ test "drawn plans with limits by the calendar get the model's report" {
   })
 
   kinds: List<Str> = [
-    "month", "year\n", "year from", "Certain", "and above", "Any limit", "through",
+    "month", "year\n", "year from", "Year from", "Certain", "and above", "Any limit", "through",
   ]
   for kind in kinds { expect reports.any(report => report.contains(kind)) }
 }
@@ -301,4 +301,41 @@ test "a trip across a new year is split between the two" {
   expect report_of("limit 143 days in each year: Spain\n{trip}").starts_with("Certain to comply")
   expect report_of("limit 142 days in each year: Spain\n{trip}").contains("\n  2028-05-22 ")
   expect report_of("limit 141 days in each year: Spain\n{trip}").contains("\n  2027-12-31 ")
+}
+
+test "a year has a row if it has days only as entered, or only in an outcome" {
+  text = report_of("""
+    limit 9 days in each year: Peru
+    trip 2027-12-01 to 2027-12-10: Peru
+      1/4 canceled
+      3/4 delayed 731 days
+    trip 2031-01-01 to 2031-01-03: Peru
+      100% canceled
+    past 2032-01-01 to 2032-01-03: Chile
+    """)
+
+  expect text.ends_with("""
+      Year from   Days as entered  Chance
+      2027-01-01               10      0%
+      2029-01-01                0     75%
+      2031-01-01                3      0%
+
+    """)
+}
+
+test "the years at the ends of the calendar are cut short" {
+  text = report_of("""
+    limit 4 days in each year from April 6: Peru
+    past 0000-04-01 to 0000-04-07: Peru
+    trip 9999-12-28 to 9999-12-31: Peru
+    """)
+
+  expect text.ends_with("""
+      0000-04-05      100%     100%
+      Year from   Days as entered  Chance
+      0000-01-01                5    100%
+      0000-04-06                2      0%
+      9999-04-06                4      0%
+
+    """)
 }

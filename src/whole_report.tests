@@ -252,6 +252,41 @@ fn breach_lines(weights: Map<Int, Int>, out_of: Int) -> Text {
   "  Chance of a breach: {in_full(so_far, out_of)}\n" + lines.join("")
 }
 
+// How many days the stays have in each year, by its first date.
+fn days_by_year(limit: DrawnLimit, month: Int, start: Int, stays: [Stay]) -> Map<Text, Int> {
+  var present = Set<Int>(), counts = Map<Date, Int>()
+  for stay in stays {
+    if not limit.places.has(stay.place) { continue }
+    for day in stay.first..=stay.last { present.add(day) }
+  }
+
+  for day in present { counts.increment(year_from(month, start, day)) }
+  Map.of_pairs(counts.map((year, count) => (year.text(), count)))
+}
+
+fn DrawnPlan.year_lines(self, limit: DrawnLimit, futures: [Future], out_of: Int) -> Text {
+  :year(month, start) = limit.window else return ""
+  stays = @trips.map(trip => Stay { place: trip.place, first: trip.first, last: trip.last })
+  entered = days_by_year(limit, month, start, stays)
+  var weights = Map.of(entered.keys(), year => (year, 0))
+  for future in futures {
+    for year, count in days_by_year(limit, month, start, future.stays) {
+      weights.get_or_insert(year, 0) += if count > limit.allowed { future.weight } else { 0 }
+    }
+  }
+
+  if weights.is_empty() { return "" }
+  var rows: List<(Text, Text, Text)> = [("Year from", "Days as entered", "Chance")]
+  for year in weights.keys().sorted() {
+    rows.push((year, "{entered.get(year) else 0}", percent(weights[year], out_of)))
+  }
+
+  right = rows.map(row => row.2.size).max() else 0
+  rows
+    .map(row => "  {row.0.pad_end(10)}  {row.1.pad_start(15)}  {row.2.pad_start(right)}\n")
+    .join("")
+}
+
 // Tries each length in turn, up to one that's too long even if it's split between two years.
 fn DrawnPlan.extra_lines(self, extra: DrawnExtra, futures: [Future], out_of: Int) -> Text {
   label = "  Longest within the tolerance"
@@ -300,6 +335,7 @@ pub fn DrawnPlan.report(self) -> Text {
     left_out = visited.keys().filter(place => not limit.places.has(place))
     if not left_out.is_empty() { text.add("  Not counted: {names_of(left_out)}\n") }
     text.add(breach_lines(by_day([limit], futures), out_of))
+    text.add(@year_lines(limit, futures, out_of))
   }
 
   if @limits.size > 1 and ways > 0 {

@@ -1,7 +1,7 @@
 // Which days a limit counts together.
 import time
 import ./calendar { first_of, month_of }
-import ./days { Day, Span, first_in_calendar }
+import ./days { Day, Span, first_in_calendar, last_in_calendar }
 
 // No window or delay can be longer than the calendar, which has the years 0 to 9999.
 pub const calendar_days = 3_652_425
@@ -94,6 +94,35 @@ pub fn Window.longest(self) -> Int {
   var most = 0
   for end in 0..=4 * 365 { most = max(most, end - @first_day(end) + 1) }
   most
+}
+
+// Whether these are all the days of one year of a yearly limit.
+pub spec fn Window.has_year(self, year: Span) -> Bool {
+  every day: Day {
+    (@start(day) == year.first) == (year.first <= day <= year.last)
+  }
+}
+
+// Divides the calendar into the years of a yearly limit.
+pub fn Window.years(self) -> List<Span> {
+  require self is :year(_)
+  claim every year in result { @has_year(year) }
+
+  // Each day is in exactly one.
+  claim every day: Day {
+    any year in result { year.first <= day <= year.last }
+  }
+
+  claim every i in 0..result.size, j in i + 1..result.size { result[i].last < result[j].first }
+
+  var years = List<Span>(), last: Int = last_in_calendar
+  while last >= first_in_calendar {
+    first = @first_day(last)
+    years.push(Span { first, last })
+    last = first - 1
+  }
+
+  years.reversed()
 }
 
 // A window's start never moves back.
