@@ -339,3 +339,147 @@ test "the years at the ends of the calendar are cut short" {
 
     """)
 }
+
+test "an extra trip can cross into a new year, and a limit with no days has no table" {
+  text = report_of("""
+    limit 182 days in each year: Spain
+    limit 182 days in each year: Italy
+    past 2027-01-10 to 2027-03-10: Spain
+    extra from 2027-10-01: Spain
+    """)
+
+  expect text == """
+    Certain to comply with the entered limits: no listed combination breaks any.
+    Overall risk: 0%
+
+    Spain: at most 182 days in each year
+      No listed combination breaks it.
+      Year from   Days as entered  Chance
+      2027-01-01               60      0%
+
+    Italy: at most 182 days in each year
+      Not counted: Spain
+      No listed combination breaks it.
+
+    Extra trip to Spain from 2027-10-01
+      Longest within the tolerance: 274 days, through 2028-06-30
+      Overall risk with it: 0%
+      With one more day: 100%
+
+    """
+}
+
+test "a future that breaks two years is in both rows, but counts once in the limit's chance" {
+  text = report_of("""
+    tolerance 50%
+    limit 45 days in each year from april 6: United Kingdom
+    past 2026-12-01 to 2026-12-30: United Kingdom
+    trip 2027-03-22 to 2027-04-15: United Kingdom
+      20% delayed 15 days
+      10% canceled
+    trip 2027-03-21 to 2027-03-24: United Kingdom
+      50% canceled
+    trip 2028-03-01 to 2028-03-31: United Kingdom
+      1/3 extended 10 days
+    """)
+
+  expect text == """
+    At risk, and above the tolerance of 50%.
+    Overall risk: about 66.67% (exactly 2/3)
+
+    United Kingdom: at most 45 days in each year from April 6
+      Chance of a breach: about 66.67% (exactly 2/3)
+      First breach        Chance       By then
+      2027-04-05             35%           35%
+      2028-03-21             20%           55%
+      2028-04-05    about 11.67%  about 66.67%
+      Year from   Days as entered        Chance
+      2026-04-06               46           35%
+      2027-04-06               41  about 43.33%
+      2028-04-06                0            0%
+
+    """
+}
+
+test "a limit of one month mixes with one that only a leap year can break" {
+  text = report_of("""
+    limit 5 days in any 1 month: Peru
+    limit 365 days in each year from January 1: Chile
+    past 2027-02-28 to 2027-03-02: Peru
+    trip 2027-03-28 to 2027-03-30: Peru
+      10% extended 1 day
+    extra from 2027-01-01: Chile
+    tolerance 10%
+    """)
+
+  expect text == """
+    At risk, but within the tolerance of 10%.
+    Overall risk: 10%
+
+    Peru: at most 5 days in any 1 month
+      Not counted: Chile
+      Chance of a breach: 10%
+      First breach  Chance  By then
+      2027-03-31       10%      10%
+
+    Chile: at most 365 days in each year
+      Not counted: Peru
+      No listed combination breaks it.
+
+    Any limit, counting each future once
+      Chance of a breach: 10%
+      First breach  Chance  By then
+      2027-03-31       10%      10%
+
+    Extra trip to Chile from 2027-01-01
+      Longest within the tolerance: 730 days, through 2028-12-30
+      Overall risk with it: 10%
+      With one more day: 100%
+
+    """
+}
+
+test "a yearly limit mixes with one of days" {
+  text = report_of("""
+    tolerance 30%
+    limit 90 days in any 180: France, Spain
+    limit 100 days in each year: Spain
+    past 2027-01-05 to 2027-02-13: Spain
+    trip 2027-08-01 to 2027-08-30: France
+      50% canceled
+    trip 2027-11-01 to 2027-12-29: Spain
+      20% extended 5 days
+      10% delayed 10 days
+    extra from 2028-06-01: Spain
+    """)
+
+  expect text == """
+    At risk, but within the tolerance of 30%.
+    Overall risk: 20%
+
+    France, Spain: at most 90 days in any 180
+      Chance of a breach: 10%
+      First breach  Chance  By then
+      2027-12-31       10%      10%
+
+    Spain: at most 100 days in each year
+      Not counted: France
+      Chance of a breach: 20%
+      First breach  Chance  By then
+      2027-12-31       20%      20%
+      Year from   Days as entered  Chance
+      2027-01-01               99     20%
+      2028-01-01                0      0%
+
+    Any limit, counting each future once
+      Chance of a breach: 20%
+      First breach  Chance  By then
+      2027-12-31       20%      20%
+
+    Extra trip to Spain from 2028-06-01
+      Longest within the tolerance: 90 days, through 2028-08-29
+      Overall risk with it: 20%
+      With one more day: 100%
+
+    """
+}
