@@ -103,6 +103,15 @@ pub fn Days.count(self, first: Int, last: Int) -> Int {
   @spans.sum(span => max(min(span.last, last) - max(span.first, first) + 1, 0))
 }
 
+// The same count, for a short part of a large set. It only looks at the spans that are in the part.
+pub fn Days.count_in(self, part: Span) -> Int {
+  claim result == @tally(part.first, part.last)
+
+  from = @spans.partition_point(span => span.last < part.first)
+  until = @spans.partition_point(span => span.first <= part.last)
+  Days { spans: copy @spans[from..until] }.count(part.first, part.last)
+}
+
 spec fn overlap(spans: [Span], first: Int, last: Int) -> Int {
   spans.sum(span => max(min(span.last, last) - max(span.first, first) + 1, 0))
 }

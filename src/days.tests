@@ -30,6 +30,12 @@ test "counting agrees with looking at each day" (stays: List<Stay>, first: Near,
   expect days_of(stays).count(first, last) == plain_count(stays, first, last)
 }
 
+test "counting a part agrees with looking at each day" (stays: List<Stay>, part: Stay) {
+  last = part.first + part.more_days
+  expect days_of(stays).count_in(Span { first: part.first, last })
+    == plain_count(stays, part.first, last)
+}
+
 test "sets with the same days are equal" (stays: List<Stay>) {
   var one_by_one = Days.new()
   for day in reverse 0..40 {

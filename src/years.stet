@@ -40,8 +40,8 @@ pub fn of(limit: Limit, trips: [Trip]) -> List<Year> {
   possible = limit.possible_days(trips)
   var years = List<Year>()
   for span in limit.rule.window.years() {
-    days_as_entered = entered.count(span.first, span.last)
-    most = possible.count(span.first, span.last)
+    days_as_entered = entered.count_in(span)
+    most = possible.count_in(span)
     if days_as_entered == 0 and most == 0 { continue }
 
     // A year that's out of reach costs no pass over the trips.

@@ -79,3 +79,18 @@ timeout 30 "$PROGRAM" centuries > out
 grep -q '^Certain to comply' out
 test "$(grep -c 'No listed combination breaks it' out)" = 4
 grep -q 'Longest within the tolerance: 20 days, through 2030-01-20' out
+
+# The same trips just reach these limits too, and have a row for each of their years.
+{
+  echo 'limit 183 days in each year: Spain'
+  echo 'limit 183 days in each year from April 6: Spain'
+  echo 'limit 16 days in any 1 month: Spain'
+  echo 'limit 1827 days in any 120 months: Spain'
+  grep -v '^limit.*Spain' centuries
+} > by_calendar
+timeout 5 "$PROGRAM" by_calendar > out
+grep -q '^Certain to comply' out
+test "$(grep -c 'No listed combination breaks it' out)" = 5
+test "$(grep -c '^  ....-01-01  *[0-9]*  *0%$' out)" = 1096
+test "$(grep -c '^  ....-04-06  *[0-9]*  *0%$' out)" = 1096
+grep -q 'Longest within the tolerance: 20 days, through 2030-01-20' out
