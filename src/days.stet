@@ -131,31 +131,52 @@ pub fn Days.most_in_any(self, window: Window) -> Int {
   // Some window that ends within a span is among the fullest. `total` is the days in the spans from
   // `oldest` to that one.
   var most = 0, oldest = 0, total = 0
+  spec var tried: Int = first_in_calendar, fullest: Day = first_in_calendar
   for at, span in @spans {
     invariant 0 <= oldest <= at and total == size_of(@spans[oldest..at])
+    invariant every gone in 0..oldest { @spans[gone].last < window.start(tried) }
+    invariant every later in at..@spans.size { tried <= @spans[later].first }
+    invariant most == 0 or @tally(window.start(fullest), fullest) == most
 
     // No window that ends within an earlier span holds more than `most`.
     invariant every done in @spans[..at] { is_most_for(self, window, done, most) }
 
     total += span.size()
+    spec earlier_most = most
     for end in span.first_to_try(window)..span.last + 1 {
       invariant 0 <= oldest <= at and total == size_of(@spans[oldest..at + 1])
+      invariant every gone in 0..oldest { @spans[gone].last < window.start(tried) }
+      invariant tried <= end and tried <= span.last and most >= earlier_most
+      invariant most == 0 or @tally(window.start(fullest), fullest) == most
+      invariant every done in span.first_to_try(window)..end {
+        @tally(window.start(done), done) <= most
+      }
 
       first = window.first_day(end)
+      proof windows.starts_in_order(window, tried, end)
+      spec tried = end
       while @spans[oldest].last < first {
         invariant 0 <= oldest <= at and total == size_of(@spans[oldest..at + 1])
+        invariant every gone in 0..oldest { @spans[gone].last < first }
 
         total -= @spans[oldest].size()
         oldest += 1
       }
 
-      proof window_holds_spans(self, oldest, at, first)
-      most = max(most, total - max(first - @spans[oldest].first, 0) - (span.last - end))
+      held = total - max(first - @spans[oldest].first, 0) - (span.last - end)
+      prove held == @tally(first, end) by {
+        window_holds_spans(self, oldest, at, first)
+        tally_splits(self, first, end, span.last)
+        tally_of_run(self, end + 1, end + 1, span.last)
+      }
+
+      spec fullest = if held > most { end } else { fullest }
+      most = max(most, held)
     }
   }
 
   prove every end: Int { @tally(window.start(end), end) <= most } by {
-    fullest_ends_a_span(self, window, most, end)
+    fullest_ends_in_a_span(self, window, most, end)
   }
 
   most
@@ -186,8 +207,8 @@ proof fn window_holds_spans(days: Days, oldest: Int, newest: Int, first: Int) {
     == size_of(spans[oldest + 1..newest + 1])
 }
 
-// A window loses nothing by rolling on to the end of its span, or back over a gap.
-proof fn fullest_ends_a_span(days: Days, window: Window, most: Int, end: Int) {
+// A window loses nothing by rolling back over a gap, nor one of days by rolling to its span's end.
+proof fn fullest_ends_in_a_span(days: Days, window: Window, most: Int, end: Int) {
   require most >= 0
   require every span in days.spans { is_most_for(days, window, span, most) }
   claim days.tally(window.start(end), end) <= most
@@ -199,11 +220,19 @@ proof fn fullest_ends_a_span(days: Days, window: Window, most: Int, end: Int) {
   }
 
   last = days.spans[at].last
-  if end <= last {
-    tally_of_run(days, end + 1, end + 1, last)
-    tally_splits(days, first, window.start(last) - 1, last)
-  } else {
+  prove is_most_for(days, window, days.spans[at], most)
+  prove days.tally(window.start(last), last) <= most
+  if end > last {
+    windows.starts_in_order(window, last, end)
+    prove every day in last + 1..=end { not days.has(day) }
+    tally_of_run(days, last + 1, end + 1, end)
     tally_splits(days, window.start(last), last, end)
+    tally_splits(days, window.start(last), first - 1, end)
+  } else if window is :days(length) {
+    prove window.start(last) == last - length + 1 and first == end - length + 1
+    tally_of_run(days, end + 1, end + 1, last)
+    tally_splits(days, first, end, last)
+    tally_splits(days, first, window.start(last) - 1, last)
   }
 }
 
@@ -250,6 +279,12 @@ pub fn Days.condense(edit self, window: Window, ends: Span) {
 
   // These days are before the first window.
   @remove(Int.min_value(), window.first_day(ends.first) - 1)
+  prove every end in ends.first..=ends.last {
+    @tally(window.start(end), end) == (old self).tally(window.start(end), end)
+  } by {
+    windows.starts_in_order(window, ends.first, end)
+    same_tally(self, old self, window.start(end), end)
+  }
 
   // No window has just some of these, so only their number matters.
   first_shared = window.first_shared(ends)
@@ -261,6 +296,8 @@ pub fn Days.condense(edit self, window: Window, ends: Span) {
   } by {
     if window.start(end) <= first_shared {
       same_around(self, scattered, window.start(end), first_shared, ends.first - 1, end)
+    } else {
+      same_tally(self, scattered, window.start(end), end)
     }
   }
 }
@@ -292,6 +329,11 @@ pub proof fn tally_is_count(days: Days, first: Int, last: Int) {
   claim days.tally(first, last) == range_list(first, last + 1).count(day => days.has(day))
 
   if first <= last { tally_is_count(days, first, last - 1) }
+}
+
+proof fn same_tally(a: Days, b: Days, first: Int, last: Int) {
+  require every day in first..=last { a.has(day) == b.has(day) }
+  claim a.tally(first, last) == b.tally(first, last)
 }
 
 // Days can be moved about within a part of a window without changing its tally.

@@ -1,4 +1,6 @@
 // Which days a limit counts together.
+part proofs/windows
+
 import time
 import ./calendar { first_of, month_of }
 import ./days { Day, Span, first_in_calendar, last_in_calendar }
@@ -22,7 +24,12 @@ pub type Window = days(Length) | months(MonthCount) | year(NewYear)
 
 // The first day of the window that ends on this day.
 pub spec fn Window.start(self, end: Int) -> Int {
+  opaque
+
   claim end - @size_bound() < result <= end
+
+  proof if self is :months(count) { months_fit(count, end) }
+  proof if self is :year(new_year) { year_holds_day(new_year, end) }
 
   match self {
     :days(length) => end - length + 1
@@ -50,18 +57,27 @@ pub spec fn NewYear.year_of(self, day: Int) -> Int {
 }
 
 // Returns none if the calendar doesn't have that year.
-fn NewYear.day_number(self, year: Int) -> Day? { time.Date.of(year, @month, @day)?.day_number() }
+fn NewYear.day_number(self, year: Int) -> Day? {
+  claim if -1 <= year <= 9999 { (result else first_in_calendar) == @day_in(year) }
+
+  date = try time.Date.of(year, @month, @day)
+  proof calendar.date_is_in_its_month(date)
+  date.day_number()
+}
 
 pub fn Window.first_day(self, end: Day) -> Int {
   claim result == @start(end)
+  claim if self is :year(_) { result >= first_in_calendar }
 
   match self {
     :days(length) => end - length + 1
     :months(count) => {
+      proof months_match_dates(count, end)
       earlier = time.Date.from_day_number(end).plus_months(-count) else return first_in_calendar
       earlier.day_number() + 1
     }
     :year(new_year) => {
+      proof year_matches_dates(new_year, end)
       date = time.Date.from_day_number(end)
       has_begun = (date.month, date.day) >= (new_year.month, new_year.day)
       new_year.day_number(if has_begun { date.year } else { date.year - 1 }) else first_in_calendar
@@ -72,6 +88,17 @@ pub fn Window.first_day(self, end: Day) -> Int {
 // Each window that ends within `ends` has all of the days from this one up to `ends`, or none.
 pub fn Window.first_shared(self, ends: Span) -> Int {
   claim every end in ends.first..=ends.last { @start(end) <= result or ends.first <= @start(end) }
+
+  prove every end in ends.first..=ends.last {
+    if self is :year(_) {
+      @start(end) == @start(ends.first) or ends.first < @start(end)
+    } else {
+      @start(end) <= @start(ends.last)
+    }
+  } by {
+    starts_in_order(self, end, ends.last)
+    if self is :year(_) { year_stays_or_passes(self, ends.first, end) }
+  }
 
   // A year's start doesn't roll. It stays put, and then jumps past all of the days before.
   @first_day(if self is :year(_) { ends.first } else { ends.last })
@@ -117,16 +144,21 @@ pub fn Window.years(self) -> List<Span> {
 
   var years = List<Span>(), last: Int = last_in_calendar
   while last >= first_in_calendar {
+    // The years so far are all of those after `last`, latest first.
+    invariant first_in_calendar - 1 <= last <= last_in_calendar
+    invariant last == last_in_calendar or @start(last + 1) == last + 1
+    invariant every year in years { @has_year(year) and last < year.first }
+    invariant every day: Day {
+      day <= last or any year in years { year.first <= day <= year.last }
+    }
+
+    invariant every i in 0..years.size, j in i + 1..years.size { years[j].last < years[i].first }
+
     first = @first_day(last)
+    proof last_day_ends_year(self, Span { first, last })
     years.push(Span { first, last })
     last = first - 1
   }
 
   years.reversed()
-}
-
-// A window's start never moves back.
-pub proof fn starts_in_order(window: Window, sooner: Int, later: Int) {
-  require sooner <= later
-  claim window.start(sooner) <= window.start(later)
 }

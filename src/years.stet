@@ -1,8 +1,12 @@
 // How each year of a yearly limit stands by itself.
+part proofs/years
+
 import ./chance { Chance }
-import ./days { Day, Span }
+import ./days { Day, Days, Span, last_in_calendar }
 import ./forecast { follow }
-import ./futures { all_ways, could_be_there, is_entered, year_breaking_ways }
+import ./futures {
+  Stay, all_ways, breaking_ways, could_be_there, is_entered, is_there, stay_of, year_breaking_ways,
+}
 import ./plan { Limit, Trip }
 
 // The chance is that of this year's count passing the limit, whatever the other years do.
@@ -38,18 +42,53 @@ pub fn of(limit: Limit, trips: [Trip]) -> List<Year> {
 
   entered = limit.entered_days(trips)
   possible = limit.possible_days(trips)
+  spans = limit.rule.window.years()
   var years = List<Year>()
-  for span in limit.rule.window.years() {
-    days_as_entered = entered.count_in(span)
-    most = possible.count_in(span)
-    if days_as_entered == 0 and most == 0 { continue }
+  for at, span in spans {
+    invariant every year in years { year.is_right_for(limit, trips) }
+    invariant every year in years, later in at..spans.size { year.span.last < spans[later].first }
+    invariant every i in 0..years.size, j in i + 1..years.size {
+      years[i].span.last < years[j].span.first
+    }
 
-    // A year that's out of reach costs no pass over the trips.
-    chance = if most > limit.rule.allowed { risk_in(span, limit, trips) } else { Chance.zero() }
-    years.push(Year { span, days_as_entered, chance })
+    invariant every done in spans[..at], day in done.first..=done.last {
+      if is_counted(limit, trips, day) {
+        any year in years { year.span == done }
+      }
+    }
+
+    if year_of(span, limit, trips, entered, possible) is some(year) { years.push(year) }
   }
 
   years
+}
+
+// Returns none if the year has no day that's counted.
+fn year_of(span: Span, limit: Limit, trips: [Trip], entered: Days, possible: Days) -> Year? {
+  proved require limit.rule.window.has_year(span)
+  proved require every day: Int { entered.has(day) == is_entered(limit, trips, day) }
+  proved require every day: Int { possible.has(day) == could_be_there(limit, trips, day) }
+  claim match result {
+    some(year) => year.span == span and year.is_right_for(limit, trips)
+    none => every day in span.first..=span.last { not is_counted(limit, trips, day) }
+  }
+
+  days_as_entered = entered.count_in(span)
+  most = possible.count_in(span)
+  proof days.tally_is_count(entered, span.first, span.last)
+  proof days.tally_is_count(possible, span.first, span.last)
+  prove days_as_entered
+    == range_list(span.first, span.last + 1).count(day => is_entered(limit, trips, day))
+  prove most
+    == range_list(span.first, span.last + 1).count(day => could_be_there(limit, trips, day))
+  if days_as_entered == 0 and most == 0 { return none }
+  if most > limit.rule.allowed {
+    return Year { span, days_as_entered, chance: risk_in(span, limit, trips) }
+  }
+
+  // A year that's out of reach costs no pass over the trips.
+  proof out_of_reach_has_no_ways(limit, span, trips, 0, [])
+  Year { span, days_as_entered, chance: Chance.zero() }
 }
 
 // With the trips cut down to one year, any breach is in that year.
@@ -57,5 +96,10 @@ fn risk_in(year: Span, limit: Limit, trips: [Trip]) -> Chance {
   proved require limit.rule.window.has_year(year)
   claim result.is_exactly(year_breaking_ways(limit, year, trips, []), all_ways(trips))
 
-  follow([limit], trips.map(trip => trip.during(year))).risk()
+  cut = trips.map(trip => trip.during(year))
+  found = follow([limit], cut)
+  risk = found.risk()
+  proof forecast.risk_is_exact(found, risk, [limit], cut, risk)
+  proof cutting_keeps_ways(limit, year, cut, trips, [], [])
+  risk
 }

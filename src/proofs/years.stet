@@ -1,0 +1,106 @@
+// Why a year's chance can be found from that year's days.
+part of years
+
+spec fn are_cut_down(cut: [Trip], trips: [Trip], year: Span) -> Bool {
+  cut.size == trips.size and every at, trip in trips { cut[at].is_part_of(trip, year) }
+}
+
+// The first stays have the days that the second have in the year, and no others.
+spec fn has_only_year(limit: Limit, year: Span, cut: [Stay], stays: [Stay]) -> Bool {
+  every day: Int {
+    is_there(limit, cut, day) == (is_there(limit, stays, day) and year.first <= day <= year.last)
+  }
+}
+
+spec fn days_in(limit: Limit, year: Span, stays: [Stay]) -> Int {
+  range_list(year.first, year.last + 1).count(day => is_there(limit, stays, day))
+}
+
+proof fn window_is_within_year(limit: Limit, year: Span, cut: [Stay], stays: [Stay], end: Day) {
+  require limit.rule.window.has_year(year), has_only_year(limit, year, cut, stays)
+  claim futures.days_used(limit, cut, end) <= days_in(limit, year, stays)
+
+  first = limit.rule.window.start(end)
+  low = min(first, year.first)
+  high = max(end, year.last)
+  range_list_join(low, first, high + 1)
+  range_list_join(first, end + 1, high + 1)
+  range_list_join(low, year.first, high + 1)
+  range_list_join(year.first, year.last + 1, high + 1)
+  prove futures.days_used(limit, cut, end)
+    <= range_list(low, high + 1).count(day => is_there(limit, cut, day))
+  prove range_list(low, year.first).count(day => is_there(limit, cut, day)) == 0
+  prove range_list(year.last + 1, high + 1).count(day => is_there(limit, cut, day)) == 0
+  prove days_in(limit, year, cut) == days_in(limit, year, stays)
+}
+
+proof fn any_breach_is_in_year(limit: Limit, year: Span, cut: [Stay], stays: [Stay]) {
+  require limit.rule.window.has_year(year), has_only_year(limit, year, cut, stays)
+  claim futures.breaks_by([limit], cut, last_in_calendar)
+    == (days_in(limit, year, stays) > limit.rule.allowed)
+
+  prove limit.rule.window.start(year.last) == year.first
+  prove futures.days_used(limit, cut, year.last) == days_in(limit, year, stays)
+  prove every end: Day {
+    futures.days_used(limit, cut, end) <= days_in(limit, year, stays)
+  } by {
+    window_is_within_year(limit, year, cut, stays, end)
+  }
+}
+
+proof fn cutting_keeps_ways(
+  limit: Limit,
+  year: Span,
+  cut: [Trip],
+  trips: [Trip],
+  cut_stays: [Stay],
+  stays: [Stay],
+) {
+  require limit.rule.window.has_year(year), are_cut_down(cut, trips, year)
+  require has_only_year(limit, year, cut_stays, stays)
+  decreases trips.size
+  claim all_ways(cut) == all_ways(trips)
+  claim breaking_ways([limit], cut, cut_stays, last_in_calendar)
+    == year_breaking_ways(limit, year, trips, stays)
+
+  if trips.size == 0 {
+    any_breach_is_in_year(limit, year, cut_stays, stays)
+    return
+  }
+
+  prove cut[0].is_part_of(trips[0], year)
+  cutting_keeps_ways(limit, year, cut[1..], trips[1..], cut_stays, stays)
+  prove every at, branch in trips[0].branches {
+    breaking_ways(
+      [limit],
+      cut[1..],
+      cut_stays + [stay_of(cut[0], cut[0].branches[at])],
+      last_in_calendar,
+    ) == year_breaking_ways(limit, year, trips[1..], stays + [stay_of(trips[0], branch)])
+  } by {
+    cutting_keeps_ways(
+      limit,
+      year,
+      cut[1..],
+      trips[1..],
+      cut_stays + [stay_of(cut[0], cut[0].branches[at])],
+      stays + [stay_of(trips[0], branch)],
+    )
+  }
+}
+
+// No combination of the trips from `at` on breaks a year that's out of reach.
+proof fn out_of_reach_has_no_ways(limit: Limit, year: Span, trips: [Trip], at: Int, stays: [Stay]) {
+  require 0 <= at <= trips.size, futures.are_possible([limit], trips, stays)
+  require range_list(year.first, year.last + 1).count(day => could_be_there(limit, trips, day))
+    <= limit.rule.allowed
+  decreases trips.size - at
+  claim year_breaking_ways(limit, year, trips[at..], stays) == 0
+
+  if at == trips.size { return }
+  prove every branch in trips[at].branches {
+    year_breaking_ways(limit, year, trips[at + 1..], stays + [stay_of(trips[at], branch)]) == 0
+  } by {
+    out_of_reach_has_no_ways(limit, year, trips, at + 1, stays + [stay_of(trips[at], branch)])
+  }
+}
