@@ -44,11 +44,6 @@ pub proof fn months_in_order(sooner: Int, later: Int) {
 pub proof fn month_of_in_order(sooner: Int, later: Int) {
   require sooner <= later
   claim month_of(sooner) <= month_of(later)
-
-  if month_of(later) < month_of(sooner) {
-    months_in_order(month_of(later) + 1, month_of(sooner))
-    months_in_order(0, month_of(sooner))
-  }
 }
 
 type MonthNumber = Int where 0 <= it < 120_000
@@ -78,7 +73,6 @@ pub proof fn date_is_in_its_month(date: time.Date) {
     == first_of(number_of(date) + 1) - first_of(number_of(date))
 
   first_days_agree(number_of(date))
-  prove date.day_number() == first_date(number_of(date)).day_number() + date.day - 1
 }
 
 pub proof fn day_has_its_date(day: Day) {
@@ -86,8 +80,6 @@ pub proof fn day_has_its_date(day: Day) {
 
   claim month_of(day) == number_of(date) and day == first_of(number_of(date)) + date.day - 1
 
-  prove date.day_number() == day
   date_is_in_its_month(date)
   if month_of(day) < number_of(date) { months_in_order(month_of(day) + 1, number_of(date)) }
-  if month_of(day) > number_of(date) { months_in_order(number_of(date) + 1, month_of(day)) }
 }

@@ -134,11 +134,10 @@ pub fn Days.most_in_any(self, window: Window) -> Int {
   spec var tried: Int = first_in_calendar, fullest: Day = first_in_calendar
   for at, span in @spans {
     invariant 0 <= oldest <= at and total == size_of(@spans[oldest..at])
-    invariant every gone in 0..oldest { @spans[gone].last < window.start(tried) }
-    invariant every later in at..@spans.size { tried <= @spans[later].first }
-    invariant most == 0 or @tally(window.start(fullest), fullest) == most
 
-    // No window that ends within an earlier span holds more than `most`.
+    // The window that ends on `fullest` holds `most`, and none that ends in an earlier span has
+    // more.
+    invariant most == 0 or @tally(window.start(fullest), fullest) == most
     invariant every done in @spans[..at] { is_most_for(self, window, done, most) }
 
     total += span.size()
@@ -147,7 +146,6 @@ pub fn Days.most_in_any(self, window: Window) -> Int {
       invariant 0 <= oldest <= at and total == size_of(@spans[oldest..at + 1])
       invariant every gone in 0..oldest { @spans[gone].last < window.start(tried) }
       invariant tried <= end and tried <= span.last and most >= earlier_most
-      invariant most == 0 or @tally(window.start(fullest), fullest) == most
       invariant every done in span.first_to_try(window)..end {
         @tally(window.start(done), done) <= most
       }
@@ -157,7 +155,6 @@ pub fn Days.most_in_any(self, window: Window) -> Int {
       spec tried = end
       while @spans[oldest].last < first {
         invariant 0 <= oldest <= at and total == size_of(@spans[oldest..at + 1])
-        invariant every gone in 0..oldest { @spans[gone].last < first }
 
         total -= @spans[oldest].size()
         oldest += 1
@@ -220,19 +217,12 @@ proof fn fullest_ends_in_a_span(days: Days, window: Window, most: Int, end: Int)
   }
 
   last = days.spans[at].last
-  prove is_most_for(days, window, days.spans[at], most)
   prove days.tally(window.start(last), last) <= most
   if end > last {
     windows.starts_in_order(window, last, end)
-    prove every day in last + 1..=end { not days.has(day) }
-    tally_of_run(days, last + 1, end + 1, end)
-    tally_splits(days, window.start(last), last, end)
-    tally_splits(days, window.start(last), first - 1, end)
   } else if window is :days(length) {
     prove window.start(last) == last - length + 1 and first == end - length + 1
     tally_of_run(days, end + 1, end + 1, last)
-    tally_splits(days, first, end, last)
-    tally_splits(days, first, window.start(last) - 1, last)
   }
 }
 
@@ -283,7 +273,6 @@ pub fn Days.condense(edit self, window: Window, ends: Span) {
     @tally(window.start(end), end) == (old self).tally(window.start(end), end)
   } by {
     windows.starts_in_order(window, ends.first, end)
-    same_tally(self, old self, window.start(end), end)
   }
 
   // No window has just some of these, so only their number matters.
@@ -296,8 +285,6 @@ pub fn Days.condense(edit self, window: Window, ends: Span) {
   } by {
     if window.start(end) <= first_shared {
       same_around(self, scattered, window.start(end), first_shared, ends.first - 1, end)
-    } else {
-      same_tally(self, scattered, window.start(end), end)
     }
   }
 }
@@ -329,11 +316,6 @@ pub proof fn tally_is_count(days: Days, first: Int, last: Int) {
   claim days.tally(first, last) == range_list(first, last + 1).count(day => days.has(day))
 
   if first <= last { tally_is_count(days, first, last - 1) }
-}
-
-proof fn same_tally(a: Days, b: Days, first: Int, last: Int) {
-  require every day in first..=last { a.has(day) == b.has(day) }
-  claim a.tally(first, last) == b.tally(first, last)
 }
 
 // Days can be moved about within a part of a window without changing its tally.

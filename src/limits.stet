@@ -52,9 +52,6 @@ pub fn Rule.first_breach_from(self, present: Days, from: Day) -> Day? {
     if until < end and @is_broken(present, end) { @is_broken(present, until) }
   } by {
     windows.starts_in_order(@window, until, end)
-    days.tally_is_count(present, until + 1, end)
-    days.tally_splits(present, @window.start(until), until, end)
-    days.tally_splits(present, @window.start(until), @window.start(end) - 1, end)
   }
 
   @first_breach(present, from, until)

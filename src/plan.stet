@@ -42,10 +42,6 @@ pub fn Limit.is_in_reach(self, trips: [Trip]) -> Bool {
   claim result == not is_out_of_reach(self, trips)
 
   possible = @possible_days(trips)
-  prove every end: Day {
-    possible.tally(@rule.window.start(end), end)
-      == range_list(@rule.window.start(end), end + 1).count(day => could_be_there(self, trips, day))
-  }
 
   possible.most_in_any(@rule.window) > @rule.allowed
 }

@@ -91,9 +91,6 @@ fn checks_of(limit: Limit, steps: [Step]) -> List<Check?> {
   claim every at, entry in result { is_check_for(entry, limit, steps, at) }
 
   reaches = steps.filter(step => limit.covers(step.trip.country)).map(step => step.reach)
-  prove every step in steps {
-    if counts(limit, step.trip.country) { reaches.has(step.reach) }
-  }
 
   var checks = List<Check?>.filled(steps.size, none), next_start: Day? = none
   for at, step in reverse steps {

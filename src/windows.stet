@@ -146,7 +146,6 @@ pub fn Window.years(self) -> List<Span> {
   while last >= first_in_calendar {
     // The years so far are all of those after `last`, latest first.
     invariant first_in_calendar - 1 <= last <= last_in_calendar
-    invariant last == last_in_calendar or @start(last + 1) == last + 1
     invariant every year in years { @has_year(year) and last < year.first }
     invariant every day: Day {
       day <= last or any year in years { year.first <= day <= year.last }

@@ -45,11 +45,7 @@ pub fn of(limit: Limit, trips: [Trip]) -> List<Year> {
   spans = limit.rule.window.years()
   var years = List<Year>()
   for at, span in spans {
-    invariant every year in years { year.is_right_for(limit, trips) }
     invariant every year in years, later in at..spans.size { year.span.last < spans[later].first }
-    invariant every i in 0..years.size, j in i + 1..years.size {
-      years[i].span.last < years[j].span.first
-    }
 
     invariant every done in spans[..at], day in done.first..=done.last {
       if is_counted(limit, trips, day) {
@@ -99,7 +95,6 @@ fn risk_in(year: Span, limit: Limit, trips: [Trip]) -> Chance {
   cut = trips.map(trip => trip.during(year))
   found = follow([limit], cut)
   risk = found.risk()
-  proof forecast.risk_is_exact(found, risk, [limit], cut, risk)
   proof cutting_keeps_ways(limit, year, cut, trips, [], [])
   risk
 }

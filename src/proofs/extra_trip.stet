@@ -61,7 +61,6 @@ proof fn breaks_by_itself(entered: Plan, extra: ExtraTrip, limit: Limit, endless
   claim ways_until(entered, extra, last_in_calendar) <= ways_until(entered, extra, last)
 
   stays = [stay_until(extra, last)]
-  days.tally_is_count(endless, limit.rule.window.start(last), last)
   prove futures.days_used(limit, stays, last) > limit.rule.allowed
   futures.ways_in_range(entered.limits, entered.trips, stays, last_in_calendar)
   futures.ways_in_range(

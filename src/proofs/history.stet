@@ -316,8 +316,6 @@ proof fn empty_days_add_nothing(present: Days, limit: Limit, stays: [Stay], last
   claim days_with(present, limit, stays, end) <= days_with(present, limit, stays, last)
 
   windows.starts_in_order(limit.rule.window, last, end)
-  range_list_join(limit.rule.window.start(last), last + 1, end + 1)
-  range_list_join(limit.rule.window.start(last), limit.rule.window.start(end), end + 1)
   prove range_list(last + 1, end + 1).count(day => present.has(day) or is_there(limit, stays, day))
     == 0
 }

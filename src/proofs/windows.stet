@@ -6,23 +6,13 @@ pub proof fn starts_in_order(window: Window, sooner: Int, later: Int) {
   require sooner <= later
   claim window.start(sooner) <= window.start(later)
 
-  calendar.month_of_in_order(sooner, later)
-  match window {
-    :days(_) => {}
-    :months(count) => months_start_in_order(count, sooner, later)
-    :year(new_year) => {
-      years_in_order(new_year, sooner, later)
-      new_years_in_order(new_year, new_year.year_of(sooner), new_year.year_of(later))
-    }
-  }
+  if window is :months(count) { months_start_in_order(count, sooner, later) }
 }
 
 proof fn months_start_in_order(count: MonthCount, sooner: Int, later: Int) {
   require sooner <= later
   claim start_of_months(count, sooner) <= start_of_months(count, later)
 
-  calendar.month_of_in_order(sooner, later)
-  if month_of(later) >= count { calendar.months_in_order(0, month_of(later) - count) }
   if count <= month_of(sooner) < month_of(later) {
     calendar.months_in_order(month_of(sooner) - count + 1, month_of(later) - count)
   }
@@ -48,11 +38,7 @@ proof fn months_match_dates(count: MonthCount, end: Day) {
 
   date = time.Date.from_day_number(end)
   calendar.day_has_its_date(end)
-  if date.plus_months(-count) is some(earlier) {
-    prove calendar.number_of(earlier) == calendar.number_of(date) - count
-    prove earlier.day == min(date.day, time.days_in_month(earlier.year, earlier.month))
-    calendar.date_is_in_its_month(earlier)
-  }
+  if date.plus_months(-count) is some(earlier) { calendar.date_is_in_its_month(earlier) }
 }
 
 // A year starts in the month that was named.
@@ -62,21 +48,11 @@ proof fn starts_in_its_month(new_year: NewYear, year: Int) {
   require year >= 0
 
   claim first_of(month) <= new_year.day_in(year) < first_of(month + 1)
-
-  prove month % 12 + 1 == new_year.month
 }
 
 proof fn new_years_in_order(new_year: NewYear, sooner: Int, later: Int) {
   require sooner <= later
   claim new_year.day_in(sooner) <= new_year.day_in(later)
-
-  if later >= 0 {
-    calendar.months_in_order(
-      12 * max(sooner, 0) + new_year.month - 1,
-      12 * later + new_year.month - 1,
-    )
-    calendar.months_in_order(0, 12 * later + new_year.month - 1)
-  }
 }
 
 // A day is between the start of its year and the start of the next.
@@ -94,15 +70,7 @@ proof fn year_holds_day(new_year: NewYear, day: Int) {
     calendar.months_in_order(month + 1, next)
   } else if year >= 0 {
     starts_in_its_month(new_year, year)
-    calendar.months_in_order(next - 11, month)
   }
-}
-
-proof fn years_in_order(new_year: NewYear, sooner: Int, later: Int) {
-  require sooner <= later
-  claim new_year.year_of(sooner) <= new_year.year_of(later)
-
-  calendar.month_of_in_order(sooner, later)
 }
 
 proof fn year_matches_dates(new_year: NewYear, end: Day) {
@@ -114,9 +82,6 @@ proof fn year_matches_dates(new_year: NewYear, end: Day) {
 
   calendar.day_has_its_date(end)
   year_holds_day(new_year, end)
-  new_years_in_order(new_year, -1, new_year.year_of(end))
-  prove month_of(end) / 12 == date.year
-  starts_in_its_month(new_year, date.year)
   month = 12 * date.year + new_year.month - 1
   if month < month_of(end) { calendar.months_in_order(month + 1, month_of(end)) }
   if month > month_of(end) { calendar.months_in_order(month_of(end) + 1, month) }
@@ -128,9 +93,7 @@ proof fn year_stays_or_passes(window: Window, day: Day, later: Int) {
   claim window.start(later) == window.start(day) or day < window.start(later)
 
   :year(new_year) = window else return
-  years_in_order(new_year, day, later)
   year_holds_day(new_year, day)
-  year_holds_day(new_year, later)
   if new_year.year_of(day) < new_year.year_of(later) {
     new_years_in_order(new_year, new_year.year_of(day) + 1, new_year.year_of(later))
   }

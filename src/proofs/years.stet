@@ -23,7 +23,6 @@ proof fn window_is_within_year(limit: Limit, year: Span, cut: [Stay], stays: [St
   first = limit.rule.window.start(end)
   low = min(first, year.first)
   high = max(end, year.last)
-  range_list_join(low, first, high + 1)
   range_list_join(first, end + 1, high + 1)
   range_list_join(low, year.first, high + 1)
   range_list_join(year.first, year.last + 1, high + 1)
@@ -39,7 +38,6 @@ proof fn any_breach_is_in_year(limit: Limit, year: Span, cut: [Stay], stays: [St
   claim futures.breaks_by([limit], cut, last_in_calendar)
     == (days_in(limit, year, stays) > limit.rule.allowed)
 
-  prove limit.rule.window.start(year.last) == year.first
   prove futures.days_used(limit, cut, year.last) == days_in(limit, year, stays)
   prove every end: Day {
     futures.days_used(limit, cut, end) <= days_in(limit, year, stays)
