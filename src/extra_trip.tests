@@ -4,7 +4,7 @@ import ./plan { Country }
 
 type Quarters = Int where 0 <= it <= 4
 
-// Tries each length in turn with the model, up to one that's longer than any limit allows.
+// Tries each length in turn with the model, up to one that's longer than two years allow.
 fn expect_agreement(
   bounds: SmallLimits,
   trips: SmallTrips,
@@ -13,7 +13,7 @@ fn expect_agreement(
   tolerated: Quarters,
 ) {
   var expected = Room.any_length, stay = List<Visit>(), previous: Chance? = none
-  for day in first..first + 12 {
+  for day in first..first + 20 {
     stay.push(Visit { place, day })
     tally = model.tally(bounds, trips, stay)
     risk = fraction(tally.by_day.sum(), tally.out_of)
@@ -55,5 +55,14 @@ test "agrees with trying each length, on crowded plans" {
   for _ in 0..400 {
     (bounds, trips) = model.crowded_plan(edit rng)
     expect_agreement(bounds, trips, Place.all[rng.below(3)], rng.below(25), rng.below(4))
+  }
+}
+
+test "agrees with trying each length, on crowded plans with every kind of limit" {
+  var rng = random.new(4)
+  for _ in 0..300 {
+    (bounds, trips) = model.crowded_plan(edit rng)
+    mixed = model.with_any_periods(edit rng, bounds)
+    expect_agreement(mixed, trips, Place.all[rng.below(3)], rng.below(25), rng.below(4))
   }
 }

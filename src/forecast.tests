@@ -86,3 +86,11 @@ test "agrees with trying every combination, on crowded plans" {
     expect_agreement(bounds, trips)
   }
 }
+
+test "agrees with trying every combination, on crowded plans with every kind of limit" {
+  var rng = random.new(3)
+  for _ in 0..1000 {
+    (bounds, trips) = model.crowded_plan(edit rng)
+    expect_agreement(model.with_any_periods(edit rng, bounds), trips)
+  }
+}

@@ -5,6 +5,7 @@ import ./chance { Chance }
 import ./days { Span }
 import ./limits { Rule }
 import ./plan { Country, Limit, Outcome, Trip }
+import ./windows { NewYear, Window }
 
 // The ranges are small, so that trips often overlap, and days often enter and leave windows.
 pub type Place = north | south | east
@@ -14,7 +15,17 @@ type Allowed = Int where 0 <= it <= 9
 type Slack = Int where 1 <= it <= 24
 type Weight = Int where 1 <= it <= 3
 
-pub data SmallLimit { place: Place, also: Place?, allowed: Allowed, slack: Slack }
+// A window of days is `slack` longer than the days allowed, and a year starts on January `slack`.
+pub type Period = days | month | year
+
+pub data SmallLimit {
+  place: Place,
+  also: Place?,
+  allowed: Allowed,
+  slack: Slack,
+  period: Period = :days,
+}
+
 pub data SmallOutcome { weight: Weight, is_canceled: Bool, delay: Few, more_days: Few }
 pub data SmallTrip { place: Place, start: Start, outcomes: SmallOutcomes }
 type SmallOutcomes = List<SmallOutcome> where 1 <= it.size <= 3
@@ -28,7 +39,13 @@ pub fn fraction(ways: Int, out_of: Int) -> Chance {
 pub fn SmallLimit.real(self) -> Limit {
   var countries: List<Country> = [Country(@place.name)]
   if @also is some(place) { countries.push(Country(place.name)) }
-  Limit { rule: Rule { allowed: @allowed, window: :days(@allowed + @slack) }, countries }
+  window: Window = match @period {
+    :days => :days(@allowed + @slack)
+    :month => :months(1)
+    :year => :year(NewYear { month: 1, day: @slack })
+  }
+
+  Limit { rule: Rule { allowed: @allowed, window }, countries }
 }
 
 pub fn SmallTrip.real(self) -> Trip {
@@ -73,6 +90,12 @@ pub fn crowded_plan(edit rng: random.Rng) -> (SmallLimits, SmallTrips) {
   (bounds, trips)
 }
 
+pub fn with_any_periods(edit rng: random.Rng, bounds: SmallLimits) -> SmallLimits {
+  var changed = bounds
+  for at in 0..changed.size { changed[at].period = Period.all[rng.below(3)] }
+  changed
+}
+
 // A day that's spent in a place.
 pub data Visit { place: Place, day: Int }
 data Future { visits: List<Visit>, weight: Int }
@@ -100,7 +123,13 @@ fn first_breach(limit: SmallLimit, visits: [Visit]) -> Int? {
   }
 
   for end in 0..day_count {
-    start = max(end + 1 - (limit.allowed + limit.slack), 0)
+    // Day 0 is January 1, and nobody travels after February.
+    start = match limit.period {
+      :days => max(end + 1 - (limit.allowed + limit.slack), 0)
+      :month => max(end + 1 - 31, 0)
+      :year => if end + 1 >= limit.slack { limit.slack - 1 } else { 0 }
+    }
+
     if is_there[start..end + 1].count(there => there) > limit.allowed { return end }
   }
 
