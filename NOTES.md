@@ -1,5 +1,10 @@
 # Notes
 
+## Open question
+How far does "a yearly limit stays quick even within reach" go? It's taken to mean plans like those
+of rule 13, whose delays are short. Many long delays, or several such limits at once, can still be
+costly, and README.md gives the times.
+
 ## Rules that must always hold
 1. A plan is called certain to comply only when no listed combination breaks any limit.
 2. A day covered by two trips is counted once.
@@ -26,8 +31,8 @@
 - A year's start is a month's full name and then the day in digits. One that not every year has is
   refused.
 - A year or window that would begin before 0000-01-01 begins on that day, and so does its row.
-- A limit that can't be broken, such as 180 days in any 90, is refused as a likely slip. That goes by
-  its longest window, so 365 days in each year is accepted, though only a leap year can break it.
+- A limit that can't be broken, such as 180 days in any 90, is refused as a likely slip. That goes
+  by its longest window, so 365 days in each year is accepted, though only a leap year can break it.
 - An outcome listed at 0% is refused. If a trip's odds add up to 100%, it never goes as planned.
 - Countries are matched by name, ignoring case, spaces, punctuation, symbols and invisible
   characters. Accents count. A name with nothing else in it is refused.

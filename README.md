@@ -1,7 +1,8 @@
 # Days Abroad at Risk
 
-Finds the exact chance that uncertain trips break a day-count limit in any rolling window, when that
-would first happen, and how long a new trip can safely be. It knows no law: you enter the limits.
+Finds the exact chance that uncertain trips break a day-count limit in any rolling window or tax
+year, when that would first happen, and how long a new trip can safely be. It knows no law: you
+enter the limits.
 
     stet release -o out/days-at-risk
     out/days-at-risk examples/client.plan
@@ -14,6 +15,9 @@ that it can't read, 3 if the report couldn't be written, and 141 if its reader c
 
     tolerance 10%                              # the overall risk that the client accepts
     limit 90 days in any 180: France, Spain    # days in these countries count together
+    limit 183 days in any 12 months: Portugal
+    limit 182 days in each year: Spain         # from January 1
+    limit 182 days in each year from April 6: United Kingdom
     past 2026-11-02 to 2026-12-11: France
     trip 2027-02-15 to 2027-03-31: Spain
       10% canceled
@@ -24,6 +28,11 @@ that it can't read, 3 if the report couldn't be written, and 141 if its reader c
 
 - Give any number of limits, trips and extra trips. The tolerance is 0% if you leave it out.
 - A trip's first and last days both count. A limit of 90 days is broken by the 91st.
+- A window can be of 1 to 120 months. It begins the day after the same date that many months
+  earlier, or after that month's last day if it has no such date. So one month ending on March 30
+  begins on March 1.
+- A year can start on any date but February 29. Its count starts afresh then, so a trip across that
+  date is split between two years, and an extra trip can outlast the days allowed.
 - The lines under a trip are alternatives. With whatever chance is left, it goes as planned.
   Different trips are taken to be independent.
 - A comment runs from `#` to the end of its line, and changes nothing unless it's a commented-out
@@ -38,16 +47,34 @@ first come, and the same for all the limits together. A percentage that was roun
 total also has its exact fraction. Under each limit, "Not counted" names the countries in your trips
 that it doesn't cover. Read that line, since it's where a misspelling shows.
 
+A yearly limit's part ends with a row for each year that has a counted day, as entered or in any
+outcome. Extra trips play no part in it.
+
+    Year from   Days as entered        Chance
+    2026-04-06               46           35%
+    2027-04-06               41  about 43.33%
+
+"Days as entered" has every `past` and `trip` line on its own dates, whatever its odds. "Chance" is
+the chance that this year's count passes the limit, whether or not an earlier year's did. So the
+rows can add up to more than the limit's chance, where a future counts once.
+
 ## Which plans are costly
 
 A limit is *out of reach* if it would hold even with the client there on every day that any outcome
 covers. Such a limit adds next to nothing to the time and memory, however many trips it covers: a
-plan of 100,000 trips under three of them takes about half a second and 90 MB.
+plan of 100,000 trips under three of them takes about half a second and 90 MB, or under a second
+if they go by years or months.
 
-Any other limit can be costly, even if it turns out that no combination breaks it. Time then depends
-on how many uncertain trips share a window as it rolls past them. With four outcomes each, six such
-trips take well under a second, nine take seconds, and twelve take over a minute and 8 GB. One long
-delay or extension can bring a limit within reach.
+A yearly limit is quick even within reach, since only the number of a year's days so far matters.
+Two years of weekly trips with four outcomes each, and an extra trip among them, take a quarter of a
+second. Two things slow that down. A delay that jumps over other trips can double the time for each:
+with delays of 30 days, that plan takes 2 seconds. And limits that are within reach together
+multiply their counts: with years from both January 1 and April 6, it takes 6 seconds.
+
+A rolling limit within reach can be costly, even if it turns out that no combination breaks it. Time
+then depends on how many uncertain trips share a window as it rolls past them. With four outcomes
+each, six such trips take well under a second, nine take seconds, and twelve take over a minute and
+8 GB. One long delay or extension can bring a limit within reach.
 
 Each extra trip repeats the work for up to about twenty lengths, none more than twice the answer. It
 rolls the window further, so a long answer can cost far more than the plan alone. It also brings the
@@ -59,9 +86,10 @@ of them can run out of memory.
 
 The proofs compare the program with [src/futures.stet](src/futures.stet), which says what a plan
 means by going through each combination and each window. There a day counts once however many trips
-cover it, and a future counts once however many limits it breaks.
+cover it, and a future counts once however many limits or years it breaks. Where each window begins
+is said by `Window.start` in [src/windows.stet](src/windows.stet), from the lengths of the months.
 
-Proved, for every plan once it has been read:
+Proved, for every plan once it has been read, with any mix of the three kinds of limit:
 - The report begins "Certain to comply" exactly when no listed combination breaks any limit.
   Otherwise it begins by saying, rightly, whether the overall risk is within the tolerance.
 - The chance of a breach that's worked out, for one limit or for all together, is exact. So are the
@@ -69,6 +97,9 @@ Proved, for every plan once it has been read:
   changes no answer, and nor does leaving out a limit that's out of reach.
 - The combinations are never followed for a limit that's out of reach, whether for its own chance,
   the overall risk or an extra trip. The days of the length that's being tried count toward reach.
+- Each day of the calendar is in exactly one year of a yearly limit. The years that are found for
+  its table are in date order, and are just those with a counted day. Each has the right days as
+  entered, and its exact chance, which depends only on that year's days.
 - A trip's odds add up to exactly 1, and each outcome keeps the chance that it was given.
 - Every length of an extra trip up to the one that's found is within the tolerance, and no longer
   one is. That includes the answers "none" and "any length", and any risk that's found with them is
@@ -84,7 +115,8 @@ no check below stops the program. They rely on the claims of Stet's library for 
 
 Only tested:
 - Reading a plan: its dates, odds and comments, what a delay or an extension does, the chance that's
-  left for going as planned, and which spellings name the same country.
+  left for going as planned, which spellings name the same country, and which limits are refused as
+  unbreakable.
 - The report after its first words: putting each answer in its place, the "By then" column, the
   lines that name uncounted countries, and writing out dates, lengths and chances, with fractions in
   their lowest terms.
@@ -93,9 +125,10 @@ Only tested:
 
 The first two are tested by examples, and by drawing plans as text and comparing the whole report
 with that of a slow model, which shares no code with the program. Those plans have up to five trips,
-windows of up to 269 days, and delays that carry a trip out of its window. Spellings, commented-out
-trips and lines that have run together are drawn too. Other mistakes in a plan are tested by
-examples and by damaging a sample. Speed is tested on six large plans.
+windows of up to 269 days or nine months, years that start among the trips, and delays that carry a
+trip out of its window. Spellings, commented-out trips and lines that have run together are drawn
+too. Other mistakes in a plan are tested by examples and by damaging a sample. Speed is tested on
+nine large plans.
 
 Checked at run time, and the program stops if one fails: that a chance is never above 100%, that a
 common factor divides exactly, and that the odds which were read for a trip add up to 1.
