@@ -226,12 +226,15 @@ proof fn fullest_ends_in_a_span(days: Days, window: Window, most: Int, end: Int)
   }
 }
 
-pub fn Days.last_day(self) -> Day? {
+// The set's first day that isn't before `from`.
+pub fn Days.first_from(self, from: Int) -> Day? {
+  claim if result is some(first) { from <= first and @has(first) }
   claim every day: Int {
-    if @has(day) { result is some(last) and day <= last }
+    if from <= day and @has(day) { result is some(first) and first <= day }
   }
 
-  @spans.last()?.last
+  span = try @spans.get(@spans.partition_point(each => each.last < from))
+  max(span.first, from)
 }
 
 // Takes out the days from `first` to `last`, including both.

@@ -36,6 +36,15 @@ test "counting a part agrees with looking at each day" (stays: List<Stay>, part:
     == plain_count(stays, part.first, last)
 }
 
+test "the next day in a set agrees with looking at each day" (stays: List<Stay>, from: Near) {
+  var expected: Day? = none
+  for day in reverse from..40 {
+    if plain_count(stays, day, day) == 1 { expected = day }
+  }
+
+  expect days_of(stays).first_from(from) == expected
+}
+
 test "sets with the same days are equal" (stays: List<Stay>) {
   var one_by_one = Days.new()
   for day in reverse 0..40 {

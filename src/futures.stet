@@ -25,11 +25,14 @@ pub spec fn days_used(limit: Limit, stays: [Stay], end: Int) -> Int {
   range_list(limit.rule.window.start(end), end + 1).count(day => is_there(limit, stays, day))
 }
 
+// Whether the client is in one of the limit's countries on this day, with too many days used.
+pub spec fn is_breach(limit: Limit, stays: [Stay], day: Int) -> Bool {
+  is_there(limit, stays, day) and days_used(limit, stays, day) > limit.rule.allowed
+}
+
 // Whether some limit has been broken, on this day or before it.
 pub spec fn breaks_by(limits: [Limit], stays: [Stay], day: Int) -> Bool {
-  any limit in limits, end: Day {
-    end <= day and days_used(limit, stays, end) > limit.rule.allowed
-  }
+  any limit in limits, end: Day { end <= day and is_breach(limit, stays, end) }
 }
 
 pub spec fn stay_of(trip: Trip, branch: Branch) -> Stay {

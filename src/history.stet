@@ -1,7 +1,7 @@
 // How the trips so far turned out, with just enough detail to tell what the later ones will do.
 part proofs/history
 
-import ./days { Day, Days, Span }
+import ./days { Day, Days, Span, last_in_calendar }
 import ./futures { Stay, all_ways, breaking_ways, counts, is_there, stay_of }
 import ./limits { Rule }
 import ./plan { Branch, Limit }
@@ -83,7 +83,7 @@ fn History.travel(edit self, span: Span, checks: [Check?]) {
     present.add(span)
 
     // The windows that end before this span haven't changed.
-    if check.rule.first_breach_from(present, span.first) is some(day) {
+    if check.rule.first_breach(present, span.first, last_in_calendar) is some(day) {
       @first_breach = min(day, @first_breach else day)
     }
   }

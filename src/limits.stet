@@ -7,12 +7,12 @@ pub type DayCount = Int where 0 <= it <= calendar_days
 // At most `allowed` days in any window.
 pub data Rule { allowed: DayCount, window: Window } where allowed < window.longest()
 
-// Whether the window that ends on this day has too many days in it.
+// Whether the client is there on this day, and the window that ends on it has too many days in it.
 pub spec fn Rule.is_broken(self, present: Days, end: Int) -> Bool {
-  present.tally(@window.start(end), end) > @allowed
+  present.has(end) and present.tally(@window.start(end), end) > @allowed
 }
 
-// Returns the first day from `from` to `until` that ends a window with too many days in it.
+// Returns the first day from `from` to `until` on which the rule is broken.
 pub fn Rule.first_breach(self, present: Days, from: Day, until: Day) -> Day? {
   claim match result {
     some(found) => from <= found <= until
@@ -21,8 +21,8 @@ pub fn Rule.first_breach(self, present: Days, from: Day, until: Day) -> Day? {
     none => every end in from..=until { not @is_broken(present, end) }
   }
 
-  var day: Int = from
-  while day <= until {
+  var next: Int = from
+  while present.first_from(next) is some(day) and day <= until {
     spare = @allowed - present.count(@window.first_day(day), day)
     if spare < 0 { return day }
 
@@ -33,26 +33,8 @@ pub fn Rule.first_breach(self, present: Days, from: Day, until: Day) -> Day? {
       days.tally_splits(present, @window.start(day), @window.start(end) - 1, end)
     }
 
-    day += spare + 1
+    next = day + spare + 1
   }
 
   none
-}
-
-// Returns the first such day from `from` on, however late.
-pub fn Rule.first_breach_from(self, present: Days, from: Day) -> Day? {
-  claim if result is some(found) { from <= found and @is_broken(present, found) }
-  claim every end: Day {
-    if from <= end and @is_broken(present, end) { result is some(found) and found <= end }
-  }
-
-  // After the last day, a window only loses days.
-  until = max(present.last_day() else from, from)
-  prove every end: Day {
-    if until < end and @is_broken(present, end) { @is_broken(present, until) }
-  } by {
-    windows.starts_in_order(@window, until, end)
-  }
-
-  @first_breach(present, from, until)
 }

@@ -18,6 +18,12 @@ test "a window includes both of its ends" {
   expect schengen.first_breach(days_of([(1, 90), (181, 270)]), 0, 999) is none
 }
 
+test "a window that's too full is a breach only on a day when the client is there" {
+  expect schengen.first_breach(days_of([(1, 100)]), 101, 999) is none
+  expect schengen.first_breach(days_of([(1, 100), (190, 200)]), 101, 999) == 190
+  expect schengen.first_breach(days_of([(1, 100), (191, 200)]), 101, 999) is none
+}
+
 test "the first day breaks a limit of no days" {
   expect Rule { allowed: 0, window: :days(1) }.first_breach(days_of([(7, 9)]), 0, 999) == 7
 }
