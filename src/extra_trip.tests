@@ -4,7 +4,8 @@ import ./plan { Country }
 
 type Quarters = Int where 0 <= it <= 4
 
-// Tries each length in turn with the model, up to one that's longer than two years allow.
+// Tries each length in turn with the model, up to one that's longer than two years allow once no
+// breach is ignored.
 fn expect_agreement(
   bounds: SmallLimits,
   trips: SmallTrips,
@@ -13,7 +14,8 @@ fn expect_agreement(
   tolerated: Quarters,
 ) {
   var expected = Room.any_length, stay = List<Visit>(), previous: Chance? = none
-  for day in first..first + 20 {
+  enforced = bounds.filter_map(limit => limit.ignored_before).max() else first
+  for day in first..max(first, enforced) + 20 {
     stay.push(Visit { place, day })
     tally = model.tally(bounds, trips, stay)
     risk = fraction(tally.by_day.sum(), tally.out_of)
@@ -64,5 +66,15 @@ test "agrees with trying each length, on crowded plans with every kind of limit"
     (bounds, trips) = model.crowded_plan(edit rng)
     mixed = model.with_any_periods(edit rng, bounds)
     expect_agreement(mixed, trips, Place.all[rng.below(3)], rng.below(25), rng.below(4))
+  }
+}
+
+test "agrees with trying each length, on crowded plans that ignore old breaches" {
+  var rng = random.new(6)
+  for _ in 0..300 {
+    (bounds, trips) = model.crowded_plan(edit rng)
+    mixed = model.with_any_periods(edit rng, bounds)
+    recent = model.with_any_cutoff(edit rng, mixed)
+    expect_agreement(recent, trips, Place.all[rng.below(3)], rng.below(25), rng.below(4))
   }
 }

@@ -94,3 +94,12 @@ test "agrees with trying every combination, on crowded plans with every kind of 
     expect_agreement(model.with_any_periods(edit rng, bounds), trips)
   }
 }
+
+test "agrees with trying every combination, on crowded plans that ignore old breaches" {
+  var rng = random.new(5)
+  for _ in 0..1500 {
+    (bounds, trips) = model.crowded_plan(edit rng)
+    mixed = model.with_any_periods(edit rng, bounds)
+    expect_agreement(model.with_any_cutoff(edit rng, mixed), trips)
+  }
+}

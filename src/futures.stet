@@ -25,9 +25,12 @@ pub spec fn days_used(limit: Limit, stays: [Stay], end: Int) -> Int {
   range_list(limit.rule.window.start(end), end + 1).count(day => is_there(limit, stays, day))
 }
 
-// Whether the client is in one of the limit's countries on this day, with too many days used.
+// Whether the limit is enforced on this day, and the client is in one of its countries with too
+// many days used. Those include the days before it was enforced.
 pub spec fn is_breach(limit: Limit, stays: [Stay], day: Int) -> Bool {
-  is_there(limit, stays, day) and days_used(limit, stays, day) > limit.rule.allowed
+  limit.rule.enforced_from <= day
+    and is_there(limit, stays, day)
+    and days_used(limit, stays, day) > limit.rule.allowed
 }
 
 // Whether some limit has been broken, on this day or before it.

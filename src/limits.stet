@@ -1,15 +1,17 @@
 // A limit on the days in any window, and when a set of days breaks it.
-import ./days { Day, Days }
+import ./days { Day, Days, first_in_calendar }
 import ./windows { Window, calendar_days }
 
 pub type DayCount = Int where 0 <= it <= calendar_days
 
-// At most `allowed` days in any window.
-pub data Rule { allowed: DayCount, window: Window } where allowed < window.longest()
+// At most `allowed` days in any window. Nothing before `enforced_from` is a breach, but the days
+// before it still count in later windows.
+pub data Rule { allowed: DayCount, window: Window, enforced_from: Day = first_in_calendar }
+  where allowed < window.longest()
 
-// Whether the client is there on this day, and the window that ends on it has too many days in it.
+// Whether the rule is enforced on this day, the client is there, and its window has too many days.
 pub spec fn Rule.is_broken(self, present: Days, end: Int) -> Bool {
-  present.has(end) and present.tally(@window.start(end), end) > @allowed
+  @enforced_from <= end and present.has(end) and present.tally(@window.start(end), end) > @allowed
 }
 
 // Returns the first day from `from` to `until` on which the rule is broken.
@@ -21,7 +23,7 @@ pub fn Rule.first_breach(self, present: Days, from: Day, until: Day) -> Day? {
     none => every end in from..=until { not @is_broken(present, end) }
   }
 
-  var next: Int = from
+  var next: Int = max(from, @enforced_from)
   while present.first_from(next) is some(day) and day <= until {
     spare = @allowed - present.count(@window.first_day(day), day)
     if spare < 0 { return day }

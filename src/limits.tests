@@ -24,6 +24,13 @@ test "a window that's too full is a breach only on a day when the client is ther
   expect schengen.first_breach(days_of([(1, 100), (191, 200)]), 101, 999) is none
 }
 
+test "the days before a rule is enforced count, but none of them is a breach" {
+  recent = Rule { ..schengen, enforced_from: 100 }
+  expect recent.first_breach(days_of([(1, 99)]), 0, 999) is none
+  expect recent.first_breach(days_of([(1, 100)]), 0, 999) == 100
+  expect recent.first_breach(days_of([(1, 80), (110, 130)]), 0, 999) == 120
+}
+
 test "the first day breaks a limit of no days" {
   expect Rule { allowed: 0, window: :days(1) }.first_breach(days_of([(7, 9)]), 0, 999) == 7
 }

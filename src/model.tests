@@ -10,6 +10,7 @@ import ./windows { NewYear, Window }
 // The ranges are small, so that trips often overlap, and days often enter and leave windows.
 pub type Place = north | south | east
 pub type Start = Int where 0 <= it <= 24
+type Cutoff = Int where 0 <= it <= 32
 type Few = Int where 0 <= it <= 4
 type Allowed = Int where 0 <= it <= 9
 type Slack = Int where 1 <= it <= 24
@@ -24,6 +25,7 @@ pub data SmallLimit {
   allowed: Allowed,
   slack: Slack,
   period: Period = :days,
+  ignored_before: Cutoff? = none,
 }
 
 pub data SmallOutcome { weight: Weight, is_canceled: Bool, delay: Few, more_days: Few }
@@ -45,7 +47,8 @@ pub fn SmallLimit.real(self) -> Limit {
     :year => :year(NewYear { month: 1, day: @slack })
   }
 
-  Limit { rule: Rule { allowed: @allowed, window }, countries }
+  limit = Limit { rule: Rule { allowed: @allowed, window }, countries }
+  if @ignored_before is some(first) { limit.enforced_from(first) } else { limit }
 }
 
 pub fn SmallTrip.real(self) -> Trip {
@@ -96,6 +99,14 @@ pub fn with_any_periods(edit rng: random.Rng, bounds: SmallLimits) -> SmallLimit
   changed
 }
 
+// Ignores the breaches before some day among the trips.
+pub fn with_any_cutoff(edit rng: random.Rng, bounds: SmallLimits) -> SmallLimits {
+  var changed = bounds
+  first = rng.below(33)
+  for at in 0..changed.size { changed[at].ignored_before = first }
+  changed
+}
+
 // A day that's spent in a place.
 pub data Visit { place: Place, day: Int }
 data Future { visits: List<Visit>, weight: Int }
@@ -123,6 +134,8 @@ fn first_breach(limit: SmallLimit, visits: [Visit]) -> Int? {
   }
 
   for end in 0..day_count {
+    if limit.ignored_before is some(first) and (end < first or not is_there[end]) { continue }
+
     // Day 0 is January 1, and nobody travels after February.
     start = match limit.period {
       :days => max(end + 1 - (limit.allowed + limit.slack), 0)

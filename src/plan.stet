@@ -36,6 +36,11 @@ pub fn Limit.covers(self, country: Country) -> Bool {
   @countries.any(listed => listed.key == country.key)
 }
 
+// The same limit, with only the breaches before this day ignored.
+pub fn Limit.enforced_from(self, first: Day) -> Limit {
+  Limit { ..self, rule: Rule { ..@rule, enforced_from: first } }
+}
+
 // Whether being there on every day that any outcome covers would break the limit. If not, no
 // combination can, since each has only some of those days.
 pub fn Limit.is_in_reach(self, trips: [Trip]) -> Bool {

@@ -2,7 +2,7 @@
 part proofs/years
 
 import ./chance { Chance }
-import ./days { Day, Days, Span, last_in_calendar }
+import ./days { Day, Days, Span, first_in_calendar, last_in_calendar }
 import ./forecast { follow }
 import ./futures {
   Stay, all_ways, breaking_ways, could_be_there, is_entered, is_there, stay_of, year_breaking_ways,
@@ -87,13 +87,13 @@ fn year_of(span: Span, limit: Limit, trips: [Trip], entered: Days, possible: Day
   Year { span, days_as_entered, chance: Chance.zero() }
 }
 
-// With the trips cut down to one year, any breach is in that year.
+// With the trips cut down to one year, any breach is in that year. Here none is ignored.
 fn risk_in(year: Span, limit: Limit, trips: [Trip]) -> Chance {
   proved require limit.rule.window.has_year(year)
   claim result.is_exactly(year_breaking_ways(limit, year, trips, []), all_ways(trips))
 
   cut = trips.map(trip => trip.during(year))
-  found = follow([limit], cut)
+  found = follow([limit.enforced_from(first_in_calendar)], cut)
   risk = found.risk()
   proof cutting_keeps_ways(limit, year, cut, trips, [], [])
   risk
