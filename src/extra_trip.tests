@@ -1,5 +1,5 @@
 import random
-import ./model { Place, SmallLimits, SmallTrips, Start, Visit, fraction }
+import ./model { Cutoff, Place, SmallLimits, SmallTrips, Start, Visit, fraction }
 import ./plan { Country }
 
 type Quarters = Int where 0 <= it <= 4
@@ -12,12 +12,12 @@ fn expect_agreement(
   place: Place,
   first: Start,
   tolerated: Quarters,
+  cutoff: Cutoff? = none,
 ) {
   var expected = Room.any_length, stay = List<Visit>(), previous: Chance? = none
-  enforced = bounds.filter_map(limit => limit.ignored_before).max() else first
-  for day in first..max(first, enforced) + 20 {
+  for day in first..max(first, cutoff else first) + 20 {
     stay.push(Visit { place, day })
-    tally = model.tally(bounds, trips, stay)
+    tally = model.tally(bounds, trips, stay, cutoff)
     risk = fraction(tally.by_day.sum(), tally.out_of)
     if tally.by_day.sum() * 4 > tolerated * tally.out_of {
       expected = if previous is some(before) {
@@ -33,10 +33,11 @@ fn expect_agreement(
   }
 
   entered = Plan {
-    limits: bounds.map(limit => limit.real()),
+    limits: bounds.map(limit => limit.real(cutoff)),
     trips: trips.map(trip => trip.real()),
     tolerance: fraction(tolerated, 4),
     extra_trips: [],
+    ignored_before: cutoff,
   }
 
   expect longest(entered, ExtraTrip { country: Country(place.name), first }) == expected
@@ -48,8 +49,10 @@ test "agrees with trying each length" (
   place: Place,
   first: Start,
   tolerated: Quarters,
+  cutoff: Cutoff,
 ) {
   expect_agreement(bounds, trips, place, first, tolerated)
+  expect_agreement(bounds, trips, place, first, tolerated, cutoff)
 }
 
 test "agrees with trying each length, on crowded plans" {
@@ -74,7 +77,7 @@ test "agrees with trying each length, on crowded plans that ignore old breaches"
   for _ in 0..300 {
     (bounds, trips) = model.crowded_plan(edit rng)
     mixed = model.with_any_periods(edit rng, bounds)
-    recent = model.with_any_cutoff(edit rng, mixed)
-    expect_agreement(recent, trips, Place.all[rng.below(3)], rng.below(25), rng.below(4))
+    cutoff = rng.below(33)
+    expect_agreement(mixed, trips, Place.all[rng.below(3)], rng.below(25), rng.below(4), cutoff)
   }
 }

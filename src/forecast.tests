@@ -1,7 +1,7 @@
 import random
 import ./days { Span }
 import ./limits { Rule }
-import ./model { SmallLimits, SmallTrips, fraction }
+import ./model { Cutoff, SmallLimits, SmallTrips, fraction }
 import ./plan { Country, Outcome }
 import ./windows
 
@@ -36,8 +36,8 @@ test "a trip that starts later can bring a breach forward" {
     == [Breach { day: 7, chance: fraction(1, 2) }, Breach { day: 21, chance: fraction(1, 2) }]
 }
 
-fn expect_agreement(bounds: SmallLimits, trips: SmallTrips) {
-  tally = model.tally(bounds, trips)
+fn expect_agreement(bounds: SmallLimits, trips: SmallTrips, cutoff: Cutoff? = none) {
+  tally = model.tally(bounds, trips, cutoff: cutoff)
   var expected = List<Breach>()
   for day, weight in tally.by_day {
     if weight > 0 {
@@ -45,14 +45,19 @@ fn expect_agreement(bounds: SmallLimits, trips: SmallTrips) {
     }
   }
 
-  forecast = follow(bounds.map(limit => limit.real()), trips.map(trip => trip.real()))
+  forecast = follow(bounds.map(limit => limit.real(cutoff)), trips.map(trip => trip.real()))
   expect forecast.first_breaches() == expected
   expect forecast.risk() == fraction(tally.by_day.sum(), tally.out_of)
   expect forecast.is_certain_to_comply() == (tally.by_day.sum() == 0)
 }
 
-test "agrees with trying every combination" (bounds: SmallLimits, trips: SmallTrips) {
+test "agrees with trying every combination" (
+  bounds: SmallLimits,
+  trips: SmallTrips,
+  cutoff: Cutoff,
+) {
   expect_agreement(bounds, trips)
+  expect_agreement(bounds, trips, cutoff)
 }
 
 test "a short trip can tip over a long one that began before it" {
@@ -99,7 +104,6 @@ test "agrees with trying every combination, on crowded plans that ignore old bre
   var rng = random.new(5)
   for _ in 0..1500 {
     (bounds, trips) = model.crowded_plan(edit rng)
-    mixed = model.with_any_periods(edit rng, bounds)
-    expect_agreement(model.with_any_cutoff(edit rng, mixed), trips)
+    expect_agreement(model.with_any_periods(edit rng, bounds), trips, rng.below(33))
   }
 }

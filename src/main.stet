@@ -12,6 +12,7 @@ import ./report
 // can safely be.
 // A plan has lines like these:
 //   tolerance 5%
+//   ignore breaches before 2026-01-01
 //   limit 90 days in any 180: France, Spain
 //   limit 183 days in any 12 months: Portugal
 //   limit 182 days in each year: Spain

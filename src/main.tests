@@ -103,6 +103,37 @@ test "the help and the message for a malformed limit show each kind of limit" wi
   })
 }
 
+test "the help shows how to ignore old breaches" with scenarios {
+  with_tool(() => {
+    expect run_command("--help").stdout.contains("ignore breaches before 2026-01-01\n")
+  })
+}
+
+const second_cutoff = """
+  ignore breaches before 2026-01-01
+  limit 90 days in any 180: France
+  ignore breaches before 2026-01-01
+
+  """
+
+const unreal_cutoff = """
+  limit 90 days in any 180: France
+  ignore breaches before 2026-02-29
+
+  """
+
+test "a second date for old breaches, or one that isn't real, gets no report" with scenarios {
+  (input, message) = each(
+    (second_cutoff, "line 3: the date for ignoring old breaches was already given"),
+    (unreal_cutoff, "line 2: a date has to be a real one, written as 2027-03-01"),
+  )
+
+  with_tool(() => {
+    expect run_command("", input: input)
+      == CommandResult { exit_code: 1, stderr: "days-at-risk: {message}\n" }
+  })
+}
+
 const unbreakable_months = """
   limit 183 days in any 6 months: Peru
   limit 184 days in any 6 months: Chile

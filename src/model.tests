@@ -10,7 +10,7 @@ import ./windows { NewYear, Window }
 // The ranges are small, so that trips often overlap, and days often enter and leave windows.
 pub type Place = north | south | east
 pub type Start = Int where 0 <= it <= 24
-type Cutoff = Int where 0 <= it <= 32
+pub type Cutoff = Int where 0 <= it <= 32  // The breaches before this day are ignored.
 type Few = Int where 0 <= it <= 4
 type Allowed = Int where 0 <= it <= 9
 type Slack = Int where 1 <= it <= 24
@@ -25,7 +25,6 @@ pub data SmallLimit {
   allowed: Allowed,
   slack: Slack,
   period: Period = :days,
-  ignored_before: Cutoff? = none,
 }
 
 pub data SmallOutcome { weight: Weight, is_canceled: Bool, delay: Few, more_days: Few }
@@ -38,7 +37,7 @@ pub fn fraction(ways: Int, out_of: Int) -> Chance {
   Chance.of(Nat.from_u64(u64(ways)), Nat.from_u64(u64(out_of)))
 }
 
-pub fn SmallLimit.real(self) -> Limit {
+pub fn SmallLimit.real(self, cutoff: Cutoff?) -> Limit {
   var countries: List<Country> = [Country(@place.name)]
   if @also is some(place) { countries.push(Country(place.name)) }
   window: Window = match @period {
@@ -48,7 +47,7 @@ pub fn SmallLimit.real(self) -> Limit {
   }
 
   limit = Limit { rule: Rule { allowed: @allowed, window }, countries }
-  if @ignored_before is some(first) { limit.enforced_from(first) } else { limit }
+  if cutoff is some(first) { limit.enforced_from(first) } else { limit }
 }
 
 pub fn SmallTrip.real(self) -> Trip {
@@ -99,14 +98,6 @@ pub fn with_any_periods(edit rng: random.Rng, bounds: SmallLimits) -> SmallLimit
   changed
 }
 
-// Ignores the breaches before some day among the trips.
-pub fn with_any_cutoff(edit rng: random.Rng, bounds: SmallLimits) -> SmallLimits {
-  var changed = bounds
-  first = rng.below(33)
-  for at in 0..changed.size { changed[at].ignored_before = first }
-  changed
-}
-
 // A day that's spent in a place.
 pub data Visit { place: Place, day: Int }
 data Future { visits: List<Visit>, weight: Int }
@@ -127,14 +118,14 @@ fn futures(trips: [SmallTrip], certain: [Visit]) -> List<Future> {
 
 const day_count = 64
 
-fn first_breach(limit: SmallLimit, visits: [Visit]) -> Int? {
+fn first_breach(limit: SmallLimit, visits: [Visit], cutoff: Cutoff?) -> Int? {
   var is_there = [false; day_count]
   for visit in visits {
     if visit.place == limit.place or visit.place == limit.also { is_there[visit.day] = true }
   }
 
   for end in 0..day_count {
-    if limit.ignored_before is some(first) and (end < first or not is_there[end]) { continue }
+    if cutoff is some(first) and (end < first or not is_there[end]) { continue }
 
     // Day 0 is January 1, and nobody travels after February.
     start = match limit.period {
@@ -152,11 +143,16 @@ fn first_breach(limit: SmallLimit, visits: [Visit]) -> Int? {
 // Of all the futures' weight, how much has its first breach on each day.
 pub data Tally { by_day: [Int; day_count], out_of: Int }
 
-pub fn tally(limits: [SmallLimit], trips: [SmallTrip], certain: [Visit] = []) -> Tally {
+pub fn tally(
+  limits: [SmallLimit],
+  trips: [SmallTrip],
+  certain: [Visit] = [],
+  cutoff: Cutoff? = none,
+) -> Tally {
   var counted = Tally { by_day: [0; day_count], out_of: 0 }
   for future in futures(trips, certain) {
     counted.out_of += future.weight
-    if limits.filter_map(limit => first_breach(limit, future.visits)).min() is some(day) {
+    if limits.filter_map(limit => first_breach(limit, future.visits, cutoff)).min() is some(day) {
       counted.by_day[day] += future.weight
     }
   }

@@ -2,7 +2,7 @@
 import big { Nat }
 import unicode
 import ./chance { Chance }
-import ./days { Day, Days, Span }
+import ./days { Day, Days, Span, first_in_calendar }
 import ./futures { could_be_there, counts, is_entered, is_out_of_reach }
 import ./limits { Rule }
 
@@ -173,13 +173,14 @@ pub fn Trip.reach(self) -> Span? {
 pub data ExtraTrip { country: Country, first: Day }
 
 // Past travel is among the trips, with one outcome each. The tolerance is the highest overall risk
-// that the client accepts.
+// that the client accepts. If old breaches are ignored, one date goes for every limit.
 pub data Plan {
   limits: List<Limit>,
   trips: List<Trip>,
   tolerance: Chance,
   extra_trips: List<ExtraTrip>,
-}
+  ignored_before: Day?,
+} where limits.all(limit => limit.rule.enforced_from == (ignored_before else first_in_calendar))
 
 // The countries of trips that none of these limits covers. That may be down to a misspelling.
 pub fn Plan.uncounted_countries(self, bounds: [Limit]) -> List<Country> {

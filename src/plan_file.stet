@@ -2,17 +2,18 @@
 import time
 import unicode
 import ./chance { Chance }
-import ./days { Day, Span }
+import ./days { Day, Span, first_in_calendar }
 import ./limits { DayCount, Rule }
 import ./plan { Country, ExtraTrip, Limit, Outcome, Plan, Trip }
 import ./windows { Length, MonthCount, NewYear, Window, common_year, january_1 }
 
 pub table Problem    | message: Str {
   not_utf8           | "this isn't UTF-8 text"
-  unknown_line       | "expected limit, tolerance, past, trip, extra, or an outcome such as `10% canceled`"
+  unknown_line       | "expected limit, tolerance, ignore, past, trip, extra, or an outcome such as `10% canceled`"
   joined_lines       | "this looks like several lines, so end each with a plain line break"
   bad_limit          | "write a limit as `limit 90 days in any 180: France, Spain`, or with `in any 12 months`, `in each year` or `in each year from April 6`"
   bad_tolerance      | "write the tolerance as `tolerance 5%`"
+  bad_ignore         | "ignore old breaches with `ignore breaches before 2026-01-01`"
   bad_travel         | "write travel as `past 2026-03-01 to 2026-03-20: France`, or with `trip` if it's planned"
   bad_extra          | "ask about an extra trip as `extra from 2027-06-01: France`"
   bad_outcome        | "after the odds, write `canceled`, `delayed 7 days`, `extended 3 days` or `delayed 7 days and extended 3 days`"
@@ -25,6 +26,7 @@ pub table Problem    | message: Str {
   several_countries  | "a trip is to one country, so give each country a line of its own"
   unbreakable_limit  | "the days allowed have to be fewer than the days in the window"
   second_tolerance   | "the tolerance was already given"
+  second_ignore      | "the date for ignoring old breaches was already given"
   ends_before_start  | "the last day is before the first"
   past_calendar      | "this would end after the year 9999"
   stray_outcome      | "an outcome has to come under a `trip` line"
@@ -52,10 +54,13 @@ pub fn parse(input: [u8]) -> Plan {
   draft.close_trip()
   if draft.limits.is_empty() { fail Mistake { line: none, problem: :no_limits } }
   Plan {
-    limits: draft.limits,
+    limits: draft.limits.map(
+      limit => limit.enforced_from(draft.ignored_before else first_in_calendar)
+    ),
     trips: draft.trips,
     tolerance: draft.tolerance else Chance.zero(),
     extra_trips: draft.extra_trips,
+    ignored_before: draft.ignored_before,
   }
 }
 
@@ -64,6 +69,7 @@ type Draft {
   trips: List<Trip> = [],
   tolerance: Chance? = none,
   extra_trips: List<ExtraTrip> = [],
+  ignored_before: Day? = none,
   open_trip: OpenTrip? = none,
   is_last_trip_commented_out: Bool = false,
 }
@@ -112,6 +118,12 @@ fn Draft.add_line(edit self, line: Str) {
       if words.size != 2 or tail is not none { fail Problem.bad_tolerance }
       if @tolerance is not none { fail Problem.second_tolerance }
       @tolerance = parse_chance(words[1])
+    }
+    "ignore" => {
+      [_, "breaches", "before", date] = words[..] else fail Problem.bad_ignore
+      if tail is not none { fail Problem.bad_ignore }
+      if @ignored_before is not none { fail Problem.second_ignore }
+      @ignored_before = parse_day(date)
     }
     "past" => {
       span = parse_span(words[1..])

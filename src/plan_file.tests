@@ -52,6 +52,12 @@ const one_trip = "Limit 1 day in any 2 days: Peru\ntrip 1970-01-01 to 1970-01-02
 
 test "the tolerance is 0% unless it's given" { expect parse(one_trip).tolerance.is_zero() }
 
+test "the date for old breaches goes for the limits above it and below it" {
+  parsed = parse(one_trip + "IGNORE  Breaches before 1970-02-01\nlimit 9 days in each year: Chile")
+  expect parsed.ignored_before == 31
+  expect parsed.limits.map(limit => limit.rule.enforced_from) == [31, 31]
+}
+
 test "a trip whose odds add up to 100% never goes as planned" {
   expect parse(one_trip + "1/3 canceled\n2/3 delayed 1 day").trips[0].branches.size == 2
 }
@@ -122,12 +128,25 @@ test "a mistake is reported with its line" {
     ("tolerance", Problem.bad_tolerance),
     ("tolerance 0.05", Problem.bad_chance),
     ("tolerance 1%\ntolerance 2%", Problem.second_tolerance),
+    ("ignore", Problem.bad_ignore),
+    ("ignore breaches before", Problem.bad_ignore),
+    ("ignore before 2026-01-01", Problem.bad_ignore),
+    ("ignore breach before 2026-01-01", Problem.bad_ignore),
+    ("ignore breaches after 2026-01-01", Problem.bad_ignore),
+    ("ignore breaches before 2026-01-01 in Peru", Problem.bad_ignore),
+    ("ignore breaches before 2026-01-01: Peru", Problem.bad_ignore),
+    ("ignore breaches before 2026-01-01:", Problem.bad_ignore),
+    ("ignoring breaches before 2026-01-01", Problem.unknown_line),
+    ("ignore breaches before 2026", Problem.bad_date),
+    ("ignore breaches before 2026-02-29", Problem.bad_date),
+    ("ignore breaches before 0000-01-01\nignore breaches before 2026-01-01", Problem.second_ignore),
     ("past 2026-01-01: Peru", Problem.bad_travel),
     ("past 2026-02-01 to 2026-02-29: Peru", Problem.bad_date),
     ("trip 2026-02-02 to 2026-02-01: Peru", Problem.ends_before_start),
     ("trip 2026-02-01 to 2026-02-02: Peru, Chile", Problem.several_countries),
     ("past 2026-02-01 to 2026-02-02: Peru\n5% canceled", Problem.stray_outcome),
     ("tolerance 1%\n5% canceled", Problem.stray_outcome),
+    ("ignore breaches before 2026-01-01\n5% canceled", Problem.stray_outcome),
     ("limit 1 day in any 9: Peru\n5% canceled", Problem.stray_outcome),
     ("extra from 2026-02-01: Peru\n5% canceled", Problem.stray_outcome),
     ("# trip 2 is unsure\n5% canceled", Problem.commented_out_trip),

@@ -71,6 +71,10 @@ fn summary(entered: Plan, overall: Forecast) -> Text {
   }
 
   text.add("Overall risk: {overall.risk().in_full()}\n")
+  if entered.ignored_before is some(day) {
+    text.add("Breaches before {date_text(day)} are ignored.\n")
+  }
+
   uncounted = entered.uncounted_countries(entered.limits)
   if not uncounted.is_empty() {
     text.add("Warning: no limit covers {names(uncounted)}, so days there aren't counted.\n")
