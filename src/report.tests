@@ -663,3 +663,45 @@ test "the days before the date shorten an extra trip after it" {
 
     """
 }
+
+test "drawn plans that ignore old breaches get the model's report" {
+  set_time_limit(120s)
+  (window, count) = each((6, 400), (20, 300), (45, 150), (180, 20))
+  var rng = random.new(u64(window))
+  reports = List.filled_by(count, at => {
+    drawn = whole_report.draw(edit rng, window, by_calendar: at % 2 == 0)
+    expect_whole_report(drawn.ignoring_old_breaches(edit rng))
+  })
+
+  kinds: List<Str> = ["Year from", "Certain", "and above", "Any limit", ": none", "through"]
+  for kind in kinds { expect reports.any(report => report.contains(kind)) }
+}
+
+test "the date for old breaches can be at either end of the calendar" {
+  asked = coin_toss + "extra from 2027-02-01: Peru\n"
+  said = "Breaches before 0000-01-01 are ignored.\n"
+  earliest = report_of(asked + "ignore breaches before 0000-01-01")
+  expect earliest.contains(said) and earliest.replace(said, "") == report_of(asked)
+
+  latest = report_of(asked + "ignore breaches before 9999-12-31")
+  expect latest.starts_with("Certain to comply")
+  expect latest.contains(" days, through 9999-12-30\n")
+}
+
+test "a date for old breaches in mid-year keeps the year's earlier days" {
+  text = report_of("""
+    ignore breaches before 2027-07-01
+    limit 9 days in each year: Peru
+    past 2027-01-01 to 2027-01-20: Peru
+    trip 2027-12-31 to 2028-01-02: Peru
+      75% delayed 1 day
+    """)
+
+  expect text.ends_with("""
+      2027-12-31       25%      25%
+      Year from   Days as entered  Chance
+      2027-01-01               21    100%
+      2028-01-01                2      0%
+
+    """)
+}

@@ -25,6 +25,7 @@ pub data DrawnPlan {
   trips: List<DrawnTrip>,
   tolerance: Int,
   extra: DrawnExtra?,
+  ignored_before: Int? = none,
 }
 
 // A year starts among the trips, so that they often cross from one into the next.
@@ -81,6 +82,13 @@ pub fn draw(edit rng: random.Rng, window: Int, by_calendar: Bool = false) -> Dra
     tolerance: [0, rng.below(whole), rng.below(whole), whole][rng.below(4)],
     extra: if rng.below(3) == 0 { none } else { extra },
   }
+}
+
+// The date falls among the trips, and often on or just after a day of one.
+pub fn DrawnPlan.ignoring_old_breaches(self, edit rng: random.Rng) -> DrawnPlan {
+  trip = @trips[rng.below(@trips.size)]
+  days_on = [0, rng.below(3), rng.below(2 + trip.last)][rng.below(3)]
+  DrawnPlan { ..self, ignored_before: [trip.first, trip.last][rng.below(2)] + days_on }
 }
 
 data Date { year: Int, month: Int, day: Int }
@@ -145,6 +153,7 @@ pub fn DrawnPlan.text(self) -> Text {
     text.add("extra from {date(extra.first)}: {places[extra.place]}\n")
   }
 
+  if @ignored_before is some(day) { text.add("ignore breaches before {date(day)}\n") }
   for limit in @limits {
     text.add("limit {days(limit.allowed)} in {limit.window.text()}: {names_of(limit.places)}\n")
   }
@@ -189,7 +198,7 @@ fn Period.has_dropped(self, day: Int, end: Int) -> Bool {
   }
 }
 
-fn first_breach(limit: DrawnLimit, stays: [Stay]) -> Int? {
+fn DrawnPlan.first_breach(self, limit: DrawnLimit, stays: [Stay]) -> Int? {
   var is_there = List.filled(1 + (stays.map(stay => stay.last).max() else 0), false)
   for stay in stays {
     if not limit.places.has(stay.place) { continue }
@@ -204,6 +213,7 @@ fn first_breach(limit: DrawnLimit, stays: [Stay]) -> Int? {
       oldest += 1
     }
 
+    if @ignored_before is some(first) and (day < first or not there) { continue }
     if count > limit.allowed { return day }
   }
 
@@ -211,11 +221,16 @@ fn first_breach(limit: DrawnLimit, stays: [Stay]) -> Int? {
 }
 
 // The weight of the futures that have their first breach on each day.
-fn by_day(limits: [DrawnLimit], futures: [Future], added: [Stay] = []) -> Map<Int, Int> {
+fn DrawnPlan.by_day(
+  self,
+  limits: [DrawnLimit],
+  futures: [Future],
+  added: [Stay] = [],
+) -> Map<Int, Int> {
   var weights = Map<Int, Int>()
   for future in futures {
     stays = future.stays + added
-    day = limits.filter_map(limit => first_breach(limit, stays)).min() else continue
+    day = limits.filter_map(limit => @first_breach(limit, stays)).min() else continue
     weights.get_or_insert(day, 0) += future.weight
   }
 
@@ -287,13 +302,15 @@ fn DrawnPlan.year_lines(self, limit: DrawnLimit, futures: [Future], out_of: Int)
     .join("")
 }
 
-// Tries each length in turn, up to one that's too long even if it's split between two years.
+// Tries each length in turn, up to one that's too long even if it's split between two years and
+// its early breaches are ignored.
 fn DrawnPlan.extra_lines(self, extra: DrawnExtra, futures: [Future], out_of: Int) -> Text {
   label = "  Longest within the tolerance"
   var previous = 0
-  for length in 1..=1 + 2 * (@limits.map(limit => limit.allowed).max() else 0) {
+  unchecked = if @ignored_before is some(day) { max(day - extra.first, 0) } else { 0 }
+  for length in 1..=unchecked + 1 + 2 * (@limits.map(limit => limit.allowed).max() else 0) {
     stay = Stay { place: extra.place, first: extra.first, last: extra.first + length - 1 }
-    ways = by_day(@limits, futures, [stay]).values().sum()
+    ways = @by_day(@limits, futures, [stay]).values().sum()
     if ways * whole > @tolerance * out_of {
       risk = in_full(ways, out_of)
       if length == 1 {
@@ -313,7 +330,7 @@ fn DrawnPlan.extra_lines(self, extra: DrawnExtra, futures: [Future], out_of: Int
 pub fn DrawnPlan.report(self) -> Text {
   futures = futures_of(@trips)
   out_of = whole.pow(@trips.size)
-  overall = by_day(@limits, futures)
+  overall = @by_day(@limits, futures)
   ways = overall.values().sum()
   var text = if ways == 0 {
     "Certain to comply with the entered limits: no listed combination breaks any.\n"
@@ -323,6 +340,7 @@ pub fn DrawnPlan.report(self) -> Text {
   }
 
   text.add("Overall risk: {in_full(ways, out_of)}\n")
+  if @ignored_before is some(day) { text.add("Breaches before {date(day)} are ignored.\n") }
   var visited = Set.of(@trips.map(trip => trip.place))
   if @extra is some(extra) { visited.add(extra.place) }
   uncounted = visited.keys().filter(place => not @limits.any(limit => limit.places.has(place)))
@@ -334,7 +352,7 @@ pub fn DrawnPlan.report(self) -> Text {
     text.add("\n{names_of(limit.places)}: at most {days(limit.allowed)} in {limit.window.text()}\n")
     left_out = visited.keys().filter(place => not limit.places.has(place))
     if not left_out.is_empty() { text.add("  Not counted: {names_of(left_out)}\n") }
-    text.add(breach_lines(by_day([limit], futures), out_of))
+    text.add(breach_lines(@by_day([limit], futures), out_of))
     text.add(@year_lines(limit, futures, out_of))
   }
 
