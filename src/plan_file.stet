@@ -211,7 +211,7 @@ fn parse_span(words: [Str]) -> Span {
   Span { first, last }
 }
 
-// Every kind of line has a colon or a chance in it, and no country's name has either.
+// Every kind of line but `ignore` has a colon or a chance in it, and no country's name has either.
 fn holds_another_line(names: Str) -> Bool {
   for at in 1..names.size {
     if names[at - 1].is_digit() and names[at] == '/' { return true }
@@ -225,6 +225,12 @@ fn parse_countries(text: Str?) -> List<Country> {
   if holds_another_line(names) { fail Problem.joined_lines }
   countries = names.split(',').map(name => Country(name))
   if countries.any(country => country.key.is_empty()) { fail Problem.no_country }
+
+  // An `ignore` line is known by its words. A key has no spaces or capitals.
+  if countries.any(country => country.key.contains("ignorebreachesbefore")) {
+    fail Problem.joined_lines
+  }
+
   countries
 }
 

@@ -189,9 +189,17 @@ test "an outcome can't be lost in its trip's country" {
   ) fails Mistake { line: 2, problem: :joined_lines }
 }
 
+test "the date for old breaches can't be lost in a country's name" {
+  line = each("ignore breaches before 2026-01-01", "Ignore\tBreaches  BEFORE 2026-01-01")
+  expect parse("limit 5 days in any 30: Peru {line}") fails Mistake {
+    line: 1,
+    problem: :joined_lines,
+  }
+}
+
 test "a plan is refused if any two of its lines have run together" (seed: u64) {
   var rng = random.new(seed)
-  text = whole_report.draw(edit rng, 20).text()
+  text = whole_report.draw(edit rng, 20).ignoring_old_breaches(edit rng).text()
   lines = text.lines().map(line => line.trim())
   for first in lines {
     for second in lines {
