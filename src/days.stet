@@ -123,13 +123,18 @@ proof fn overlaps_add_up(days: Days, first: Int, last: Int) {
   if first <= last { overlaps_add_up(days, first, last - 1) }
 }
 
-// The most days that any window holds. It takes one pass, however long the window is.
-pub fn Days.most_in_any(self, window: Window) -> Int {
-  claim every end: Int { @tally(window.start(end), end) <= result }
-  claim result == 0 or any end: Day { @tally(window.start(end), end) == result }
+// The most days in any window that ends on one of the set's days, from `from` on. It takes one
+// pass, however long the window is.
+pub fn Days.most_in_any(self, window: Window, from: Day = first_in_calendar) -> Int {
+  claim every end: Day {
+    if from <= end and @has(end) { @tally(window.start(end), end) <= result }
+  }
 
-  // Some window that ends within a span is among the fullest. `total` is the days in the spans from
-  // `oldest` to that one.
+  claim result == 0 or any end: Day {
+    from <= end and @has(end) and @tally(window.start(end), end) == result
+  }
+
+  // `total` is the days in the spans from `oldest` to the one that the window ends in.
   var most = 0, oldest = 0, total = 0
   spec var tried: Int = first_in_calendar, fullest: Day = first_in_calendar
   for at, span in @spans {
@@ -137,16 +142,17 @@ pub fn Days.most_in_any(self, window: Window) -> Int {
 
     // The window that ends on `fullest` holds `most`, and none that ends in an earlier span has
     // more.
-    invariant most == 0 or @tally(window.start(fullest), fullest) == most
-    invariant every done in @spans[..at] { is_most_for(self, window, done, most) }
+    invariant most == 0
+      or (from <= fullest and @has(fullest) and @tally(window.start(fullest), fullest) == most)
+    invariant every done in @spans[..at] { is_most_for(self, window, from, done, most) }
 
     total += span.size()
     spec earlier_most = most
-    for end in span.first_to_try(window)..span.last + 1 {
+    for end in span.first_to_try(window, from)..span.last + 1 {
       invariant 0 <= oldest <= at and total == size_of(@spans[oldest..at + 1])
       invariant every gone in 0..oldest { @spans[gone].last < window.start(tried) }
       invariant tried <= end and tried <= span.last and most >= earlier_most
-      invariant every done in span.first_to_try(window)..end {
+      invariant every done in span.first_to_try(window, from)..end {
         @tally(window.start(done), done) <= most
       }
 
@@ -172,20 +178,24 @@ pub fn Days.most_in_any(self, window: Window) -> Int {
     }
   }
 
-  prove every end: Int { @tally(window.start(end), end) <= most } by {
-    fullest_ends_in_a_span(self, window, most, end)
+  prove every end: Day {
+    if from <= end and @has(end) { @tally(window.start(end), end) <= most }
+  } by {
+    fullest_was_tried(self, window, from, most, end)
   }
 
   most
 }
 
 // A window of days loses nothing by rolling on to the span's end. Any other can shrink on the way.
-fn Span.first_to_try(self, window: Window) -> Day {
-  if window is :days(_) { @last } else { @first }
+fn Span.first_to_try(self, window: Window, from: Day) -> Day {
+  max(if window is :days(_) { @last } else { @first }, from)
 }
 
-spec fn is_most_for(days: Days, window: Window, span: Span, most: Int) -> Bool {
-  every end in span.first_to_try(window)..=span.last { days.tally(window.start(end), end) <= most }
+spec fn is_most_for(days: Days, window: Window, from: Day, span: Span, most: Int) -> Bool {
+  every end in span.first_to_try(window, from)..=span.last {
+    days.tally(window.start(end), end) <= most
+  }
 }
 
 spec fn size_of(spans: [Span]) -> Int { spans.sum(span => span.size()) }
@@ -204,23 +214,17 @@ proof fn window_holds_spans(days: Days, oldest: Int, newest: Int, first: Int) {
     == size_of(spans[oldest + 1..newest + 1])
 }
 
-// A window loses nothing by rolling back over a gap, nor one of days by rolling to its span's end.
-proof fn fullest_ends_in_a_span(days: Days, window: Window, most: Int, end: Int) {
-  require most >= 0
-  require every span in days.spans { is_most_for(days, window, span, most) }
+// A window of days loses nothing by rolling on to its span's end.
+proof fn fullest_was_tried(days: Days, window: Window, from: Day, most: Int, end: Day) {
+  require from <= end, days.has(end)
+  require every span in days.spans { is_most_for(days, window, from, span, most) }
   claim days.tally(window.start(end), end) <= most
 
   first = window.start(end)
-  at = days.spans.find_last_where(span => span.first <= end) else {
-    tally_is_count(days, first, end)
-    return
-  }
-
-  last = days.spans[at].last
+  span = days.spans.first_where(each => each.first <= end <= each.last) else return
+  last = span.last
   prove days.tally(window.start(last), last) <= most
-  if end > last {
-    windows.starts_in_order(window, last, end)
-  } else if window is :days(length) {
+  if window is :days(length) {
     prove window.start(last) == last - length + 1 and first == end - length + 1
     tally_of_run(days, end + 1, end + 1, last)
   }

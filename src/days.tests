@@ -64,6 +64,21 @@ test "the fullest window agrees with trying each" (stays: List<Stay>, more_days:
   expect days_of(stays).most_in_any(:days(more_days + 1)) == counts.max()
 }
 
+test "the fullest window from some day on agrees with trying each" (
+  stays: List<Stay>,
+  more_days: Near,
+  from: Near,
+) {
+  var most = 0
+  for end in from..40 {
+    if plain_count(stays, end, end) == 1 {
+      most = max(most, plain_count(stays, end - more_days, end))
+    }
+  }
+
+  expect days_of(stays).most_in_any(:days(more_days + 1), from) == most
+}
+
 test "the fullest month needn't end with a span" {
   // The month to 1970-02-28 has 31 days, and the month to March 1 has 28.
   expect Days.of([Span { first: 28, last: 59 }]).most_in_any(:months(1)) == 31

@@ -115,8 +115,10 @@ pub spec fn year_breaking_ways(limit: Limit, year: Span, trips: [Trip], stays: [
 // The limit would hold even if the client were there on every day that any outcome covers.
 pub spec fn is_out_of_reach(limit: Limit, trips: [Trip]) -> Bool {
   every end: Day {
-    range_list(limit.rule.window.start(end), end + 1)
-        .count(day => could_be_there(limit, trips, day))
-      <= limit.rule.allowed
+    if limit.rule.enforced_from <= end and could_be_there(limit, trips, end) {
+      range_list(limit.rule.window.start(end), end + 1)
+          .count(day => could_be_there(limit, trips, day))
+        <= limit.rule.allowed
+    }
   }
 }

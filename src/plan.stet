@@ -48,7 +48,7 @@ pub fn Limit.is_in_reach(self, trips: [Trip]) -> Bool {
 
   possible = @possible_days(trips)
 
-  possible.most_in_any(@rule.window) > @rule.allowed
+  possible.most_in_any(@rule.window, @rule.enforced_from) > @rule.allowed
 }
 
 // The days that count toward the limit in any outcome.
