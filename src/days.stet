@@ -262,24 +262,27 @@ fn Days.remove(edit self, first: Int, last: Int) {
   @spans = spans
 }
 
-// Forgets all that makes no difference to the windows that end within `ends`, so that
-// two sets which those windows can't tell apart become equal. The days in `ends` are left alone, so
-// trips can still be added there.
-pub fn Days.condense(edit self, window: Window, ends: Span) {
+// Forgets all that makes no difference to the windows that end within `ends`, from `from` on, so
+// that two sets which those windows can't tell apart become equal. The days in `ends` are left
+// alone, so trips can still be added there, unless they're too early for any window from `from` on.
+pub fn Days.condense(edit self, window: Window, ends: Span, from: Day = first_in_calendar) {
   claim every day: Int {
-    if day >= ends.first { @has(day) == (old self).has(day) }
+    if day >= ends.first {
+      @has(day) == ((old self).has(day) and day >= window.start(from))
+    }
   }
 
-  claim every end in ends.first..=ends.last {
+  claim every end in max(ends.first, from)..=ends.last {
     @tally(window.start(end), end) == (old self).tally(window.start(end), end)
   }
 
   // These days are before the first window.
-  @remove(Int.min_value(), window.first_day(ends.first) - 1)
-  prove every end in ends.first..=ends.last {
+  first_end = max(ends.first, from)
+  @remove(Int.min_value(), window.first_day(first_end) - 1)
+  prove every end in first_end..=ends.last {
     @tally(window.start(end), end) == (old self).tally(window.start(end), end)
   } by {
-    windows.starts_in_order(window, ends.first, end)
+    windows.starts_in_order(window, first_end, end)
   }
 
   // No window has just some of these, so only their number matters.

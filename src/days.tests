@@ -115,3 +115,9 @@ test "sets that no remaining window can tell apart become equal" {
   late.condense(:days(15), Span { first: 20, last: 25 })
   expect early == late
 }
+
+test "the days that are too early for any window from some day on are forgotten" {
+  var days = days_of([Stay { first: 0, more_days: 3 }, Stay { first: 12, more_days: 6 }])
+  days.condense(:days(10), Span { first: 10, last: 30 }, from: 25)
+  expect days == days_of([Stay { first: 16, more_days: 2 }])
+}

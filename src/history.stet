@@ -97,7 +97,7 @@ fn History.condense(edit self, checks: [Check?]) {
   for which, entry in checks {
     check = entry else continue
     match check.ahead {
-      some(ahead) => @present[which].condense(check.rule.window, ahead)
+      some(ahead) => @present[which].condense(check.rule.window, ahead, check.rule.enforced_from)
       none => @present[which] = Days.new()
     }
   }

@@ -28,3 +28,29 @@ Breaches before 2026-01-01 are ignored.
 Spain: at most 90 days in any 365
   No listed combination breaks it.
 END
+
+# Here the limit is within reach, but the old trips share no window with a day that's checked.
+{
+  echo 'tolerance 25%'
+  echo 'ignore breaches before 2027-01-01'
+  commute
+  echo 'trip 2027-02-01 to 2027-04-21: Spain'
+  echo '  25% extended 11 days'
+  echo 'extra from 2027-06-01: Spain'
+} > in_reach
+timeout 1 "$PROGRAM" in_reach > out
+diff - out <<'END'
+At risk, but within the tolerance of 25%.
+Overall risk: 25%
+Breaches before 2027-01-01 are ignored.
+
+Spain: at most 90 days in any 365
+  Chance of a breach: 25%
+  First breach  Chance  By then
+  2027-05-02       25%      25%
+
+Extra trip to Spain from 2027-06-01
+  Longest within the tolerance: 10 days, through 2027-06-10
+  Overall risk with it: 25%
+  With one more day: 100%
+END
