@@ -237,7 +237,9 @@ pub fn Days.first_from(self, from: Int) -> Day? {
     if from <= day and @has(day) { result is some(first) and first <= day }
   }
 
-  span = try @spans.get(@spans.partition_point(each => each.last < from))
+  // The day is usually in the last span or past it, so this beats a binary search.
+  passed = @spans.find_last_where(each => each.last < from) else -1
+  span = try @spans.get(passed + 1)
   max(span.first, from)
 }
 
