@@ -227,6 +227,8 @@ proof fn fullest_was_tried(days: Days, window: Window, from: Day, most: Int, end
   if window is :days(length) {
     prove window.start(last) == last - length + 1 and first == end - length + 1
     tally_of_run(days, end + 1, end + 1, last)
+    tally_splits(days, first, end, last)
+    tally_splits(days, first, window.start(last) - 1, last)
   }
 }
 

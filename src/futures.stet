@@ -4,6 +4,7 @@ part proofs/futures
 
 import ./days { Day, Span }
 import ./plan { Branch, Country, Limit, Trip }
+import ./windows
 
 // How one trip turned out. A canceled one has no span.
 pub spec data Stay { country: Country, span: Span? }

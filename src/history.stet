@@ -6,7 +6,7 @@ import ./futures { Stay, all_ways, breaking_ways, counts, is_there, stay_of }
 import ./limits { Rule }
 import ./plan { Branch, Limit }
 import ./route { Check, Route, Step, trips_of }
-import ./windows { Window }
+import ./windows
 
 // The days that count toward each limit, and the first breach.
 pub data History { present: List<Days>, first_breach: Day? }

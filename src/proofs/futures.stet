@@ -43,6 +43,43 @@ pub proof fn same_days_same_ways(limits: [Limit], trips: [Trip], a: [Stay], b: [
   more_days_more_ways(limits, trips, a, b, day)
 }
 
+// A window can only get too full on a day when the client is there. Finds such a day, up to `end`.
+spec fn day_there(limit: Limit, stays: [Stay], end: Int) -> Int {
+  decreases end - days.first_in_calendar + 1
+  claim result <= end
+  claim if days_used(limit, stays, end) > 0 {
+    is_there(limit, stays, result)
+      and days_used(limit, stays, result) >= days_used(limit, stays, end)
+  }
+
+  if end < days.first_in_calendar or is_there(limit, stays, end) { return end }
+  proof empty_day_adds_nothing(limit, stays, end)
+  day_there(limit, stays, end - 1)
+}
+
+proof fn empty_day_adds_nothing(limit: Limit, stays: [Stay], end: Int) {
+  require not is_there(limit, stays, end)
+  claim days_used(limit, stays, end) <= days_used(limit, stays, end - 1)
+
+  windows.starts_in_order(limit.rule.window, end - 1, end)
+}
+
+// If no breach is ignored, a limit is broken as soon as any window has too many days in it.
+pub proof fn any_full_window_breaks(limit: Limit, stays: [Stay], day: Int) {
+  require limit.rule.enforced_from == days.first_in_calendar
+  claim breaks_by([limit], stays, day) == any end: Day {
+    end <= day and days_used(limit, stays, end) > limit.rule.allowed
+  }
+
+  prove every end: Day {
+    if end <= day and days_used(limit, stays, end) > limit.rule.allowed {
+      breaks_by([limit], stays, day)
+    }
+  } by {
+    prove is_breach(limit, stays, day_there(limit, stays, end))
+  }
+}
+
 // Once a limit is broken, it's broken in every combination.
 pub proof fn ways_in_range(limits: [Limit], trips: [Trip], stays: [Stay], day: Int) {
   decreases trips.size

@@ -17,13 +17,18 @@ spec fn has_begun(limit: Limit, stays: [Stay], end: Int) -> Bool {
   }
 }
 
+// Whether this day is a breach, with the days of the history and of the later stays.
+spec fn tips_on(present: Days, limit: Limit, stays: [Stay], day: Int) -> Bool {
+  limit.rule.enforced_from <= day
+    and (present.has(day) or is_there(limit, stays, day))
+    and days_with(present, limit, stays, day) > limit.rule.allowed
+}
+
 // The windows that end before the stays begin are left out. A condensed history has lost those, but
 // `first_breach` speaks for them.
 spec fn tips_by(present: Days, limit: Limit, stays: [Stay], day: Int) -> Bool {
   any end: Day {
-    end <= day
-      and has_begun(limit, stays, end)
-      and days_with(present, limit, stays, end) > limit.rule.allowed
+    end <= day and has_begun(limit, stays, end) and tips_on(present, limit, stays, end)
   }
 }
 
@@ -247,19 +252,23 @@ proof fn travel_keeps_ways(
 
 // Condensing
 
-spec fn look_alike(a: Days, b: Days, window: Window, ahead: Span) -> Bool {
+spec fn look_alike(a: Days, b: Days, rule: Rule, ahead: Span) -> Bool {
   (every day: Int {
-    if day >= ahead.first { a.has(day) == b.has(day) }
+    if day >= ahead.first and day >= rule.window.start(rule.enforced_from) {
+      a.has(day) == b.has(day)
+    }
   })
-    and every end in ahead.first..=ahead.last {
-      a.tally(window.start(end), end) == b.tally(window.start(end), end)
+    and every end in max(ahead.first, rule.enforced_from)..=ahead.last {
+      a.tally(rule.window.start(end), end) == b.tally(rule.window.start(end), end)
     }
 }
 
 spec fn has_kept(before: Days, after: Days, entry: Check?) -> Bool {
   check = entry else return after == before
   ahead = check.ahead else return true
-  look_alike(before, after, check.rule.window, ahead)
+  look_alike(before, after, check.rule, ahead) and every day: Int {
+    if day >= ahead.first and after.has(day) { before.has(day) }
+  }
 }
 
 spec fn has_condensed(before: History, after: History, checks: [Check?]) -> Bool {
@@ -285,12 +294,14 @@ spec fn come_from(stays: [Stay], steps: [Step], next: Int) -> Bool {
 }
 
 proof fn kept_window(a: Days, b: Days, limit: Limit, stays: [Stay], ahead: Span, end: Day) {
-  require look_alike(a, b, limit.rule.window, ahead), not has_begun(limit, stays, ahead.first - 1)
+  require look_alike(a, b, limit.rule, ahead), not has_begun(limit, stays, ahead.first - 1)
+  require limit.rule.enforced_from <= end
   require ahead.first <= end <= ahead.last
     or ahead.first + limit.rule.window.size_bound() <= end + 1
   claim days_with(a, limit, stays, end) == days_with(b, limit, stays, end)
 
   first = limit.rule.window.start(end)
+  windows.starts_in_order(limit.rule.window, limit.rule.enforced_from, end)
   if first >= ahead.first { return }
   days.tally_splits(a, first, ahead.first - 1, end)
   days.tally_splits(b, first, ahead.first - 1, end)
@@ -309,17 +320,6 @@ proof fn days_split(present: Days, limit: Limit, stays: [Stay], middle: Day, end
   days.tally_is_count(present, first, middle - 1)
 }
 
-// A window that rolls on over empty days gains none.
-proof fn empty_days_add_nothing(present: Days, limit: Limit, stays: [Stay], last: Day, end: Day) {
-  require last <= end,
-    every day in last + 1..=end { not present.has(day) and not is_there(limit, stays, day) }
-  claim days_with(present, limit, stays, end) <= days_with(present, limit, stays, last)
-
-  windows.starts_in_order(limit.rule.window, last, end)
-  prove range_list(last + 1, end + 1).count(day => present.has(day) or is_there(limit, stays, day))
-    == 0
-}
-
 proof fn kept_windows_are_enough(
   a: Days,
   b: Days,
@@ -330,31 +330,19 @@ proof fn kept_windows_are_enough(
 ) {
   spec beyond = ahead.first + limit.rule.window.size_bound()
 
-  require look_alike(a, b, limit.rule.window, ahead), not has_begun(limit, stays, ahead.first - 1)
+  require look_alike(a, b, limit.rule, ahead), not has_begun(limit, stays, ahead.first - 1)
   require every each in ahead.last + 1..beyond {
-    not a.has(each) and not is_there(limit, stays, each)
+    not is_there(limit, stays, each) and (each < limit.rule.enforced_from or not a.has(each))
   }
 
   claim if tips_by(a, limit, stays, day) { tips_by(b, limit, stays, day) }
 
   prove every end: Day {
-    if end <= day
-        and has_begun(limit, stays, end)
-        and days_with(a, limit, stays, end) > limit.rule.allowed {
-      tips_by(b, limit, stays, day)
+    if has_begun(limit, stays, end) and tips_on(a, limit, stays, end) {
+      tips_on(b, limit, stays, end)
     }
   } by {
-    if ahead.last < end < beyond {
-      empty_days_add_nothing(a, limit, stays, ahead.last, end)
-      kept_window(a, b, limit, stays, ahead, ahead.last)
-      prove every stay in stays {
-        if stay.span is some(span) and counts(limit, stay.country) {
-          is_there(limit, stays, span.first)
-        }
-      }
-    } else {
-      kept_window(a, b, limit, stays, ahead, end)
-    }
+    kept_window(a, b, limit, stays, ahead, end)
   }
 }
 

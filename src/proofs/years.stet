@@ -34,10 +34,14 @@ proof fn window_is_within_year(limit: Limit, year: Span, cut: [Stay], stays: [St
 }
 
 proof fn any_breach_is_in_year(limit: Limit, year: Span, cut: [Stay], stays: [Stay]) {
+  spec always = limit.enforced_from(first_in_calendar)
+
   require limit.rule.window.has_year(year), has_only_year(limit, year, cut, stays)
-  claim futures.breaks_by([limit], cut, last_in_calendar)
+
+  claim futures.breaks_by([always], cut, last_in_calendar)
     == (days_in(limit, year, stays) > limit.rule.allowed)
 
+  futures.any_full_window_breaks(always, cut, last_in_calendar)
   prove futures.days_used(limit, cut, year.last) == days_in(limit, year, stays)
   prove every end: Day {
     futures.days_used(limit, cut, end) <= days_in(limit, year, stays)
@@ -54,11 +58,14 @@ proof fn cutting_keeps_ways(
   cut_stays: [Stay],
   stays: [Stay],
 ) {
+  spec always = limit.enforced_from(first_in_calendar)
+
   require limit.rule.window.has_year(year), are_cut_down(cut, trips, year)
   require has_only_year(limit, year, cut_stays, stays)
   decreases trips.size
+
   claim all_ways(cut) == all_ways(trips)
-  claim breaking_ways([limit], cut, cut_stays, last_in_calendar)
+  claim breaking_ways([always], cut, cut_stays, last_in_calendar)
     == year_breaking_ways(limit, year, trips, stays)
 
   if trips.size == 0 {
@@ -70,7 +77,7 @@ proof fn cutting_keeps_ways(
   cutting_keeps_ways(limit, year, cut[1..], trips[1..], cut_stays, stays)
   prove every at, branch in trips[0].branches {
     breaking_ways(
-      [limit],
+      [always],
       cut[1..],
       cut_stays + [stay_of(cut[0], cut[0].branches[at])],
       last_in_calendar,
