@@ -39,6 +39,17 @@ pub spec fn breaks_by(limits: [Limit], stays: [Stay], day: Int) -> Bool {
   any limit in limits, end: Day { end <= day and is_breach(limit, stays, end) }
 }
 
+// Whether `later` has the same limits, with the date for old breaches moved on to `first`.
+pub spec fn are_put_off(sooner: [Limit], later: [Limit], first: Day) -> Bool {
+  later.size == sooner.size and every at, limit in sooner {
+    limit.rule.enforced_from <= first
+      and later[at].rule.enforced_from == first
+      and later[at].rule.allowed == limit.rule.allowed
+      and later[at].rule.window == limit.rule.window
+      and later[at].countries == limit.countries
+  }
+}
+
 pub spec fn stay_of(trip: Trip, branch: Branch) -> Stay {
   Stay { country: trip.country, span: branch.span }
 }

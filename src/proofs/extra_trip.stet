@@ -70,3 +70,38 @@ proof fn breaks_by_itself(entered: Plan, extra: ExtraTrip, limit: Limit, endless
     last_in_calendar,
   )
 }
+
+// Whether the extra trip may last through this day.
+spec fn Room.reaches(self, day: Day) -> Bool {
+  match self {
+    :no_days(_) => false
+    :until(last, _, _) => day <= last
+    :any_length => true
+  }
+}
+
+// Moving the date for old breaches later never shortens an extra trip.
+pub proof fn later_date_leaves_as_much_room(
+  sooner: Plan,
+  later: Plan,
+  first: Day,
+  extra: ExtraTrip,
+  last: Day,
+) {
+  require futures.are_put_off(sooner.limits, later.limits, first), extra.first <= last
+  require later.trips == sooner.trips, later.tolerance == sooner.tolerance
+  claim if longest(sooner, extra) returns before {
+    if longest(later, extra) returns after {
+      if before.reaches(last) { after.reaches(last) }
+    }
+  }
+
+  futures.later_date_clears_only_old_breaches(
+    sooner.limits,
+    later.limits,
+    first,
+    sooner.trips,
+    [stay_until(extra, last)],
+    last_in_calendar,
+  )
+}

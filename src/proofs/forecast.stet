@@ -126,3 +126,20 @@ pub proof fn risk_is_exact(
   claim tolerance.allows(risk.ways.value(), risk.out_of.value())
     == tolerance.allows(ways, all_ways(trips))
 }
+
+// Moving the date for old breaches later never raises the risk, for one limit or for several.
+pub proof fn later_date_is_no_riskier(
+  sooner: [Limit],
+  later: [Limit],
+  first: Day,
+  trips: [Trip],
+  before: Forecast,
+  after: Forecast,
+  day: Day,
+) {
+  require futures.are_put_off(sooner, later, first)
+  require before.is_right_for(sooner, trips), after.is_right_for(later, trips)
+  claim after.weight_by(day) * before.out_of.value() <= before.weight_by(day) * after.out_of.value()
+
+  futures.later_date_clears_only_old_breaches(sooner, later, first, trips, [], day)
+}

@@ -80,6 +80,48 @@ pub proof fn any_full_window_breaks(limit: Limit, stays: [Stay], day: Int) {
   }
 }
 
+// A later date for old breaches adds no breach. It takes no day out of a count, so the only futures
+// that it clears are those that had a breach before that date.
+pub proof fn later_date_clears_only_old_breaches(
+  sooner: [Limit],
+  later: [Limit],
+  first: Day,
+  trips: [Trip],
+  stays: [Stay],
+  day: Int,
+) {
+  spec cleared = breaking_ways(sooner, trips, stays, day) - breaking_ways(later, trips, stays, day)
+
+  require are_put_off(sooner, later, first)
+  decreases trips.size
+
+  claim 0 <= cleared <= breaking_ways(sooner, trips, stays, first - 1)
+
+  if trips.size == 0 {
+    prove every at in 0..sooner.size, end: Day {
+      is_breach(later[at], stays, end) == (first <= end and is_breach(sooner[at], stays, end))
+    }
+
+    return
+  }
+
+  prove every branch in trips[0].branches {
+    0
+      <= breaking_ways(sooner, trips[1..], stays + [stay_of(trips[0], branch)], day)
+        - breaking_ways(later, trips[1..], stays + [stay_of(trips[0], branch)], day)
+      <= breaking_ways(sooner, trips[1..], stays + [stay_of(trips[0], branch)], first - 1)
+  } by {
+    later_date_clears_only_old_breaches(
+      sooner,
+      later,
+      first,
+      trips[1..],
+      stays + [stay_of(trips[0], branch)],
+      day,
+    )
+  }
+}
+
 // Once a limit is broken, it's broken in every combination.
 pub proof fn ways_in_range(limits: [Limit], trips: [Trip], stays: [Stay], day: Int) {
   decreases trips.size
