@@ -140,10 +140,11 @@ pub fn Days.most_in_any(self, window: Window, from: Day = first_in_calendar) -> 
   for at, span in @spans {
     invariant 0 <= oldest <= at and total == size_of(@spans[oldest..at])
 
-    // The window that ends on `fullest` holds `most`, and none that ends in an earlier span has
-    // more.
+    // The window that ends on `fullest` holds `most`.
     invariant most == 0
       or (from <= fullest and @has(fullest) and @tally(window.start(fullest), fullest) == most)
+
+    // None that was tried in an earlier span has more.
     invariant every done in @spans[..at] { is_most_for(self, window, from, done, most) }
 
     total += span.size()
@@ -228,7 +229,6 @@ proof fn fullest_was_tried(days: Days, window: Window, from: Day, most: Int, end
     prove window.start(last) == last - length + 1 and first == end - length + 1
     tally_of_run(days, end + 1, end + 1, last)
     tally_splits(days, first, end, last)
-    tally_splits(days, first, window.start(last) - 1, last)
   }
 }
 

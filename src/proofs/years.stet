@@ -30,7 +30,6 @@ proof fn window_is_within_year(limit: Limit, year: Span, cut: [Stay], stays: [St
     <= range_list(low, high + 1).count(day => is_there(limit, cut, day))
   prove range_list(low, year.first).count(day => is_there(limit, cut, day)) == 0
   prove range_list(year.last + 1, high + 1).count(day => is_there(limit, cut, day)) == 0
-  prove days_in(limit, year, cut) == days_in(limit, year, stays)
 }
 
 proof fn any_breach_is_in_year(limit: Limit, year: Span, cut: [Stay], stays: [Stay]) {
@@ -42,7 +41,6 @@ proof fn any_breach_is_in_year(limit: Limit, year: Span, cut: [Stay], stays: [St
     == (days_in(limit, year, stays) > limit.rule.allowed)
 
   futures.any_full_window_breaks(always, cut, last_in_calendar)
-  prove futures.days_used(limit, cut, year.last) == days_in(limit, year, stays)
   prove every end: Day {
     futures.days_used(limit, cut, end) <= days_in(limit, year, stays)
   } by {
