@@ -14,6 +14,7 @@ that it can't read, 3 if the report couldn't be written, and 141 if its reader c
 ## Writing a plan
 
     tolerance 10%                              # the overall risk that the client accepts
+    ignore breaches before 2026-01-01          # old overstays that have been dealt with
     limit 90 days in any 180: France, Spain    # days in these countries count together
     limit 183 days in any 12 months: Portugal
     limit 182 days in each year: Spain         # from January 1
@@ -33,6 +34,11 @@ that it can't read, 3 if the report couldn't be written, and 141 if its reader c
   begins on March 1.
 - A year can start on any date but February 29. Its count starts afresh then, so a trip across that
   date is split between two years, and an extra trip can outlast the days allowed.
+- With `ignore breaches before`, a breach comes on the first day, on or after that date, when the
+  client is in one of the limit's countries and the window, or the year so far, holds too many days.
+  Days before the date still count. So a stay that's over the limit and runs across the date is a
+  breach on the date itself, and a client who has left by then is in breach only if she's back while
+  the count is too high. Give the line once at most, anywhere. It ends the trip above it.
 - The lines under a trip are alternatives. With whatever chance is left, it goes as planned.
   Different trips are taken to be independent.
 - A comment runs from `#` to the end of its line, and changes nothing unless it's a commented-out
@@ -45,10 +51,11 @@ that it can't read, 3 if the report couldn't be written, and 141 if its reader c
 The report gives the verdict, then each limit's chance of a breach with the dates on which it could
 first come, and the same for all the limits together. A percentage that was rounded says so, and a
 total also has its exact fraction. Under each limit, "Not counted" names the countries in your trips
-that it doesn't cover. Read that line, since it's where a misspelling shows.
+that it doesn't cover. Read that line, since it's where a misspelling shows. If old breaches are
+ignored, the report says so under the overall risk, and goes by the breaches that are left.
 
 A yearly limit's part ends with a row for each year that has a counted day, as entered or in any
-outcome. Extra trips play no part in it.
+outcome. Extra trips play no part in it, and nor does `ignore breaches before`.
 
     Year from   Days as entered        Chance
     2026-04-06               46           35%
@@ -65,6 +72,10 @@ covers. Such a limit adds next to nothing to the time and memory, however many t
 plan of 100,000 trips under three of them takes about half a second and 90 MB, or under a second
 if they go by years or months.
 
+With `ignore breaches before`, reach goes only by windows that end on or after the date, and days
+too early for any of those windows are forgotten. But an old year's row in a table costs what it
+would without the line.
+
 A yearly limit is quick even within reach, since only the number of a year's days so far matters.
 Two years of weekly trips with four outcomes each, and an extra trip among them, take a quarter of a
 second. Two things slow that down. A delay that jumps over other trips can double the time for each:
@@ -76,11 +87,11 @@ then depends on how many uncertain trips share a window as it rolls past them. W
 each, six such trips take well under a second, nine take seconds, and twelve take over a minute and
 8 GB. One long delay or extension can bring a limit within reach.
 
-Each extra trip repeats the work for up to about twenty lengths, none more than twice the answer. It
-rolls the window further, so a long answer can cost far more than the plan alone. It also brings the
-limits that cover its country within reach as it grows. So two years of uncertain monthly trips to
-Spain, far below 183 days in any 365, are answered at once, but an extra trip to Spain in the midst
-of them can run out of memory.
+Each extra trip repeats the work for up to about twenty lengths, or forty if it can last for
+centuries, none more than twice the answer. It rolls the window further, so a long answer can cost
+far more than the plan alone. It also brings the limits that cover its country within reach as it
+grows. So two years of uncertain monthly trips to Spain, far below 183 days in any 365, are answered
+at once, but an extra trip to Spain in the midst of them can run out of memory.
 
 ## How sure it is
 
@@ -89,7 +100,8 @@ means by going through each combination and each window. There a day counts once
 cover it, and a future counts once however many limits or years it breaks. Where each window begins
 is said by `Window.start` in [src/windows.stet](src/windows.stet), from the lengths of the months.
 
-Proved, for every plan once it has been read, with any mix of the three kinds of limit:
+Proved, for every plan once it has been read, with any mix of the three kinds of limit. Breaches
+that the plan ignores are left out, except in the table of years.
 - The report begins "Certain to comply" exactly when no listed combination breaks any limit.
   Otherwise it begins by saying, rightly, whether the overall risk is within the tolerance.
 - The chance of a breach that's worked out, for one limit or for all together, is exact. So are the
@@ -105,6 +117,10 @@ Proved, for every plan once it has been read, with any mix of the three kinds of
   one is. That includes the answers "none" and "any length", and any risk that's found with them is
   exact. No length is tried that's more than twice one within the tolerance, apart from the first
   day.
+- Moving the date for old breaches later never raises the chance of a breach by any day, for one
+  limit or overall, and never shortens an extra trip. It takes no day out of a count, and lowers a
+  risk by no more than the chance of a breach before the new date. With no breach ignored, a limit
+  is broken as soon as any window has too many days.
 - The countries that are found for the warning and for "Not counted" include that of every trip
   that's left out, and none that's counted.
 - Adding, subtracting, reducing and comparing chances is exact. A chance is rounded to the nearest
@@ -118,17 +134,18 @@ Only tested:
   left for going as planned, which spellings name the same country, and which limits are refused as
   unbreakable.
 - The report after its first words: putting each answer in its place, the "By then" column, the
-  lines that name uncounted countries, and writing out dates, lengths and chances, with fractions in
-  their lowest terms.
+  lines that name uncounted countries and the date for old breaches, and writing out dates, lengths
+  and chances, with fractions in their lowest terms.
 - That histories do merge, and that it takes little time to find which limits are out of reach.
   Those keep large plans quick.
 
 The first two are tested by examples, and by drawing plans as text and comparing the whole report
 with that of a slow model, which shares no code with the program. Those plans have up to five trips,
 windows of up to 269 days or nine months, years that start among the trips, and delays that carry a
-trip out of its window. Spellings, commented-out trips and lines that have run together are drawn
-too. Other mistakes in a plan are tested by examples and by damaging a sample. Speed is tested on
-nine large plans.
+trip out of its window. Some ignore the breaches before a date among the trips. Spellings,
+commented-out trips and lines that have run together are drawn too. Other mistakes in a plan are
+tested by examples and by damaging a sample. Speed is tested on eleven large plans.
 
 Checked at run time, and the program stops if one fails: that a chance is never above 100%, that a
-common factor divides exactly, and that the odds which were read for a trip add up to 1.
+common factor divides exactly, that the odds which were read for a trip add up to 1, and that every
+limit has the plan's date for old breaches.
