@@ -104,27 +104,24 @@ Proved, for every plan once it has been read, with any mix of the three kinds of
 that the plan ignores are left out, except in the table of years.
 - The report begins "Certain to comply" exactly when no listed combination breaks any limit.
   Otherwise it begins by saying, rightly, whether the overall risk is within the tolerance.
-- The chance of a breach that's worked out, for one limit or for all together, is exact. So are the
-  dates on which a first breach could come, and the chance of each. Merging histories therefore
-  changes no answer, and nor does leaving out a limit that's out of reach.
-- The combinations are never followed for a limit that's out of reach, whether for its own chance,
-  the overall risk or an extra trip. The days of the length that's being tried count toward reach.
-- Each day of the calendar is in exactly one year of a yearly limit. The years that are found for
-  its table are in date order, and are just those with a counted day. Each has the right days as
-  entered, and its exact chance, which depends only on that year's days.
-- A trip's odds add up to exactly 1, and each outcome keeps the chance that it was given.
-- Every length of an extra trip up to the one that's found is within the tolerance, and no longer
-  one is. That includes the answers "none" and "any length", and any risk that's found with them is
-  exact. No length is tried that's more than twice one within the tolerance, apart from the first
-  day.
-- Moving the date for old breaches later never raises the chance of a breach by any day, for one
-  limit or overall, and never shortens an extra trip. It takes no day out of a count, and lowers a
-  risk by no more than the chance of a breach before the new date. With no breach ignored, a limit
-  is broken as soon as any window has too many days.
+- The chance of a breach is exact, for each limit and for all together. So are the dates on which a
+  first breach could come, and the chance of each. No shortcut that's taken for speed changes them.
+- Each outcome of a trip keeps the chance that it was given.
+- An extra trip is within the tolerance at the length that's found and at every shorter one, and at
+  no longer one. "None" and "any length" are right too, and the risks found for the trip are exact.
+- Each day is in exactly one year of a yearly limit. Its table has just the years with a counted
+  day, in date order. Each has the right days as entered and its exact chance, which depends only
+  on that year's days.
+- Ignoring old breaches takes no day out of a count. If none is ignored, a limit is broken as soon
+  as any window has too many days.
+- Moving the date for old breaches later never raises a risk or shortens an extra trip. It lowers a
+  risk by no more than the chance of a breach before the new date.
 - The countries that are found for the warning and for "Not counted" include that of every trip
   that's left out, and none that's counted.
-- Adding, subtracting, reducing and comparing chances is exact. A chance is rounded to the nearest
-  0.01%, but never to 0% or 100%.
+- Arithmetic on chances is exact. A chance is rounded to the nearest 0.01%, but never to 0% or 100%.
+- The program doesn't go through the combinations for a limit that's out of reach, except for an old
+  year's row in its table. An extra trip's days count toward reach, at each length that's tried.
+  After one day, no length is tried that's more than twice the answer.
 
 The proofs are about runs that finish. They don't show that there's enough time or memory, or that
 no check below stops the program. They rely on the claims of Stet's library for big integers.
@@ -136,8 +133,8 @@ Only tested:
 - The report after its first words: putting each answer in its place, the "By then" column, the
   lines that name uncounted countries and the date for old breaches, and writing out dates, lengths
   and chances, with fractions in their lowest terms.
-- That histories do merge, and that it takes little time to find which limits are out of reach.
-  Those keep large plans quick.
+- That large plans stay quick, by following combinations as one when no later window can tell them
+  apart, and by taking little time to find which limits are out of reach.
 
 The first two are tested by examples, and by drawing plans as text and comparing the whole report
 with that of a slow model, which shares no code with the program. Those plans have up to five trips,
@@ -146,6 +143,6 @@ trip out of its window. Some ignore the breaches before a date among the trips. 
 commented-out trips and lines that have run together are drawn too. Other mistakes in a plan are
 tested by examples and by damaging a sample. Speed is tested on eleven large plans.
 
-Checked at run time, and the program stops if one fails: that a chance is never above 100%, that a
-common factor divides exactly, that the odds which were read for a trip add up to 1, and that every
+Checked on every run, and the program stops if one fails: that each trip's odds add up to exactly 1,
+that a chance is never above 100%, that reducing a fraction leaves nothing over, and that every
 limit has the plan's date for old breaches.
