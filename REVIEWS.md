@@ -55,3 +55,61 @@ README.md or NOTES.md allows each of these, but each could hurt a user. The wors
 
 5. **A line that has run into a comment is lost without a word,** as in
    `# notepast 2026-01-01 to 2026-05-01: France`, whose 121 days aren't counted.
+
+## 2027-01-09, at c7468b6
+
+No bug found. This review looked where the one above didn't.
+
+### What was tried
+- Large numbers, since the library's `gcd` isn't proved. 5,000 plans had odds and tolerances of up
+  to thousands of digits, many beside powers of two. Each whole report agreed with Python's
+  fractions.
+- 200 plans too large for brute force, against a new day-by-day model. Each had 50 to 104 uncertain
+  trips under a yearly limit and an extra trip, and about half had `ignore`. Each whole report
+  agreed.
+- 460 plans without `ignore`, through the program as it was before that ticket (534587c). The
+  reports were the same, and the total time was within 5%.
+- The five seconds of rule 13, on 240 plans whose trips each had their own odds, delays of up to 14
+  days and extensions of up to 60. The slowest took 1.5 s. Forty years of weekly trips took 3.3 s.
+  400 limits, a record of 10,000 stays and stays that run to the year 9999 each took under 1 s.
+- Dates, odds and counts in other notations, and names with decomposed accents, other scripts or
+  terminal escapes. Each was read rightly, refused or warned of.
+- The command line: odd file names, a folder, a terminal, slow and non-blocking pipes, closed
+  streams, UTF-16, and a report appended to its own plan.
+
+### For the owner to decide
+README.md or NOTES.md allows each of these too. They're numbered on from the five above, which still
+stand, and the worst is first.
+
+6. **The report doesn't say that extra trips are alternatives.** This is "Certain to comply", and
+   offers 90 days for each with "Overall risk with it: 0%". A client who takes both is sure to be in
+   breach on 2027-05-10. Only README.md says that each is answered by itself. Should the report?
+
+       limit 90 days in any 180: France
+       extra from 2027-02-01: France
+       extra from 2027-05-10: France
+
+7. **`ignore` can clear a tax year that's still running.** With today's date in that line, this is
+   "Certain to comply" and "No listed combination breaks it". Only the row under those words shows
+   that the present year has 259 days, with a chance of 100%. That's as the ticket asks. Should the
+   verdict warn when the year that holds the date is already over its limit?
+
+       limit 182 days in each year from April 6: Spain
+       ignore breaches before 2027-01-09
+       past 2026-04-06 to 2026-12-20: Spain
+
+8. **Two limits that share no country can take gigabytes together, though each is instant.** Give
+   France and the UK a limit each of 90 days in any 180. Each has 12 trips of 12 days, one every 30
+   days, from 2027-01-04 for France and 2027-01-18 for the UK, with the three outcomes of gap 3.
+   Either country alone takes 0.01 s, and has a risk p of 603203/3125000000. Together they were
+   stopped after 14 s and 6 GB, though they're independent, so the risk is just 1 - (1 - p)². With
+   the UK instead under 182 days in each year, and 52 weekly trips of three days, it takes 6 s.
+
+9. **A trip that's pasted twice is taken for two, with no warning.** Its days count once, but its
+   odds are drawn twice, so this has a risk of 75% where one copy has 50%.
+
+       limit 90 days in any 180: France
+       trip 2027-01-01 to 2027-04-05: France
+         50% canceled
+       trip 2027-01-01 to 2027-04-05: France
+         50% canceled
