@@ -705,3 +705,30 @@ test "a date for old breaches in mid-year keeps the year's earlier days" {
 
     """)
 }
+
+test "a plan whose old breaches are ignored isn't called certain to comply" {
+  text = report_of("""
+    limit 90 days in any 180: France
+    limit 182 days in each year: Spain
+    past 2019-03-01 to 2019-06-10: France
+    past 2020-01-01 to 2020-08-10: Spain
+    ignore breaches before 2026-01-01
+    """)
+
+  expect text == """
+    No listed combination breaks any limit on or after 2026-01-01.
+    Overall risk: 0%
+    Breaches before 2026-01-01 are ignored.
+
+    France: at most 90 days in any 180
+      Not counted: Spain
+      No listed combination breaks it on or after 2026-01-01.
+
+    Spain: at most 182 days in each year
+      Not counted: France
+      No listed combination breaks it on or after 2026-01-01.
+      Year from   Days as entered  Chance
+      2020-01-01              223    100%
+
+    """
+}
