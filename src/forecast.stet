@@ -5,7 +5,7 @@ part proofs/forecast
 import big { Nat }
 import ./chance { Chance }
 import ./days { Day, last_in_calendar }
-import ./futures { all_ways, always_complies, breaking_ways }
+import ./futures { all_ways, has_no_breach, breaking_ways }
 import ./history { History }
 import ./plan { Branch, Limit, Trip }
 import ./route { Route, trips_of }
@@ -72,7 +72,7 @@ pub fn follow(limits: [Limit], trips: [Trip]) -> Forecast {
   claim result.is_right_for(limits, trips)
 
   // This one doesn't depend on how the odds are counted.
-  claim result.is_certain_to_comply() == always_complies(limits, trips)
+  claim result.is_certain_to_comply() == has_no_breach(limits, trips)
 
   in_reach = limits.filter(limit => limit.is_in_reach(trips))
   route = Route(in_reach, trips)
@@ -84,7 +84,7 @@ pub fn follow(limits: [Limit], trips: [Trip]) -> Forecast {
     futures.out_of_reach_is_ignored(limits, in_reach, trips, 0, [], day)
   }
 
-  proof certain_is_complying(found, limits, trips)
+  proof no_weight_is_no_breach(found, limits, trips)
   found
 }
 

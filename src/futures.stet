@@ -85,8 +85,18 @@ pub spec fn is_combination(trips: [Trip], stays: [Stay]) -> Bool {
 
 pub spec data Future { stays: List<Stay> }
 
-// No listed combination ever breaks any limit. This takes no account of the odds.
+// No listed combination has too many days in any window of any limit, on any date. This takes no
+// account of the odds, or of which breaches the plan ignores.
 pub spec fn always_complies(limits: [Limit], trips: [Trip]) -> Bool {
+  every future: Future {
+    if is_combination(trips, future.stays) {
+      every limit in limits, end: Day { days_used(limit, future.stays, end) <= limit.rule.allowed }
+    }
+  }
+}
+
+// No listed combination has a breach, apart from any that the plan ignores.
+pub spec fn has_no_breach(limits: [Limit], trips: [Trip]) -> Bool {
   every future: Future {
     if is_combination(trips, future.stays) {
       not breaks_by(limits, future.stays, days.last_in_calendar)

@@ -6,7 +6,7 @@ import ./chance { Chance }
 import ./days { Day, last_in_calendar }
 import ./extra_trip
 import ./forecast { Forecast, follow }
-import ./futures { all_ways, always_complies, breaking_ways }
+import ./futures { all_ways, always_complies, breaking_ways, has_no_breach }
 import ./plan { Country, ExtraTrip, Limit, Plan }
 import ./windows { Window, january_1 }
 import ./years { Year }
@@ -16,10 +16,10 @@ type Verdict = certain_to_comply | within_tolerance | above_tolerance
 fn verdict(entered: Plan, overall: Forecast) -> Verdict {
   spec ways = breaking_ways(entered.limits, entered.trips, [], last_in_calendar)
   proved require overall.is_right_for(entered.limits, entered.trips)
-  claim (result == :certain_to_comply) == always_complies(entered.limits, entered.trips)
+  claim (result == :certain_to_comply) == has_no_breach(entered.limits, entered.trips)
   claim (result == :above_tolerance) == not entered.tolerance.allows(ways, all_ways(entered.trips))
 
-  proof forecast.certain_is_complying(overall, entered.limits, entered.trips)
+  proof forecast.no_weight_is_no_breach(overall, entered.limits, entered.trips)
   if overall.is_certain_to_comply() { return :certain_to_comply }
   risk = overall.risk()
   if risk.is_within(entered.tolerance) { :within_tolerance } else { :above_tolerance }
@@ -28,7 +28,7 @@ fn verdict(entered: Plan, overall: Forecast) -> Verdict {
 // Whether the report begins with the words that are true of this plan.
 spec fn has_right_verdict(text: [u8], entered: Plan) -> Bool {
   ways = breaking_ways(entered.limits, entered.trips, [], last_in_calendar)
-  if always_complies(entered.limits, entered.trips) {
+  if has_no_breach(entered.limits, entered.trips) {
     "Certain to comply".is_prefix_of(text)
   } else if entered.tolerance.allows(ways, all_ways(entered.trips)) {
     "At risk, but within".is_prefix_of(text)
@@ -39,6 +39,7 @@ spec fn has_right_verdict(text: [u8], entered: Plan) -> Bool {
 
 pub fn write(entered: Plan) -> Text {
   claim has_right_verdict(result, entered)
+  claim if "Certain".is_prefix_of(result) { always_complies(entered.limits, entered.trips) }
 
   overall = follow(entered.limits, entered.trips)
   var sections: List<Text> = [summary(entered, overall)]

@@ -673,7 +673,14 @@ test "drawn plans that ignore old breaches get the model's report" {
     expect_whole_report(drawn.ignoring_old_breaches(edit rng))
   })
 
-  kinds: List<Str> = ["Year from", "Certain", "and above", "Any limit", ": none", "through"]
+  kinds: List<Str> = [
+    "Year from",
+    "any limit on or after",
+    "and above",
+    "Any limit",
+    ": none",
+    "through",
+  ]
   for kind in kinds { expect reports.any(report => report.contains(kind)) }
 }
 

@@ -251,8 +251,11 @@ fn in_full(ways: Int, out_of: Int) -> Text {
   "{percent(ways, out_of)} (exactly {ways / common}/{out_of / common})"
 }
 
-fn breach_lines(weights: Map<Int, Int>, out_of: Int) -> Text {
-  if weights.is_empty() { return "  No listed combination breaks it.\n" }
+fn DrawnPlan.breach_lines(self, weights: Map<Int, Int>, out_of: Int) -> Text {
+  if weights.is_empty() {
+    since = if @ignored_before is some(day) { " on or after {date(day)}" } else { "" }
+    return "  No listed combination breaks it{since}.\n"
+  }
 
   var rows: List<(Text, Text, Text)> = [("First breach", "Chance", "By then")], so_far = 0
   for day in weights.keys().sorted() {
@@ -332,7 +335,9 @@ pub fn DrawnPlan.report(self) -> Text {
   out_of = whole.pow(@trips.size)
   overall = @by_day(@limits, futures)
   ways = overall.values().sum()
-  var text = if ways == 0 {
+  var text = if ways == 0 and @ignored_before is some(day) {
+    "No listed combination breaks any limit on or after {date(day)}.\n"
+  } else if ways == 0 {
     "Certain to comply with the entered limits: no listed combination breaks any.\n"
   } else {
     side = if ways * whole <= @tolerance * out_of { "but within" } else { "and above" }
@@ -352,12 +357,12 @@ pub fn DrawnPlan.report(self) -> Text {
     text.add("\n{names_of(limit.places)}: at most {days(limit.allowed)} in {limit.window.text()}\n")
     left_out = visited.keys().filter(place => not limit.places.has(place))
     if not left_out.is_empty() { text.add("  Not counted: {names_of(left_out)}\n") }
-    text.add(breach_lines(@by_day([limit], futures), out_of))
+    text.add(@breach_lines(@by_day([limit], futures), out_of))
     text.add(@year_lines(limit, futures, out_of))
   }
 
   if @limits.size > 1 and ways > 0 {
-    text.add("\nAny limit, counting each future once\n" + breach_lines(overall, out_of))
+    text.add("\nAny limit, counting each future once\n" + @breach_lines(overall, out_of))
   }
 
   if @extra is some(extra) {

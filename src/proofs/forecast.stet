@@ -102,11 +102,11 @@ proof fn route_is_the_plan(found: Forecast, route: Route, trips: [Trip]) {
   }
 }
 
-pub proof fn certain_is_complying(found: Forecast, limits: [Limit], trips: [Trip]) {
+pub proof fn no_weight_is_no_breach(found: Forecast, limits: [Limit], trips: [Trip]) {
   require found.is_right_for(limits, trips)
-  claim (found.weight_by(last_in_calendar) == 0) == always_complies(limits, trips)
+  claim (found.weight_by(last_in_calendar) == 0) == has_no_breach(limits, trips)
 
-  futures.no_ways_is_complying(limits, trips)
+  futures.no_ways_is_no_breach(limits, trips)
 }
 
 // A forecast's risk is the plan's, and compares with a tolerance as the plan's does.

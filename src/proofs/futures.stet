@@ -181,9 +181,9 @@ spec fn breaking_future(limits: [Limit], trips: [Trip], stays: [Stay], day: Int)
 }
 
 // The risk is zero exactly when no listed combination breaks a limit.
-pub proof fn no_ways_is_complying(limits: [Limit], trips: [Trip]) {
+pub proof fn no_ways_is_no_breach(limits: [Limit], trips: [Trip]) {
   claim (breaking_ways(limits, trips, [], days.last_in_calendar) == 0)
-    == always_complies(limits, trips)
+    == has_no_breach(limits, trips)
 
   day = days.last_in_calendar
   ways_in_range(limits, trips, [], day)
