@@ -1,8 +1,8 @@
 # Notes
 
 ## Rules that must always hold
-1. A plan is called certain to comply only when no listed combination breaks any limit. Breaches
-   that the plan ignores are left out, and the report then says so.
+1. A plan is called certain to comply only when no listed combination breaks any limit, on any date,
+   ignored or not. A plan with `ignore breaches before` is never called so.
 2. A day covered by two trips is counted once.
 3. A future that breaks several limits counts once in the overall risk.
 4. Every chance is exact, and a risk is never rounded to 0% or 100%.

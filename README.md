@@ -52,7 +52,9 @@ The report gives the verdict, then each limit's chance of a breach with the date
 first come, and the same for all the limits together. A percentage that was rounded says so, and a
 total also has its exact fraction. Under each limit, "Not counted" names the countries in your trips
 that it doesn't cover. Read that line, since it's where a misspelling shows. If old breaches are
-ignored, the report says so under the overall risk, and goes by the breaches that are left.
+ignored, the report says so under the overall risk, and goes by the breaches that are left. Such a
+plan is never called certain to comply. At best, no listed combination breaks a limit "on or after"
+the date.
 
 A yearly limit's part ends with a row for each year that has a counted day, as entered or in any
 outcome. Extra trips play no part in it, and nor does `ignore breaches before`.
@@ -101,9 +103,11 @@ cover it, and a future counts once however many limits or years it breaks. Where
 is said by `Window.start` in [src/windows.stet](src/windows.stet), from the lengths of the months.
 
 Proved, for every plan once it has been read, with any mix of the three kinds of limit. Breaches
-that the plan ignores are left out, except in the table of years.
-- The report begins "Certain to comply" exactly when no listed combination breaks any limit.
-  Otherwise it begins by saying, rightly, whether the overall risk is within the tolerance.
+that the plan ignores are left out, except from certainty and the table of years.
+- The report begins "Certain to comply" exactly when the plan has no `ignore` line, and no listed
+  combination has too many days in any window, on any date. With that line, it begins "No listed
+  combination breaks any limit on or after" exactly when that's so. Otherwise it begins by saying,
+  rightly, whether the overall risk is within the tolerance.
 - The chance of a breach is exact, for each limit and for all together. So are the dates on which a
   first breach could come, and the chance of each. No shortcut that's taken for speed changes them.
 - Each outcome of a trip keeps the chance that it was given.

@@ -28,7 +28,8 @@ pub spec fn Forecast.is_right_for(self, limits: [Limit], trips: [Trip]) -> Bool 
   }
 }
 
-pub fn Forecast.is_certain_to_comply(self) -> Bool {
+// Whether no combination has a breach. That isn't certainty, since old breaches may be ignored.
+pub fn Forecast.is_clear(self) -> Bool {
   claim result == (@weight_by(last_in_calendar) == 0)
 
   @by_day.is_empty()
@@ -72,7 +73,7 @@ pub fn follow(limits: [Limit], trips: [Trip]) -> Forecast {
   claim result.is_right_for(limits, trips)
 
   // This one doesn't depend on how the odds are counted.
-  claim result.is_certain_to_comply() == has_no_breach(limits, trips)
+  claim result.is_clear() == has_no_breach(limits, trips)
 
   in_reach = limits.filter(limit => limit.is_in_reach(trips))
   route = Route(in_reach, trips)

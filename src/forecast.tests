@@ -22,7 +22,7 @@ fn even_odds(country: Str, first: Day, last: Day) -> Trip {
 
 test "overlapping trips don't break a limit that their days fit in" {
   trips = [sure_trip("Peru", 1, 8), sure_trip("peru", 3, 10), sure_trip("Chile", 11, 20)]
-  expect follow([limit_in("Peru", 10, 30)], trips).is_certain_to_comply()
+  expect follow([limit_in("Peru", 10, 30)], trips).is_clear()
 }
 
 test "a future that breaks two limits counts once, on the earlier day" {
@@ -48,7 +48,7 @@ fn expect_agreement(bounds: SmallLimits, trips: SmallTrips, cutoff: Cutoff? = no
   forecast = follow(bounds.map(limit => limit.real(cutoff)), trips.map(trip => trip.real()))
   expect forecast.first_breaches() == expected
   expect forecast.risk() == fraction(tally.by_day.sum(), tally.out_of)
-  expect forecast.is_certain_to_comply() == (tally.by_day.sum() == 0)
+  expect forecast.is_clear() == (tally.by_day.sum() == 0)
 }
 
 test "agrees with trying every combination" (

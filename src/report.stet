@@ -11,16 +11,27 @@ import ./plan { Country, ExtraTrip, Limit, Plan }
 import ./windows { Window, january_1 }
 import ./years { Year }
 
-type Verdict = certain_to_comply | within_tolerance | above_tolerance
+type Verdict = certain_to_comply | clear_from(Day) | within_tolerance | above_tolerance
 
 fn verdict(entered: Plan, overall: Forecast) -> Verdict {
   spec ways = breaking_ways(entered.limits, entered.trips, [], last_in_calendar)
   proved require overall.is_right_for(entered.limits, entered.trips)
-  claim (result == :certain_to_comply) == has_no_breach(entered.limits, entered.trips)
+  claim (result == :certain_to_comply)
+    == (entered.ignored_before is none and always_complies(entered.limits, entered.trips))
+  claim (result is :clear_from(_))
+    == (entered.ignored_before is not none and has_no_breach(entered.limits, entered.trips))
+  claim if result is :clear_from(day) { entered.ignored_before == day }
   claim (result == :above_tolerance) == not entered.tolerance.allows(ways, all_ways(entered.trips))
 
   proof forecast.no_weight_is_no_breach(overall, entered.limits, entered.trips)
-  if overall.is_certain_to_comply() { return :certain_to_comply }
+  proof if entered.ignored_before is none {
+    futures.no_breach_is_complying(entered.limits, entered.trips)
+  }
+
+  if overall.is_clear() {
+    return if entered.ignored_before is some(day) { :clear_from(day) } else { :certain_to_comply }
+  }
+
   risk = overall.risk()
   if risk.is_within(entered.tolerance) { :within_tolerance } else { :above_tolerance }
 }
@@ -28,8 +39,10 @@ fn verdict(entered: Plan, overall: Forecast) -> Verdict {
 // Whether the report begins with the words that are true of this plan.
 spec fn has_right_verdict(text: [u8], entered: Plan) -> Bool {
   ways = breaking_ways(entered.limits, entered.trips, [], last_in_calendar)
-  if has_no_breach(entered.limits, entered.trips) {
+  if entered.ignored_before is none and always_complies(entered.limits, entered.trips) {
     "Certain to comply".is_prefix_of(text)
+  } else if entered.ignored_before is not none and has_no_breach(entered.limits, entered.trips) {
+    "No listed combination breaks any limit on or after".is_prefix_of(text)
   } else if entered.tolerance.allows(ways, all_ways(entered.trips)) {
     "At risk, but within".is_prefix_of(text)
   } else {
@@ -50,7 +63,7 @@ pub fn write(entered: Plan) -> Text {
       sections.push(limit_section(entered, limit, follow([limit], entered.trips)))
     }
 
-    if not overall.is_certain_to_comply() {
+    if not overall.is_clear() {
       sections.push("Any limit, counting each future once\n" + breaches(overall))
     }
   }
@@ -67,6 +80,7 @@ fn summary(entered: Plan, overall: Forecast) -> Text {
   var text = match verdict(entered, overall) {
     :certain_to_comply =>
       "Certain to comply with the entered limits: no listed combination breaks any.\n"
+    :clear_from(day) => "No listed combination breaks any limit on or after {date_text(day)}.\n"
     :within_tolerance => "At risk, but within the tolerance of {tolerance}.\n"
     :above_tolerance => "At risk, and above the tolerance of {tolerance}.\n"
   }
@@ -91,7 +105,7 @@ fn limit_section(entered: Plan, limit: Limit, own: Forecast) -> Text {
   // The summary has no warning for a name that's misspelled here but right in another limit.
   uncounted = entered.uncounted_countries([limit])
   if not uncounted.is_empty() { text.add("  Not counted: {names(uncounted)}\n") }
-  text.add(breaches(own))
+  text.add(if own.is_clear() { no_breach(entered) } else { breaches(own) })
   if limit.rule.window is :year(_) { text.add(year_table(years.of(limit, entered.trips))) }
   text
 }
@@ -116,9 +130,12 @@ fn window_text(window: Window) -> Text {
   }
 }
 
-fn breaches(found: Forecast) -> Text {
-  if found.is_certain_to_comply() { return "  No listed combination breaks it.\n" }
+fn no_breach(entered: Plan) -> Text {
+  since = if entered.ignored_before is some(day) { " on or after {date_text(day)}" } else { "" }
+  "  No listed combination breaks it{since}.\n"
+}
 
+fn breaches(found: Forecast) -> Text {
   var rows: List<List<Text>> = [["First breach", "Chance", "By then"]], so_far = Chance.zero()
   for breach in found.first_breaches() {
     so_far = so_far.plus(breach.chance)

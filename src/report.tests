@@ -649,12 +649,12 @@ test "the days before the date shorten an extra trip after it" {
     """)
 
   expect text == """
-    Certain to comply with the entered limits: no listed combination breaks any.
+    No listed combination breaks any limit on or after 2027-01-01.
     Overall risk: 0%
     Breaches before 2027-01-01 are ignored.
 
     France: at most 90 days in any 180
-      No listed combination breaks it.
+      No listed combination breaks it on or after 2027-01-01.
 
     Extra trip to France from 2027-01-10
       Longest within the tolerance: 40 days, through 2027-02-18
@@ -691,7 +691,7 @@ test "the date for old breaches can be at either end of the calendar" {
   expect earliest.contains(said) and earliest.replace(said, "") == report_of(asked)
 
   latest = report_of(asked + "ignore breaches before 9999-12-31")
-  expect latest.starts_with("Certain to comply")
+  expect latest.starts_with("No listed combination breaks any limit on or after 9999-12-31.\n")
   expect latest.contains(" days, through 9999-12-30\n")
 }
 

@@ -21,12 +21,12 @@ commute() {
 } > out_of_reach
 timeout 1 "$PROGRAM" out_of_reach > out
 diff - out <<'END'
-Certain to comply with the entered limits: no listed combination breaks any.
+No listed combination breaks any limit on or after 2026-01-01.
 Overall risk: 0%
 Breaches before 2026-01-01 are ignored.
 
 Spain: at most 90 days in any 365
-  No listed combination breaks it.
+  No listed combination breaks it on or after 2026-01-01.
 END
 
 # Here the limit is within reach, but the old trips share no window with a day that's checked.

@@ -199,6 +199,20 @@ pub proof fn no_ways_is_no_breach(limits: [Limit], trips: [Trip]) {
   }
 }
 
+// If no breach is ignored, having none means that no window is ever too full.
+pub proof fn no_breach_is_complying(limits: [Limit], trips: [Trip]) {
+  require every limit in limits { limit.rule.enforced_from == days.first_in_calendar }
+  claim has_no_breach(limits, trips) == always_complies(limits, trips)
+
+  prove every limit in limits, future: Future, end: Day {
+    if days_used(limit, future.stays, end) > limit.rule.allowed {
+      breaks_by(limits, future.stays, days.last_in_calendar)
+    }
+  } by {
+    any_full_window_breaks(limit, future.stays, days.last_in_calendar)
+  }
+}
+
 // Any trip can be taken first.
 proof fn take_first(limits: [Limit], trips: [Trip], at: Int, stays: [Stay], day: Int) {
   require 0 <= at < trips.size
