@@ -739,3 +739,24 @@ test "a plan whose old breaches are ignored isn't called certain to comply" {
 
     """
 }
+
+test "a running year that's already over its limit is warned of" {
+  text = report_of("""
+    limit 182 days in each year from April 6: Spain
+    ignore breaches before 2027-01-09
+    past 2026-04-06 to 2026-12-20: Spain
+    """)
+
+  expect text == """
+    No listed combination breaks any limit on or after 2027-01-09.
+    Overall risk: 0%
+    Breaches before 2027-01-09 are ignored.
+    Warning: the year from 2026-04-06 is already over its limit in Spain.
+
+    Spain: at most 182 days in each year from April 6
+      No listed combination breaks it on or after 2027-01-09.
+      Year from   Days as entered  Chance
+      2026-04-06              259    100%
+
+    """
+}
