@@ -760,3 +760,15 @@ test "a running year that's already over its limit is warned of" {
 
     """
 }
+
+// These limits are low, so that a year is often over one by the date.
+test "drawn plans get the model's warnings of years that are already over" {
+  var rng = random.new(7)
+  reports = List.filled_by(400, _ => {
+    drawn = whole_report.draw(edit rng, 20, by_calendar: true).with_low_limits(edit rng)
+    expect_whole_report(drawn.ignoring_old_breaches(edit rng))
+  })
+
+  expect reports.count(report => report.contains("already over")) >= 40
+  expect reports.any(report => report.count("already over") > 1)
+}

@@ -91,6 +91,10 @@ pub fn DrawnPlan.ignoring_old_breaches(self, edit rng: random.Rng) -> DrawnPlan 
   DrawnPlan { ..self, ignored_before: [trip.first, trip.last][rng.below(2)] + days_on }
 }
 
+pub fn DrawnPlan.with_low_limits(self, edit rng: random.Rng) -> DrawnPlan {
+  DrawnPlan { ..self, limits: @limits.map(limit => DrawnLimit { ..limit, allowed: rng.below(4) }) }
+}
+
 data Date { year: Int, month: Int, day: Int }
 
 fn Date.months(self) -> Int { 12 * @year + @month }
@@ -330,6 +334,21 @@ fn DrawnPlan.extra_lines(self, extra: DrawnExtra, futures: [Future], out_of: Int
   "{label}: any length\n"
 }
 
+// Counts the days as entered that are before the date, and in its year.
+fn DrawnPlan.year_warning(self, limit: DrawnLimit) -> Text? {
+  until = try @ignored_before
+  :year(month, start) = limit.window else return none
+  year = year_from(month, start, until).text()
+  stays = @trips.map(trip => Stay {
+    place: trip.place,
+    first: trip.first,
+    last: min(trip.last, until - 1),
+  })
+
+  if (try days_by_year(limit, month, start, stays).get(year)) <= limit.allowed { return none }
+  "Warning: the year from {year} is already over its limit in {names_of(limit.places)}.\n"
+}
+
 pub fn DrawnPlan.report(self) -> Text {
   futures = futures_of(@trips)
   out_of = whole.pow(@trips.size)
@@ -352,6 +371,8 @@ pub fn DrawnPlan.report(self) -> Text {
   if not uncounted.is_empty() {
     text.add("Warning: no limit covers {names_of(uncounted)}, so days there aren't counted.\n")
   }
+
+  for warning in Set.of(@limits.filter_map(limit => @year_warning(limit))) { text.add(warning) }
 
   for limit in @limits {
     text.add("\n{names_of(limit.places)}: at most {days(limit.allowed)} in {limit.window.text()}\n")
