@@ -56,6 +56,12 @@ ignored, the report says so under the overall risk, and goes by the breaches tha
 plan is never called certain to comply. At best, no listed combination breaks a limit "on or after"
 the date.
 
+Warnings come under the overall risk, in this order. Identical ones are printed once, and none
+changes the verdict or the exit code.
+- No limit covers a country that you travel to.
+- Under a yearly limit, the year that holds the `ignore` date already has too many days as entered
+  before that date.
+
 A yearly limit's part ends with a row for each year that has a counted day, as entered or in any
 outcome. Extra trips play no part in it, and nor does `ignore breaches before`.
 
@@ -120,7 +126,8 @@ that the plan ignores are left out, except from certainty and the table of years
   as any window has too many days.
 - Moving the date for old breaches later never raises a risk or shortens an extra trip. It lowers a
   risk by no more than the chance of a breach before the new date.
-- The countries that are found for the warning and for "Not counted" include that of every trip
+- A year is found to be already over exactly when it has too many days as entered before the date.
+- The countries that are found for the first warning and for "Not counted" include that of every trip
   that's left out, and none that's counted.
 - Arithmetic on chances is exact. A chance is rounded to the nearest 0.01%, but never to 0% or 100%.
 - The program doesn't go through the combinations for a limit that's out of reach, except for an old

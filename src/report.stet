@@ -90,12 +90,26 @@ fn summary(entered: Plan, overall: Forecast) -> Text {
     text.add("Breaches before {date_text(day)} are ignored.\n")
   }
 
+  for warning in warnings(entered) { text.add("Warning: {warning}.\n") }
+  text
+}
+
+// A set keeps them in the order that they were added, and holds identical ones once.
+fn warnings(entered: Plan) -> Set<Text> {
+  var found = Set<Text>()
   uncounted = entered.uncounted_countries(entered.limits)
   if not uncounted.is_empty() {
-    text.add("Warning: no limit covers {names(uncounted)}, so days there aren't counted.\n")
+    found.add("no limit covers {names(uncounted)}, so days there aren't counted")
   }
 
-  text
+  if entered.ignored_before is some(day) {
+    for limit in entered.limits {
+      year = date_text(years.already_over(limit, entered.trips, day) else continue)
+      found.add("the year from {year} is already over its limit in {names(limit.countries)}")
+    }
+  }
+
+  found
 }
 
 fn limit_section(entered: Plan, limit: Limit, own: Forecast) -> Text {

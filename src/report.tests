@@ -772,3 +772,29 @@ test "drawn plans get the model's warnings of years that are already over" {
   expect reports.count(report => report.contains("already over")) >= 40
   expect reports.any(report => report.count("already over") > 1)
 }
+
+test "a year is already over only by its own days before the date" {
+  (date, year) = each(
+    ("2027-04-06", ""),
+    ("2027-04-05", "2026-04-06"),
+    ("2027-04-11", ""),
+    ("2027-04-12", "2027-04-06"),
+    ("2028-04-06", ""),
+    ("0000-01-01", ""),
+    ("0000-02-01", "0000-01-01"),
+    ("9999-12-31", ""),
+  )
+
+  text = report_of("""
+    ignore breaches before {date}
+    limit 5 days in each year from April 6: Peru
+    limit 5 days in each year from April 6: Peru
+    limit 5 days in any 12 months: Peru, Chile
+    past 0000-01-01 to 0000-01-06: Peru
+    past 2027-03-20 to 2027-04-20: Peru
+    past 2027-04-06 to 2027-04-10: Peru
+    """)
+
+  expect text.count("Warning") == if year.is_empty() { 0 } else { 1 }
+  expect year.is_empty() or text.contains("the year from {year} is already over its limit in Peru.")
+}

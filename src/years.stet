@@ -98,3 +98,20 @@ fn risk_in(year: Span, limit: Limit, trips: [Trip]) -> Chance {
   proof cutting_keeps_ways(limit, year, cut, trips, [], [])
   risk
 }
+
+// Returns the start of the year that holds this day, if that year has more days as entered before
+// the day than the limit allows.
+pub fn already_over(limit: Limit, trips: [Trip], day: Day) -> Day? {
+  spec start = limit.rule.window.start(day)
+  spec used = range_list(start, day).count(each => is_entered(limit, trips, each))
+  claim match result {
+    some(first) => first == start and limit.rule.window is :year(_) and used > limit.rule.allowed
+    none => limit.rule.window is not :year(_) or used <= limit.rule.allowed
+  }
+
+  if limit.rule.window is not :year(_) { return none }
+  first = limit.rule.window.first_day(day)
+  entered = limit.entered_days(trips)
+  proof days.tally_is_count(entered, first, day - 1)
+  if entered.count(first, day - 1) > limit.rule.allowed { first } else { none }
+}
