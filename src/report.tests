@@ -798,3 +798,28 @@ test "a year is already over only by its own days before the date" {
   expect text.count("Warning") == if year.is_empty() { 0 } else { 1 }
   expect year.is_empty() or text.contains("the year from {year} is already over its limit in Peru.")
 }
+
+test "planned travel that starts while breaches are ignored is warned of" {
+  text = report_of("""
+    limit 90 days in any 180: France
+    ignore breaches before 2028-01-01
+    trip 2027-12-01 to 2027-12-05: France
+    extra from 2027-02-01: France
+    """)
+
+  expect text == """
+    No listed combination breaks any limit on or after 2028-01-01.
+    Overall risk: 0%
+    Breaches before 2028-01-01 are ignored.
+    Warning: planned travel starts on 2027-02-01, while breaches are still ignored.
+
+    France: at most 90 days in any 180
+      No listed combination breaks it on or after 2028-01-01.
+
+    Extra trip to France from 2027-02-01
+      Longest within the tolerance: 334 days, through 2027-12-31
+      Overall risk with it: 0%
+      With one more day: 100%
+
+    """
+}
