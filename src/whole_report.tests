@@ -144,11 +144,14 @@ fn Period.text(self) -> Text {
 
 fn names_of(listed: [Size]) -> Text { listed.map(place => places[place]).join(", ") }
 
+// Half of the trips with no odds are written as `past`.
+fn DrawnTrip.is_past(self) -> Bool { @changes.is_empty() and @first % 2 == 0 }
+
 pub fn DrawnPlan.text(self) -> Text {
   var text = ""
   if @tolerance > 0 { text.add("tolerance {written_odds(@tolerance)}\n") }
   for trip in @trips {
-    keyword = if trip.changes.is_empty() and trip.first % 2 == 0 { "past" } else { "trip" }
+    keyword = if trip.is_past() { "past" } else { "trip" }
     text.add("{keyword} {date(trip.first)} to {date(trip.last)}: {places[trip.place]}\n")
     for change in trip.changes { text.add("  {written_odds(change.odds)} {change.text()}\n") }
   }
@@ -373,6 +376,11 @@ pub fn DrawnPlan.report(self) -> Text {
   }
 
   for warning in Set.of(@limits.filter_map(limit => @year_warning(limit))) { text.add(warning) }
+  var starts = @trips.filter(trip => not trip.is_past()).map(trip => trip.first)
+  if @extra is some(extra) { starts.push(extra.first) }
+  if @ignored_before is some(day) and starts.filter(start => start < day).min() is some(start) {
+    text.add("Warning: planned travel starts on {date(start)}, while breaches are still ignored.\n")
+  }
 
   for limit in @limits {
     text.add("\n{names_of(limit.places)}: at most {days(limit.allowed)} in {limit.window.text()}\n")
