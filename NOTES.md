@@ -58,5 +58,6 @@
 - Today's date plays no part. `past` is a trip with no odds, whatever its dates.
 - A breach in past travel counts, however old it is, unless `ignore breaches before` leaves it out.
 - That line's date may be any in the calendar. An extra trip that starts before it can run over a
-  limit until then, since those breaches are ignored too.
+  limit until then, since those breaches are ignored too. Planned travel before the date is warned
+  of even if it's sure to be canceled, or no limit covers its country.
 - Dates run to 9999-12-31. An extra trip that could last until then is of "any length".

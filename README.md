@@ -61,6 +61,7 @@ changes the verdict or the exit code.
 - No limit covers a country that you travel to.
 - Under a yearly limit, the year that holds the `ignore` date already has too many days as entered
   before that date.
+- A `trip` or `extra` line starts before the `ignore` date, as entered. `past` lines don't count.
 
 A yearly limit's part ends with a row for each year that has a counted day, as entered or in any
 outcome. Extra trips play no part in it, and nor does `ignore breaches before`.

@@ -85,11 +85,13 @@ pub data Outcome { span: Span?, chance: Chance } where not chance.is_zero()
 pub data Branch { span: Span?, weight: Nat }
 
 // `planned` is the dates on the trip's own line, which may be those of none of its branches.
+// `is_past` says that this was a `past` line, whatever its dates.
 pub type Trip {
   pub readonly country: Country,
   pub readonly planned: Span,
   pub readonly branches: List<Branch>,
   pub readonly out_of: Nat,
+  pub readonly is_past: Bool = false,
 }
   // Exactly one of the branches happens, and any of them can.
   claim @branches.sum(branch => branch.weight.value()) == @out_of.value() and @out_of.value() > 0
@@ -131,6 +133,10 @@ pub fn Trip.certain(country: Country, span: Span) -> Trip {
     branches: [Branch { span, weight: Nat.from_u64(1) }],
     out_of: Nat.from_u64(1),
   }
+}
+
+pub fn Trip.past(country: Country, span: Span) -> Trip {
+  Trip { ..Trip.certain(country, span), is_past: true }
 }
 
 // The same trip, with each outcome cut down to its days in `part`.
@@ -181,6 +187,12 @@ pub data Plan {
   extra_trips: List<ExtraTrip>,
   ignored_before: Day?,
 } where limits.all(limit => limit.rule.enforced_from == (ignored_before else first_in_calendar))
+
+// The earliest day on which a `trip` or `extra` line starts, as entered.
+pub fn Plan.first_planned_day(self) -> Day? {
+  planned = @trips.filter_map(trip => if trip.is_past { none } else { trip.planned.first })
+  (planned + @extra_trips.map(extra => extra.first)).min()
+}
 
 // The countries of trips that none of these limits covers. That may be down to a misspelling.
 pub fn Plan.uncounted_countries(self, bounds: [Limit]) -> List<Country> {

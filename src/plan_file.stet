@@ -127,7 +127,7 @@ fn Draft.add_line(edit self, line: Str) {
     }
     "past" => {
       span = parse_span(words[1..])
-      @trips.push(Trip.certain(parse_country(tail), span))
+      @trips.push(Trip.past(parse_country(tail), span))
     }
     "trip" => {
       planned = parse_span(words[1..])

@@ -107,6 +107,10 @@ fn warnings(entered: Plan) -> Set<Text> {
       year = date_text(years.already_over(limit, entered.trips, day) else continue)
       found.add("the year from {year} is already over its limit in {names(limit.countries)}")
     }
+
+    if entered.first_planned_day() is some(first) and first < day {
+      found.add("planned travel starts on {date_text(first)}, while breaches are still ignored")
+    }
   }
 
   found

@@ -553,6 +553,7 @@ test "a stay that's over the limit across the date is a breach on the date itsel
     At risk, and above the tolerance of 0%.
     Overall risk: 30%
     Breaches before 2027-01-20 are ignored.
+    Warning: planned travel starts on 2027-01-01, while breaches are still ignored.
 
     Japan: at most 10 days in any 1 month
       Chance of a breach: 30%
@@ -822,4 +823,19 @@ test "planned travel that starts while breaches are ignored is warned of" {
       With one more day: 100%
 
     """
+}
+
+test "planned travel goes by its line as entered, whatever its odds or its country" {
+  (travel, first) = each(
+    ("past 2027-02-01 to 2027-02-02: Peru", ""),
+    ("trip 2027-03-01 to 2027-03-02: Peru\nextra from 2027-03-01: Peru", ""),
+    ("trip 2027-02-28 to 2027-03-02: Peru", "2027-02-28"),
+    ("trip 2027-02-01 to 2027-02-02: Peru\n100% canceled", "2027-02-01"),
+    ("trip 2027-02-01 to 2027-02-02: Peru\n100% delayed 60 days", "2027-02-01"),
+    ("extra from 2027-02-09: Peru\nextra from 2027-02-03: Chile", "2027-02-03"),
+  )
+
+  text = report_of("ignore breaches before 2027-03-01\nlimit 5 days in any 30: Peru\n{travel}")
+  expect text.count("planned travel") == if first.is_empty() { 0 } else { 1 }
+  expect first.is_empty() or text.contains("planned travel starts on {first}, while")
 }

@@ -24,6 +24,7 @@ diff - out <<'END'
 No listed combination breaks any limit on or after 2026-01-01.
 Overall risk: 0%
 Breaches before 2026-01-01 are ignored.
+Warning: planned travel starts on 2024-01-05, while breaches are still ignored.
 
 Spain: at most 90 days in any 365
   No listed combination breaks it on or after 2026-01-01.
@@ -43,6 +44,7 @@ diff - out <<'END'
 At risk, but within the tolerance of 25%.
 Overall risk: 25%
 Breaches before 2027-01-01 are ignored.
+Warning: planned travel starts on 2024-01-05, while breaches are still ignored.
 
 Spain: at most 90 days in any 365
   Chance of a breach: 25%
