@@ -839,3 +839,39 @@ test "planned travel goes by its line as entered, whatever its odds or its count
   expect text.count("planned travel") == if first.is_empty() { 0 } else { 1 }
   expect first.is_empty() or text.contains("planned travel starts on {first}, while")
 }
+
+test "a limit that names a country with one slip is warned of" {
+  text = report_of("""
+    limit 90 days in any 180: France, Spian
+    limit 182 days in each year: Spain
+    limit 30 days in any 365: US
+    limit 180 days in any 365: UK
+    trip 2027-02-01 to 2027-06-01: Spain
+    trip 2027-07-01 to 2027-07-10: UK
+    """)
+
+  expect text == """
+    Certain to comply with the entered limits: no listed combination breaks any.
+    Overall risk: 0%
+    Warning: a limit names Spian but not Spain.
+
+    France, Spian: at most 90 days in any 180
+      Not counted: Spain, UK
+      No listed combination breaks it.
+
+    Spain: at most 182 days in each year
+      Not counted: UK
+      No listed combination breaks it.
+      Year from   Days as entered  Chance
+      2027-01-01              121      0%
+
+    US: at most 30 days in any 365
+      Not counted: Spain, UK
+      No listed combination breaks it.
+
+    UK: at most 180 days in any 365
+      Not counted: Spain
+      No listed combination breaks it.
+
+    """
+}
