@@ -1,4 +1,5 @@
 import random
+import unicode
 import ./plan_file
 import ./whole_report
 
@@ -874,4 +875,69 @@ test "a limit that names a country with one slip is warned of" {
       No listed combination breaks it.
 
     """
+}
+
+// There are few letters, so that names are often close. They take one, two and three bytes.
+const letters = "aéи"
+
+fn drawn_name(edit rng: random.Rng) -> List<Char> {
+  List.filled_by(3 + rng.below(3), _ => letters.char_list()[rng.below(3)])
+}
+
+// Makes every slip in turn.
+fn slips_of(name: List<Char>) -> Set<List<Char>> {
+  var slips = Set<List<Char>>()
+  for at in 0..=name.size {
+    before = copy name[..at]
+    for letter in letters.chars { slips.add(before + [letter] + copy name[at..]) }
+    if at == name.size { break }
+    slips.add(before + copy name[at + 1..])
+    for letter in letters.chars { slips.add(before + [letter] + copy name[at + 1..]) }
+    if at + 1 < name.size {
+      slips.add(before + [name[at + 1], name[at]] + copy name[at + 2..])
+    }
+  }
+
+  slips
+}
+
+// Capitals, punctuation and separate accents change neither a name's length nor what it's close to.
+fn typed(name: List<Char>, style: Int) -> Text {
+  match style {
+    0 => name.map(c => "{c}").join("")
+    1 => name.map(c => "{unicode.upper_char(c)}").join(".")
+    else => unicode.nfd(name.map(c => "{c}").join(""))
+  }
+}
+
+test "drawn names are warned of just when a limit is one slip from a country that it leaves out" {
+  var rng = random.new(8), warned = 0
+  for _ in 0..400 {
+    visited = List.filled_by(4, _ => drawn_name(edit rng))
+    var text = "", expected = Set<Text>()
+    visit_style = rng.below(3)
+    for at, name in visited {
+      travel = if at < 3 { "past 2027-01-01 to 2027-01-01" } else { "extra from 2027-02-01" }
+      text.add("{travel}: {typed(name, visit_style)}\n")
+    }
+
+    for _ in 0..3 {
+      listed = List.filled_by(1 + rng.below(4), _ => drawn_name(edit rng))
+      style = rng.below(3)
+      text.add("limit 5 days in any 9: {listed.map(name => typed(name, style)).join(", ")}\n")
+      for country in visited.filter(name => name.size >= 4 and not listed.has(name)) {
+        for name in listed.filter(name => slips_of(country).has(name)) {
+          expected.add(
+            "Warning: a limit names {typed(name, style)} but not {typed(country, visit_style)}."
+          )
+        }
+      }
+    }
+
+    found = report_of(text).lines().filter(line => line.contains("a limit names")).join("\n")
+    expect text + found == text + expected.keys().join("\n")
+    warned += expected.size
+  }
+
+  expect warned >= 400
 }
