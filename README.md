@@ -62,6 +62,10 @@ changes the verdict or the exit code.
 - Under a yearly limit, the year that holds the `ignore` date already has too many days as entered
   before that date.
 - A `trip` or `extra` line starts before the `ignore` date, as entered. `past` lines don't count.
+- A limit leaves out a country that you travel to, of four or more characters, and lists a name
+  that's one slip from it: a character added, dropped or changed, or two neighbors swapped. Names
+  are compared and measured as they're matched, without case, spaces or punctuation. This is a
+  guess. It misses worse slips, and it also warns of Iceland and Ireland.
 
 A yearly limit's part ends with a row for each year that has a counted day, as entered or in any
 outcome. Extra trips play no part in it, and nor does `ignore breaches before`.

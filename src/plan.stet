@@ -1,5 +1,6 @@
 // What the adviser enters: the client's limits and travel.
 import big { Nat }
+import spelling
 import unicode
 import ./chance { Chance }
 import ./days { Day, Days, Span, first_in_calendar }
@@ -10,13 +11,13 @@ import ./limits { Rule }
 pub type Country { pub readonly name: Text, pub readonly key: Text }
 
 pub fn Country.new(name: Str) -> Country {
-  var spelling = ""
+  var letters = ""
   for c in name.chars {
-    if is_spelling(c) { spelling.push_char(c) }
+    if is_spelling(c) { letters.push_char(c) }
   }
 
   // Unicode turns the İ of TÜRKİYE into an i with a second dot.
-  key = unicode.name_key(spelling).replace("i\u{307}", "i")
+  key = unicode.name_key(letters).replace("i\u{307}", "i")
   Country { name: unicode.words(name).join(" "), key }
 }
 
@@ -27,6 +28,12 @@ fn is_spelling(c: Char) -> Bool {
   // Unicode takes these two apostrophes for letters.
   is_punctuation = unicode.is_punctuation_or_symbol(c) or c is 'ʼ' | 'ʻ'
   not is_unseen and not is_punctuation
+}
+
+// Whether this name is one character added, dropped or changed, or two neighbors swapped, from the
+// one that was `meant`. Short names are left alone, since so many are that close, as US and UK are.
+pub fn Country.could_be_slip_for(self, meant: Country) -> Bool {
+  meant.key.char_count() >= 4 and spelling.distance(@key, meant.key, max_distance: 1) == 1
 }
 
 // The days in all of these countries count together.

@@ -113,6 +113,16 @@ fn warnings(entered: Plan) -> Set<Text> {
     }
   }
 
+  visited = entered.uncounted_countries([])
+  for limit in entered.limits {
+    for country in visited {
+      if limit.covers(country) { continue }
+      for listed in limit.countries.filter(listed => listed.could_be_slip_for(country)) {
+        found.add("a limit names {names([listed])} but not {names([country])}")
+      }
+    }
+  }
+
   found
 }
 
@@ -120,7 +130,7 @@ fn limit_section(entered: Plan, limit: Limit, own: Forecast) -> Text {
   rule = "at most {days_text(limit.rule.allowed)} in {window_text(limit.rule.window)}"
   var text = "{names(limit.countries)}: {rule}\n"
 
-  // The summary has no warning for a name that's misspelled here but right in another limit.
+  // If another limit has a name right, the summary warns of no more than one slip in it here.
   uncounted = entered.uncounted_countries([limit])
   if not uncounted.is_empty() { text.add("  Not counted: {names(uncounted)}\n") }
   text.add(if own.is_clear() { no_breach(entered) } else { breaches(own) })

@@ -64,6 +64,7 @@ test "a misspelled country is pointed out beside the verdict" {
     Certain to comply with the entered limits: no listed combination breaks any.
     Overall risk: 0%
     Warning: no limit covers Preu, so days there aren't counted.
+    Warning: a limit names Peru but not Preu.
 
     Peru: at most 5 days in any 30
       Not counted: Preu
@@ -170,6 +171,15 @@ test "a limit that one rare day breaks is told from those that are just out of r
 
 test "a country's name can't control the terminal" {
   expect not report_of("limit 1 day in any 9: Pe\u{1b}[2Jru").contains("\u{1b}")
+
+  warned = report_of("""
+    ignore breaches before 2027-02-01
+    limit 1 day in each year: Pe\u{1b}ru
+    past 2027-01-01 to 2027-01-02: Peru
+    past 2027-01-03 to 2027-01-04: Pr\u{1b}eu
+    """)
+
+  expect warned.count("Warning") == 3 and not warned.contains("\u{1b}")
 }
 
 test "an extra trip leaves room for the trips after it" {
@@ -678,6 +688,7 @@ test "drawn plans that ignore old breaches get the model's report" {
   kinds: List<Str> = [
     "Year from",
     "any limit on or after",
+    "still ignored",
     "and above",
     "Any limit",
     ": none",
@@ -940,4 +951,59 @@ test "drawn names are warned of just when a limit is one slip from a country tha
   }
 
   expect warned >= 400
+}
+
+test "the warning of a slip is a guess" {
+  (listed, visited, is_warned) = each(
+    ("Iceland", "Ireland", true),
+    ("Pru", "Peru", true),
+    ("Peru", "Pru", false),
+    ("Itlaay", "Italy", false),
+    ("U.A.E.", "U.S.E.", false),
+    ("Spian, Spain", "Spain", false),
+  )
+
+  text = report_of("limit 5 days in any 30: {listed}\nextra from 2027-01-01: {visited}")
+  expect text.contains("Warning: a limit names {listed} but not {visited}.\n") == is_warned
+}
+
+test "warnings come in order, and identical ones once" {
+  text = report_of("""
+    ignore breaches before 2027-03-01
+    limit 90 days in any 180: Portugul, Frnce, Greecce, Itlaay
+    limit 20 days in any 30: Portugul
+    limit 40 days in each year: Portugal, France, Greece
+    past 2027-01-01 to 2027-01-20: Portugal
+    past 2027-01-21 to 2027-01-31: FRANCE
+    trip 2027-02-01 to 2027-02-10: Greece
+      50% canceled
+    past 2027-02-11 to 2027-02-12: Italy
+    """)
+
+  expect text == """
+    No listed combination breaks any limit on or after 2027-03-01.
+    Overall risk: 0%
+    Breaches before 2027-03-01 are ignored.
+    Warning: no limit covers Italy, so days there aren't counted.
+    Warning: the year from 2027-01-01 is already over its limit in Portugal, France, Greece.
+    Warning: planned travel starts on 2027-02-01, while breaches are still ignored.
+    Warning: a limit names Portugul but not Portugal.
+    Warning: a limit names Frnce but not FRANCE.
+    Warning: a limit names Greecce but not Greece.
+
+    Portugul, Frnce, Greecce, Itlaay: at most 90 days in any 180
+      Not counted: Portugal, FRANCE, Greece, Italy
+      No listed combination breaks it on or after 2027-03-01.
+
+    Portugul: at most 20 days in any 30
+      Not counted: Portugal, FRANCE, Greece, Italy
+      No listed combination breaks it on or after 2027-03-01.
+
+    Portugal, France, Greece: at most 40 days in each year
+      Not counted: Italy
+      No listed combination breaks it on or after 2027-03-01.
+      Year from   Days as entered  Chance
+      2027-01-01               41     50%
+
+    """
 }
