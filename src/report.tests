@@ -1007,3 +1007,32 @@ test "warnings come in order, and identical ones once" {
 
     """
 }
+
+test "each of two extra trips says that it assumes the other isn't taken" {
+  text = report_of("""
+    limit 90 days in any 180: France
+    extra from 2027-02-01: France
+    extra from 2027-05-10: France
+    """)
+
+  expect text == """
+    Certain to comply with the entered limits: no listed combination breaks any.
+    Overall risk: 0%
+
+    France: at most 90 days in any 180
+      No listed combination breaks it.
+
+    Extra trip to France from 2027-02-01
+      Assumes that no other extra trip is taken.
+      Longest within the tolerance: 90 days, through 2027-05-01
+      Overall risk with it: 0%
+      With one more day: 100%
+
+    Extra trip to France from 2027-05-10
+      Assumes that no other extra trip is taken.
+      Longest within the tolerance: 90 days, through 2027-08-07
+      Overall risk with it: 0%
+      With one more day: 100%
+
+    """
+}
