@@ -1036,3 +1036,15 @@ test "each of two extra trips says that it assumes the other isn't taken" {
 
     """
 }
+
+test "drawn plans with up to three extra trips get the model's report" {
+  var rng = random.new(9)
+  reports = List.filled_by(200, at => {
+    drawn = whole_report.draw(edit rng, 12, by_calendar: true).with_more_extras(edit rng, 12)
+    expect_whole_report(if at % 2 == 0 { drawn } else { drawn.ignoring_old_breaches(edit rng) })
+  })
+
+  for count in [0, 2, 3] {
+    expect reports.any(report => report.count("Assumes") == count)
+  }
+}

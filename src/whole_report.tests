@@ -24,7 +24,7 @@ pub data DrawnPlan {
   limits: List<DrawnLimit>,
   trips: List<DrawnTrip>,
   tolerance: Int,
-  extra: DrawnExtra?,
+  extras: List<DrawnExtra>,
   ignored_before: Int? = none,
 }
 
@@ -80,7 +80,7 @@ pub fn draw(edit rng: random.Rng, window: Int, by_calendar: Bool = false) -> Dra
     limits,
     trips,
     tolerance: [0, rng.below(whole), rng.below(whole), whole][rng.below(4)],
-    extra: if rng.below(3) == 0 { none } else { extra },
+    extras: if rng.below(3) == 0 { [] } else { [extra] },
   }
 }
 
@@ -89,6 +89,14 @@ pub fn DrawnPlan.ignoring_old_breaches(self, edit rng: random.Rng) -> DrawnPlan 
   trip = @trips[rng.below(@trips.size)]
   days_on = [0, rng.below(3), rng.below(2 + trip.last)][rng.below(3)]
   DrawnPlan { ..self, ignored_before: [trip.first, trip.last][rng.below(2)] + days_on }
+}
+
+pub fn DrawnPlan.with_more_extras(self, edit rng: random.Rng, window: Int) -> DrawnPlan {
+  more = List.filled_by(1 + rng.below(2), _ => {
+    DrawnExtra { place: rng.below(places.size), first: rng.below(4 * window) }
+  })
+
+  DrawnPlan { ..self, extras: @extras + more }
 }
 
 pub fn DrawnPlan.with_low_limits(self, edit rng: random.Rng) -> DrawnPlan {
@@ -156,7 +164,7 @@ pub fn DrawnPlan.text(self) -> Text {
     for change in trip.changes { text.add("  {written_odds(change.odds)} {change.text()}\n") }
   }
 
-  if @extra is some(extra) {
+  for extra in @extras {
     text.add("extra from {date(extra.first)}: {places[extra.place]}\n")
   }
 
@@ -369,7 +377,7 @@ pub fn DrawnPlan.report(self) -> Text {
   text.add("Overall risk: {in_full(ways, out_of)}\n")
   if @ignored_before is some(day) { text.add("Breaches before {date(day)} are ignored.\n") }
   var visited = Set.of(@trips.map(trip => trip.place))
-  if @extra is some(extra) { visited.add(extra.place) }
+  for extra in @extras { visited.add(extra.place) }
   uncounted = visited.keys().filter(place => not @limits.any(limit => limit.places.has(place)))
   if not uncounted.is_empty() {
     text.add("Warning: no limit covers {names_of(uncounted)}, so days there aren't counted.\n")
@@ -377,7 +385,7 @@ pub fn DrawnPlan.report(self) -> Text {
 
   for warning in Set.of(@limits.filter_map(limit => @year_warning(limit))) { text.add(warning) }
   var starts = @trips.filter(trip => not trip.is_past()).map(trip => trip.first)
-  if @extra is some(extra) { starts.push(extra.first) }
+  for extra in @extras { starts.push(extra.first) }
   if @ignored_before is some(day) and starts.filter(start => start < day).min() is some(start) {
     text.add("Warning: planned travel starts on {date(start)}, while breaches are still ignored.\n")
   }
@@ -394,8 +402,9 @@ pub fn DrawnPlan.report(self) -> Text {
     text.add("\nAny limit, counting each future once\n" + @breach_lines(overall, out_of))
   }
 
-  if @extra is some(extra) {
+  for extra in @extras {
     text.add("\nExtra trip to {places[extra.place]} from {date(extra.first)}\n")
+    if @extras.size >= 2 { text.add("  Assumes that no other extra trip is taken.\n") }
     text.add(@extra_lines(extra, futures, out_of))
   }
 
