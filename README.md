@@ -46,7 +46,8 @@ that it can't read, 3 if the report couldn't be written, and 141 if its reader c
   `trip`, in any case, then spaces, and then a digit. It ends the trip above, and an outcome after
   it, before the next real `trip` line, is a mistake. So comment out a trip's outcomes with it, and
   keep old dates at the end of a line or as `# was trip 2027-02-20`.
-- Each extra trip is answered by itself, as a sure trip on top of all the others.
+- Each extra trip is answered by itself, as a sure trip on top of the `past` and `trip` lines. If
+  there are several, the report says under each that it assumes that no other is taken.
 
 The report gives the verdict, then each limit's chance of a breach with the dates on which it could
 first come, and the same for all the limits together. A percentage that was rounded says so, and a

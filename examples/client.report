@@ -22,11 +22,13 @@ Any limit, counting each future once
   2027-07-19    about 3.21%  about 6.96%
 
 Extra trip to France from 2027-06-01
+  Assumes that no other extra trip is taken.
   Longest within the tolerance: 46 days, through 2027-07-16
   Overall risk with it: about 6.96% (exactly 167/2400)
   With one more day: about 61.33% (exactly 46/75)
 
 Extra trip to United States from 2027-10-01
+  Assumes that no other extra trip is taken.
   Longest within the tolerance: 4 days, through 2027-10-04
   Overall risk with it: about 6.96% (exactly 167/2400)
   With one more day: 100%

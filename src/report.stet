@@ -175,7 +175,11 @@ fn breaches(found: Forecast) -> Text {
 }
 
 fn extra_section(entered: Plan, extra: ExtraTrip) -> Text {
-  heading = "Extra trip to {names([extra.country])} from {date_text(extra.first)}"
+  var heading = "Extra trip to {names([extra.country])} from {date_text(extra.first)}\n"
+  if entered.extra_trips.size > 1 {
+    heading.add("  Assumes that no other extra trip is taken.\n")
+  }
+
   label = "Longest within the tolerance"
   lines: List<Text> = match extra_trip.longest(entered, extra) {
     :no_days(risk) => ["{label}: none", "Overall risk with even one day: {risk.in_full()}"]
@@ -187,7 +191,7 @@ fn extra_section(entered: Plan, extra: ExtraTrip) -> Text {
     :any_length => ["{label}: any length"]
   }
 
-  "{heading}\n" + indented(lines.join("\n"))
+  heading + indented(lines.join("\n"))
 }
 
 fn indented(text: Str) -> Text { text.lines().map(line => "  {line}\n").join("") }

@@ -598,10 +598,12 @@ test "a client who left before the date is in breach only if she's back too soon
       2027-03-01       25%      25%
 
     Extra trip to Italy from 2027-02-01
+      Assumes that no other extra trip is taken.
       Longest within the tolerance: none
       Overall risk with even one day: 100%
 
     Extra trip to Italy from 2027-04-01
+      Assumes that no other extra trip is taken.
       Longest within the tolerance: 80 days, through 2027-06-19
       Overall risk with it: 25%
       With one more day: 100%
