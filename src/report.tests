@@ -1050,3 +1050,20 @@ test "drawn plans with up to three extra trips get the model's report" {
     expect reports.any(report => report.count("Assumes") == count)
   }
 }
+
+test "drawn plans with several groups of limits get the model's report" {
+  set_time_limit(120s)
+  (window, count) = each((9, 600), (20, 300))
+  var rng = random.new(u64(window))
+  reports = List.filled_by(count, at => {
+    drawn = whole_report.draw(edit rng, window, by_calendar: at % 3 > 0)
+      .with_more_extras(edit rng, window)
+      .in_groups(edit rng)
+    expect_whole_report(if at % 2 == 0 { drawn } else { drawn.ignoring_old_breaches(edit rng) })
+  })
+
+  kinds: List<Str> = [
+    "Certain", "Overall risk: 100%", "but within", ": none", "through", "any length",
+  ]
+  for kind in kinds { expect reports.any(report => report.contains(kind)) }
+}

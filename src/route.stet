@@ -2,6 +2,7 @@
 // each.
 import ./days { Day, Span }
 import ./futures { counts, is_out_of_reach, matters }
+import ./groups { are_linked }
 import ./limits { Rule }
 import ./plan { Limit, Trip }
 
@@ -59,6 +60,7 @@ pub spec fn trips_of(steps: [Step]) -> [Trip] { steps.map(step => step.trip) }
 pub fn Route.new(limits: [Limit], trips: [Trip]) -> Route {
   // Each limit on a route keeps histories apart, at a cost that can multiply with every trip.
   proved require every limit in limits { not is_out_of_reach(limit, trips) }
+  proved require are_linked(limits)
   claim result.limits == limits
   claim is_permutation(trips_of(result.steps), trips.filter(trip => matters(limits, trip)))
 

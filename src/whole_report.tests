@@ -2,7 +2,7 @@
 // This uses none of the program's code, not even for dates or percentages.
 import random
 
-const places: List<Text> = ["Peru", "San Marino", "Chile"]
+const places: List<Text> = ["Peru", "San Marino", "Chile", "Kenya", "Nepal"]
 
 const month_names: List<Text> = [
   "January", "February", "March", "April", "May", "June", "July", "August", "September", "October",
@@ -93,10 +93,24 @@ pub fn DrawnPlan.ignoring_old_breaches(self, edit rng: random.Rng) -> DrawnPlan 
 
 pub fn DrawnPlan.with_more_extras(self, edit rng: random.Rng, window: Int) -> DrawnPlan {
   more = List.filled_by(1 + rng.below(2), _ => {
-    DrawnExtra { place: rng.below(places.size), first: rng.below(4 * window) }
+    DrawnExtra { place: rng.below(3), first: rng.below(4 * window) }
   })
 
   DrawnPlan { ..self, extras: @extras + more }
+}
+
+// Moves the travel to any of the places, and has up to six limits on one or two of them each. So
+// some limits are apart, and others are linked through a third, which may be out of reach.
+pub fn DrawnPlan.in_groups(self, edit rng: random.Rng) -> DrawnPlan {
+  var spread = DrawnPlan { ..self, limits: @limits + @limits }
+  for edit limit in spread.limits {
+    limit.places = Set.of(limit.places.map(_ => Size(rng.below(places.size)))).keys()
+    limit.allowed = rng.below(limit.allowed + 1)
+  }
+
+  for edit trip in spread.trips { trip.place = rng.below(places.size) }
+  for edit extra in spread.extras { extra.place = rng.below(places.size) }
+  spread
 }
 
 pub fn DrawnPlan.with_low_limits(self, edit rng: random.Rng) -> DrawnPlan {

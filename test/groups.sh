@@ -101,3 +101,58 @@ Extra trip to France from 2029-01-01
   Overall risk with it: about 0.04% (exactly 3769654896140791/9765625000000000000)
   With one more day: 100%
 END
+
+# A limit that's out of reach links no others.
+{
+  cat two
+  echo 'limit 700 days in any 730: France, United Kingdom'
+} > bridged
+timeout 2 "$PROGRAM" bridged > out
+grep -qF 'Overall risk: about 0.04% (exactly 3769654896140791/9765625000000000000)' out
+grep -q 'Longest within the tolerance: 90 days, through 2029-03-31' out
+
+# Every kind of limit, with extra trips in the midst of the others.
+{
+  echo 'tolerance 1%'
+  echo 'limit 90 days in any 180: France'
+  echo 'limit 90 days in any 6 months: Spain'
+  echo 'limit 182 days in each year: Italy'
+  echo 'limit 182 days in each year from April 6: Ireland'
+  trips France 12 4 30 12
+  trips Spain 12 10 30 12
+  trips Italy 52 5 7 3
+  trips Ireland 104 6 7 3
+  echo 'extra from 2027-06-20: France'
+  echo 'extra from 2027-08-01: Italy'
+} > kinds
+timeout 5 "$PROGRAM" kinds > out
+grep -q '^Overall risk: about 0.29% ' out
+grep -q 'Longest within the tolerance: 5 days, through 2027-06-24' out
+grep -q 'Longest within the tolerance: 22 days, through 2027-08-22' out
+
+# Spain takes about half a second. It mustn't be followed again for each extra trip to Peru.
+{
+  echo 'tolerance 1%'
+  echo 'limit 90 days in any 180: Spain'
+  echo 'limit 90 days in any 180: Peru'
+  trips Spain 18 4 22 9
+  for year in $(seq 2027 2086); do echo "extra from $year-01-01: Peru"; done
+} > extras
+timeout 10 "$PROGRAM" extras > out
+test "$(grep -c 'Longest within the tolerance: 90 days' out)" = 60
+test "$(grep -c 'with it: about 0.39% (exactly 3857929814585941/1000000000000000000)' out)" = 60
+
+# France and Italy are costly together, but no first breach can come after the one that's sure.
+{
+  echo 'tolerance 100%'
+  echo 'limit 90 days in any 180: France, Monaco'
+  echo 'limit 90 days in any 180: Italy, Monaco'
+  echo 'limit 30 days in any 365: United States'
+  echo 'past 2019-01-01 to 2019-02-15: United States'
+  trips France 12 4 30 12
+  trips Italy 12 18 30 12
+  echo 'extra from 2027-06-20: Monaco'
+} > overstayed
+timeout 2 "$PROGRAM" overstayed > out
+test "$(grep -c '^  2019-01-31  *100%  *100%$' out)" = 2
+grep -q 'Longest within the tolerance: any length' out
