@@ -6,6 +6,7 @@ import big { Nat }
 import ./chance { Chance }
 import ./days { Day, last_in_calendar }
 import ./futures { all_ways, has_no_breach, breaking_ways }
+import ./groups
 import ./history { History }
 import ./plan { Branch, Limit, Trip }
 import ./route { Route, trips_of }
@@ -20,6 +21,9 @@ pub type Forecast { by_day: List<MapEntry<Day, Nat>>, pub readonly out_of: Nat }
 
 // The weight of the futures whose first breach is on this day or before it.
 pub spec fn Forecast.weight_by(self, day: Int) -> Int { weight_until(@by_day, day) }
+
+// The weight of the others.
+pub spec fn Forecast.clear_by(self, day: Int) -> Int { @out_of.value() - @weight_by(day) }
 
 // For every day, the chance of a breach by then is the one that trying each combination gives.
 pub spec fn Forecast.is_right_for(self, limits: [Limit], trips: [Trip]) -> Bool {
@@ -68,6 +72,47 @@ pub fn Forecast.first_breaches(self) -> List<Breach> {
   @by_day.map(entry => Breach { day: entry.key, chance: Chance.of(entry.value, @out_of) })
 }
 
+// When a limit of either forecast would first be broken, if the two are independent.
+pub fn Forecast.together_with(self, other: Forecast) -> Forecast {
+  // A future is clear just when it's clear in both, so one that breaks both counts once.
+  claim result.out_of.value() == @out_of.value() * other.out_of.value()
+  claim every day: Day { result.clear_by(day) == @clear_by(day) * other.clear_by(day) }
+
+  // Goes through the breaches of both in date order. One comes first if the other side is clear.
+  var by_day = Map<Day, Nat>(), mine = 0, theirs = 0
+  var my_clear = copy @out_of, their_clear = copy other.out_of
+  while mine < @by_day.size or theirs < other.by_day.size {
+    if theirs == other.by_day.size
+        or (mine < @by_day.size and @by_day[mine].key <= other.by_day[theirs].key) {
+      add_breach(edit by_day, @by_day[mine], edit my_clear, their_clear)
+      mine += 1
+    } else {
+      add_breach(edit by_day, other.by_day[theirs], edit their_clear, my_clear)
+      theirs += 1
+    }
+  }
+
+  Forecast {
+    by_day: by_day.entry_list().sorted_by(entry => entry.key),
+    out_of: @out_of.mul(other.out_of),
+  }
+}
+
+fn add_breach(
+  edit by_day: Map<Day, Nat>,
+  breach: MapEntry<Day, Nat>,
+  edit clear: Nat,
+  others: Nat,
+) {
+  clear = clear.checked_sub(breach.value) else panic("a chance is at most 1")
+  if not others.is_zero() {
+    add_to_day(edit by_day, breach.key, breach.value.mul(others))
+  }
+}
+
+// Some of a plan's limits, and when any of those would first be broken.
+pub data Group { limits: List<Limit>, forecast: Forecast }
+
 // Finds when any of these limits would first be broken.
 pub fn follow(limits: [Limit], trips: [Trip]) -> Forecast {
   claim result.is_right_for(limits, trips)
@@ -75,17 +120,32 @@ pub fn follow(limits: [Limit], trips: [Trip]) -> Forecast {
   // This one doesn't depend on how the odds are counted.
   claim result.is_clear() == has_no_breach(limits, trips)
 
-  in_reach = limits.filter(limit => limit.is_in_reach(trips))
-  route = Route(in_reach, trips)
+  found = together(by_group(limits, trips))
+  proof no_weight_is_no_breach(found, limits, trips)
+  found
+}
+
+// Follows each group of limits by itself. A limit that's out of reach is in none, and links none.
+pub fn by_group(limits: [Limit], trips: [Trip]) -> List<Group> {
+  groups.of(limits.filter(limit => limit.is_in_reach(trips))).map(linked => {
+    Group { limits: linked, forecast: follow_linked(linked, trips) }
+  })
+}
+
+fn follow_linked(limits: [Limit], trips: [Trip]) -> Forecast {
+  proved require groups.are_linked(limits)
+  proved require every limit in limits { not futures.is_out_of_reach(limit, trips) }
+  claim result.is_right_for(limits, trips)
+
+  route = Route(limits, trips)
   found = sweep(route)
   proof route_is_the_plan(found, route, trips)
-  prove every day: Day {
-    breaking_ways(in_reach, trips, [], day) == breaking_ways(limits, trips, [], day)
-  } by {
-    futures.out_of_reach_is_ignored(limits, in_reach, trips, 0, [], day)
-  }
+  found
+}
 
-  proof no_weight_is_no_breach(found, limits, trips)
+pub fn together(listed: [Group]) -> Forecast {
+  var found = Forecast { by_day: [], out_of: Nat.from_u64(1) }
+  for group in listed { found = found.together_with(group.forecast) }
   found
 }
 

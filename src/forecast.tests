@@ -107,3 +107,17 @@ test "agrees with trying every combination, on crowded plans that ignore old bre
     expect_agreement(model.with_any_periods(edit rng, bounds), trips, rng.below(33))
   }
 }
+
+test "a future that breaks limits in two groups counts once, even on the same day" {
+  bounds = [limit_in("Peru", 2, 30), limit_in("Chile", 2, 30), limit_in("Nepal", 2, 30)]
+  trips = [even_odds("Peru", 1, 9), even_odds("Chile", 1, 9), even_odds("Nepal", 5, 9)]
+  expect follow(bounds, trips).first_breaches()
+    == [Breach { day: 3, chance: fraction(3, 4) }, Breach { day: 7, chance: fraction(1, 8) }]
+}
+
+test "no first breach comes after one that's sure in another group" {
+  bounds = [limit_in("Peru", 2, 30), limit_in("Chile", 2, 30)]
+  trips = [even_odds("Peru", 1, 3), sure_trip("Chile", 5, 9), even_odds("Peru", 40, 49)]
+  expect follow(bounds, trips).first_breaches()
+    == [Breach { day: 3, chance: fraction(1, 2) }, Breach { day: 7, chance: fraction(1, 2) }]
+}

@@ -13,3 +13,33 @@ pub spec fn are_linked(limits: [Limit]) -> Bool {
     any earlier in 0..at { share_country(limits[earlier], limits[at]) }
   }
 }
+
+pub spec fn are_apart(these: [Limit], those: [Limit]) -> Bool {
+  every a in these, b in those { not share_country(a, b) }
+}
+
+pub fn of(limits: [Limit]) -> List<List<Limit>> {
+  claim every group in result { are_linked(group) }
+  claim every i in 0..result.size, j in i + 1..result.size { are_apart(result[i], result[j]) }
+  claim every group in result, limit in group { limits.has(limit) }
+  claim every limit in limits {
+    any group in result { group.has(limit) }
+  }
+
+  var groups = List<List<Limit>>(), left = copy limits
+  while left.pop() is some(first) { groups.push(gather(first, edit left)) }
+  groups
+}
+
+// Returns the group that `first` is in, and takes its other limits out of `left`.
+fn gather(take first: Limit, edit left: List<Limit>) -> List<Limit> {
+  var group: List<Limit> = [first], at = 0
+  while at < group.size {
+    joining = left.filter(limit => group[at].shares_country(limit))
+    left.retain(limit => not group[at].shares_country(limit))
+    group.append(joining)
+    at += 1
+  }
+
+  group
+}

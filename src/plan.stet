@@ -43,6 +43,10 @@ pub fn Limit.covers(self, country: Country) -> Bool {
   @countries.any(listed => listed.key == country.key)
 }
 
+pub fn Limit.shares_country(self, other: Limit) -> Bool {
+  @countries.any(country => other.covers(country))
+}
+
 // The same limit, with only the breaches before this day ignored.
 pub fn Limit.enforced_from(self, first: Day) -> Limit {
   Limit { ..self, rule: Rule { ..@rule, enforced_from: first } }

@@ -78,8 +78,8 @@ fn steps_of(limits: [Limit], trips: [Trip]) -> List<Step> {
   for at, trip in trips {
     invariant trips_of(steps) == trips[..at].filter(each => matters(limits, each))
 
-    reach = trip.reach() else continue
-    if limits.any(limit => limit.covers(trip.country)) { steps.push(Step { trip, reach }) }
+    if not limits.any(limit => limit.covers(trip.country)) { continue }
+    if trip.reach() is some(reach) { steps.push(Step { trip, reach }) }
   }
 
   steps.sort_by(step => step.reach.first)
