@@ -3,9 +3,10 @@ part proofs/extra_trip
 
 import ./chance { Chance }
 import ./days { Day, Days, Span, last_in_calendar }
-import ./forecast { follow }
+import ./forecast { Group, follow }
 import ./futures { Stay, all_ways, breaking_ways, counts }
-import ./plan { ExtraTrip, Limit, Plan, Trip }
+import ./outlook { Outlook }
+import ./plan { Country, ExtraTrip, Limit, Plan, Trip }
 
 // The risks are overall ones, for the whole plan with the extra trip in it.
 pub type Room =
@@ -33,16 +34,38 @@ spec fn is_tolerated(entered: Plan, extra: ExtraTrip, last: Day) -> Bool {
   entered.tolerance.allows(ways_until(entered, extra, last), all_ways(entered.trips))
 }
 
+// An extra trip can only change the limits that are `near`: those that cover its country, and the
+// groups that they link. The others are `far`, and are followed just once.
+data Split { near: List<Limit>, far: Group }
+
+fn split(entered: Plan, groups: [Group], country: Country) -> Split {
+  covering = entered.limits.filter(limit => limit.covers(country))
+  var near = covering, far = List<Group>()
+  for group in groups {
+    if group.limits.any(limit => covering.any(other => other.shares_country(limit))) {
+      near.append(group.limits.filter(limit => not limit.covers(country)))
+    } else {
+      far.push(group)
+    }
+  }
+
+  Split {
+    near,
+    far: Group { limits: far.flat_map(group => group.limits), forecast: forecast.together(far) },
+  }
+}
+
 // The extra trip is certain, and the other trips go on as they would without it.
-fn risk_until(entered: Plan, extra: ExtraTrip, last: Day) -> Chance {
+fn risk_until(entered: Plan, limits: Split, extra: ExtraTrip, last: Day) -> Chance {
   require extra.first <= last
   claim is_risk_until(result, entered, extra, last)
   claim entered.tolerance.allows(result.ways.value(), result.out_of.value())
     == is_tolerated(entered, extra, last)
 
   trip = Trip.certain(extra.country, Span { first: extra.first, last })
-  trips = [trip] + entered.trips
-  found = follow(entered.limits, trips)
+  spec trips = [trip] + entered.trips
+  counted = entered.trips.filter(other => limits.near.any(limit => limit.covers(other.country)))
+  found = follow(limits.near, [trip] + counted).together_with(limits.far.forecast)
   risk = found.risk()
   proof {
     futures.ways_by_branch(entered.limits, trips[0], entered.trips, [], last_in_calendar)
@@ -81,7 +104,7 @@ fn last_day_to_try(entered: Plan, extra: ExtraTrip) -> Day {
 }
 
 // A longer trip has all the days of a shorter one, so it's never safer, and a binary search works.
-pub fn longest(entered: Plan, extra: ExtraTrip) -> Room {
+pub fn longest(entered: Plan, found: Outlook, extra: ExtraTrip) -> Room {
   // Every length that's offered is within the tolerance, and no other is.
   claim every day in extra.first..=last_in_calendar {
     is_tolerated(entered, extra, day) == match result {
@@ -101,11 +124,12 @@ pub fn longest(entered: Plan, extra: ExtraTrip) -> Room {
 
   // A long trip can cost far more to follow than a short one, since it rolls the window past the
   // others. So no length is tried that's more than twice one that's tolerated.
-  claim before risk_until(_, _, tried) {
+  claim before risk_until(_, _, _, tried) {
     tried == extra.first or is_tolerated(entered, extra, extra.first + (tried - extra.first) / 2)
   }
 
-  var safe = extra.first, safe_risk = risk_until(entered, extra, safe)
+  limits = split(entered, found.groups, extra.country)
+  var safe = extra.first, safe_risk = risk_until(entered, limits, extra, safe)
   proof shorter_is_tolerated(entered, extra, safe)
   if not safe_risk.is_within(entered.tolerance) { return :no_days(safe_risk) }
 
@@ -128,7 +152,7 @@ pub fn longest(entered: Plan, extra: ExtraTrip) -> Room {
     safe_risk = high_risk
     risky = min(safe + (safe - extra.first + 1), latest)
     proof shorter_is_tolerated(entered, extra, safe)
-    high_risk = risk_until(entered, extra, risky)
+    high_risk = risk_until(entered, limits, extra, risky)
   }
 
   while risky - safe > 1 {
@@ -140,7 +164,7 @@ pub fn longest(entered: Plan, extra: ExtraTrip) -> Room {
 
     middle = safe + (risky - safe) / 2
     proof shorter_is_tolerated(entered, extra, safe)
-    risk = risk_until(entered, extra, middle)
+    risk = risk_until(entered, limits, extra, middle)
     if risk.is_within(entered.tolerance) {
       safe = middle
       safe_risk = risk

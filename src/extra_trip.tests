@@ -1,6 +1,5 @@
 import random
 import ./model { Cutoff, Place, SmallLimits, SmallTrips, Start, Visit, fraction }
-import ./plan { Country }
 
 type Quarters = Int where 0 <= it <= 4
 
@@ -40,7 +39,8 @@ fn expect_agreement(
     ignored_before: cutoff,
   }
 
-  expect longest(entered, ExtraTrip { country: Country(place.name), first }) == expected
+  expect longest(entered, Outlook(entered), ExtraTrip { country: Country(place.name), first })
+    == expected
 }
 
 test "agrees with trying each length" (

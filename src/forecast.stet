@@ -120,15 +120,17 @@ pub fn follow(limits: [Limit], trips: [Trip]) -> Forecast {
   // This one doesn't depend on how the odds are counted.
   claim result.is_clear() == has_no_breach(limits, trips)
 
-  found = together(by_group(limits, trips))
+  found = together(by_group(limits, trips, known: []))
   proof no_weight_is_no_breach(found, limits, trips)
   found
 }
 
-// Follows each group of limits by itself. A limit that's out of reach is in none, and links none.
-pub fn by_group(limits: [Limit], trips: [Trip]) -> List<Group> {
+// Follows each group of limits by itself, unless it's among those that are `known`. A limit that's
+// out of reach is in no group, and links none.
+pub fn by_group(limits: [Limit], trips: [Trip], known: [Group]) -> List<Group> {
   groups.of(limits.filter(limit => limit.is_in_reach(trips))).map(linked => {
-    Group { limits: linked, forecast: follow_linked(linked, trips) }
+    known.first_where(group => group.limits == linked)
+      else Group { limits: linked, forecast: follow_linked(linked, trips) }
   })
 }
 

@@ -5,8 +5,9 @@ import unicode
 import ./chance { Chance }
 import ./days { Day, last_in_calendar }
 import ./extra_trip
-import ./forecast { Forecast, follow }
+import ./forecast { Forecast }
 import ./futures { all_ways, always_complies, breaking_ways, has_no_breach }
+import ./outlook { Outlook }
 import ./plan { Country, ExtraTrip, Limit, Plan }
 import ./windows { Window, january_1 }
 import ./years { Year }
@@ -54,22 +55,23 @@ pub fn write(entered: Plan) -> Text {
   claim has_right_verdict(result, entered)
   claim if "Certain".is_prefix_of(result) { always_complies(entered.limits, entered.trips) }
 
-  overall = follow(entered.limits, entered.trips)
-  var sections: List<Text> = [summary(entered, overall)]
-  if entered.limits is [only] {
-    sections.push(limit_section(entered, only, overall))
-  } else {
-    for limit in entered.limits {
-      sections.push(limit_section(entered, limit, follow([limit], entered.trips)))
-    }
+  found = Outlook(entered)
+  summary(entered, found.overall) + sections(entered, found)
+}
 
-    if not overall.is_clear() {
-      sections.push("Any limit, counting each future once\n" + breaches(overall))
-    }
+// Each begins with a blank line.
+fn sections(entered: Plan, found: Outlook) -> Text {
+  var text = ""
+  for at, limit in entered.limits {
+    text.add("\n" + limit_section(entered, limit, found.alone[at].forecast))
   }
 
-  for extra in entered.extra_trips { sections.push(extra_section(entered, extra)) }
-  sections.join("\n")
+  if entered.limits.size > 1 and not found.overall.is_clear() {
+    text.add("\nAny limit, counting each future once\n" + breaches(found.overall))
+  }
+
+  for extra in entered.extra_trips { text.add("\n" + extra_section(entered, found, extra)) }
+  text
 }
 
 fn summary(entered: Plan, overall: Forecast) -> Text {
@@ -174,14 +176,14 @@ fn breaches(found: Forecast) -> Text {
   indented("Chance of a breach: {found.risk().in_full()}\n{dates}")
 }
 
-fn extra_section(entered: Plan, extra: ExtraTrip) -> Text {
+fn extra_section(entered: Plan, found: Outlook, extra: ExtraTrip) -> Text {
   var heading = "Extra trip to {names([extra.country])} from {date_text(extra.first)}\n"
   if entered.extra_trips.size > 1 {
     heading.add("  Assumes that no other extra trip is taken.\n")
   }
 
   label = "Longest within the tolerance"
-  lines: List<Text> = match extra_trip.longest(entered, extra) {
+  lines: List<Text> = match extra_trip.longest(entered, found, extra) {
     :no_days(risk) => ["{label}: none", "Overall risk with even one day: {risk.in_full()}"]
     :until(last, risk, risk_a_day_later) => [
       "{label}: {days_text(last - extra.first + 1)}, through {date_text(last)}",

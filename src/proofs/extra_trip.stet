@@ -84,14 +84,16 @@ spec fn Room.reaches(self, day: Day) -> Bool {
 pub proof fn later_date_leaves_as_much_room(
   sooner: Plan,
   later: Plan,
+  found_sooner: Outlook,
+  found_later: Outlook,
   first: Day,
   extra: ExtraTrip,
   last: Day,
 ) {
   require futures.are_put_off(sooner.limits, later.limits, first), extra.first <= last
   require later.trips == sooner.trips, later.tolerance == sooner.tolerance
-  claim if longest(sooner, extra) returns before {
-    if longest(later, extra) returns after {
+  claim if longest(sooner, found_sooner, extra) returns before {
+    if longest(later, found_later, extra) returns after {
       if before.reaches(last) { after.reaches(last) }
     }
   }
