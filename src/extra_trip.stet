@@ -128,7 +128,16 @@ pub fn longest(entered: Plan, found: Outlook, extra: ExtraTrip) -> Room {
     tried == extra.first or is_tolerated(entered, extra, extra.first + (tried - extra.first) / 2)
   }
 
-  limits = split(entered, found.groups, extra.country)
+  groups = found.groups else {
+    // A breach is sure, whatever the length.
+    return if Chance.one().is_within(entered.tolerance) {
+      :any_length
+    } else {
+      :no_days(Chance.one())
+    }
+  }
+
+  limits = split(entered, groups, extra.country)
   var safe = extra.first, safe_risk = risk_until(entered, limits, extra, safe)
   proof shorter_is_tolerated(entered, extra, safe)
   if not safe_risk.is_within(entered.tolerance) { return :no_days(safe_risk) }

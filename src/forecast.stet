@@ -42,6 +42,12 @@ pub fn Forecast.is_clear(self) -> Bool {
 pub fn Forecast.risk(self) -> Chance {
   claim result.is_exactly(@weight_by(last_in_calendar), @out_of.value())
 
+  Chance.of(@broken(), @out_of)
+}
+
+fn Forecast.broken(self) -> Nat {
+  claim result.value() == @weight_by(last_in_calendar)
+
   var total = Nat.zero()
   for at, entry in @by_day {
     invariant total.value() == weight_until(@by_day[..at], last_in_calendar)
@@ -49,7 +55,15 @@ pub fn Forecast.risk(self) -> Chance {
     total = total.add(entry.value)
   }
 
-  Chance.of(total, @out_of)
+  total
+}
+
+// The day by which every combination has a breach, if there is one.
+pub fn Forecast.sure_by(self) -> Day? {
+  claim if result is some(day) { @clear_by(day) == 0 }
+
+  latest = try @by_day.last()
+  if @broken().compare(@out_of) == 0 { latest.key } else { none }
 }
 
 // Lists each day on which the first breach could come, in date order.
