@@ -64,8 +64,8 @@ fn risk_until(entered: Plan, limits: Split, extra: ExtraTrip, last: Day) -> Chan
 
   trip = Trip.certain(extra.country, Span { first: extra.first, last })
   spec trips = [trip] + entered.trips
-  counted = entered.trips.filter(other => limits.near.any(limit => limit.covers(other.country)))
-  found = follow(limits.near, [trip] + counted).together_with(limits.far.forecast)
+  near = follow(limits.near, [trip] + plan.counted(entered.trips, limits.near))
+  found = near.together_with(limits.far.forecast)
   risk = found.risk()
   proof {
     futures.ways_by_branch(entered.limits, trips[0], entered.trips, [], last_in_calendar)

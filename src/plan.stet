@@ -205,26 +205,41 @@ pub fn Plan.first_planned_day(self) -> Day? {
   (planned + @extra_trips.map(extra => extra.first)).min()
 }
 
-// The countries of trips that none of these limits covers. That may be down to a misspelling.
-pub fn Plan.uncounted_countries(self, bounds: [Limit]) -> List<Country> {
-  // No trip is left out unless its country is listed, and none that's listed is counted.
-  claim every trip in @trips { is_counted_or_listed(trip.country, bounds, result) }
-  claim every extra in @extra_trips { is_counted_or_listed(extra.country, bounds, result) }
-  claim every country in result, limit in bounds { not counts(limit, country) }
+// The countries of all the trips, each as it's first spelled.
+pub fn Plan.visited(self) -> List<Country> {
+  claim every trip in @trips { is_listed(trip.country, result) }
+  claim every extra in @extra_trips { is_listed(extra.country, result) }
 
-  visited = @trips.map(trip => trip.country) + @extra_trips.map(extra => extra.country)
-  var uncounted = List<Country>()
-  for at, country in visited {
-    invariant every done in visited[..at] { is_counted_or_listed(done, bounds, uncounted) }
+  named = @trips.map(trip => trip.country) + @extra_trips.map(extra => extra.country)
+  var visited = List<Country>()
+  for at, country in named {
+    invariant every done in named[..at] { is_listed(done, visited) }
 
-    if bounds.any(limit => limit.covers(country)) { continue }
-    if not uncounted.any(listed => listed.key == country.key) { uncounted.push(country) }
+    if not visited.any(listed => listed.key == country.key) { visited.push(country) }
   }
 
-  uncounted
+  visited
 }
 
-spec fn is_counted_or_listed(country: Country, bounds: [Limit], uncounted: [Country]) -> Bool {
-  (any limit in bounds { counts(limit, country) })
-    or any listed in uncounted { listed.key == country.key }
+// The visited countries that none of these limits covers. That may be down to a misspelling.
+pub fn uncounted(visited: [Country], bounds: [Limit]) -> List<Country> {
+  // No country is left out unless it's listed, and none that's listed is counted.
+  claim every country: Country {
+    if is_listed(country, visited) {
+      is_listed(country, result) or any limit in bounds { counts(limit, country) }
+    }
+  }
+
+  claim every country in result, limit in bounds { not counts(limit, country) }
+
+  visited.filter(country => not bounds.any(limit => limit.covers(country)))
+}
+
+spec fn is_listed(country: Country, countries: [Country]) -> Bool {
+  any listed in countries { listed.key == country.key }
+}
+
+// The trips that count toward any of these limits.
+pub fn counted(trips: [Trip], bounds: [Limit]) -> List<Trip> {
+  trips.filter(trip => bounds.any(limit => limit.covers(trip.country)))
 }

@@ -56,14 +56,15 @@ pub fn write(entered: Plan) -> Text {
   claim if "Certain".is_prefix_of(result) { always_complies(entered.limits, entered.trips) }
 
   found = Outlook(entered)
-  summary(entered, found.overall) + sections(entered, found)
+  visited = entered.visited()
+  summary(entered, visited, found.overall) + sections(entered, visited, found)
 }
 
 // Each begins with a blank line.
-fn sections(entered: Plan, found: Outlook) -> Text {
+fn sections(entered: Plan, visited: [Country], found: Outlook) -> Text {
   var text = ""
   for at, limit in entered.limits {
-    text.add("\n" + limit_section(entered, limit, found.alone[at].forecast))
+    text.add("\n" + limit_section(entered, visited, limit, found.alone[at].forecast))
   }
 
   if entered.limits.size > 1 and not found.overall.is_clear() {
@@ -74,7 +75,7 @@ fn sections(entered: Plan, found: Outlook) -> Text {
   text
 }
 
-fn summary(entered: Plan, overall: Forecast) -> Text {
+fn summary(entered: Plan, visited: [Country], overall: Forecast) -> Text {
   proved require overall.is_right_for(entered.limits, entered.trips)
   claim has_right_verdict(result, entered)
 
@@ -92,14 +93,14 @@ fn summary(entered: Plan, overall: Forecast) -> Text {
     text.add("Breaches before {date_text(day)} are ignored.\n")
   }
 
-  for warning in warnings(entered) { text.add("Warning: {warning}.\n") }
+  for warning in warnings(entered, visited) { text.add("Warning: {warning}.\n") }
   text
 }
 
 // A set keeps them in the order that they were added, and holds identical ones once.
-fn warnings(entered: Plan) -> Set<Text> {
+fn warnings(entered: Plan, visited: [Country]) -> Set<Text> {
   var found = Set<Text>()
-  uncounted = entered.uncounted_countries(entered.limits)
+  uncounted = plan.uncounted(visited, entered.limits)
   if not uncounted.is_empty() {
     found.add("no limit covers {names(uncounted)}, so days there aren't counted")
   }
@@ -115,10 +116,8 @@ fn warnings(entered: Plan) -> Set<Text> {
     }
   }
 
-  visited = entered.uncounted_countries([])
   for limit in entered.limits {
-    for country in visited {
-      if limit.covers(country) { continue }
+    for country in plan.uncounted(visited, [limit]) {
       for listed in limit.countries.filter(listed => listed.could_be_slip_for(country)) {
         found.add("a limit names {names([listed])} but not {names([country])}")
       }
@@ -128,12 +127,12 @@ fn warnings(entered: Plan) -> Set<Text> {
   found
 }
 
-fn limit_section(entered: Plan, limit: Limit, own: Forecast) -> Text {
+fn limit_section(entered: Plan, visited: [Country], limit: Limit, own: Forecast) -> Text {
   rule = "at most {days_text(limit.rule.allowed)} in {window_text(limit.rule.window)}"
   var text = "{names(limit.countries)}: {rule}\n"
 
   // If another limit has a name right, the summary warns of no more than one slip in it here.
-  uncounted = entered.uncounted_countries([limit])
+  uncounted = plan.uncounted(visited, [limit])
   if not uncounted.is_empty() { text.add("  Not counted: {names(uncounted)}\n") }
   text.add(if own.is_clear() { no_breach(entered) } else { breaches(own) })
   if limit.rule.window is :year(_) { text.add(year_table(years.of(limit, entered.trips))) }

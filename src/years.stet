@@ -92,7 +92,8 @@ fn risk_in(year: Span, limit: Limit, trips: [Trip]) -> Chance {
   proved require limit.rule.window.has_year(year)
   claim result.is_exactly(year_breaking_ways(limit, year, trips, []), all_ways(trips))
 
-  cut = trips.map(trip => trip.during(year))
+  counted = plan.counted(trips, [limit])
+  cut = counted.map(trip => trip.during(year))
   found = follow([limit.enforced_from(first_in_calendar)], cut)
   risk = found.risk()
   proof cutting_keeps_ways(limit, year, cut, trips, [], [])

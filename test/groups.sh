@@ -156,3 +156,15 @@ test "$(grep -c 'with it: about 0.39% (exactly 3857929814585941/1000000000000000
 timeout 2 "$PROGRAM" overstayed > out
 test "$(grep -c '^  2019-01-31  *100%  *100%$' out)" = 2
 grep -q 'Longest within the tolerance: any length' out
+
+# 201 groups, with over 100,000 trips among them.
+trips COUNTRY 500 4 7 3 > weekly
+for number in $(seq 200); do
+  echo "limit 364 days in each year: Zone $number$number$number"
+  sed "s/COUNTRY/Zone $number$number$number/" weekly
+done > zones
+echo 'limit 182 days in each year: Spain' >> zones
+trips Spain 1040 4 7 3 >> zones
+timeout 10 "$PROGRAM" zones > out
+test "$(grep -c 'No listed combination breaks it' out)" = 200
+test "$(grep -c '^  ....-01-01  *1[0-9][0-9] .*0\.0.%$' out)" = 20
