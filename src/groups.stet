@@ -1,7 +1,9 @@
 // Limits form a group when they share a country, directly or through other limits. No trip counts
 // toward two groups, so what happens in one is independent of the others.
-import ./futures { counts }
-import ./plan { Limit }
+part proofs/groups
+
+import ./futures { Stay, all_ways, breaking_ways, counts, stay_of }
+import ./plan { Limit, Trip }
 
 pub spec fn share_country(a: Limit, b: Limit) -> Bool {
   any country in a.countries { counts(b, country) }
@@ -27,14 +29,35 @@ pub fn of(limits: [Limit]) -> List<List<Limit>> {
   }
 
   var groups = List<List<Limit>>(), left = copy limits
-  while left.pop() is some(first) { groups.push(gather(first, edit left)) }
+  while left.pop() is some(first) {
+    invariant every group in groups { are_linked(group) and are_apart(group, left) }
+    invariant every i in 0..groups.size, j in i + 1..groups.size { are_apart(groups[i], groups[j]) }
+    invariant every group in groups, limit in group { limits.has(limit) }
+    invariant every limit in left { limits.has(limit) }
+    invariant every limit in limits {
+      left.has(limit) or any group in groups { group.has(limit) }
+    }
+
+    groups.push(gather(first, edit left))
+  }
+
   groups
 }
 
 // Returns the group that `first` is in, and takes its other limits out of `left`.
-fn gather(take first: Limit, edit left: List<Limit>) -> List<Limit> {
+fn gather(first: Limit, edit left: List<Limit>) -> List<Limit> {
+  claim are_linked(result) and are_apart(result, left)
+  claim every limit: Limit {
+    (result.has(limit) or left.has(limit)) == (limit == first or (old left).has(limit))
+  }
+
   var group: List<Limit> = [first], at = 0
   while at < group.size {
+    invariant 0 <= at <= group.size and are_linked(group) and are_apart(group[..at], left)
+    invariant every limit: Limit {
+      (group.has(limit) or left.has(limit)) == (limit == first or (old left).has(limit))
+    }
+
     joining = left.filter(limit => group[at].shares_country(limit))
     left.retain(limit => not group[at].shares_country(limit))
     group.append(joining)

@@ -1,0 +1,110 @@
+// Why limits that are apart are independent.
+part of groups
+
+// The weight of the combinations that haven't broken any limit by this day.
+pub spec fn clear_ways(limits: [Limit], trips: [Trip], stays: [Stay], day: Int) -> Int {
+  all_ways(trips) - breaking_ways(limits, trips, stays, day)
+}
+
+proof fn clear_by_branch(limits: [Limit], trips: [Trip], stays: [Stay], day: Int) {
+  require trips.size > 0
+  claim clear_ways(limits, trips, stays, day) == trips[0].branches.sum(branch => {
+    branch.weight.value() * clear_ways(limits, trips[1..], stays + [stay_of(trips[0], branch)], day)
+  })
+
+  futures.weighs_in_full(trips[0], all_ways(trips[1..]))
+}
+
+// The chance of being clear of all the limits is the product of the two sides' chances.
+pub proof fn apart_are_independent(
+  these: [Limit],
+  those: [Limit],
+  trips: [Trip],
+  stays: [Stay],
+  day: Int,
+) {
+  require are_apart(these, those)
+  decreases trips.size
+  claim clear_ways(these + those, trips, stays, day) * all_ways(trips)
+    == clear_ways(these, trips, stays, day) * clear_ways(those, trips, stays, day)
+
+  if trips.size == 0 {
+    prove futures.breaks_by(these + those, stays, day)
+      == (futures.breaks_by(these, stays, day) or futures.breaks_by(those, stays, day))
+    return
+  }
+
+  rest = trips[1..]
+  prove every branch in trips[0].branches {
+    clear_ways(these + those, rest, stays + [stay_of(trips[0], branch)], day) * all_ways(rest)
+      == clear_ways(these, rest, stays + [stay_of(trips[0], branch)], day)
+        * clear_ways(those, rest, stays + [stay_of(trips[0], branch)], day)
+  } by {
+    apart_are_independent(these, those, rest, stays + [stay_of(trips[0], branch)], day)
+  }
+
+  // The first trip counts toward one side at most.
+  if any limit in these { counts(limit, trips[0].country) } {
+    one_side_changes(these + those, these, those, trips, stays, day)
+  } else {
+    one_side_changes(these + those, those, these, trips, stays, day)
+  }
+}
+
+proof fn one_side_changes(
+  both: [Limit],
+  changed: [Limit],
+  same: [Limit],
+  trips: [Trip],
+  stays: [Stay],
+  day: Int,
+) {
+  require trips.size > 0, every limit in same { not counts(limit, trips[0].country) }
+  require every branch in trips[0].branches {
+    clear_ways(both, trips[1..], stays + [stay_of(trips[0], branch)], day) * all_ways(trips[1..])
+      == clear_ways(changed, trips[1..], stays + [stay_of(trips[0], branch)], day)
+        * clear_ways(same, trips[1..], stays + [stay_of(trips[0], branch)], day)
+  }
+
+  claim clear_ways(both, trips, stays, day) * all_ways(trips)
+    == clear_ways(changed, trips, stays, day) * clear_ways(same, trips, stays, day)
+
+  trip = trips[0]
+  rest = trips[1..]
+  others = clear_ways(same, rest, stays, day)
+  prove every branch in trip.branches {
+    clear_ways(same, rest, stays + [stay_of(trip, branch)], day) == others
+  } by {
+    futures.same_days_same_ways(same, rest, stays + [stay_of(trip, branch)], stays, day)
+  }
+
+  clear_by_branch(both, trips, stays, day)
+  clear_by_branch(changed, trips, stays, day)
+  clear_by_branch(same, trips, stays, day)
+  futures.weighs_in_full(trip, others)
+  prove clear_ways(same, trips, stays, day) == trip.out_of.value() * others
+  sums_in_proportion(
+    trip.branches,
+    branch => clear_ways(both, rest, stays + [stay_of(trip, branch)], day),
+    all_ways(rest),
+    branch => clear_ways(changed, rest, stays + [stay_of(trip, branch)], day),
+    others,
+  )
+  prove clear_ways(both, trips, stays, day) * all_ways(rest)
+    == clear_ways(changed, trips, stays, day) * others
+}
+
+proof fn sums_in_proportion(
+  branches: [plan.Branch],
+  f: fn(plan.Branch) -> Int,
+  a: Int,
+  g: fn(plan.Branch) -> Int,
+  b: Int,
+) {
+  require every branch in branches { f(branch) * a == g(branch) * b }
+  decreases branches.size
+  claim branches.sum(branch => branch.weight.value() * f(branch)) * a
+    == branches.sum(branch => branch.weight.value() * g(branch)) * b
+
+  if branches.size > 0 { sums_in_proportion(branches[1..], f, a, g, b) }
+}
