@@ -3,8 +3,9 @@ part proofs/extra_trip
 
 import ./chance { Chance }
 import ./days { Day, Days, Span, last_in_calendar }
-import ./forecast { Group, follow }
+import ./forecast { Forecast, Group, follow }
 import ./futures { Stay, all_ways, breaking_ways, counts }
+import ./groups { are_apart }
 import ./outlook { Outlook }
 import ./plan { Country, ExtraTrip, Limit, Plan, Trip }
 
@@ -38,26 +39,41 @@ spec fn is_tolerated(entered: Plan, extra: ExtraTrip, last: Day) -> Bool {
 // groups that they link. The others are `far`, and are followed just once.
 data Split { near: List<Limit>, far: Group }
 
-fn split(entered: Plan, groups: [Group], country: Country) -> Split {
-  covering = entered.limits.filter(limit => limit.covers(country))
-  var near = covering, far = List<Group>()
-  for group in groups {
-    if group.limits.any(limit => covering.any(other => other.shares_country(limit))) {
-      near.append(group.limits.filter(limit => not limit.covers(country)))
-    } else {
-      far.push(group)
+spec fn Split.is_right_for(self, entered: Plan, country: Country) -> Bool {
+  @far.forecast.is_right_for(@far.limits, entered.trips)
+    and are_apart(@near, @far.limits)
+    and futures.stand_for(@near + @far.limits, entered.limits, entered.trips)
+    and every limit in entered.limits {
+      if counts(limit, country) { @near.has(limit) }
     }
-  }
+}
 
+fn split(entered: Plan, listed: [Group], country: Country) -> Split {
+  proved require forecast.are_groups_of(listed, entered.limits, entered.trips)
+  claim result.is_right_for(entered, country)
+
+  covering = entered.limits.filter(limit => limit.covers(country))
+  linked = listed.filter(group => groups.touch(covering, group.limits))
+  far = listed.filter(group => not groups.touch(covering, group.limits))
+  near = entered.limits.filter(limit => {
+    limit.covers(country) or linked.any(group => group.limits.has(limit))
+  })
+
+  proof far_is_apart(listed, covering, near, far)
+  proof none_is_lost(listed, near, far, entered)
   Split {
     near,
-    far: Group { limits: far.flat_map(group => group.limits), forecast: forecast.together(far) },
+    far: Group {
+      limits: far.flat_map(group => group.limits),
+      forecast: forecast.together(far, entered.trips),
+    },
   }
 }
 
 // The extra trip is certain, and the other trips go on as they would without it.
 fn risk_until(entered: Plan, limits: Split, extra: ExtraTrip, last: Day) -> Chance {
   require extra.first <= last
+  proved require limits.is_right_for(entered, extra.country)
   claim is_risk_until(result, entered, extra, last)
   claim entered.tolerance.allows(result.ways.value(), result.out_of.value())
     == is_tolerated(entered, extra, last)
@@ -68,6 +84,7 @@ fn risk_until(entered: Plan, limits: Split, extra: ExtraTrip, last: Day) -> Chan
   found = near.together_with(limits.far.forecast)
   risk = found.risk()
   proof {
+    split_is_right(found, near, limits, entered, trips[0])
     futures.ways_by_branch(entered.limits, trips[0], entered.trips, [], last_in_calendar)
     prove trips[1..] == entered.trips and all_ways(trips) == all_ways(entered.trips)
     prove breaking_ways(entered.limits, trips, [], last_in_calendar)
@@ -105,6 +122,8 @@ fn last_day_to_try(entered: Plan, extra: ExtraTrip) -> Day {
 
 // A longer trip has all the days of a shorter one, so it's never safer, and a binary search works.
 pub fn longest(entered: Plan, found: Outlook, extra: ExtraTrip) -> Room {
+  proved require found.is_right_for(entered)
+
   // Every length that's offered is within the tolerance, and no other is.
   claim every day in extra.first..=last_in_calendar {
     is_tolerated(entered, extra, day) == match result {
@@ -128,8 +147,9 @@ pub fn longest(entered: Plan, found: Outlook, extra: ExtraTrip) -> Room {
     tried == extra.first or is_tolerated(entered, extra, extra.first + (tried - extra.first) / 2)
   }
 
-  groups = found.groups else {
+  listed = found.groups else {
     // A breach is sure, whatever the length.
+    proof sure_at_any_length(entered, extra)
     return if Chance.one().is_within(entered.tolerance) {
       :any_length
     } else {
@@ -137,7 +157,7 @@ pub fn longest(entered: Plan, found: Outlook, extra: ExtraTrip) -> Room {
     }
   }
 
-  limits = split(entered, groups, extra.country)
+  limits = split(entered, listed, extra.country)
   var safe = extra.first, safe_risk = risk_until(entered, limits, extra, safe)
   proof shorter_is_tolerated(entered, extra, safe)
   if not safe_risk.is_within(entered.tolerance) { return :no_days(safe_risk) }

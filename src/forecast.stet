@@ -96,11 +96,22 @@ pub fn Forecast.together_with(self, other: Forecast) -> Forecast {
   var by_day = Map<Day, Nat>(), mine = 0, theirs = 0
   var my_clear = copy @out_of, their_clear = copy other.out_of
   while mine < @by_day.size or theirs < other.by_day.size {
+    invariant 0 <= mine <= @by_day.size and 0 <= theirs <= other.by_day.size and have_weight(by_day)
+    invariant my_clear.value() == @clear_after(mine, last_in_calendar)
+    invariant their_clear.value() == other.clear_after(theirs, last_in_calendar)
+    invariant come_first(self, mine, other, theirs) and come_first(other, theirs, self, mine)
+    invariant every day: Day {
+      @out_of.value() * other.out_of.value() - weight_until(by_day.entry_list(), day)
+        == @clear_after(mine, day) * other.clear_after(theirs, day)
+    }
+
     if theirs == other.by_day.size
         or (mine < @by_day.size and @by_day[mine].key <= other.by_day[theirs].key) {
+      proof next_breach(self, mine, other, theirs)
       add_breach(edit by_day, @by_day[mine], edit my_clear, their_clear)
       mine += 1
     } else {
+      proof next_breach(other, theirs, self, mine)
       add_breach(edit by_day, other.by_day[theirs], edit their_clear, my_clear)
       theirs += 1
     }
@@ -118,6 +129,14 @@ fn add_breach(
   edit clear: Nat,
   others: Nat,
 ) {
+  proved require have_weight(by_day) and breach.value.value() > 0
+  claim have_weight(by_day) and clear.value() == (old clear).value() - breach.value.value()
+  claim every day: Day {
+    weight_until(by_day.entry_list(), day)
+      == weight_until((old by_day).entry_list(), day)
+        + if breach.key <= day { breach.value.value() * others.value() } else { 0 }
+  }
+
   clear = clear.checked_sub(breach.value) else panic("a chance is at most 1")
   if not others.is_zero() {
     add_to_day(edit by_day, breach.key, breach.value.mul(others))
@@ -127,6 +146,25 @@ fn add_breach(
 // Some of a plan's limits, and when any of those would first be broken.
 pub data Group { limits: List<Limit>, forecast: Forecast }
 
+pub spec fn limits_of(listed: [Group]) -> [Limit] { listed.flat_map(group => group.limits) }
+
+pub spec fn are_right(listed: [Group], trips: [Trip]) -> Bool {
+  every group in listed { group.forecast.is_right_for(group.limits, trips) }
+}
+
+pub spec fn are_apart(listed: [Group]) -> Bool {
+  every i in 0..listed.size, j in i + 1..listed.size {
+    groups.are_apart(listed[i].limits, listed[j].limits)
+  }
+}
+
+// The groups have rightly followed all of these limits that are within reach, and no others.
+pub spec fn are_groups_of(listed: [Group], limits: [Limit], trips: [Trip]) -> Bool {
+  are_right(listed, trips)
+    and are_apart(listed)
+    and futures.stand_for(limits_of(listed), limits, trips)
+}
+
 // Finds when any of these limits would first be broken.
 pub fn follow(limits: [Limit], trips: [Trip]) -> Forecast {
   claim result.is_right_for(limits, trips)
@@ -134,7 +172,9 @@ pub fn follow(limits: [Limit], trips: [Trip]) -> Forecast {
   // This one doesn't depend on how the odds are counted.
   claim result.is_clear() == has_no_breach(limits, trips)
 
-  found = together(by_group(limits, trips, known: []))
+  listed = by_group(limits, trips, known: [])
+  found = together(listed, trips)
+  proof reach_is_enough(found, limits_of(listed), limits, trips)
   proof no_weight_is_no_breach(found, limits, trips)
   found
 }
@@ -142,6 +182,9 @@ pub fn follow(limits: [Limit], trips: [Trip]) -> Forecast {
 // Follows each group of limits by itself, unless it's among those that are `known`. A limit that's
 // out of reach is in no group, and links none.
 pub fn by_group(limits: [Limit], trips: [Trip], known: [Group]) -> List<Group> {
+  proved require are_right(known, trips)
+  claim are_groups_of(result, limits, trips)
+
   groups.of(limits.filter(limit => limit.is_in_reach(trips))).map(linked => {
     known.first_where(group => group.limits == linked)
       else Group { limits: linked, forecast: follow_linked(linked, trips) }
@@ -159,9 +202,28 @@ fn follow_linked(limits: [Limit], trips: [Trip]) -> Forecast {
   found
 }
 
-pub fn together(listed: [Group]) -> Forecast {
+pub fn together(listed: [Group], _trips: [Trip]) -> Forecast {
+  proved require are_right(listed, _trips) and are_apart(listed)
+  claim result.is_right_for(limits_of(listed), _trips)
+
   var found = Forecast { by_day: [], out_of: Nat.from_u64(1) }
-  for group in listed { found = found.together_with(group.forecast) }
+  proof no_limit_no_breach(found, _trips)
+  for at, group in listed {
+    invariant found.is_right_for(limits_of(listed[..at]), _trips)
+
+    both = found.together_with(group.forecast)
+    prove limits_of(listed[..at + 1]) == limits_of(listed[..at]) + group.limits
+    proof together_is_right(
+      both,
+      found,
+      limits_of(listed[..at]),
+      group.forecast,
+      group.limits,
+      _trips,
+    )
+    found = both
+  }
+
   found
 }
 

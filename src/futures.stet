@@ -144,3 +144,9 @@ pub spec fn is_out_of_reach(limit: Limit, trips: [Trip]) -> Bool {
     }
   }
 }
+
+// `kept` is some of these limits, and has all of those that are within reach.
+pub spec fn stand_for(kept: [Limit], limits: [Limit], trips: [Trip]) -> Bool {
+  (every limit in kept { limits.has(limit) })
+    and every limit in limits { kept.has(limit) or is_out_of_reach(limit, trips) }
+}

@@ -20,6 +20,12 @@ pub spec fn are_apart(these: [Limit], those: [Limit]) -> Bool {
   every a in these, b in those { not share_country(a, b) }
 }
 
+pub fn touch(these: [Limit], those: [Limit]) -> Bool {
+  claim result == not are_apart(these, those)
+
+  these.any(a => those.any(b => a.shares_country(b)))
+}
+
 pub fn of(limits: [Limit]) -> List<List<Limit>> {
   claim every group in result { are_linked(group) }
   claim every i in 0..result.size, j in i + 1..result.size { are_apart(result[i], result[j]) }

@@ -239,7 +239,13 @@ spec fn is_listed(country: Country, countries: [Country]) -> Bool {
   any listed in countries { listed.key == country.key }
 }
 
+pub spec fn is_counted(trip: Trip, bounds: [Limit]) -> Bool {
+  any limit in bounds { counts(limit, trip.country) }
+}
+
 // The trips that count toward any of these limits.
 pub fn counted(trips: [Trip], bounds: [Limit]) -> List<Trip> {
+  claim identical(result[..], trips.filter(trip => is_counted(trip, bounds)))
+
   trips.filter(trip => bounds.any(limit => limit.covers(trip.country)))
 }

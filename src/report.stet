@@ -62,6 +62,8 @@ pub fn write(entered: Plan) -> Text {
 
 // Each begins with a blank line.
 fn sections(entered: Plan, visited: [Country], found: Outlook) -> Text {
+  proved require found.is_right_for(entered)
+
   var text = ""
   for at, limit in entered.limits {
     text.add("\n" + limit_section(entered, visited, limit, found.alone[at].forecast))
@@ -176,6 +178,8 @@ fn breaches(found: Forecast) -> Text {
 }
 
 fn extra_section(entered: Plan, found: Outlook, extra: ExtraTrip) -> Text {
+  proved require found.is_right_for(entered)
+
   var heading = "Extra trip to {names([extra.country])} from {date_text(extra.first)}\n"
   if entered.extra_trips.size > 1 {
     heading.add("  Assumes that no other extra trip is taken.\n")

@@ -96,7 +96,8 @@ fn risk_in(year: Span, limit: Limit, trips: [Trip]) -> Chance {
   cut = counted.map(trip => trip.during(year))
   found = follow([limit.enforced_from(first_in_calendar)], cut)
   risk = found.risk()
-  proof cutting_keeps_ways(limit, year, cut, trips, [], [])
+  proof cutting_keeps_ways(limit, year, cut, counted, [], [])
+  proof others_only_scale(limit, year, trips, [], [])
   risk
 }
 

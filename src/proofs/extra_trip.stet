@@ -71,6 +71,103 @@ proof fn breaks_by_itself(entered: Plan, extra: ExtraTrip, limit: Limit, endless
   )
 }
 
+proof fn sure_at_any_length(entered: Plan, extra: ExtraTrip) {
+  require breaking_ways(entered.limits, entered.trips, [], last_in_calendar)
+    == all_ways(entered.trips)
+  claim every last: Day { ways_until(entered, extra, last) == all_ways(entered.trips) }
+
+  prove every last: Day { ways_until(entered, extra, last) == all_ways(entered.trips) } by {
+    stays = [stay_until(extra, last)]
+    futures.more_days_more_ways(entered.limits, entered.trips, [], stays, last_in_calendar)
+    futures.ways_in_range(entered.limits, entered.trips, stays, last_in_calendar)
+  }
+}
+
+proof fn far_is_apart(listed: [Group], covering: [Limit], near: [Limit], far: [Group]) {
+  require forecast.are_apart(listed)
+  require every group in far { listed.has(group) and are_apart(covering, group.limits) }
+  require every limit in near {
+    covering.has(limit) or any group in listed {
+      group.limits.has(limit) and not are_apart(covering, group.limits)
+    }
+  }
+
+  claim are_apart(near, forecast.limits_of(far))
+
+  prove every i in 0..listed.size, j in 0..listed.size {
+    if i != j { are_apart(listed[i].limits, listed[j].limits) }
+  } by {
+    groups.apart_both_ways(listed[i].limits, listed[j].limits)
+  }
+
+  prove every group in far { are_apart(near, group.limits) }
+}
+
+proof fn none_is_lost(listed: [Group], near: [Limit], far: [Group], entered: Plan) {
+  require futures.stand_for(forecast.limits_of(listed), entered.limits, entered.trips)
+  require every limit in near { entered.limits.has(limit) }
+  require every group in far { listed.has(group) }
+  require every group in listed, limit in group.limits {
+    if entered.limits.has(limit) { near.has(limit) or far.has(group) }
+  }
+
+  claim futures.stand_for(near + forecast.limits_of(far), entered.limits, entered.trips)
+
+  forecast.limits_of_has(listed)
+  forecast.limits_of_has(far)
+}
+
+proof fn only_counted_matter(limits: [Limit], trips: [Trip]) {
+  decreases trips.size
+  claim identical(
+    trips
+      .filter(trip => plan.is_counted(trip, limits))
+      .filter(trip => futures.matters(limits, trip)),
+    trips.filter(trip => futures.matters(limits, trip)),
+  )
+
+  if trips.size > 0 { only_counted_matter(limits, trips[1..]) }
+}
+
+proof fn reach_is_unchanged(limit: Limit, trip: Trip, trips: [Trip]) {
+  require not counts(limit, trip.country), futures.is_out_of_reach(limit, trips)
+  claim futures.is_out_of_reach(limit, [trip] + trips)
+
+  prove every day: Int {
+    futures.could_be_there(limit, [trip] + trips, day) == futures.could_be_there(limit, trips, day)
+  }
+}
+
+// The far limits' forecast still holds with the extra trip, and is independent of the near ones'.
+proof fn split_is_right(found: Forecast, near: Forecast, limits: Split, entered: Plan, trip: Trip) {
+  spec far = limits.far.forecast
+  spec counted = entered.trips.filter(each => plan.is_counted(each, limits.near))
+
+  require limits.is_right_for(entered, trip.country),
+    near.is_right_for(limits.near, [trip] + counted)
+  require found.out_of.value() == near.out_of.value() * far.out_of.value()
+  require every day: Day {
+    found.clear_by(day) == near.clear_by(day) * far.clear_by(day)
+  }
+
+  claim found.is_right_for(entered.limits, [trip] + entered.trips)
+
+  trips = [trip] + entered.trips
+  kept = limits.near + limits.far.limits
+  prove every limit in limits.far.limits { not counts(limit, trip.country) }
+  only_counted_matter(limits.near, entered.trips)
+  forecast.other_trips_are_ignored(near, limits.near, [trip] + counted, trips)
+  forecast.other_trips_are_ignored(far, limits.far.limits, entered.trips, trips)
+  forecast.together_is_right(found, near, limits.near, far, limits.far.limits, trips)
+  prove every limit in entered.limits {
+    if not kept.has(limit) { futures.is_out_of_reach(limit, trips) }
+  } by {
+    reach_is_unchanged(limit, trip, entered.trips)
+  }
+
+  forecast.reach_is_enough(found, kept, entered.limits, trips)
+}
+
 // Whether the extra trip may last through this day.
 spec fn Room.reaches(self, day: Day) -> Bool {
   match self {
@@ -91,6 +188,7 @@ pub proof fn later_date_leaves_as_much_room(
   last: Day,
 ) {
   require futures.are_put_off(sooner.limits, later.limits, first), extra.first <= last
+  require found_sooner.is_right_for(sooner), found_later.is_right_for(later)
   require later.trips == sooner.trips, later.tolerance == sooner.tolerance
   claim if longest(sooner, found_sooner, extra) returns before {
     if longest(later, found_later, extra) returns after {

@@ -143,3 +143,140 @@ pub proof fn later_date_is_no_riskier(
 
   futures.later_date_clears_only_old_breaches(sooner, later, first, trips, [], day)
 }
+
+// Combining groups
+
+// The weight that's clear by this day of the first `done` breaches.
+spec fn Forecast.clear_after(self, done: Int, day: Int) -> Int {
+  require 0 <= done <= @by_day.size
+
+  @out_of.value() - weight_until(@by_day[..done], day)
+}
+
+// None of the breaches that are done in `a` is after one that's left in `b`.
+spec fn come_first(a: Forecast, a_done: Int, b: Forecast, b_done: Int) -> Bool {
+  require 0 <= a_done <= a.by_day.size, 0 <= b_done <= b.by_day.size
+
+  every i in 0..a_done, j in b_done..b.by_day.size { a.by_day[i].key <= b.by_day[j].key }
+}
+
+proof fn next_breach(a: Forecast, a_done: Int, b: Forecast, b_done: Int) {
+  require 0 <= a_done < a.by_day.size, 0 <= b_done <= b.by_day.size
+  require come_first(b, b_done, a, a_done)
+  claim every day: Day {
+    a.clear_after(a_done + 1, day) * b.clear_after(b_done, day)
+      == a.clear_after(a_done, day) * b.clear_after(b_done, day)
+        - if a.by_day[a_done].key <= day {
+          a.by_day[a_done].value.value() * b.clear_after(b_done, last_in_calendar)
+        } else {
+          0
+        }
+  }
+
+  breach = a.by_day[a_done]
+  prove every day: Day {
+    if breach.key <= day {
+      b.clear_after(b_done, day) == b.clear_after(b_done, last_in_calendar)
+    }
+  }
+
+  prove every day: Day {
+    a.clear_after(a_done + 1, day)
+      == a.clear_after(a_done, day) - if breach.key <= day { breach.value.value() } else { 0 }
+  }
+}
+
+pub proof fn limits_of_has(listed: [Group]) {
+  claim every group in listed, limit in group.limits { limits_of(listed).has(limit) }
+  claim every limit in limits_of(listed) {
+    any group in listed { group.limits.has(limit) }
+  }
+}
+
+proof fn no_limit_no_breach(found: Forecast, trips: [Trip]) {
+  require found.by_day.size == 0
+  claim found.is_right_for([], trips)
+
+  prove every day: Day { breaking_ways([], trips, [], day) == 0 } by {
+    futures.no_limit_no_ways(trips, [], day)
+  }
+}
+
+pub proof fn together_is_right(
+  both: Forecast,
+  a: Forecast,
+  these: [Limit],
+  b: Forecast,
+  those: [Limit],
+  trips: [Trip],
+) {
+  require a.is_right_for(these, trips), b.is_right_for(those, trips), groups.are_apart(these, those)
+  require both.out_of.value() == a.out_of.value() * b.out_of.value()
+  require every day: Day { both.clear_by(day) == a.clear_by(day) * b.clear_by(day) }
+  claim both.is_right_for(these + those, trips)
+
+  prove every day: Day {
+    both.weight_by(day) * all_ways(trips)
+      == breaking_ways(these + those, trips, [], day) * both.out_of.value()
+  } by {
+    groups.apart_are_independent(these, those, trips, [], day)
+    shares_multiply(
+      all_ways(trips),
+      groups.clear_ways(these + those, trips, [], day),
+      groups.clear_ways(these, trips, [], day),
+      groups.clear_ways(those, trips, [], day),
+      a.clear_by(day),
+      a.out_of.value(),
+      b.clear_by(day),
+      b.out_of.value(),
+    )
+  }
+}
+
+proof fn shares_multiply(
+  all: Int,
+  both: Int,
+  these: Int,
+  those: Int,
+  a: Int,
+  a_out_of: Int,
+  b: Int,
+  b_out_of: Int,
+) {
+  require all > 0, both * all == these * those
+  require a * all == these * a_out_of, b * all == those * b_out_of
+  claim a * b * all == both * (a_out_of * b_out_of)
+
+  prove (a * all) * (b * all) == (these * those) * (a_out_of * b_out_of)
+  prove (a * b * all) * all == (both * (a_out_of * b_out_of)) * all
+}
+
+pub proof fn reach_is_enough(found: Forecast, kept: [Limit], limits: [Limit], trips: [Trip]) {
+  require found.is_right_for(kept, trips), futures.stand_for(kept, limits, trips)
+  claim found.is_right_for(limits, trips)
+
+  prove every day: Day {
+    breaking_ways(kept, trips, [], day) == breaking_ways(limits, trips, [], day)
+  } by {
+    futures.out_of_reach_is_ignored(limits, kept, trips, 0, [], day)
+  }
+}
+
+// Trips that none of the limits counts can be added or left out.
+pub proof fn other_trips_are_ignored(found: Forecast, limits: [Limit], a: [Trip], b: [Trip]) {
+  spec kept = a.filter(trip => futures.matters(limits, trip))
+
+  require found.is_right_for(limits, a),
+    identical(kept, b.filter(trip => futures.matters(limits, trip)))
+
+  claim found.is_right_for(limits, b)
+
+  prove every day: Day {
+    found.weight_by(day) * all_ways(b) == breaking_ways(limits, b, [], day) * found.out_of.value()
+  } by {
+    futures.others_only_scale(limits, a, [], day)
+    futures.others_only_scale(limits, b, [], day)
+    prove found.weight_by(day) * all_ways(kept)
+      == breaking_ways(limits, kept, [], day) * found.out_of.value()
+  }
+}

@@ -417,8 +417,7 @@ pub proof fn out_of_reach_is_ignored(
   day: Int,
 ) {
   require 0 <= at <= trips.size, are_possible(limits, trips, stays)
-  require every limit in kept { limits.has(limit) }
-  require every limit in limits { kept.has(limit) or is_out_of_reach(limit, trips) }
+  require stand_for(kept, limits, trips)
   decreases trips.size - at
   claim breaking_ways(kept, trips[at..], stays, day)
     == breaking_ways(limits, trips[at..], stays, day)
@@ -430,5 +429,46 @@ pub proof fn out_of_reach_is_ignored(
       == breaking_ways(limits, trips[at + 1..], stays + [stay_of(trips[at], branch)], day)
   } by {
     out_of_reach_is_ignored(limits, kept, trips, at + 1, stays + [stay_of(trips[at], branch)], day)
+  }
+}
+
+pub proof fn no_limit_no_ways(trips: [Trip], stays: [Stay], day: Int) {
+  decreases trips.size
+  claim breaking_ways([], trips, stays, day) == 0
+
+  if trips.size == 0 { return }
+  prove every branch in trips[0].branches {
+    breaking_ways([], trips[1..], stays + [stay_of(trips[0], branch)], day) == 0
+  } by {
+    no_limit_no_ways(trips[1..], stays + [stay_of(trips[0], branch)], day)
+  }
+}
+
+// More limits, or a later day, can only add breaches.
+pub proof fn more_limits_more_ways(
+  fewer: [Limit],
+  more: [Limit],
+  trips: [Trip],
+  stays: [Stay],
+  sooner: Int,
+  later: Int,
+) {
+  require sooner <= later, every limit in fewer { more.has(limit) }
+  decreases trips.size
+  claim breaking_ways(fewer, trips, stays, sooner) <= breaking_ways(more, trips, stays, later)
+
+  if trips.size == 0 { return }
+  prove every branch in trips[0].branches {
+    breaking_ways(fewer, trips[1..], stays + [stay_of(trips[0], branch)], sooner)
+      <= breaking_ways(more, trips[1..], stays + [stay_of(trips[0], branch)], later)
+  } by {
+    more_limits_more_ways(
+      fewer,
+      more,
+      trips[1..],
+      stays + [stay_of(trips[0], branch)],
+      sooner,
+      later,
+    )
   }
 }

@@ -1,6 +1,10 @@
 // Why limits that are apart are independent.
 part of groups
 
+pub proof fn apart_both_ways(these: [Limit], those: [Limit]) {
+  claim are_apart(these, those) == are_apart(those, these)
+}
+
 // The weight of the combinations that haven't broken any limit by this day.
 pub spec fn clear_ways(limits: [Limit], trips: [Trip], stays: [Stay], day: Int) -> Int {
   all_ways(trips) - breaking_ways(limits, trips, stays, day)

@@ -107,3 +107,60 @@ proof fn out_of_reach_has_no_ways(limit: Limit, year: Span, trips: [Trip], at: I
     out_of_reach_has_no_ways(limit, year, trips, at + 1, stays + [stay_of(trips[at], branch)])
   }
 }
+
+// The trips that the limit doesn't count only multiply each weight by the same number.
+proof fn others_only_scale(limit: Limit, year: Span, trips: [Trip], a: [Stay], b: [Stay]) {
+  spec kept = trips.filter(trip => plan.is_counted(trip, [limit]))
+  spec scale = all_ways(trips.filter(trip => not plan.is_counted(trip, [limit])))
+
+  require every day: Int { is_there(limit, a, day) == is_there(limit, b, day) }
+  decreases trips.size
+
+  claim all_ways(trips) == scale * all_ways(kept)
+  claim year_breaking_ways(limit, year, trips, a)
+    == scale * year_breaking_ways(limit, year, kept, b)
+
+  if trips.size == 0 { return }
+  first = trips[0]
+  rest = trips[1..]
+  kept_rest = rest.filter(trip => plan.is_counted(trip, [limit]))
+  left_rest = rest.filter(trip => not plan.is_counted(trip, [limit]))
+  others_only_scale(limit, year, rest, a, b)
+  if plan.is_counted(first, [limit]) {
+    prove kept == [first] + kept_rest and scale == all_ways(left_rest)
+    prove every branch in first.branches {
+      year_breaking_ways(limit, year, rest, a + [stay_of(first, branch)])
+        == scale * year_breaking_ways(limit, year, kept_rest, b + [stay_of(first, branch)])
+    } by {
+      others_only_scale(
+        limit,
+        year,
+        rest,
+        a + [stay_of(first, branch)],
+        b + [stay_of(first, branch)],
+      )
+    }
+
+    prove kept[0] == first and kept[1..] == kept_rest
+    sum_scaled(
+      first.branches,
+      scale,
+      branch => branch.weight.value()
+        * year_breaking_ways(limit, year, kept_rest, b + [stay_of(first, branch)]),
+      branch => branch.weight.value()
+        * year_breaking_ways(limit, year, rest, a + [stay_of(first, branch)]),
+    )
+  } else {
+    prove kept == kept_rest
+      and trips.filter(trip => not plan.is_counted(trip, [limit])) == [first] + left_rest
+    prove scale == first.out_of.value() * all_ways(left_rest)
+    prove every branch in first.branches {
+      year_breaking_ways(limit, year, rest, a + [stay_of(first, branch)])
+        == year_breaking_ways(limit, year, rest, a)
+    } by {
+      others_only_scale(limit, year, rest, a + [stay_of(first, branch)], b)
+    }
+
+    futures.weighs_in_full(first, year_breaking_ways(limit, year, rest, a))
+  }
+}
