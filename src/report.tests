@@ -1067,3 +1067,37 @@ test "drawn plans with several groups of limits get the model's report" {
   ]
   for kind in kinds { expect reports.any(report => report.contains(kind)) }
 }
+
+test "a long window is written with commas, as the days allowed are" {
+  text = report_of("""
+    tolerance 25%
+    ignore breaches before 2027-03-01
+    limit 59 days in each year: Italy
+    limit 1000 days in any 1825: Italy
+    past 2027-01-01 to 2027-02-28: Italy
+    trip 2027-03-01 to 2027-03-04: Italy
+      75% canceled
+    """)
+
+  expect text == """
+    At risk, but within the tolerance of 25%.
+    Overall risk: 25%
+    Breaches before 2027-03-01 are ignored.
+
+    Italy: at most 59 days in each year
+      Chance of a breach: 25%
+      First breach  Chance  By then
+      2027-03-01       25%      25%
+      Year from   Days as entered  Chance
+      2027-01-01               63     25%
+
+    Italy: at most 1,000 days in any 1,825
+      No listed combination breaks it on or after 2027-03-01.
+
+    Any limit, counting each future once
+      Chance of a breach: 25%
+      First breach  Chance  By then
+      2027-03-01       25%      25%
+
+    """
+}
