@@ -154,7 +154,7 @@ fn year_table(listed: [Year]) -> Text {
 
 fn window_text(window: Window) -> Text {
   match window {
-    :days(length) => "any {length}"
+    :days(length) => "any {length.with_commas()}"
     :months(count) => "any {count.with_noun("month", "months")}"
     :year(new_year) if new_year == january_1 => "each year"
     :year(new_year) => "each year from {time.month_names[new_year.month - 1]} {new_year.day}"
