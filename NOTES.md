@@ -4,7 +4,7 @@
 1. A plan is called certain to comply only when no listed combination breaks any limit, on any date,
    ignored or not. A plan with `ignore breaches before` is never called so.
 2. A day covered by two trips is counted once.
-3. A future that breaks several limits counts once in the overall risk.
+3. A future that breaks several limits counts once in the overall risk, in one group or in several.
 4. Every chance is exact, and a risk is never rounded to 0% or 100%.
 5. A breach is dated on the first day that the client is in one of the limit's countries and the
    window, or the year so far, holds more days than the limit allows. With `ignore breaches before`,
@@ -27,7 +27,11 @@
 14. `ignore breaches before` never takes a day out of any count, and leaves the table of years as
     it is.
 15. Moving its date later never raises a risk or shortens an extra trip.
-16. A plan without that line gets the report that it got before there was one, as quickly.
+16. A plan without that line gets the chances, dates and trip lengths that it got before there was
+    one, as quickly.
+17. A plan costs about the sum of what its groups of limits cost alone, for every kind of limit,
+    extra trips included. README.md defines a group.
+18. A warning changes no verdict or exit code.
 
 ## Other rules
 - A limit is for any so many days, any 1 to 120 months, or each year. There are no weighted days.
@@ -41,6 +45,7 @@
   characters. Accents count. A name with nothing else in it is refused.
 - Travel to a country that no limit covers isn't counted, and a warning under the verdict names it.
   It doesn't stop the report, since real travel records are full of such countries.
+- Warnings of one kind go by limit, then by "Not counted" country, then by listed name.
 - Lines end in LF or CR LF. Any other line break within a line is refused, and so is a colon, a
   percent sign, a fraction or the words "ignore breaches before" in a country's name, since these
   could hide one line in the line before it. A line that has run into a comment is part of the

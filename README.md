@@ -86,6 +86,12 @@ covers. Such a limit adds next to nothing to the time and memory, however many t
 plan of 100,000 trips under three of them takes about half a second and 90 MB, or under a second
 if they go by years or months.
 
+Limits form a *group* when they share a country, directly or through other limits. A plan costs
+about the sum of what its groups cost alone, extra trips included, so what follows is about one
+group. A limit that's out of reach links no others, unless an extra trip goes to a country that it
+covers. Sixty countries, each with a limit within reach and twelve uncertain trips, take under a
+second.
+
 With `ignore breaches before`, reach goes only by windows that end on or after the date, and days
 too early for any of those windows are forgotten. But an old year's row in a table costs what it
 would without the line.
@@ -93,7 +99,7 @@ would without the line.
 A yearly limit is quick even within reach, since only the number of a year's days so far matters.
 Two years of weekly trips with four outcomes each, and an extra trip among them, take a quarter of a
 second. Two things slow that down. A delay that jumps over other trips can double the time for each:
-with delays of 30 days, that plan takes 2 seconds. And limits that are within reach together
+with delays of 30 days, that plan takes 2 seconds. And a group's limits that are within reach
 multiply their counts: with years from both January 1 and April 6, it takes 6 seconds.
 
 A rolling limit within reach can be costly, even if it turns out that no combination breaks it. Time
@@ -101,7 +107,7 @@ then depends on how many uncertain trips share a window as it rolls past them. W
 each, six such trips take well under a second, nine take seconds, and twelve take over a minute and
 8 GB. One long delay or extension can bring a limit within reach.
 
-Each extra trip repeats the work for up to about twenty lengths, or forty if it can last for
+Each extra trip repeats its group's work for up to about twenty lengths, or forty if it can last for
 centuries, none more than twice the answer. It rolls the window further, so a long answer can cost
 far more than the plan alone. It also brings the limits that cover its country within reach as it
 grows. So two years of uncertain monthly trips to Spain, far below 183 days in any 365, are answered
@@ -139,6 +145,7 @@ that the plan ignores are left out, except from certainty and the table of years
 - The program doesn't go through the combinations for a limit that's out of reach, except for an old
   year's row in its table. An extra trip's days count toward reach, at each length that's tried.
   After one day, no length is tried that's more than twice the answer.
+- It never goes through the combinations for limits of different groups together.
 
 The proofs are about runs that finish. They don't show that there's enough time or memory, or that
 no check below stops the program. They rely on the claims of Stet's library for big integers.
@@ -148,17 +155,20 @@ Only tested:
   left for going as planned, which spellings name the same country, and which limits are refused as
   unbreakable.
 - The report after its first words: putting each answer in its place, the "By then" column, the
-  lines that name uncounted countries and the date for old breaches, and writing out dates, lengths
-  and chances, with fractions in their lowest terms.
+  warnings, which names are one slip apart, when planned travel starts, the lines that name
+  uncounted countries and the date for old breaches, and writing out dates, lengths and chances,
+  with fractions in their lowest terms.
 - That large plans stay quick, by following combinations as one when no later window can tell them
-  apart, and by taking little time to find which limits are out of reach.
+  apart, by taking little time to find which limits are out of reach, and by following a group just
+  once unless an extra trip can change it.
 
 The first two are tested by examples, and by drawing plans as text and comparing the whole report
 with that of a slow model, which shares no code with the program. Those plans have up to five trips,
 windows of up to 269 days or nine months, years that start among the trips, and delays that carry a
-trip out of its window. Some ignore the breaches before a date among the trips. Spellings,
-commented-out trips and lines that have run together are drawn too. Other mistakes in a plan are
-tested by examples and by damaging a sample. Speed is tested on eleven large plans.
+trip out of its window. Some ignore the breaches before a date among the trips, and some have
+several groups or extra trips. Spellings, slips in names, commented-out trips and lines that have
+run together are drawn too. Other mistakes in a plan are tested by examples and by damaging a
+sample. Speed is tested on seventeen large plans.
 
 Checked on every run, and the program stops if one fails: that each trip's odds add up to exactly 1,
 that a chance is never above 100%, that reducing a fraction leaves nothing over, and that every
