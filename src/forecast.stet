@@ -49,11 +49,7 @@ fn Forecast.broken(self) -> Nat {
   claim result.value() == @weight_by(last_in_calendar)
 
   var total = Nat.zero()
-  for at, entry in @by_day {
-    invariant total.value() == weight_until(@by_day[..at], last_in_calendar)
-
-    total = total.add(entry.value)
-  }
+  for entry in @by_day { total = total.add(entry.value) }
 
   total
 }
@@ -96,7 +92,6 @@ pub fn Forecast.together_with(self, other: Forecast) -> Forecast {
   var by_day = Map<Day, Nat>(), mine = 0, theirs = 0
   var my_clear = copy @out_of, their_clear = copy other.out_of
   while mine < @by_day.size or theirs < other.by_day.size {
-    invariant 0 <= mine <= @by_day.size and 0 <= theirs <= other.by_day.size and have_weight(by_day)
     invariant my_clear.value() == @clear_after(mine, last_in_calendar)
     invariant their_clear.value() == other.clear_after(theirs, last_in_calendar)
     invariant come_first(self, mine, other, theirs) and come_first(other, theirs, self, mine)
@@ -212,7 +207,6 @@ pub fn together(listed: [Group], _trips: [Trip]) -> Forecast {
     invariant found.is_right_for(limits_of(listed[..at]), _trips)
 
     both = found.together_with(group.forecast)
-    prove limits_of(listed[..at + 1]) == limits_of(listed[..at]) + group.limits
     proof together_is_right(
       both,
       found,

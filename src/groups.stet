@@ -59,10 +59,8 @@ fn gather(first: Limit, edit left: List<Limit>) -> List<Limit> {
 
   var group: List<Limit> = [first], at = 0
   while at < group.size {
+    // No limit that's left shares a country with those that have had their turn.
     invariant 0 <= at <= group.size and are_linked(group) and are_apart(group[..at], left)
-    invariant every limit: Limit {
-      (group.has(limit) or left.has(limit)) == (limit == first or (old left).has(limit))
-    }
 
     joining = left.filter(limit => group[at].shares_country(limit))
     left.retain(limit => not group[at].shares_country(limit))

@@ -114,6 +114,5 @@ pub fn already_over(limit: Limit, trips: [Trip], day: Day) -> Day? {
   if limit.rule.window is not :year(_) { return none }
   first = limit.rule.window.first_day(day)
   entered = limit.entered_days(trips)
-  proof days.tally_is_count(entered, first, day - 1)
   if entered.count(first, day - 1) > limit.rule.allowed { first } else { none }
 }

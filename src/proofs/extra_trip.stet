@@ -94,12 +94,6 @@ proof fn far_is_apart(listed: [Group], covering: [Limit], near: [Limit], far: [G
 
   claim are_apart(near, forecast.limits_of(far))
 
-  prove every i in 0..listed.size, j in 0..listed.size {
-    if i != j { are_apart(listed[i].limits, listed[j].limits) }
-  } by {
-    groups.apart_both_ways(listed[i].limits, listed[j].limits)
-  }
-
   prove every group in far { are_apart(near, group.limits) }
 }
 
@@ -132,10 +126,6 @@ proof fn only_counted_matter(limits: [Limit], trips: [Trip]) {
 proof fn reach_is_unchanged(limit: Limit, trip: Trip, trips: [Trip]) {
   require not counts(limit, trip.country), futures.is_out_of_reach(limit, trips)
   claim futures.is_out_of_reach(limit, [trip] + trips)
-
-  prove every day: Int {
-    futures.could_be_there(limit, [trip] + trips, day) == futures.could_be_there(limit, trips, day)
-  }
 }
 
 // The far limits' forecast still holds with the extra trip, and is independent of the near ones'.

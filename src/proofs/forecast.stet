@@ -172,18 +172,6 @@ proof fn next_breach(a: Forecast, a_done: Int, b: Forecast, b_done: Int) {
           0
         }
   }
-
-  breach = a.by_day[a_done]
-  prove every day: Day {
-    if breach.key <= day {
-      b.clear_after(b_done, day) == b.clear_after(b_done, last_in_calendar)
-    }
-  }
-
-  prove every day: Day {
-    a.clear_after(a_done + 1, day)
-      == a.clear_after(a_done, day) - if breach.key <= day { breach.value.value() } else { 0 }
-  }
 }
 
 pub proof fn limits_of_has(listed: [Group]) {
@@ -246,9 +234,6 @@ proof fn shares_multiply(
   require all > 0, both * all == these * those
   require a * all == these * a_out_of, b * all == those * b_out_of
   claim a * b * all == both * (a_out_of * b_out_of)
-
-  prove (a * all) * (b * all) == (these * those) * (a_out_of * b_out_of)
-  prove (a * b * all) * all == (both * (a_out_of * b_out_of)) * all
 }
 
 pub proof fn reach_is_enough(found: Forecast, kept: [Limit], limits: [Limit], trips: [Trip]) {

@@ -1,10 +1,6 @@
 // Why limits that are apart are independent.
 part of groups
 
-pub proof fn apart_both_ways(these: [Limit], those: [Limit]) {
-  claim are_apart(these, those) == are_apart(those, these)
-}
-
 // The weight of the combinations that haven't broken any limit by this day.
 pub spec fn clear_ways(limits: [Limit], trips: [Trip], stays: [Stay], day: Int) -> Int {
   all_ways(trips) - breaking_ways(limits, trips, stays, day)
@@ -32,11 +28,7 @@ pub proof fn apart_are_independent(
   claim clear_ways(these + those, trips, stays, day) * all_ways(trips)
     == clear_ways(these, trips, stays, day) * clear_ways(those, trips, stays, day)
 
-  if trips.size == 0 {
-    prove futures.breaks_by(these + those, stays, day)
-      == (futures.breaks_by(these, stays, day) or futures.breaks_by(those, stays, day))
-    return
-  }
+  if trips.size == 0 { return }
 
   rest = trips[1..]
   prove every branch in trips[0].branches {
@@ -82,8 +74,6 @@ proof fn one_side_changes(
     futures.same_days_same_ways(same, rest, stays + [stay_of(trip, branch)], stays, day)
   }
 
-  clear_by_branch(both, trips, stays, day)
-  clear_by_branch(changed, trips, stays, day)
   clear_by_branch(same, trips, stays, day)
   futures.weighs_in_full(trip, others)
   prove clear_ways(same, trips, stays, day) == trip.out_of.value() * others
@@ -94,8 +84,6 @@ proof fn one_side_changes(
     branch => clear_ways(changed, rest, stays + [stay_of(trip, branch)], day),
     others,
   )
-  prove clear_ways(both, trips, stays, day) * all_ways(rest)
-    == clear_ways(changed, trips, stays, day) * others
 }
 
 proof fn sums_in_proportion(

@@ -8,7 +8,6 @@ proof fn one_limit_is_sure(alone: [Group], entered: Plan, last: Day) {
   claim breaking_ways(entered.limits, entered.trips, [], last) == all_ways(entered.trips)
 
   own = alone.first_where(each => each.forecast.clear_by(last) == 0) else return
-  prove breaking_ways(own.limits, entered.trips, [], last) == all_ways(entered.trips)
   futures.more_limits_more_ways(own.limits, entered.limits, entered.trips, [], last, last)
   futures.ways_in_range(entered.limits, entered.trips, [], last)
 }
@@ -40,15 +39,7 @@ proof fn later_days_are_ignored(
   claim all_ways(cut) == all_ways(trips)
   claim breaking_ways(limits, cut, cut_stays, day) == breaking_ways(limits, trips, stays, day)
 
-  if trips.size == 0 {
-    prove every limit in limits, end: Day {
-      if end <= day {
-        futures.is_breach(limit, cut_stays, end) == futures.is_breach(limit, stays, end)
-      }
-    }
-
-    return
-  }
+  if trips.size == 0 { return }
 
   prove cut[0].is_part_of(trips[0], Span { first: first_in_calendar, last })
   later_days_are_ignored(limits, cut[1..], trips[1..], cut_stays, stays, last, day)
