@@ -89,7 +89,7 @@ if they go by years or months.
 Limits form a *group* when they share a country, directly or through other limits. A plan costs
 about the sum of what its groups cost alone, extra trips included, so what follows is about one
 group. A limit that's out of reach links no others, unless an extra trip goes to a country that it
-covers. Sixty countries, each with a limit within reach and twelve uncertain trips, take under a
+covers. Sixty countries, each with a limit within reach and twelve uncertain trips, take about a
 second.
 
 With `ignore breaches before`, reach goes only by windows that end on or after the date, and days

@@ -22,7 +22,7 @@ pub type Forecast { by_day: List<MapEntry<Day, Nat>>, pub readonly out_of: Nat }
 // The weight of the futures whose first breach is on this day or before it.
 pub spec fn Forecast.weight_by(self, day: Int) -> Int { weight_until(@by_day, day) }
 
-// The weight of the others.
+// The weight of the futures that have had no breach by this day.
 pub spec fn Forecast.clear_by(self, day: Int) -> Int { @out_of.value() - @weight_by(day) }
 
 // For every day, the chance of a breach by then is the one that trying each combination gives.
@@ -118,6 +118,7 @@ pub fn Forecast.together_with(self, other: Forecast) -> Forecast {
   }
 }
 
+// Takes one side's breach out of its `clear` weight. `others` is the other side's clear weight.
 fn add_breach(
   edit by_day: Map<Day, Nat>,
   breach: MapEntry<Day, Nat>,
@@ -197,6 +198,7 @@ fn follow_linked(limits: [Limit], trips: [Trip]) -> Forecast {
   found
 }
 
+// When any of the groups' limits would first be broken. Only the claims need the trips.
 pub fn together(listed: [Group], _trips: [Trip]) -> Forecast {
   proved require are_right(listed, _trips) and are_apart(listed)
   claim result.is_right_for(limits_of(listed), _trips)

@@ -133,7 +133,7 @@ fn limit_section(entered: Plan, visited: [Country], limit: Limit, own: Forecast)
   rule = "at most {days_text(limit.rule.allowed)} in {window_text(limit.rule.window)}"
   var text = "{names(limit.countries)}: {rule}\n"
 
-  // If another limit has a name right, the summary warns of no more than one slip in it here.
+  // If another limit spells a name rightly, only this line shows more than one slip in it here.
   uncounted = plan.uncounted(visited, [limit])
   if not uncounted.is_empty() { text.add("  Not counted: {names(uncounted)}\n") }
   text.add(if own.is_clear() { no_breach(entered) } else { breaches(own) })
