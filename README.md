@@ -139,8 +139,8 @@ that the plan ignores are left out, except from certainty and the table of years
 - Moving the date for old breaches later never raises a risk or shortens an extra trip. It lowers a
   risk by no more than the chance of a breach before the new date.
 - A year is found to be already over exactly when it has too many days as entered before the date.
-- The countries that are found for the first warning and for "Not counted" include that of every trip
-  that's left out, and none that's counted.
+- The countries that are found for the first warning and for "Not counted" include that of every
+  trip that's left out, and none that's counted.
 - Arithmetic on chances is exact. A chance is rounded to the nearest 0.01%, but never to 0% or 100%.
 - The program doesn't go through the combinations for a limit that's out of reach, except for an old
   year's row in its table. An extra trip's days count toward reach, at each length that's tried.

@@ -1,6 +1,5 @@
 // What the adviser enters: the client's limits and travel.
 import big { Nat }
-import spelling
 import unicode
 import ./chance { Chance }
 import ./days { Day, Days, Span, first_in_calendar }
@@ -11,13 +10,13 @@ import ./limits { Rule }
 pub type Country { pub readonly name: Text, pub readonly key: Text }
 
 pub fn Country.new(name: Str) -> Country {
-  var letters = ""
+  var spelling = ""
   for c in name.chars {
-    if is_spelling(c) { letters.push_char(c) }
+    if is_spelling(c) { spelling.push_char(c) }
   }
 
   // Unicode turns the İ of TÜRKİYE into an i with a second dot.
-  key = unicode.name_key(letters).replace("i\u{307}", "i")
+  key = unicode.name_key(spelling).replace("i\u{307}", "i")
   Country { name: unicode.words(name).join(" "), key }
 }
 
@@ -33,7 +32,18 @@ fn is_spelling(c: Char) -> Bool {
 // Whether this name is one character added, dropped or changed, or two neighbors swapped, from the
 // one that was `meant`. Short names are left alone, since so many are that close, as US and UK are.
 pub fn Country.could_be_slip_for(self, meant: Country) -> Bool {
-  meant.key.char_count() >= 4 and spelling.distance(@key, meant.key, max_distance: 1) == 1
+  meant.key.char_count() >= 4 and are_one_slip_apart(@key.char_list(), meant.key.char_list())
+}
+
+// Looks at what's left between the start and the end that the two have in common.
+fn are_one_slip_apart(a: [Char], b: [Char]) -> Bool {
+  start = a.common_prefix(b).size
+  end = a[start..].common_suffix(b[start..]).size
+  match (a[start..a.size - end], b[start..b.size - end]) {
+    ([_], []) | ([], [_]) | ([_], [_]) => true
+    ([first, second], [third, fourth]) => first == fourth and second == third
+    else => false
+  }
 }
 
 // The days in all of these countries count together.
