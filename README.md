@@ -28,7 +28,9 @@ that it can't read, 3 if the report couldn't be written, and 141 if its reader c
     extra from 2027-06-01: France              # asks how long this trip could be
 
 - Give any number of limits, trips and extra trips. The tolerance is 0% if you leave it out.
-- A trip's first and last days both count. A limit of 90 days is broken by the 91st.
+- A trip's first and last days both count. A limit of 90 days is broken by the 91st. There are no
+  weighted days.
+- A breach in past travel counts, however old it is, unless `ignore breaches before` leaves it out.
 - A window can be of 1 to 120 months. It begins the day after the same date that many months
   earlier, or after that month's last day if it has no such date. So one month ending on March 30
   begins on March 1.
@@ -47,7 +49,8 @@ that it can't read, 3 if the report couldn't be written, and 141 if its reader c
   it, before the next real `trip` line, is a mistake. So comment out a trip's outcomes with it, and
   keep old dates at the end of a line or as `# was trip 2027-02-20`.
 - Each extra trip is answered by itself, as a sure trip on top of the `past` and `trip` lines. If
-  there are several, the report says under each that it assumes that no other is taken.
+  there are several, the report says under each that it assumes that no other is taken. The
+  tolerance applies to the overall risk with that trip, and not to the risk that it adds.
 
 The report gives the verdict, then each limit's chance of a breach with the dates on which it could
 first come, and the same for all the limits together. A percentage that was rounded says so, and a
@@ -90,7 +93,8 @@ Limits form a *group* when they share a country, directly or through other limit
 about the sum of what its groups cost alone, extra trips included, so what follows is about one
 group. A limit that's out of reach links no others, unless an extra trip goes to a country that it
 covers. Sixty countries, each with a limit within reach and twelve uncertain trips, take about a
-second.
+second. Once one limit is sure to be broken, groups aren't followed past that day. But a breach
+that's sure only through several limits together may cost the sum of the groups.
 
 With `ignore breaches before`, reach goes only by windows that end on or after the date, and days
 too early for any of those windows are forgotten. But an old year's row in a table costs what it
