@@ -1,5 +1,6 @@
 import random
-import ./model { Cutoff, Place, SmallLimits, SmallTrips, Start, Visit, fraction }
+import ./testing/forecast_model { Visit }
+import ./testing/small_plans { Cutoff, Place, SmallLimits, SmallTrips, Start, fraction }
 
 type Quarters = Int where 0 <= it <= 4
 
@@ -16,7 +17,7 @@ fn expect_agreement(
   var expected = Room.any_length, stay = List<Visit>(), previous: Chance? = none
   for day in first..max(first, cutoff else first) + 20 {
     stay.push(Visit { place, day })
-    tally = model.tally(bounds, trips, stay, cutoff)
+    tally = forecast_model.tally(bounds, trips, stay, cutoff)
     risk = fraction(tally.by_day.sum(), tally.out_of)
     if tally.by_day.sum() * 4 > tolerated * tally.out_of {
       expected = if previous is some(before) {
@@ -58,7 +59,7 @@ test "agrees with trying each length" (
 test "agrees with trying each length, on crowded plans" {
   var rng = random.new(2)
   for _ in 0..400 {
-    (bounds, trips) = model.crowded_plan(edit rng)
+    (bounds, trips) = small_plans.crowded_plan(edit rng)
     expect_agreement(bounds, trips, Place.all[rng.below(3)], rng.below(25), rng.below(4))
   }
 }
@@ -66,8 +67,8 @@ test "agrees with trying each length, on crowded plans" {
 test "agrees with trying each length, on crowded plans with every kind of limit" {
   var rng = random.new(4)
   for _ in 0..300 {
-    (bounds, trips) = model.crowded_plan(edit rng)
-    mixed = model.with_any_periods(edit rng, bounds)
+    (bounds, trips) = small_plans.crowded_plan(edit rng)
+    mixed = small_plans.with_any_periods(edit rng, bounds)
     expect_agreement(mixed, trips, Place.all[rng.below(3)], rng.below(25), rng.below(4))
   }
 }
@@ -75,8 +76,8 @@ test "agrees with trying each length, on crowded plans with every kind of limit"
 test "agrees with trying each length, on crowded plans that ignore old breaches" {
   var rng = random.new(6)
   for _ in 0..300 {
-    (bounds, trips) = model.crowded_plan(edit rng)
-    mixed = model.with_any_periods(edit rng, bounds)
+    (bounds, trips) = small_plans.crowded_plan(edit rng)
+    mixed = small_plans.with_any_periods(edit rng, bounds)
     cutoff = rng.below(33)
     expect_agreement(mixed, trips, Place.all[rng.below(3)], rng.below(25), rng.below(4), cutoff)
   }

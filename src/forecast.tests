@@ -1,7 +1,8 @@
 import random
 import ./days { Span }
 import ./limits { Rule }
-import ./model { Cutoff, SmallLimits, SmallTrips, fraction }
+import ./testing/forecast_model
+import ./testing/small_plans { Cutoff, SmallLimits, SmallTrips, fraction }
 import ./plan { Country, Outcome }
 import ./windows
 
@@ -37,7 +38,7 @@ test "a trip that starts later can bring a breach forward" {
 }
 
 fn expect_agreement(bounds: SmallLimits, trips: SmallTrips, cutoff: Cutoff? = none) {
-  tally = model.tally(bounds, trips, cutoff: cutoff)
+  tally = forecast_model.tally(bounds, trips, cutoff: cutoff)
   var expected = List<Breach>()
   for day, weight in tally.by_day {
     if weight > 0 {
@@ -87,7 +88,7 @@ test "100 trips over many windows are merged as their days expire" {
 test "agrees with trying every combination, on crowded plans" {
   var rng = random.new(1)
   for _ in 0..1500 {
-    (bounds, trips) = model.crowded_plan(edit rng)
+    (bounds, trips) = small_plans.crowded_plan(edit rng)
     expect_agreement(bounds, trips)
   }
 }
@@ -95,16 +96,16 @@ test "agrees with trying every combination, on crowded plans" {
 test "agrees with trying every combination, on crowded plans with every kind of limit" {
   var rng = random.new(3)
   for _ in 0..1000 {
-    (bounds, trips) = model.crowded_plan(edit rng)
-    expect_agreement(model.with_any_periods(edit rng, bounds), trips)
+    (bounds, trips) = small_plans.crowded_plan(edit rng)
+    expect_agreement(small_plans.with_any_periods(edit rng, bounds), trips)
   }
 }
 
 test "agrees with trying every combination, on crowded plans that ignore old breaches" {
   var rng = random.new(5)
   for _ in 0..1500 {
-    (bounds, trips) = model.crowded_plan(edit rng)
-    expect_agreement(model.with_any_periods(edit rng, bounds), trips, rng.below(33))
+    (bounds, trips) = small_plans.crowded_plan(edit rng)
+    expect_agreement(small_plans.with_any_periods(edit rng, bounds), trips, rng.below(33))
   }
 }
 

@@ -1,7 +1,8 @@
 // These tests run the real main on a simulated machine.
 import random
 import server/scenarios { CommandResult, run_command, start_command }
-import ./whole_report
+import ./testing/drawn_plans
+import ./testing/report_model
 
 const plan = """
   limit 5 days in any 30: Peru
@@ -43,9 +44,10 @@ test "the example gives its report" with scenarios {
 
 test "a drawn plan's text gives the model's report" (seed: u64) with scenarios {
   var rng = random.new(seed)
-  drawn = whole_report.draw(edit rng, 6 + rng.below(40))
+  drawn = drawn_plans.draw(edit rng, 6 + rng.below(40))
   with_tool(() => {
-    expect run_command("", input: drawn.text()) == CommandResult { stdout: drawn.report() }
+    expect run_command("", input: drawn.text())
+      == CommandResult { stdout: report_model.report(drawn) }
   })
 }
 

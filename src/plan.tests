@@ -1,5 +1,5 @@
 import random
-import ./model { fraction }
+import ./testing/small_plans { fraction }
 
 fn trip_with(sixths: [Int]) -> Trip? {
   outcomes = sixths.map(ways => Outcome { span: none, chance: fraction(ways, 6) })

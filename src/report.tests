@@ -1,7 +1,8 @@
 import random
 import unicode
 import ./plan_file
-import ./whole_report
+import ./testing/drawn_plans
+import ./testing/report_model
 
 fn report_of(text: Str) -> Text { write(plan_file.parse(text)) }
 
@@ -211,9 +212,9 @@ test "an extra trip can be of any length if nothing stops it" {
 }
 
 // The plan is on both sides so that a failure shows it.
-fn expect_whole_report(drawn: whole_report.DrawnPlan) -> Text {
+fn expect_whole_report(drawn: drawn_plans.DrawnPlan) -> Text {
   text = drawn.text()
-  expected = drawn.report()
+  expected = report_model.report(drawn)
   expect text + report_of(text) == text + expected
   expected
 }
@@ -222,7 +223,7 @@ test "drawn plans get the model's report, and every kind of answer comes up" {
   set_time_limit(120s)
   (window, count) = each((6, 600), (20, 400), (180, 40))
   var rng = random.new(u64(window))
-  reports = List.filled_by(count, _ => expect_whole_report(whole_report.draw(edit rng, window)))
+  reports = List.filled_by(count, _ => expect_whole_report(drawn_plans.draw(edit rng, window)))
   kinds: List<Str> = [
     "Not counted",
     "Certain", "but within", "and above", "Warning", "Any limit", ": none", "through", "any length",
@@ -254,7 +255,7 @@ test "drawn plans with limits by the calendar get the model's report" {
   (window, count) = each((20, 300), (45, 200), (180, 30))
   var rng = random.new(u64(window))
   reports = List.filled_by(count, _ => {
-    expect_whole_report(whole_report.draw(edit rng, window, by_calendar: true))
+    expect_whole_report(drawn_plans.draw(edit rng, window, by_calendar: true))
   })
 
   kinds: List<Str> = [
@@ -683,7 +684,7 @@ test "drawn plans that ignore old breaches get the model's report" {
   (window, count) = each((6, 400), (20, 300), (45, 150), (180, 20))
   var rng = random.new(u64(window))
   reports = List.filled_by(count, at => {
-    drawn = whole_report.draw(edit rng, window, by_calendar: at % 2 == 0)
+    drawn = drawn_plans.draw(edit rng, window, by_calendar: at % 2 == 0)
     expect_whole_report(drawn.ignoring_old_breaches(edit rng))
   })
 
@@ -780,7 +781,7 @@ test "a running year that's already over its limit is warned of" {
 test "drawn plans get the model's warnings of years that are already over" {
   var rng = random.new(7)
   reports = List.filled_by(400, _ => {
-    drawn = whole_report.draw(edit rng, 20, by_calendar: true).with_low_limits(edit rng)
+    drawn = drawn_plans.draw(edit rng, 20, by_calendar: true).with_low_limits(edit rng)
     expect_whole_report(drawn.ignoring_old_breaches(edit rng))
   })
 
@@ -1042,7 +1043,7 @@ test "each of two extra trips says that it assumes the other isn't taken" {
 test "drawn plans with up to three extra trips get the model's report" {
   var rng = random.new(9)
   reports = List.filled_by(200, at => {
-    drawn = whole_report.draw(edit rng, 12, by_calendar: true).with_more_extras(edit rng, 12)
+    drawn = drawn_plans.draw(edit rng, 12, by_calendar: true).with_more_extras(edit rng, 12)
     expect_whole_report(if at % 2 == 0 { drawn } else { drawn.ignoring_old_breaches(edit rng) })
   })
 
@@ -1056,7 +1057,7 @@ test "drawn plans with several groups of limits get the model's report" {
   (window, count) = each((9, 600), (20, 300))
   var rng = random.new(u64(window))
   reports = List.filled_by(count, at => {
-    drawn = whole_report.draw(edit rng, window, by_calendar: at % 3 > 0)
+    drawn = drawn_plans.draw(edit rng, window, by_calendar: at % 3 > 0)
       .with_more_extras(edit rng, window)
       .in_groups(edit rng)
     expect_whole_report(if at % 2 == 0 { drawn } else { drawn.ignoring_old_breaches(edit rng) })

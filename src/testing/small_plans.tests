@@ -1,11 +1,12 @@
-// Small generated plans, and a slow model that tries each combination and each window in turn.
+// Small plans for tests to generate or draw, which `real` turns into the program's own types.
+// forecast_model.tests works out their answers.
 import big { Nat }
 import random
-import ./chance { Chance }
-import ./days { Span }
-import ./limits { Rule }
-import ./plan { Country, Limit, Outcome, Trip }
-import ./windows { NewYear, Window }
+import ../chance { Chance }
+import ../days { Span }
+import ../limits { Rule }
+import ../plan { Country, Limit, Outcome, Trip }
+import ../windows { NewYear, Window }
 
 // The ranges are small, so that trips often overlap, and days often enter and leave windows.
 pub type Place = north | south | east
@@ -96,66 +97,4 @@ pub fn with_any_periods(edit rng: random.Rng, bounds: SmallLimits) -> SmallLimit
   var changed = bounds
   for at in 0..changed.size { changed[at].period = Period.all[rng.below(3)] }
   changed
-}
-
-// A day that's spent in a place.
-pub data Visit { place: Place, day: Int }
-data Future { visits: List<Visit>, weight: Int }
-
-fn futures(trips: [SmallTrip], certain: [Visit]) -> List<Future> {
-  trip = trips.first() else return [Future { visits: copy certain, weight: 1 }]
-  futures(trips[1..], certain).flat_map(future => trip.outcomes.map(outcome => {
-    var visits = future.visits
-    if not outcome.is_canceled {
-      for offset in 0..=outcome.more_days {
-        visits.push(Visit { place: trip.place, day: trip.start + outcome.delay + offset })
-      }
-    }
-
-    Future { visits, weight: future.weight * outcome.weight }
-  }))
-}
-
-const day_count = 64
-
-fn first_breach(limit: SmallLimit, visits: [Visit], cutoff: Cutoff?) -> Int? {
-  var is_there = [false; day_count]
-  for visit in visits {
-    if visit.place == limit.place or visit.place == limit.also { is_there[visit.day] = true }
-  }
-
-  for end in 0..day_count {
-    if cutoff is some(first) and (end < first or not is_there[end]) { continue }
-
-    // Day 0 is January 1, and nobody travels after February.
-    start = match limit.period {
-      :days => max(end + 1 - (limit.allowed + limit.slack), 0)
-      :month => max(end + 1 - 31, 0)
-      :year => if end + 1 >= limit.slack { limit.slack - 1 } else { 0 }
-    }
-
-    if is_there[start..end + 1].count(there => there) > limit.allowed { return end }
-  }
-
-  none
-}
-
-// Of all the futures' weight, how much has its first breach on each day.
-pub data Tally { by_day: [Int; day_count], out_of: Int }
-
-pub fn tally(
-  limits: [SmallLimit],
-  trips: [SmallTrip],
-  certain: [Visit] = [],
-  cutoff: Cutoff? = none,
-) -> Tally {
-  var counted = Tally { by_day: [0; day_count], out_of: 0 }
-  for future in futures(trips, certain) {
-    counted.out_of += future.weight
-    if limits.filter_map(limit => first_breach(limit, future.visits, cutoff)).min() is some(day) {
-      counted.by_day[day] += future.weight
-    }
-  }
-
-  counted
 }
