@@ -1,7 +1,7 @@
 // These tests run the real main on a simulated machine.
 import random
 import server/scenarios { CommandResult, run_command, start_command }
-import ./testing/drawn_plans
+import ./testing/drawn_plans { Recipe }
 import ./testing/report_model
 
 const plan = """
@@ -44,7 +44,7 @@ test "the example gives its report" with scenarios {
 
 test "a drawn plan's text gives the model's report" (seed: u64) with scenarios {
   var rng = random.new(seed)
-  drawn = drawn_plans.draw(edit rng, 6 + rng.below(40))
+  drawn = drawn_plans.draw(edit rng, Recipe { window: 6 + rng.below(40) })
   with_tool(() => {
     expect run_command("", input: drawn.text())
       == CommandResult { stdout: report_model.report(drawn) }

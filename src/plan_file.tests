@@ -1,6 +1,6 @@
 import random
 import ./testing/small_plans { fraction }
-import ./testing/drawn_plans
+import ./testing/drawn_plans { Recipe }
 
 // Day 0 is 1970-01-01.
 const every_kind_of_line = """
@@ -199,7 +199,7 @@ test "the date for old breaches can't be lost in a country's name" {
 
 test "a plan is refused if any two of its lines have run together" (seed: u64) {
   var rng = random.new(seed)
-  text = drawn_plans.draw(edit rng, 20).ignoring_old_breaches(edit rng).text()
+  text = drawn_plans.draw(edit rng, Recipe { window: 20, ignores_old_breaches: true }).text()
   lines = text.lines().map(line => line.trim())
   for first in lines {
     for second in lines {
@@ -236,7 +236,7 @@ fn parse_edited(lines: [Text], from: Size, until: Size, edited: [Text]) -> Plan 
 
 test "commenting out a trip takes it out of the plan, or the plan is refused" (seed: u64) {
   var rng = random.new(seed)
-  text = drawn_plans.draw(edit rng, 20).text()
+  text = drawn_plans.draw(edit rng, Recipe { window: 20 }).text()
   lines = text.lines().map(line => "{line}")
   for at, line in lines {
     if not line.starts_with("trip") { continue }
@@ -261,7 +261,7 @@ test "commenting out a trip takes it out of the plan, or the plan is refused" (s
 
 test "any other comment changes nothing, wherever it is" (seed: u64) {
   var rng = random.new(seed)
-  text = drawn_plans.draw(edit rng, 20).text()
+  text = drawn_plans.draw(edit rng, Recipe { window: 20 }).text()
   lines = text.lines().map(line => "{line}")
   notes: List<Str> = [
     "",

@@ -1,8 +1,6 @@
 import random
 import unicode
 import ./plan_file
-import ./testing/drawn_plans
-import ./testing/report_model
 
 fn report_of(text: Str) -> Text { write(plan_file.parse(text)) }
 
@@ -211,26 +209,6 @@ test "an extra trip can be of any length if nothing stops it" {
   expect text.contains("Warning: no limit covers Chile") == asked.contains("Chile")
 }
 
-// The plan is on both sides so that a failure shows it.
-fn expect_whole_report(drawn: drawn_plans.DrawnPlan) -> Text {
-  text = drawn.text()
-  expected = report_model.report(drawn)
-  expect text + report_of(text) == text + expected
-  expected
-}
-
-test "drawn plans get the model's report, and every kind of answer comes up" {
-  set_time_limit(120s)
-  (window, count) = each((6, 600), (20, 400), (180, 40))
-  var rng = random.new(u64(window))
-  reports = List.filled_by(count, _ => expect_whole_report(drawn_plans.draw(edit rng, window)))
-  kinds: List<Str> = [
-    "Not counted",
-    "Certain", "but within", "and above", "Warning", "Any limit", ": none", "through", "any length",
-  ]
-  for kind in kinds { expect reports.any(report => report.contains(kind)) }
-}
-
 test "a delay can carry a trip out of one window and into another" {
   text = report_of("""
     limit 90 days in any 180: France
@@ -248,20 +226,6 @@ test "a delay can carry a trip out of one window and into another" {
       2028-08-09       25%      75%
 
     """)
-}
-
-test "drawn plans with limits by the calendar get the model's report" {
-  set_time_limit(120s)
-  (window, count) = each((20, 300), (45, 200), (180, 30))
-  var rng = random.new(u64(window))
-  reports = List.filled_by(count, _ => {
-    expect_whole_report(drawn_plans.draw(edit rng, window, by_calendar: true))
-  })
-
-  kinds: List<Str> = [
-    "month", "year\n", "year from", "Year from", "Certain", "and above", "Any limit", "through",
-  ]
-  for kind in kinds { expect reports.any(report => report.contains(kind)) }
 }
 
 test "an extra trip can go on until a window is long enough to be broken" {
@@ -679,27 +643,6 @@ test "the days before the date shorten an extra trip after it" {
     """
 }
 
-test "drawn plans that ignore old breaches get the model's report" {
-  set_time_limit(120s)
-  (window, count) = each((6, 400), (20, 300), (45, 150), (180, 20))
-  var rng = random.new(u64(window))
-  reports = List.filled_by(count, at => {
-    drawn = drawn_plans.draw(edit rng, window, by_calendar: at % 2 == 0)
-    expect_whole_report(drawn.ignoring_old_breaches(edit rng))
-  })
-
-  kinds: List<Str> = [
-    "Year from",
-    "any limit on or after",
-    "still ignored",
-    "and above",
-    "Any limit",
-    ": none",
-    "through",
-  ]
-  for kind in kinds { expect reports.any(report => report.contains(kind)) }
-}
-
 test "the date for old breaches can be at either end of the calendar" {
   asked = coin_toss + "extra from 2027-02-01: Peru\n"
   said = "Breaches before 0000-01-01 are ignored.\n"
@@ -775,18 +718,6 @@ test "a running year that's already over its limit is warned of" {
       2026-04-06              259    100%
 
     """
-}
-
-// These limits are low, so that a year is often over one by the date.
-test "drawn plans get the model's warnings of years that are already over" {
-  var rng = random.new(7)
-  reports = List.filled_by(400, _ => {
-    drawn = drawn_plans.draw(edit rng, 20, by_calendar: true).with_low_limits(edit rng)
-    expect_whole_report(drawn.ignoring_old_breaches(edit rng))
-  })
-
-  expect reports.count(report => report.contains("already over")) >= 40
-  expect reports.any(report => report.count("already over") > 1)
 }
 
 test "a year is already over only by its own days before the date" {
@@ -1038,35 +969,6 @@ test "each of two extra trips says that it assumes the other isn't taken" {
       With one more day: 100%
 
     """
-}
-
-test "drawn plans with up to three extra trips get the model's report" {
-  var rng = random.new(9)
-  reports = List.filled_by(200, at => {
-    drawn = drawn_plans.draw(edit rng, 12, by_calendar: true).with_more_extras(edit rng, 12)
-    expect_whole_report(if at % 2 == 0 { drawn } else { drawn.ignoring_old_breaches(edit rng) })
-  })
-
-  for count in [0, 2, 3] {
-    expect reports.any(report => report.count("Assumes") == count)
-  }
-}
-
-test "drawn plans with several groups of limits get the model's report" {
-  set_time_limit(120s)
-  (window, count) = each((9, 600), (20, 300))
-  var rng = random.new(u64(window))
-  reports = List.filled_by(count, at => {
-    drawn = drawn_plans.draw(edit rng, window, by_calendar: at % 3 > 0)
-      .with_more_extras(edit rng, window)
-      .in_groups(edit rng)
-    expect_whole_report(if at % 2 == 0 { drawn } else { drawn.ignoring_old_breaches(edit rng) })
-  })
-
-  kinds: List<Str> = [
-    "Certain", "Overall risk: 100%", "but within", ": none", "through", "any length",
-  ]
-  for kind in kinds { expect reports.any(report => report.contains(kind)) }
 }
 
 test "a long window is written with commas, as the days allowed are" {

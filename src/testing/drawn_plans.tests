@@ -23,6 +23,55 @@ pub data DrawnPlan {
   ignored_before: Int? = none,
 }
 
+// What kind of plan to draw. Lengths are in proportion to `window`, and a delay can be three times
+// as long as that.
+pub data Recipe {
+  window: Int,
+  by_calendar: Bool = false,
+  low_limits: Bool = false,
+  more_extras: Bool = false,
+  in_groups: Bool = false,
+  ignores_old_breaches: Bool = false,
+}
+
+pub fn draw(edit rng: random.Rng, recipe: Recipe) -> DrawnPlan {
+  var plan = DrawnPlan {
+    limits: List.filled_by(1 + rng.below(3), _ => draw_limit(edit rng, recipe)),
+    trips: List.filled_by(2 + rng.below(4), _ => draw_trip(edit rng, recipe.window)),
+    tolerance: 0,
+    extras: [DrawnExtra { place: rng.below(7) / 3, first: rng.below(4 * recipe.window) }],
+  }
+
+  plan.tolerance = [0, rng.below(whole), rng.below(whole), whole][rng.below(4)]
+  if rng.below(3) == 0 { plan.extras.clear() }
+
+  // These are so low that a year is often over one by the date for old breaches.
+  if recipe.low_limits {
+    for edit limit in plan.limits { limit.allowed = rng.below(4) }
+  }
+
+  if recipe.more_extras {
+    for _ in 0..=rng.below(2) {
+      plan.extras.push(DrawnExtra { place: rng.below(3), first: rng.below(4 * recipe.window) })
+    }
+  }
+
+  if recipe.in_groups { plan.spread_out(edit rng) }
+  if recipe.ignores_old_breaches { plan.ignored_before = draw_day_among(edit rng, plan.trips) }
+  plan
+}
+
+fn draw_limit(edit rng: random.Rng, recipe: Recipe) -> DrawnLimit {
+  place = rng.below(2)
+  covered: List<Size> = if rng.below(2) == 0 { [place] } else { [place, 1 - place] }
+  size = recipe.window / 2 + rng.below(recipe.window)
+  DrawnLimit {
+    places: covered,
+    allowed: size / 4 + rng.below(size / 2),
+    window: if recipe.by_calendar { draw_period(edit rng, size) } else { :days(size) },
+  }
+}
+
 // A year starts among the trips, so that they often cross from one into the next.
 fn draw_period(edit rng: random.Rng, size: Int) -> Period {
   start = dates[rng.below(3 * size)]
@@ -35,81 +84,40 @@ fn draw_period(edit rng: random.Rng, size: Int) -> Period {
   }
 }
 
-// Lengths are drawn in proportion to `window`, and a delay can be three times as long as that.
-pub fn draw(edit rng: random.Rng, window: Int, by_calendar: Bool = false) -> DrawnPlan {
-  var limits = List<DrawnLimit>(), trips = List<DrawnTrip>()
-  for _ in 0..=rng.below(3) {
-    first_place = rng.below(2)
-    covered: List<Size> = if rng.below(2) == 0 {
-      [first_place]
-    } else {
-      [first_place, 1 - first_place]
-    }
-
-    size = window / 2 + rng.below(window)
-    limits.push(DrawnLimit {
-      places: covered,
-      allowed: size / 4 + rng.below(size / 2),
-      window: if by_calendar { draw_period(edit rng, size) } else { :days(size) },
-    })
+fn draw_trip(edit rng: random.Rng, window: Int) -> DrawnTrip {
+  var changes = List<Change>(), left = whole
+  for _ in 0..rng.below(3) {
+    odds = if rng.below(8) == 0 { left } else { 1 + rng.below(min(left, whole / 2)) }
+    delay = [0, rng.below(5), rng.below(window), rng.below(3 * window)][rng.below(4)]
+    extension = [0, rng.below(5), rng.below(window)][rng.below(3)]
+    changes.push(Change { odds, is_canceled: rng.below(4) == 0, delay, extension })
+    left -= odds
+    if left == 0 { break }
   }
 
-  for _ in 0..2 + rng.below(4) {
-    var changes = List<Change>(), left = whole
-    for _ in 0..rng.below(3) {
-      odds = if rng.below(8) == 0 { left } else { 1 + rng.below(min(left, whole / 2)) }
-      delay = [0, rng.below(5), rng.below(window), rng.below(3 * window)][rng.below(4)]
-      extension = [0, rng.below(5), rng.below(window)][rng.below(3)]
-      changes.push(Change { odds, is_canceled: rng.below(4) == 0, delay, extension })
-      left -= odds
-      if left == 0 { break }
-    }
-
-    first = rng.below(2 * window)
-    last = first + rng.below(window / 3)
-    trips.push(DrawnTrip { place: rng.below(7) / 3, first, last, changes })
-  }
-
-  extra = DrawnExtra { place: rng.below(7) / 3, first: rng.below(4 * window) }
-  DrawnPlan {
-    limits,
-    trips,
-    tolerance: [0, rng.below(whole), rng.below(whole), whole][rng.below(4)],
-    extras: if rng.below(3) == 0 { [] } else { [extra] },
-  }
+  first = rng.below(2 * window)
+  last = first + rng.below(window / 3)
+  DrawnTrip { place: rng.below(7) / 3, first, last, changes }
 }
 
-// The date falls among the trips, and often on or just after a day of one.
-pub fn DrawnPlan.ignoring_old_breaches(self, edit rng: random.Rng) -> DrawnPlan {
-  trip = @trips[rng.below(@trips.size)]
+// It's often on or just after a day of one of the trips.
+fn draw_day_among(edit rng: random.Rng, trips: [DrawnTrip]) -> Int {
+  trip = trips[rng.below(trips.size)]
   days_on = [0, rng.below(3), rng.below(2 + trip.last)][rng.below(3)]
-  DrawnPlan { ..self, ignored_before: [trip.first, trip.last][rng.below(2)] + days_on }
-}
-
-pub fn DrawnPlan.with_more_extras(self, edit rng: random.Rng, window: Int) -> DrawnPlan {
-  more = List.filled_by(1 + rng.below(2), _ => {
-    DrawnExtra { place: rng.below(3), first: rng.below(4 * window) }
-  })
-
-  DrawnPlan { ..self, extras: @extras + more }
+  [trip.first, trip.last][rng.below(2)] + days_on
 }
 
 // Moves the travel to any of the places, and has up to six limits on one or two of them each. So
 // some limits are apart, and others are linked through a third, which may be out of reach.
-pub fn DrawnPlan.in_groups(self, edit rng: random.Rng) -> DrawnPlan {
-  var spread = DrawnPlan { ..self, limits: @limits + @limits }
-  for edit limit in spread.limits {
+fn DrawnPlan.spread_out(edit self, edit rng: random.Rng) {
+  @limits = @limits + @limits
+  for edit limit in @limits {
     limit.places = Set.of(limit.places.map(_ => Size(rng.below(places.size)))).keys()
     limit.allowed = rng.below(limit.allowed + 1)
   }
 
-  for edit trip in spread.trips { trip.place = rng.below(places.size) }
-  for edit extra in spread.extras { extra.place = rng.below(places.size) }
-  spread
-}
-
-pub fn DrawnPlan.with_low_limits(self, edit rng: random.Rng) -> DrawnPlan {
-  DrawnPlan { ..self, limits: @limits.map(limit => DrawnLimit { ..limit, allowed: rng.below(4) }) }
+  for edit trip in @trips { trip.place = rng.below(places.size) }
+  for edit extra in @extras { extra.place = rng.below(places.size) }
 }
 
 fn written_odds(odds: Int) -> Text {
