@@ -2,7 +2,7 @@ import random
 import ./days { Span }
 import ./limits { Rule }
 import ./testing/forecast_model
-import ./testing/small_plans { Cutoff, SmallLimits, SmallTrips, fraction }
+import ./testing/small_plans { Cutoff, Mix, SmallLimits, SmallPlan, SmallTrips, fraction }
 import ./plan { Country, Outcome }
 import ./windows
 
@@ -37,30 +37,6 @@ test "a trip that starts later can bring a breach forward" {
     == [Breach { day: 7, chance: fraction(1, 2) }, Breach { day: 21, chance: fraction(1, 2) }]
 }
 
-fn expect_agreement(bounds: SmallLimits, trips: SmallTrips, cutoff: Cutoff? = none) {
-  tally = forecast_model.tally(bounds, trips, cutoff: cutoff)
-  var expected = List<Breach>()
-  for day, weight in tally.by_day {
-    if weight > 0 {
-      expected.push(Breach { day, chance: fraction(weight, tally.out_of) })
-    }
-  }
-
-  forecast = follow(bounds.map(limit => limit.real(cutoff)), trips.map(trip => trip.real()))
-  expect forecast.first_breaches() == expected
-  expect forecast.risk() == fraction(tally.by_day.sum(), tally.out_of)
-  expect forecast.is_clear() == (tally.by_day.sum() == 0)
-}
-
-test "agrees with trying every combination" (
-  bounds: SmallLimits,
-  trips: SmallTrips,
-  cutoff: Cutoff,
-) {
-  expect_agreement(bounds, trips)
-  expect_agreement(bounds, trips, cutoff)
-}
-
 test "a short trip can tip over a long one that began before it" {
   trips = [sure_trip("Peru", 1, 2), sure_trip("Peru", 10, 17), even_odds("Peru", 4, 4)]
   expect follow([limit_in("Peru", 10, 17)], trips).first_breaches()
@@ -84,31 +60,6 @@ test "100 trips over many windows are merged as their days expire" {
     == Chance.parse("927372692193078999176/1267650600228229401496703205376")
 }
 
-// Generated parameters lean toward tiny plans, so this draws many full ones.
-test "agrees with trying every combination, on crowded plans" {
-  var rng = random.new(1)
-  for _ in 0..1500 {
-    (bounds, trips) = small_plans.crowded_plan(edit rng)
-    expect_agreement(bounds, trips)
-  }
-}
-
-test "agrees with trying every combination, on crowded plans with every kind of limit" {
-  var rng = random.new(3)
-  for _ in 0..1000 {
-    (bounds, trips) = small_plans.crowded_plan(edit rng)
-    expect_agreement(small_plans.with_any_periods(edit rng, bounds), trips)
-  }
-}
-
-test "agrees with trying every combination, on crowded plans that ignore old breaches" {
-  var rng = random.new(5)
-  for _ in 0..1500 {
-    (bounds, trips) = small_plans.crowded_plan(edit rng)
-    expect_agreement(small_plans.with_any_periods(edit rng, bounds), trips, rng.below(33))
-  }
-}
-
 test "a future that breaks limits in two groups counts once, even on the same day" {
   bounds = [limit_in("Peru", 2, 30), limit_in("Chile", 2, 30), limit_in("Nepal", 2, 30)]
   trips = [even_odds("Peru", 1, 9), even_odds("Chile", 1, 9), even_odds("Nepal", 5, 9)]
@@ -121,4 +72,39 @@ test "no first breach comes after one that's sure in another group" {
   trips = [even_odds("Peru", 1, 3), sure_trip("Chile", 5, 9), even_odds("Peru", 40, 49)]
   expect follow(bounds, trips).first_breaches()
     == [Breach { day: 3, chance: fraction(1, 2) }, Breach { day: 7, chance: fraction(1, 2) }]
+}
+
+fn expect_agreement(small: SmallPlan) {
+  tally = forecast_model.tally(small)
+  var expected = List<Breach>()
+  for day, weight in tally.by_day {
+    if weight > 0 {
+      expected.push(Breach { day, chance: fraction(weight, tally.out_of) })
+    }
+  }
+
+  forecast = follow(small.real_limits(), small.real_trips())
+  expect forecast.first_breaches() == expected
+  expect forecast.risk() == fraction(tally.by_day.sum(), tally.out_of)
+  expect forecast.is_clear() == (tally.by_day.sum() == 0)
+}
+
+test "agrees with trying every combination" (
+  limits: SmallLimits,
+  trips: SmallTrips,
+  cutoff: Cutoff,
+) {
+  expect_agreement(SmallPlan { limits, trips })
+  expect_agreement(SmallPlan { limits, trips, cutoff })
+}
+
+test "agrees with trying every combination, on crowded plans" {
+  (mix, count, seed) = each(
+    (Mix.windows_of_days, 1500, 1),
+    (Mix.every_kind_of_limit, 1000, 3),
+    (Mix.old_breaches_ignored, 1500, 5),
+  )
+
+  var rng = random.new(u64(seed))
+  for _ in 0..count { expect_agreement(small_plans.crowded_plan(edit rng, mix)) }
 }

@@ -1,6 +1,6 @@
 // A slow model of when a small plan is first in breach, which tries each combination and each
 // window in turn. It checks forecasts and extra trips, with no text to read or write.
-import ./small_plans { Cutoff, Place, SmallLimit, SmallTrip }
+import ./small_plans { Cutoff, Place, SmallLimit, SmallPlan, SmallTrip }
 
 // A day that's spent in a place.
 pub data Visit { place: Place, day: Int }
@@ -47,18 +47,12 @@ fn first_breach(limit: SmallLimit, visits: [Visit], cutoff: Cutoff?) -> Int? {
 // Of all the futures' weight, how much has its first breach on each day.
 pub data Tally { by_day: [Int; day_count], out_of: Int }
 
-pub fn tally(
-  limits: [SmallLimit],
-  trips: [SmallTrip],
-  certain: [Visit] = [],
-  cutoff: Cutoff? = none,
-) -> Tally {
+pub fn tally(plan: SmallPlan, certain: [Visit] = []) -> Tally {
   var counted = Tally { by_day: [0; day_count], out_of: 0 }
-  for future in futures(trips, certain) {
+  for future in futures(plan.trips, certain) {
     counted.out_of += future.weight
-    if limits.filter_map(limit => first_breach(limit, future.visits, cutoff)).min() is some(day) {
-      counted.by_day[day] += future.weight
-    }
+    breaches = plan.limits.filter_map(limit => first_breach(limit, future.visits, plan.cutoff))
+    if breaches.min() is some(day) { counted.by_day[day] += future.weight }
   }
 
   counted

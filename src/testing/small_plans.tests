@@ -38,7 +38,7 @@ pub fn fraction(ways: Int, out_of: Int) -> Chance {
   Chance.of(Nat.from_u64(u64(ways)), Nat.from_u64(u64(out_of)))
 }
 
-pub fn SmallLimit.real(self, cutoff: Cutoff?) -> Limit {
+fn SmallLimit.real(self, cutoff: Cutoff?) -> Limit {
   var countries: List<Country> = [Country(@place.name)]
   if @also is some(place) { countries.push(Country(place.name)) }
   window: Window = match @period {
@@ -51,7 +51,7 @@ pub fn SmallLimit.real(self, cutoff: Cutoff?) -> Limit {
   if cutoff is some(first) { limit.enforced_from(first) } else { limit }
 }
 
-pub fn SmallTrip.real(self) -> Trip {
+fn SmallTrip.real(self) -> Trip {
   total = @outcomes.sum(outcome => outcome.weight)
   outcomes = @outcomes.map(outcome => {
     first = @start + outcome.delay
@@ -68,33 +68,42 @@ pub fn SmallTrip.real(self) -> Trip {
   Trip.of(Country(@place.name), planned, outcomes) else panic("the odds add up to 1")
 }
 
-pub fn crowded_plan(edit rng: random.Rng) -> (SmallLimits, SmallTrips) {
-  var bounds = List<SmallLimit>(), trips = List<SmallTrip>()
-  for _ in 0..=rng.below(2) {
-    place = Place.all[rng.below(2)]
-    also = Place.all[rng.below(3)]
-    bounds.push(SmallLimit { place, also, allowed: 2 + rng.below(8), slack: 1 + rng.below(16) })
+pub data SmallPlan { limits: SmallLimits, trips: SmallTrips, cutoff: Cutoff? = none }
+
+pub fn SmallPlan.real_limits(self) -> List<Limit> { @limits.map(limit => limit.real(@cutoff)) }
+pub fn SmallPlan.real_trips(self) -> List<Trip> { @trips.map(trip => trip.real()) }
+
+// How much a crowded plan mixes in. Each case adds to the one before.
+pub type Mix = windows_of_days | every_kind_of_limit | old_breaches_ignored
+
+// Generated parameters lean toward tiny plans, so tests also draw many full ones.
+pub fn crowded_plan(edit rng: random.Rng, mix: Mix) -> SmallPlan {
+  var plan = SmallPlan {
+    limits: List.filled_by(1 + rng.below(2), _ => draw_limit(edit rng)),
+    trips: List.filled_by(6, _ => draw_trip(edit rng)),
   }
 
-  for _ in 0..6 {
-    var outcomes = List<SmallOutcome>()
-    for _ in 0..=rng.below(3) {
-      outcomes.push(SmallOutcome {
-        weight: 1 + rng.below(3),
-        is_canceled: rng.below(5) == 0,
-        delay: rng.below(5),
-        more_days: rng.below(5),
-      })
-    }
-
-    trips.push(SmallTrip { place: Place.all[rng.below(2)], start: rng.below(25), outcomes })
+  if mix is not :windows_of_days {
+    for at in 0..plan.limits.size { plan.limits[at].period = Period.all[rng.below(3)] }
   }
 
-  (bounds, trips)
+  if mix is :old_breaches_ignored { plan.cutoff = rng.below(33) }
+  plan
 }
 
-pub fn with_any_periods(edit rng: random.Rng, bounds: SmallLimits) -> SmallLimits {
-  var changed = bounds
-  for at in 0..changed.size { changed[at].period = Period.all[rng.below(3)] }
-  changed
+fn draw_limit(edit rng: random.Rng) -> SmallLimit {
+  place = Place.all[rng.below(2)]
+  also = Place.all[rng.below(3)]
+  SmallLimit { place, also, allowed: 2 + rng.below(8), slack: 1 + rng.below(16) }
+}
+
+fn draw_trip(edit rng: random.Rng) -> SmallTrip {
+  outcomes = List.filled_by(1 + rng.below(3), _ => SmallOutcome {
+    weight: 1 + rng.below(3),
+    is_canceled: rng.below(5) == 0,
+    delay: rng.below(5),
+    more_days: rng.below(5),
+  })
+
+  SmallTrip { place: Place.all[rng.below(2)], start: rng.below(25), outcomes }
 }
