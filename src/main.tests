@@ -51,46 +51,6 @@ test "a drawn plan's text gives the model's report" (seed: u64) with scenarios {
   })
 }
 
-test "a plan that's wrong or missing gets no report" with scenarios {
-  with_tool(() => {
-    expect run_command("", input: plan + "\n80% canceled") == CommandResult {
-      exit_code: 1,
-      stderr: "days-at-risk: line 4: this trip's odds add up to more than 100%\n",
-    }
-
-    expect run_command("x")
-      == CommandResult { exit_code: 2, stderr: "days-at-risk: \"x\": no such file or folder\n" }
-  })
-}
-
-const dropped_trip = """
-  limit 10 days in any 30: France
-  trip 2027-03-01 to 2027-03-11: France
-  #trip 2027-06-01 to 2027-06-05: France
-    40% canceled
-
-  """
-
-const dropped_trip_among_comments = """
-  limit 10 days in any 30: France
-  trip 2027-03-01 to 2027-03-10: France
-    10% delayed 2 days
-    ## Trip  2027-06-01 to 2027-06-05: France
-
-  # 5% canceled
-    40% extended 3 days
-
-  """
-
-test "an outcome under a commented-out trip gets no report" with scenarios {
-  (input, line) = each((dropped_trip, 4), (dropped_trip_among_comments, 7))
-  problem = "this outcome's trip is commented out, so comment out the outcome too"
-  with_tool(() => {
-    expect run_command("", input: input)
-      == CommandResult { exit_code: 1, stderr: "days-at-risk: line {line}: {problem}\n" }
-  })
-}
-
 test "the help shows how to write a plan" with scenarios {
   with_tool(() => {
     expect run_command("--help").stdout.contains("limit 90 days in any 180")
@@ -111,30 +71,59 @@ test "the help shows how to ignore old breaches" with scenarios {
   })
 }
 
-const second_cutoff = """
+test "a reader that goes away ends the tool with 141" with scenarios {
+  with_tool(() => {
+    process = start_command("plan")
+    process.close_output()
+    expect process.wait_for_exit(1m) == 141
+  })
+}
+
+test "a file that's missing gets no report" with scenarios {
+  with_tool(() => {
+    expect run_command("x")
+      == CommandResult { exit_code: 2, stderr: "days-at-risk: \"x\": no such file or folder\n" }
+  })
+}
+
+const odds_too_high = """
+  limit 5 days in any 30: Peru
+  trip 2027-03-01 to 2027-03-05: Peru
+    25% extended 1 day
+  80% canceled
+  """
+
+const dropped_trip = """
+  limit 10 days in any 30: France
+  trip 2027-03-01 to 2027-03-11: France
+  #trip 2027-06-01 to 2027-06-05: France
+    40% canceled
+
+  """
+
+const dropped_trip_among_comments = """
+  limit 10 days in any 30: France
+  trip 2027-03-01 to 2027-03-10: France
+    10% delayed 2 days
+    ## Trip  2027-06-01 to 2027-06-05: France
+
+  # 5% canceled
+    40% extended 3 days
+
+  """
+
+const second_ignore = """
   ignore breaches before 2026-01-01
   limit 90 days in any 180: France
   ignore breaches before 2026-01-01
 
   """
 
-const unreal_cutoff = """
+const unreal_date = """
   limit 90 days in any 180: France
   ignore breaches before 2026-02-29
 
   """
-
-test "a second date for old breaches, or one that isn't real, gets no report" with scenarios {
-  (input, message) = each(
-    (second_cutoff, "line 3: the date for ignoring old breaches was already given"),
-    (unreal_cutoff, "line 2: a date has to be a real one, written as 2027-03-01"),
-  )
-
-  with_tool(() => {
-    expect run_command("", input: input)
-      == CommandResult { exit_code: 1, stderr: "days-at-risk: {message}\n" }
-  })
-}
 
 const unbreakable_months = """
   limit 183 days in any 6 months: Peru
@@ -149,25 +138,20 @@ const leap_day_start = """
 
   """
 
-test "a limit that can't be broken, or whose year can't start, gets no report" with scenarios {
-  (input, message) = each(
-    (unbreakable_months, "line 2: the days allowed have to be fewer than the days in the window"),
-    (
-      leap_day_start,
-      "line 3: a year has to start on a date that every year has, written as April 6",
-    ),
+test "a plan with a mistake gets its line and the reason, and no report" with scenarios {
+  commented_out = "this outcome's trip is commented out, so comment out the outcome too"
+  (input, line, reason) = each(
+    (odds_too_high, 4, "this trip's odds add up to more than 100%"),
+    (dropped_trip, 4, commented_out),
+    (dropped_trip_among_comments, 7, commented_out),
+    (second_ignore, 3, "the date for ignoring old breaches was already given"),
+    (unreal_date, 2, "a date has to be a real one, written as 2027-03-01"),
+    (unbreakable_months, 2, "the days allowed have to be fewer than the days in the window"),
+    (leap_day_start, 3, "a year has to start on a date that every year has, written as April 6"),
   )
 
   with_tool(() => {
     expect run_command("", input: input)
-      == CommandResult { exit_code: 1, stderr: "days-at-risk: {message}\n" }
-  })
-}
-
-test "a reader that goes away ends the tool with 141" with scenarios {
-  with_tool(() => {
-    process = start_command("plan")
-    process.close_output()
-    expect process.wait_for_exit(1m) == 141
+      == CommandResult { exit_code: 1, stderr: "days-at-risk: line {line}: {reason}\n" }
   })
 }
