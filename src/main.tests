@@ -42,6 +42,29 @@ test "the example gives its report" with scenarios {
   })
 }
 
+const windows_plan = "\u{feff}limit 5 days in any 30: Viet Nam, Côte d’Ivoire\r\n"
+  + "past 2027-03-01 to 2027-03-03: VIETNAM\r\n"
+  + "trip 2027-03-03 to 2027-03-06: côte d'ivoire\r\n"
+  + "  0.001% cancelled\r\n"
+
+const windows_answer = """
+  At risk, and above the tolerance of 0%.
+  Overall risk: over 99.99% (exactly 99999/100000)
+
+  Viet Nam, Côte d’Ivoire: at most 5 days in any 30
+    Chance of a breach: over 99.99% (exactly 99999/100000)
+    First breach       Chance      By then
+    2027-03-06    over 99.99%  over 99.99%
+
+  """
+
+test "reads a file from a Windows editor, with names typed in different ways" with scenarios {
+  with_tool(() => {
+    scenarios.write_file("client.plan", windows_plan)
+    expect run_command("client.plan") == CommandResult { stdout: windows_answer }
+  })
+}
+
 test "a drawn plan's text gives the model's report" (seed: u64) with scenarios {
   var rng = random.new(seed)
   drawn = drawn_plans.draw(edit rng, Recipe { window: 6 + rng.below(40) })
@@ -138,6 +161,12 @@ const leap_day_start = """
 
   """
 
+const joined_ignore = """
+  limit 90 days in any 180: France
+  past 2019-03-01 to 2019-06-10: France Ignore breaches before 2026-01-01
+
+  """
+
 test "a plan with a mistake gets its line and the reason, and no report" with scenarios {
   commented_out = "this outcome's trip is commented out, so comment out the outcome too"
   (input, line, reason) = each(
@@ -148,6 +177,7 @@ test "a plan with a mistake gets its line and the reason, and no report" with sc
     (unreal_date, 2, "a date has to be a real one, written as 2027-03-01"),
     (unbreakable_months, 2, "the days allowed have to be fewer than the days in the window"),
     (leap_day_start, 3, "a year has to start on a date that every year has, written as April 6"),
+    (joined_ignore, 2, "this looks like several lines, so end each with a plain line break"),
   )
 
   with_tool(() => {

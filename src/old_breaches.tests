@@ -244,3 +244,21 @@ test "the date for old breaches can be at either end of the calendar" {
   expect latest.starts_with("No listed combination breaks any limit on or after 9999-12-31.\n")
   expect latest.contains(" days, through 9999-12-30\n")
 }
+
+test "even the calendar's first day, which ignores nothing, rules out certainty" {
+  text = report_of("""
+    ignore breaches before 0000-01-01
+    limit 5 days in any 30: Peru
+    trip 2027-03-01 to 2027-03-05: Peru
+    """)
+
+  expect text == """
+    No listed combination breaks any limit on or after 0000-01-01.
+    Overall risk: 0%
+    Breaches before 0000-01-01 are ignored.
+
+    Peru: at most 5 days in any 30
+      No listed combination breaks it on or after 0000-01-01.
+
+    """
+}

@@ -197,6 +197,18 @@ test "the date for old breaches can't be lost in a country's name" {
   }
 }
 
+test "a line that has run together, and has another mistake too, is refused for one of them" {
+  (line, problem) = each(
+    ("visit Peru\rtolerance 5%", Problem.joined_lines),
+    ("limit 9 days in any 9: Peru tolerance 5%", Problem.unbreakable_limit),
+    ("past 2026-02-01 to 2026-02-02: Peru, Chile 5% canceled", Problem.joined_lines),
+    ("limit 1 day in any 9: Peru,, tolerance 5%", Problem.joined_lines),
+    ("limit 1 day in any 9: Peru,, ignore breaches before 2026-01-01", Problem.no_country),
+  )
+
+  expect parse(line) fails Mistake { line: 1, problem }
+}
+
 test "a plan is refused if any two of its lines have run together" (seed: u64) {
   var rng = random.new(seed)
   text = drawn_plans.draw(edit rng, Recipe { window: 20, ignores_old_breaches: true }).text()

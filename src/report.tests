@@ -86,6 +86,27 @@ test "a limit that one rare day breaks is told from those that are just out of r
     """
 }
 
+test "a trip that's entered twice is two trips, each with its own odds" {
+  text = report_of("""
+    limit 90 days in any 180: France
+    trip 2027-01-01 to 2027-04-05: France
+      50% canceled
+    trip 2027-01-01 to 2027-04-05: France
+      50% canceled
+    """)
+
+  expect text == """
+    At risk, and above the tolerance of 0%.
+    Overall risk: 75%
+
+    France: at most 90 days in any 180
+      Chance of a breach: 75%
+      First breach  Chance  By then
+      2027-04-01       75%      75%
+
+    """
+}
+
 test "a delay can carry a trip out of one window and into another" {
   text = report_of("""
     limit 90 days in any 180: France
