@@ -2,12 +2,15 @@
 part proofs/extra_trip
 
 import ./chance { Chance }
+import ./countries { Country }
 import ./days { Day, Days, Span, last_in_calendar }
 import ./forecast { Forecast, Group, follow }
 import ./futures { Stay, all_ways, breaking_ways, counts }
 import ./groups { are_apart }
+import ./limits { Limit, counted_trips, is_counted_trip }
 import ./outlook { Outlook }
-import ./plan { Country, ExtraTrip, Limit, Plan, Trip }
+import ./plan { Plan }
+import ./trips { ExtraTrip, Trip }
 
 // The risks are overall ones, for the whole plan with the extra trip in it.
 pub type Room =
@@ -80,7 +83,7 @@ fn risk_until(entered: Plan, limits: Split, extra: ExtraTrip, last: Day) -> Chan
 
   trip = Trip.certain(extra.country, Span { first: extra.first, last })
   spec trips = [trip] + entered.trips
-  near = follow(limits.near, [trip] + plan.counted(entered.trips, limits.near))
+  near = follow(limits.near, [trip] + counted_trips(entered.trips, limits.near))
   found = near.together_with(limits.far.forecast)
   risk = found.risk()
   proof {

@@ -5,11 +5,12 @@ part proofs/forecast
 import big { Nat }
 import ./chance { Chance }
 import ./days { Day, last_in_calendar }
-import ./futures { all_ways, has_no_breach, breaking_ways }
+import ./futures { all_ways, breaking_ways, has_no_breach }
 import ./groups
 import ./history { History }
-import ./plan { Branch, Limit, Trip }
+import ./limits { Limit }
 import ./route { Route, trips_of }
+import ./trips { Branch, Trip }
 
 // The chance that the first breach comes on this day.
 pub data Breach { day: Day, chance: Chance }

@@ -1,9 +1,10 @@
 import random
+import ./countries { Country }
 import ./days { Span }
 import ./limits { Rule }
 import ./testing/forecast_model
 import ./testing/small_plans { Cutoff, Mix, SmallLimits, SmallPlan, SmallTrips, fraction }
-import ./plan { Country, Outcome }
+import ./trips { Outcome }
 import ./windows
 
 fn limit_in(country: Str, allowed: limits.DayCount, length: windows.Length) -> Limit {

@@ -2,8 +2,10 @@
 // Nothing here runs. It shares no code with the sweep in forecast.stet, and must never come to.
 part proofs/futures
 
+import ./countries { Country }
 import ./days { Day, Span }
-import ./plan { Branch, Country, Limit, Trip }
+import ./limits { Limit }
+import ./trips { Branch, Trip }
 import ./windows
 
 // How one trip turned out. A canceled one has no span.

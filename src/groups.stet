@@ -3,7 +3,8 @@
 part proofs/groups
 
 import ./futures { Stay, all_ways, breaking_ways, counts, stay_of }
-import ./plan { Limit, Trip }
+import ./limits { Limit }
+import ./trips { Branch, Trip }
 
 pub spec fn share_country(a: Limit, b: Limit) -> Bool {
   any country in a.countries { counts(b, country) }

@@ -1,5 +1,5 @@
+import ./countries { Country }
 import ./limits { Rule }
-import ./plan { Country }
 
 // Each word is a limit, and each of its letters is a country.
 fn groups_in(words: Str) -> List<Text> {

@@ -3,9 +3,9 @@ part proofs/history
 
 import ./days { Day, Days, Span, last_in_calendar }
 import ./futures { Stay, all_ways, breaking_ways, counts, is_there, stay_of }
-import ./limits { Rule }
-import ./plan { Branch, Limit }
+import ./limits { Limit, Rule }
 import ./route { Check, Route, Step, trips_of }
+import ./trips { Branch }
 import ./windows
 
 // The days that count toward each limit, and the first breach.

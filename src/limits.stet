@@ -1,5 +1,8 @@
-// A limit on the days in any window, and when a set of days breaks it.
-import ./days { Day, Days, first_in_calendar }
+// Limits: a rule on the days in any window, and the countries whose days count toward it.
+import ./countries { Country, is_listed }
+import ./days { Day, Days, Span, first_in_calendar }
+import ./futures { could_be_there, counts, is_entered, is_out_of_reach }
+import ./trips { Trip }
 import ./windows { Window, calendar_days }
 
 pub type DayCount = Int where 0 <= it <= calendar_days
@@ -39,4 +42,81 @@ pub fn Rule.first_breach(self, present: Days, from: Day, until: Day) -> Day? {
   }
 
   none
+}
+
+// The days in all of these countries count together.
+pub data Limit { rule: Rule, countries: List<Country> }
+
+pub fn Limit.covers(self, country: Country) -> Bool {
+  @countries.any(listed => listed.key == country.key)
+}
+
+pub fn Limit.shares_country(self, other: Limit) -> Bool {
+  @countries.any(country => other.covers(country))
+}
+
+// The same limit, with only the breaches before this day ignored.
+pub fn Limit.enforced_from(self, first: Day) -> Limit {
+  Limit { ..self, rule: Rule { ..@rule, enforced_from: first } }
+}
+
+// Whether being there on every day that any outcome covers would break the limit. If not, no
+// combination can, since each has only some of those days.
+pub fn Limit.is_in_reach(self, trips: [Trip]) -> Bool {
+  claim result == not is_out_of_reach(self, trips)
+
+  possible = @possible_days(trips)
+
+  possible.most_in_any(@rule.window, @rule.enforced_from) > @rule.allowed
+}
+
+// The days that count toward the limit in any outcome.
+pub fn Limit.possible_days(self, trips: [Trip]) -> Days {
+  claim every day: Int { result.has(day) == could_be_there(self, trips, day) }
+
+  var spans = List<Span>()
+  for at, trip in trips {
+    invariant every day: Int {
+      (any span in spans { span.first <= day <= span.last })
+        == could_be_there(self, trips[..at], day)
+    }
+
+    if @covers(trip.country) {
+      spans.append(trip.branches.filter_map(branch => branch.span))
+    }
+  }
+
+  Days.of(spans)
+}
+
+// The days that count toward the limit with every trip on its own dates.
+pub fn Limit.entered_days(self, trips: [Trip]) -> Days {
+  claim every day: Int { result.has(day) == is_entered(self, trips, day) }
+
+  Days.of(trips.filter_map(trip => if @covers(trip.country) { trip.planned } else { none }))
+}
+
+// The visited countries that none of these limits covers. That may be down to a misspelling.
+pub fn uncounted_countries(visited: [Country], limits: [Limit]) -> List<Country> {
+  // No country is left out unless it's listed, and none that's listed is counted.
+  claim every country: Country {
+    if is_listed(country, visited) {
+      is_listed(country, result) or any limit in limits { counts(limit, country) }
+    }
+  }
+
+  claim every country in result, limit in limits { not counts(limit, country) }
+
+  visited.filter(country => not limits.any(limit => limit.covers(country)))
+}
+
+pub spec fn is_counted_trip(trip: Trip, limits: [Limit]) -> Bool {
+  any limit in limits { counts(limit, trip.country) }
+}
+
+// The trips that count toward any of these limits.
+pub fn counted_trips(trips: [Trip], limits: [Limit]) -> List<Trip> {
+  claim identical(result[..], trips.filter(trip => is_counted_trip(trip, limits)))
+
+  trips.filter(trip => limits.any(limit => limit.covers(trip.country)))
 }

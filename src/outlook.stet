@@ -4,7 +4,9 @@ part proofs/outlook
 import ./days { Day, Span, first_in_calendar, last_in_calendar }
 import ./forecast { Forecast, Group, follow }
 import ./futures { Stay, all_ways, breaking_ways, is_there, stay_of }
-import ./plan { Limit, Plan, Trip }
+import ./limits { Limit }
+import ./plan { Plan }
+import ./trips { Trip }
 
 // `alone` has each limit by itself, in the plan's order. `groups` is none if one of several limits
 // is sure to be broken.

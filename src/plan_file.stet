@@ -2,9 +2,11 @@
 import time
 import unicode
 import ./chance { Chance }
+import ./countries { Country }
 import ./days { Day, Span, first_in_calendar }
-import ./limits { DayCount, Rule }
-import ./plan { Country, ExtraTrip, Limit, Outcome, Plan, Trip }
+import ./limits { DayCount, Limit, Rule }
+import ./plan { Plan }
+import ./trips { ExtraTrip, Outcome, Trip }
 import ./windows { Length, MonthCount, NewYear, Window, common_year, january_1 }
 
 pub table Problem    | message: Str {

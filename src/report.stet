@@ -3,12 +3,16 @@ import printf
 import time
 import unicode
 import ./chance { Chance }
+import ./countries { Country }
 import ./days { Day, last_in_calendar }
 import ./extra_trip
 import ./forecast { Forecast }
 import ./futures { all_ways, always_complies, breaking_ways, has_no_breach }
+import ./limits { Limit, uncounted_countries }
 import ./outlook { Outlook }
-import ./plan { Country, ExtraTrip, Limit, Plan }
+import ./plan { Plan }
+import ./slips { could_be_slip_for }
+import ./trips { ExtraTrip }
 import ./windows { Window, january_1 }
 import ./years { Year }
 
@@ -102,7 +106,7 @@ fn summary(entered: Plan, visited: [Country], overall: Forecast) -> Text {
 // A set keeps them in the order that they were added, and holds identical ones once.
 fn warnings(entered: Plan, visited: [Country]) -> Set<Text> {
   var found = Set<Text>()
-  uncounted = plan.uncounted(visited, entered.limits)
+  uncounted = uncounted_countries(visited, entered.limits)
   if not uncounted.is_empty() {
     found.add("no limit covers {names(uncounted)}, so days there aren't counted")
   }
@@ -119,8 +123,8 @@ fn warnings(entered: Plan, visited: [Country]) -> Set<Text> {
   }
 
   for limit in entered.limits {
-    for country in plan.uncounted(visited, [limit]) {
-      for listed in limit.countries.filter(listed => listed.could_be_slip_for(country)) {
+    for country in uncounted_countries(visited, [limit]) {
+      for listed in limit.countries.filter(listed => could_be_slip_for(listed, country)) {
         found.add("a limit names {names([listed])} but not {names([country])}")
       }
     }
@@ -134,7 +138,7 @@ fn limit_section(entered: Plan, visited: [Country], limit: Limit, own: Forecast)
   var text = "{names(limit.countries)}: {rule}\n"
 
   // If another limit spells a name rightly, only this line shows more than one slip in it here.
-  uncounted = plan.uncounted(visited, [limit])
+  uncounted = uncounted_countries(visited, [limit])
   if not uncounted.is_empty() { text.add("  Not counted: {names(uncounted)}\n") }
   text.add(if own.is_clear() { no_breach(entered) } else { breaches(own) })
   if limit.rule.window is :year(_) { text.add(year_table(years.of(limit, entered.trips))) }

@@ -3,8 +3,8 @@
 import ./days { Day, Span }
 import ./futures { counts, is_out_of_reach, matters }
 import ./groups { are_linked }
-import ./limits { Rule }
-import ./plan { Limit, Trip }
+import ./limits { Limit, Rule }
+import ./trips { Trip }
 
 // A trip that counts toward some limit.
 pub data Step { trip: Trip, reach: Span }

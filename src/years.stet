@@ -7,19 +7,20 @@ import ./forecast { follow }
 import ./futures {
   Stay, all_ways, breaking_ways, could_be_there, is_entered, is_there, stay_of, year_breaking_ways,
 }
-import ./plan { Limit, Trip }
+import ./limits { Limit, counted_trips, is_counted_trip }
+import ./trips { Trip }
 
 // The chance is that of this year's count passing the limit, whatever the other years do.
 pub data Year { span: Span, days_as_entered: Int, chance: Chance }
 
-spec fn is_counted(limit: Limit, trips: [Trip], day: Int) -> Bool {
+spec fn is_counted_day(limit: Limit, trips: [Trip], day: Int) -> Bool {
   is_entered(limit, trips, day) or could_be_there(limit, trips, day)
 }
 
 spec fn Year.is_right_for(self, limit: Limit, trips: [Trip]) -> Bool {
   listed = range_list(@span.first, @span.last + 1)
   limit.rule.window.has_year(@span)
-    and (any day in @span.first..=@span.last { is_counted(limit, trips, day) })
+    and (any day in @span.first..=@span.last { is_counted_day(limit, trips, day) })
     and @days_as_entered == listed.count(day => is_entered(limit, trips, day))
     and @chance.is_exactly(year_breaking_ways(limit, @span, trips, []), all_ways(trips))
 }
@@ -35,7 +36,7 @@ pub fn of(limit: Limit, trips: [Trip]) -> List<Year> {
   }
 
   claim every day: Day {
-    if is_counted(limit, trips, day) {
+    if is_counted_day(limit, trips, day) {
       any year in result { year.span.first <= day <= year.span.last }
     }
   }
@@ -48,7 +49,7 @@ pub fn of(limit: Limit, trips: [Trip]) -> List<Year> {
     invariant every year in years, later in at..spans.size { year.span.last < spans[later].first }
 
     invariant every done in spans[..at], day in done.first..=done.last {
-      if is_counted(limit, trips, day) {
+      if is_counted_day(limit, trips, day) {
         any year in years { year.span == done }
       }
     }
@@ -66,7 +67,7 @@ fn year_of(span: Span, limit: Limit, trips: [Trip], entered: Days, possible: Day
   proved require every day: Int { possible.has(day) == could_be_there(limit, trips, day) }
   claim match result {
     some(year) => year.span == span and year.is_right_for(limit, trips)
-    none => every day in span.first..=span.last { not is_counted(limit, trips, day) }
+    none => every day in span.first..=span.last { not is_counted_day(limit, trips, day) }
   }
 
   days_as_entered = entered.count_in(span)
@@ -92,7 +93,7 @@ fn risk_in(year: Span, limit: Limit, trips: [Trip]) -> Chance {
   proved require limit.rule.window.has_year(year)
   claim result.is_exactly(year_breaking_ways(limit, year, trips, []), all_ways(trips))
 
-  counted = plan.counted(trips, [limit])
+  counted = counted_trips(trips, [limit])
   cut = counted.map(trip => trip.during(year))
   found = follow([limit.enforced_from(first_in_calendar)], cut)
   risk = found.risk()

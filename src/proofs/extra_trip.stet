@@ -115,7 +115,7 @@ proof fn only_counted_matter(limits: [Limit], trips: [Trip]) {
   decreases trips.size
   claim identical(
     trips
-      .filter(trip => plan.is_counted(trip, limits))
+      .filter(trip => is_counted_trip(trip, limits))
       .filter(trip => futures.matters(limits, trip)),
     trips.filter(trip => futures.matters(limits, trip)),
   )
@@ -131,7 +131,7 @@ proof fn reach_is_unchanged(limit: Limit, trip: Trip, trips: [Trip]) {
 // The far limits' forecast still holds with the extra trip, and is independent of the near ones'.
 proof fn split_is_right(found: Forecast, near: Forecast, limits: Split, entered: Plan, trip: Trip) {
   spec far = limits.far.forecast
-  spec counted = entered.trips.filter(each => plan.is_counted(each, limits.near))
+  spec counted = entered.trips.filter(each => is_counted_trip(each, limits.near))
 
   require limits.is_right_for(entered, trip.country),
     near.is_right_for(limits.near, [trip] + counted)

@@ -87,10 +87,10 @@ proof fn one_side_changes(
 }
 
 proof fn sums_in_proportion(
-  branches: [plan.Branch],
-  f: fn(plan.Branch) -> Int,
+  branches: [Branch],
+  f: fn(Branch) -> Int,
   a: Int,
-  g: fn(plan.Branch) -> Int,
+  g: fn(Branch) -> Int,
   b: Int,
 ) {
   require every branch in branches { f(branch) * a == g(branch) * b }

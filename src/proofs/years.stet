@@ -110,8 +110,8 @@ proof fn out_of_reach_has_no_ways(limit: Limit, year: Span, trips: [Trip], at: I
 
 // The trips that the limit doesn't count only multiply each weight by the same number.
 proof fn others_only_scale(limit: Limit, year: Span, trips: [Trip], a: [Stay], b: [Stay]) {
-  spec kept = trips.filter(trip => plan.is_counted(trip, [limit]))
-  spec scale = all_ways(trips.filter(trip => not plan.is_counted(trip, [limit])))
+  spec kept = trips.filter(trip => is_counted_trip(trip, [limit]))
+  spec scale = all_ways(trips.filter(trip => not is_counted_trip(trip, [limit])))
 
   require every day: Int { is_there(limit, a, day) == is_there(limit, b, day) }
   decreases trips.size
@@ -123,10 +123,10 @@ proof fn others_only_scale(limit: Limit, year: Span, trips: [Trip], a: [Stay], b
   if trips.size == 0 { return }
   first = trips[0]
   rest = trips[1..]
-  kept_rest = rest.filter(trip => plan.is_counted(trip, [limit]))
-  left_rest = rest.filter(trip => not plan.is_counted(trip, [limit]))
+  kept_rest = rest.filter(trip => is_counted_trip(trip, [limit]))
+  left_rest = rest.filter(trip => not is_counted_trip(trip, [limit]))
   others_only_scale(limit, year, rest, a, b)
-  if plan.is_counted(first, [limit]) {
+  if is_counted_trip(first, [limit]) {
     prove kept == [first] + kept_rest and scale == all_ways(left_rest)
     prove every branch in first.branches {
       year_breaking_ways(limit, year, rest, a + [stay_of(first, branch)])
@@ -152,7 +152,7 @@ proof fn others_only_scale(limit: Limit, year: Span, trips: [Trip], a: [Stay], b
     )
   } else {
     prove kept == kept_rest
-      and trips.filter(trip => not plan.is_counted(trip, [limit])) == [first] + left_rest
+      and trips.filter(trip => not is_counted_trip(trip, [limit])) == [first] + left_rest
     prove scale == first.out_of.value() * all_ways(left_rest)
     prove every branch in first.branches {
       year_breaking_ways(limit, year, rest, a + [stay_of(first, branch)])

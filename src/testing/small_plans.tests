@@ -3,9 +3,10 @@
 import big { Nat }
 import random
 import ../chance { Chance }
+import ../countries { Country }
 import ../days { Span }
-import ../limits { Rule }
-import ../plan { Country, Limit, Outcome, Trip }
+import ../limits { Limit, Rule }
+import ../trips { Outcome, Trip }
 import ../windows { NewYear, Window }
 
 // The ranges are small, so that trips often overlap, and days often enter and leave windows.
