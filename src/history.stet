@@ -119,7 +119,7 @@ pub fn History.settled_breach(self, route: Route, next: Size) -> Day? {
   claim if next == route.steps.size { result == @first_breach }
 
   found = try @first_breach
-  if route.steps.get(next) is some(step) and step.reach.first < found { return none }
+  if route.steps.get(next) is some(step) and step.extent.first < found { return none }
   prove every day: Day {
     @ways(route, next, [], day)
       == if found <= day { all_ways(trips_of(route.steps[next..])) } else { 0 }

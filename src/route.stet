@@ -6,8 +6,8 @@ import ./groups { are_linked }
 import ./limits { Limit, Rule }
 import ./trips { Trip }
 
-// A trip that counts toward some limit.
-pub data Step { trip: Trip, reach: Span }
+// A trip that counts toward some limit. Its extent holds the days of all its outcomes.
+pub data Step { trip: Trip, extent: Span }
 
 // One of the limits that a trip counts toward. After this trip, earlier days only matter to the
 // windows that end in `ahead`. It's none after the limit's last trip.
@@ -27,9 +27,9 @@ pub type Route {
 
 // The steps are in the order of their earliest days, so none can change a day before its own.
 pub spec fn are_in_order(steps: [Step]) -> Bool {
-  (every step in steps { step.trip.stays_within(step.reach) })
+  (every step in steps { step.trip.stays_within(step.extent) })
     and every i in 0..steps.size, j in i..steps.size {
-      steps[i].reach.first <= steps[j].reach.first
+      steps[i].extent.first <= steps[j].extent.first
     }
 }
 
@@ -38,7 +38,7 @@ pub spec fn is_check_for(entry: Check?, limit: Limit, steps: [Step], at: Int) ->
 
   check = entry else return not counts(limit, steps[at].trip.country)
   counts(limit, steps[at].trip.country) and check.rule == limit.rule and match check.ahead {
-    some(ahead) => steps[at].reach.first <= ahead.first and is_enough(ahead, limit, steps, at + 1)
+    some(ahead) => steps[at].extent.first <= ahead.first and is_enough(ahead, limit, steps, at + 1)
     none => every later in at + 1..steps.size { not counts(limit, steps[later].trip.country) }
   }
 }
@@ -48,9 +48,9 @@ pub spec fn is_check_for(entry: Check?, limit: Limit, steps: [Step], at: Int) ->
 pub spec fn is_enough(ahead: Span, limit: Limit, steps: [Step], next: Int) -> Bool {
   every at, step in steps {
     if counts(limit, step.trip.country) {
-      (at < next or ahead.first <= step.reach.first)
-        and (ahead.first + limit.rule.window.size_bound() <= step.reach.first
-          or step.reach.last <= ahead.last)
+      (at < next or ahead.first <= step.extent.first)
+        and (ahead.first + limit.rule.window.size_bound() <= step.extent.first
+          or step.extent.last <= ahead.last)
     }
   }
 }
@@ -79,10 +79,10 @@ fn steps_of(limits: [Limit], trips: [Trip]) -> List<Step> {
     invariant trips_of(steps) == trips[..at].filter(each => matters(limits, each))
 
     if not limits.any(limit => limit.covers(trip.country)) { continue }
-    if trip.reach() is some(reach) { steps.push(Step { trip, reach }) }
+    if trip.extent() is some(extent) { steps.push(Step { trip, extent }) }
   }
 
-  steps.sort_by(step => step.reach.first)
+  steps.sort_by(step => step.extent.first)
   steps
 }
 
@@ -92,25 +92,25 @@ fn checks_of(limit: Limit, steps: [Step]) -> List<Check?> {
   claim result.size == steps.size
   claim every at, entry in result { is_check_for(entry, limit, steps, at) }
 
-  reaches = steps.filter(step => limit.covers(step.trip.country)).map(step => step.reach)
+  extents = steps.filter(step => limit.covers(step.trip.country)).map(step => step.extent)
 
   var checks = List<Check?>.filled(steps.size, none), next_start: Day? = none
   for at, step in reverse steps {
     invariant every done in at..steps.size { is_check_for(checks[done], limit, steps, done) }
     invariant every done in at..steps.size {
       if counts(limit, steps[done].trip.country) {
-        next_start is some(start) and start <= steps[done].reach.first
+        next_start is some(start) and start <= steps[done].extent.first
       }
     }
 
     invariant if next_start is some(start) {
-      every left in 0..at { steps[left].reach.first <= start }
+      every left in 0..at { steps[left].extent.first <= start }
     }
 
     if not limit.covers(step.trip.country) { continue }
-    ahead = next_start.map(start => days_ahead(start, limit.rule, reaches))
+    ahead = next_start.map(start => days_ahead(start, limit.rule, extents))
     checks[at] = Check { rule: limit.rule, ahead }
-    next_start = step.reach.first
+    next_start = step.extent.first
   }
 
   checks
@@ -119,16 +119,16 @@ fn checks_of(limit: Limit, steps: [Step]) -> List<Check?> {
 // Returns the days from `first` on which the days before it could still be part of a first breach.
 // That's always on a day of some trip, which may be one that began earlier and is then tipped over.
 // A trip that starts a whole window after `first` shares no window with the days before it.
-fn days_ahead(first: Day, rule: Rule, reaches: [Span]) -> Span {
+fn days_ahead(first: Day, rule: Rule, extents: [Span]) -> Span {
   claim result.first == first
-  claim every reach in reaches {
-    first + rule.window.size_bound() <= reach.first or reach.last <= result.last
+  claim every extent in extents {
+    first + rule.window.size_bound() <= extent.first or extent.last <= result.last
   }
 
   beyond = first + rule.window.size_bound()
   var last = first
-  for reach in reaches {
-    if reach.first < beyond { last = max(last, reach.last) }
+  for extent in extents {
+    if extent.first < beyond { last = max(last, extent.last) }
   }
 
   Span { first, last }

@@ -84,16 +84,16 @@ pub spec fn Trip.is_part_of(self, whole: Trip, part: Span) -> Bool {
     }
 }
 
-pub spec fn Trip.stays_within(self, reach: Span) -> Bool {
+pub spec fn Trip.stays_within(self, extent: Span) -> Bool {
   every branch in @branches {
-    if branch.span is some(span) { reach.first <= span.first and span.last <= reach.last }
+    if branch.span is some(span) { extent.first <= span.first and span.last <= extent.last }
   }
 }
 
 // From the first to the last day that the trip could cover, or none if it's sure to be canceled.
-pub fn Trip.reach(self) -> Span? {
+pub fn Trip.extent(self) -> Span? {
   claim (result is none) == every branch in @branches { branch.span is none }
-  claim if result is some(reach) { @stays_within(reach) }
+  claim if result is some(extent) { @stays_within(extent) }
 
   spans = @branches.filter_map(branch => branch.span)
   Span {

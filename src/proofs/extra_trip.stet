@@ -159,7 +159,7 @@ proof fn split_is_right(found: Forecast, near: Forecast, limits: Split, entered:
 }
 
 // Whether the extra trip may last through this day.
-spec fn Room.reaches(self, day: Day) -> Bool {
+spec fn Room.allows(self, day: Day) -> Bool {
   match self {
     :no_days(_) => false
     :until(last, _, _) => day <= last
@@ -182,7 +182,7 @@ pub proof fn later_date_leaves_as_much_room(
   require later.trips == sooner.trips, later.tolerance == sooner.tolerance
   claim if longest(sooner, found_sooner, extra) returns before {
     if longest(later, found_later, extra) returns after {
-      if before.reaches(last) { after.reaches(last) }
+      if before.allows(last) { after.allows(last) }
     }
   }
 

@@ -38,9 +38,9 @@ spec fn History.breaks_by(self, limits: [Limit], stays: [Stay], day: Int) -> Boo
   }
 }
 
-spec fn is_in_reach(limit: Limit, steps: [Step], day: Int) -> Bool {
+spec fn is_in_some_extent(limit: Limit, steps: [Step], day: Int) -> Bool {
   any step in steps {
-    counts(limit, step.trip.country) and step.reach.first <= day <= step.reach.last
+    counts(limit, step.trip.country) and step.extent.first <= day <= step.extent.last
   }
 }
 
@@ -50,8 +50,8 @@ spec fn is_in_place(present: Days, limit: Limit, steps: [Step], at: Int) -> Bool
     if present.has(day)
         and later >= at
         and counts(limit, step.trip.country)
-        and step.reach.first <= day {
-      is_in_reach(limit, steps, day)
+        and step.extent.first <= day {
+      is_in_some_extent(limit, steps, day)
     }
   }
 }
@@ -287,7 +287,7 @@ spec fn come_from(stays: [Stay], steps: [Step], next: Int) -> Bool {
       later >= next
         and stay.country == step.trip.country
         and if stay.span is some(span) {
-          step.reach.first <= span.first and span.last <= step.reach.last
+          step.extent.first <= span.first and span.last <= step.extent.last
         }
     }
   }
@@ -415,7 +415,7 @@ proof fn condense_keeps_ways(
 
 proof fn settled_ways(past: History, found: Day, route: Route, at: Int, stays: [Stay], day: Day) {
   require 0 <= at <= route.steps.size, past.first_breach == found
-  require every later in at..route.steps.size { found <= route.steps[later].reach.first }
+  require every later in at..route.steps.size { found <= route.steps[later].extent.first }
   require every stay in stays {
     if stay.span is some(span) { found <= span.first }
   }
