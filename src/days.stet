@@ -123,15 +123,22 @@ proof fn overlaps_add_up(days: Days, first: Int, last: Int) {
   if first <= last { overlaps_add_up(days, first, last - 1) }
 }
 
-// The most days in any window that ends on one of the set's days, from `from` on. It takes one
-// pass, however long the window is.
-pub fn Days.most_in_any(self, window: Window, from: Day = first_in_calendar) -> Int {
+// Whether a breach on this day is an old one that's ignored. With no date, none is.
+pub spec fn is_ignored(day: Int, ignored_before: Day?) -> Bool {
+  ignored_before is some(date) and day < date
+}
+
+// The most days in any window that ends on one of the set's days, unless that day is ignored. It
+// takes one pass, however long the window is.
+pub fn Days.most_in_any(self, window: Window, ignored_before: Day?) -> Int {
   claim every end: Day {
-    if from <= end and @has(end) { @tally(window.start(end), end) <= result }
+    if not is_ignored(end, ignored_before) and @has(end) {
+      @tally(window.start(end), end) <= result
+    }
   }
 
   claim result == 0 or any end: Day {
-    from <= end and @has(end) and @tally(window.start(end), end) == result
+    not is_ignored(end, ignored_before) and @has(end) and @tally(window.start(end), end) == result
   }
 
   // `total` is the days in the spans from `oldest` to the one that the window ends in.
@@ -142,18 +149,20 @@ pub fn Days.most_in_any(self, window: Window, from: Day = first_in_calendar) -> 
 
     // The window that ends on `fullest` holds `most`.
     invariant most == 0
-      or (from <= fullest and @has(fullest) and @tally(window.start(fullest), fullest) == most)
+      or (not is_ignored(fullest, ignored_before)
+        and @has(fullest)
+        and @tally(window.start(fullest), fullest) == most)
 
     // None that was tried in an earlier span has more.
-    invariant every done in @spans[..at] { is_most_for(self, window, from, done, most) }
+    invariant every done in @spans[..at] { is_most_for(self, window, ignored_before, done, most) }
 
     total += span.size()
     spec earlier_most = most
-    for end in span.first_to_try(window, from)..span.last + 1 {
+    for end in span.first_to_try(window, ignored_before)..span.last + 1 {
       invariant 0 <= oldest <= at and total == size_of(@spans[oldest..at + 1])
       invariant every gone in 0..oldest { @spans[gone].last < window.start(tried) }
       invariant tried <= end and tried <= span.last and most >= earlier_most
-      invariant every done in span.first_to_try(window, from)..end {
+      invariant every done in span.first_to_try(window, ignored_before)..end {
         @tally(window.start(done), done) <= most
       }
 
@@ -180,21 +189,28 @@ pub fn Days.most_in_any(self, window: Window, from: Day = first_in_calendar) -> 
   }
 
   prove every end: Day {
-    if from <= end and @has(end) { @tally(window.start(end), end) <= most }
+    if not is_ignored(end, ignored_before) and @has(end) { @tally(window.start(end), end) <= most }
   } by {
-    fullest_was_tried(self, window, from, most, end)
+    fullest_was_tried(self, window, ignored_before, most, end)
   }
 
   most
 }
 
 // A window of days loses nothing by rolling on to the span's end. Any other can shrink on the way.
-fn Span.first_to_try(self, window: Window, from: Day) -> Day {
-  max(if window is :days(_) { @last } else { @first }, from)
+fn Span.first_to_try(self, window: Window, ignored_before: Day?) -> Day {
+  first = if window is :days(_) { @last } else { @first }
+  max(first, ignored_before else first)
 }
 
-spec fn is_most_for(days: Days, window: Window, from: Day, span: Span, most: Int) -> Bool {
-  every end in span.first_to_try(window, from)..=span.last {
+spec fn is_most_for(
+  days: Days,
+  window: Window,
+  ignored_before: Day?,
+  span: Span,
+  most: Int,
+) -> Bool {
+  every end in span.first_to_try(window, ignored_before)..=span.last {
     days.tally(window.start(end), end) <= most
   }
 }
@@ -216,9 +232,9 @@ proof fn window_holds_spans(days: Days, oldest: Int, newest: Int, first: Int) {
 }
 
 // A window of days loses nothing by rolling on to its span's end.
-proof fn fullest_was_tried(days: Days, window: Window, from: Day, most: Int, end: Day) {
-  require from <= end, days.has(end)
-  require every span in days.spans { is_most_for(days, window, from, span, most) }
+proof fn fullest_was_tried(days: Days, window: Window, ignored_before: Day?, most: Int, end: Day) {
+  require not is_ignored(end, ignored_before), days.has(end)
+  require every span in days.spans { is_most_for(days, window, ignored_before, span, most) }
   claim days.tally(window.start(end), end) <= most
 
   first = window.start(end)
@@ -266,22 +282,28 @@ fn Days.remove(edit self, first: Int, last: Int) {
   @spans = spans
 }
 
-// Forgets all that makes no difference to the windows that end within `ends`, from `from` on, so
+// Whether the day is only in windows whose breaches are ignored.
+pub spec fn is_too_early(day: Int, window: Window, ignored_before: Day?) -> Bool {
+  ignored_before is some(date) and day < window.start(date)
+}
+
+// Forgets all that makes no difference to the windows that end within `ends` and aren't ignored, so
 // that two sets which those windows can't tell apart become equal. The days in `ends` are left
-// alone, so trips can still be added there, unless they're too early for any window from `from` on.
-pub fn Days.condense(edit self, window: Window, ends: Span, from: Day = first_in_calendar) {
+// alone, so trips can still be added there, unless they're too early for any such window.
+pub fn Days.condense(edit self, window: Window, ends: Span, ignored_before: Day?) {
   claim every day: Int {
     if day >= ends.first {
-      @has(day) == ((old self).has(day) and day >= window.start(from))
+      @has(day) == ((old self).has(day) and not is_too_early(day, window, ignored_before))
     }
   }
 
-  claim every end in max(ends.first, from)..=ends.last {
-    @tally(window.start(end), end) == (old self).tally(window.start(end), end)
+  claim every end in ends.first..=ends.last {
+    is_ignored(end, ignored_before)
+      or @tally(window.start(end), end) == (old self).tally(window.start(end), end)
   }
 
   // These days are before the first window.
-  first_end = max(ends.first, from)
+  first_end = max(ends.first, ignored_before else ends.first)
   @remove(Int.min_value(), window.first_day(first_end) - 1)
   prove every end in first_end..=ends.last {
     @tally(window.start(end), end) == (old self).tally(window.start(end), end)

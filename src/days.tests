@@ -61,27 +61,27 @@ test "a set can be made from all of its spans at once" (stays: List<Stay>) {
 
 test "the fullest window agrees with trying each" (stays: List<Stay>, more_days: Near) {
   counts = List.filled_by(40, end => plain_count(stays, end - more_days, end))
-  expect days_of(stays).most_in_any(:days(more_days + 1)) == counts.max()
+  expect days_of(stays).most_in_any(:days(more_days + 1), ignored_before: none) == counts.max()
 }
 
 test "the fullest window from some day on agrees with trying each" (
   stays: List<Stay>,
   more_days: Near,
-  from: Near,
+  ignored_before: Near,
 ) {
   var most = 0
-  for end in from..40 {
+  for end in ignored_before..40 {
     if plain_count(stays, end, end) == 1 {
       most = max(most, plain_count(stays, end - more_days, end))
     }
   }
 
-  expect days_of(stays).most_in_any(:days(more_days + 1), from) == most
+  expect days_of(stays).most_in_any(:days(more_days + 1), ignored_before) == most
 }
 
 test "the fullest month needn't end with a span" {
   // The month to 1970-02-28 has 31 days, and the month to March 1 has 28.
-  expect Days.of([Span { first: 28, last: 59 }]).most_in_any(:months(1)) == 31
+  expect Days.of([Span { first: 28, last: 59 }]).most_in_any(:months(1), ignored_before: none) == 31
 }
 
 test "condensing changes no window that's still to come" (
@@ -92,7 +92,7 @@ test "condensing changes no window that's still to come" (
   window = more_days + 1
   last_end = ends.first + ends.more_days
   var days = days_of(stays)
-  days.condense(:days(window), Span { first: ends.first, last: last_end })
+  days.condense(:days(window), Span { first: ends.first, last: last_end }, ignored_before: none)
   for end in ends.first..=last_end {
     expect days.count(end - window + 1, end) == plain_count(stays, end - window + 1, end)
     expect days.count(end, end) == plain_count(stays, end, end)
@@ -103,21 +103,21 @@ test "only the number of a year's days is kept, even if a later trip runs into t
   var early = days_of([Stay { first: 0, more_days: 1 }, Stay { first: 6, more_days: 2 }])
   var late = days_of([Stay { first: 10, more_days: 0 }, Stay { first: 17, more_days: 1 }])
   from_january_5 = Window.year(windows.NewYear { month: 1, day: 5 })
-  early.condense(from_january_5, Span { first: 20, last: 400 })
-  late.condense(from_january_5, Span { first: 20, last: 400 })
+  early.condense(from_january_5, Span { first: 20, last: 400 }, ignored_before: none)
+  late.condense(from_january_5, Span { first: 20, last: 400 }, ignored_before: none)
   expect early == late
 }
 
 test "sets that no remaining window can tell apart become equal" {
   var early = days_of([Stay { first: 0, more_days: 3 }, Stay { first: 12, more_days: 2 }])
   var late = days_of([Stay { first: 14, more_days: 0 }, Stay { first: 17, more_days: 1 }])
-  early.condense(:days(15), Span { first: 20, last: 25 })
-  late.condense(:days(15), Span { first: 20, last: 25 })
+  early.condense(:days(15), Span { first: 20, last: 25 }, ignored_before: none)
+  late.condense(:days(15), Span { first: 20, last: 25 }, ignored_before: none)
   expect early == late
 }
 
 test "the days that are too early for any window from some day on are forgotten" {
   var days = days_of([Stay { first: 0, more_days: 3 }, Stay { first: 12, more_days: 6 }])
-  days.condense(:days(10), Span { first: 10, last: 30 }, from: 25)
+  days.condense(:days(10), Span { first: 10, last: 30 }, ignored_before: 25)
   expect days == days_of([Stay { first: 16, more_days: 2 }])
 }

@@ -2,7 +2,7 @@ import random
 import ./testing/forecast_model { Visit }
 import ./testing/reports { coin_toss, report_of }
 import ./testing/small_plans {
-  Cutoff, Mix, Place, SmallLimits, SmallPlan, SmallTrips, Start, fraction,
+  EarlyDay, Mix, Place, SmallLimits, SmallPlan, SmallTrips, Start, fraction,
 }
 
 test "an extra trip leaves room for the trips after it" {
@@ -111,7 +111,7 @@ type Quarters = Int where 0 <= it <= 4
 // breach is ignored.
 fn expect_agreement(small: SmallPlan, place: Place, first: Start, tolerated: Quarters) {
   var expected = Room.any_length, stay = List<Visit>(), previous: Chance? = none
-  for day in first..max(first, small.cutoff else first) + 20 {
+  for day in first..max(first, small.ignored_before else first) + 20 {
     stay.push(Visit { place, day })
     tally = forecast_model.tally(small, stay)
     risk = fraction(tally.by_day.sum(), tally.out_of)
@@ -128,14 +128,8 @@ fn expect_agreement(small: SmallPlan, place: Place, first: Start, tolerated: Qua
     previous = risk
   }
 
-  entered = Plan {
-    limits: small.real_limits(),
-    trips: small.real_trips(),
-    tolerance: fraction(tolerated, 4),
-    extra_trips: [],
-    ignored_before: small.cutoff,
-  }
-
+  tolerance = fraction(tolerated, 4)
+  entered = Plan(small.real_limits(), small.real_trips(), tolerance, [], small.ignored_before)
   expect longest(entered, Outlook(entered), ExtraTrip { country: Country(place.name), first })
     == expected
 }
@@ -146,10 +140,10 @@ test "agrees with trying each length" (
   place: Place,
   first: Start,
   tolerated: Quarters,
-  cutoff: Cutoff,
+  ignored_before: EarlyDay,
 ) {
   expect_agreement(SmallPlan { limits, trips }, place, first, tolerated)
-  expect_agreement(SmallPlan { limits, trips, cutoff }, place, first, tolerated)
+  expect_agreement(SmallPlan { limits, trips, ignored_before }, place, first, tolerated)
 }
 
 test "agrees with trying each length, on crowded plans" {

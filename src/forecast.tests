@@ -3,7 +3,7 @@ import ./countries { Country }
 import ./days { Span }
 import ./limits { Rule }
 import ./testing/forecast_model
-import ./testing/small_plans { Cutoff, Mix, SmallLimits, SmallPlan, SmallTrips, fraction }
+import ./testing/small_plans { EarlyDay, Mix, SmallLimits, SmallPlan, SmallTrips, fraction }
 import ./trips { Outcome }
 import ./windows
 
@@ -93,10 +93,10 @@ fn expect_agreement(small: SmallPlan) {
 test "agrees with trying every combination" (
   limits: SmallLimits,
   trips: SmallTrips,
-  cutoff: Cutoff,
+  ignored_before: EarlyDay,
 ) {
   expect_agreement(SmallPlan { limits, trips })
-  expect_agreement(SmallPlan { limits, trips, cutoff })
+  expect_agreement(SmallPlan { limits, trips, ignored_before })
 }
 
 test "agrees with trying every combination, on crowded plans" {

@@ -3,7 +3,7 @@
 part proofs/futures
 
 import ./countries { Country }
-import ./days { Day, Span }
+import ./days { Day, Span, is_ignored }
 import ./limits { Limit }
 import ./trips { Branch, Trip }
 import ./windows
@@ -28,10 +28,10 @@ pub spec fn days_used(limit: Limit, stays: [Stay], end: Int) -> Int {
   range_list(limit.rule.window.start(end), end + 1).count(day => is_there(limit, stays, day))
 }
 
-// Whether the limit is enforced on this day, and the client is in one of its countries with too
-// many days used. Those include the days before it was enforced.
+// Whether this day isn't ignored, and the client is in one of the limit's countries with too many
+// days used. Those include the days whose breaches are ignored.
 pub spec fn is_breach(limit: Limit, stays: [Stay], day: Int) -> Bool {
-  limit.rule.enforced_from <= day
+  not is_ignored(day, limit.rule.ignored_before)
     and is_there(limit, stays, day)
     and days_used(limit, stays, day) > limit.rule.allowed
 }
@@ -44,8 +44,8 @@ pub spec fn breaks_by(limits: [Limit], stays: [Stay], day: Int) -> Bool {
 // Whether `later` has the same limits, with the date for old breaches moved on to `first`.
 pub spec fn are_put_off(sooner: [Limit], later: [Limit], first: Day) -> Bool {
   later.size == sooner.size and every at, limit in sooner {
-    limit.rule.enforced_from <= first
-      and later[at].rule.enforced_from == first
+    not is_ignored(first, limit.rule.ignored_before)
+      and later[at].rule.ignored_before == first
       and later[at].rule.allowed == limit.rule.allowed
       and later[at].rule.window == limit.rule.window
       and later[at].countries == limit.countries
@@ -139,7 +139,7 @@ pub spec fn year_breaking_ways(limit: Limit, year: Span, trips: [Trip], stays: [
 // The limit would hold even if the client were there on every day that any outcome covers.
 pub spec fn is_out_of_reach(limit: Limit, trips: [Trip]) -> Bool {
   every end: Day {
-    if limit.rule.enforced_from <= end and could_be_there(limit, trips, end) {
+    if not is_ignored(end, limit.rule.ignored_before) and could_be_there(limit, trips, end) {
       range_list(limit.rule.window.start(end), end + 1)
           .count(day => could_be_there(limit, trips, day))
         <= limit.rule.allowed

@@ -1,7 +1,7 @@
 // How the trips so far turned out, with just enough detail to tell what the later ones will do.
 part proofs/history
 
-import ./days { Day, Days, Span, last_in_calendar }
+import ./days { Day, Days, Span, is_ignored, is_too_early, last_in_calendar }
 import ./futures { Stay, all_ways, breaking_ways, counts, is_there, stay_of }
 import ./limits { Limit, Rule }
 import ./route { Check, Route, Step, trips_of }
@@ -97,7 +97,7 @@ fn History.condense(edit self, checks: [Check?]) {
   for which, entry in checks {
     check = entry else continue
     match check.ahead {
-      some(ahead) => @present[which].condense(check.rule.window, ahead, check.rule.enforced_from)
+      some(ahead) => @present[which].condense(check.rule.window, ahead, check.rule.ignored_before)
       none => @present[which] = Days.new()
     }
   }

@@ -1,20 +1,22 @@
 // Limits: a rule on the days in any window, and the countries whose days count toward it.
 import ./countries { Country, is_listed }
-import ./days { Day, Days, Span, first_in_calendar }
+import ./days { Day, Days, Span, is_ignored }
 import ./futures { could_be_there, counts, is_entered, is_out_of_reach }
 import ./trips { Trip }
 import ./windows { Window, calendar_days }
 
 pub type DayCount = Int where 0 <= it <= calendar_days
 
-// At most `allowed` days in any window. Nothing before `enforced_from` is a breach, but the days
-// before it still count in later windows.
-pub data Rule { allowed: DayCount, window: Window, enforced_from: Day = first_in_calendar }
+// At most `allowed` days in any window. If there's a date in `ignored_before`, the breaches before
+// it are ignored, but the days before it still count in later windows.
+pub data Rule { allowed: DayCount, window: Window, ignored_before: Day? = none }
   where allowed < window.longest()
 
-// Whether the rule is enforced on this day, the client is there, and its window has too many days.
+// Whether this day isn't ignored, the client is there, and its window has too many days.
 pub spec fn Rule.is_broken(self, present: Days, end: Int) -> Bool {
-  @enforced_from <= end and present.has(end) and present.tally(@window.start(end), end) > @allowed
+  not is_ignored(end, @ignored_before)
+    and present.has(end)
+    and present.tally(@window.start(end), end) > @allowed
 }
 
 // Returns the first day from `from` to `until` on which the rule is broken.
@@ -26,7 +28,7 @@ pub fn Rule.first_breach(self, present: Days, from: Day, until: Day) -> Day? {
     none => every end in from..=until { not @is_broken(present, end) }
   }
 
-  var next: Int = max(from, @enforced_from)
+  var next: Int = max(from, @ignored_before else from)
   while present.first_from(next) is some(day) and day <= until {
     spare = @allowed - present.count(@window.first_day(day), day)
     if spare < 0 { return day }
@@ -55,9 +57,9 @@ pub fn Limit.shares_country(self, other: Limit) -> Bool {
   @countries.any(country => other.covers(country))
 }
 
-// The same limit, with only the breaches before this day ignored.
-pub fn Limit.enforced_from(self, first: Day) -> Limit {
-  Limit { ..self, rule: Rule { ..@rule, enforced_from: first } }
+// Returns a copy of the limit that has this date for old breaches in place of its own.
+pub fn Limit.with_ignored_before(self, ignored_before: Day?) -> Limit {
+  Limit { ..self, rule: Rule { ..@rule, ignored_before } }
 }
 
 // Whether being there on every day that any outcome covers would break the limit. If not, no
@@ -67,7 +69,7 @@ pub fn Limit.is_in_reach(self, trips: [Trip]) -> Bool {
 
   possible = @possible_days(trips)
 
-  possible.most_in_any(@rule.window, @rule.enforced_from) > @rule.allowed
+  possible.most_in_any(@rule.window, @rule.ignored_before) > @rule.allowed
 }
 
 // The days that count toward the limit in any outcome.

@@ -24,8 +24,8 @@ test "a window that's too full is a breach only on a day when the client is ther
   expect schengen.first_breach(days_of([(1, 100), (191, 200)]), 101, 999) is none
 }
 
-test "the days before a rule is enforced count, but none of them is a breach" {
-  recent = Rule { ..schengen, enforced_from: 100 }
+test "the days before the date for old breaches count, but none of them is a breach" {
+  recent = Rule { ..schengen, ignored_before: 100 }
   expect recent.first_breach(days_of([(1, 99)]), 0, 999) is none
   expect recent.first_breach(days_of([(1, 100)]), 0, 999) == 100
   expect recent.first_breach(days_of([(1, 80), (110, 130)]), 0, 999) == 120

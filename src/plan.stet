@@ -1,19 +1,32 @@
 // All that the adviser enters: the client's limits, travel and tolerance.
 import ./chance { Chance }
 import ./countries { Country, is_listed }
-import ./days { Day, first_in_calendar }
+import ./days { Day }
 import ./limits { Limit }
 import ./trips { ExtraTrip, Trip }
 
 // Past travel is among the trips, with one outcome each. The tolerance is the highest overall risk
-// that the client accepts. If old breaches are ignored, one date goes for every limit.
-pub data Plan {
-  limits: List<Limit>,
-  trips: List<Trip>,
-  tolerance: Chance,
-  extra_trips: List<ExtraTrip>,
+// that the client accepts. `ignored_before` is the date for old breaches, if the plan has one.
+pub type Plan {
+  pub readonly limits: List<Limit>,
+  pub readonly trips: List<Trip>,
+  pub readonly tolerance: Chance,
+  pub readonly extra_trips: List<ExtraTrip>,
+  pub readonly ignored_before: Day?,
+}
+  claim every limit in @limits { limit.rule.ignored_before == @ignored_before }
+
+// Hands the date for old breaches to each limit, so that a limit can be followed without its plan.
+pub fn Plan.new(
+  limits: [Limit],
+  take trips: List<Trip>,
+  take tolerance: Chance,
+  take extra_trips: List<ExtraTrip>,
   ignored_before: Day?,
-} where limits.all(limit => limit.rule.enforced_from == (ignored_before else first_in_calendar))
+) -> Plan {
+  dated = limits.map(limit => limit.with_ignored_before(ignored_before))
+  Plan { limits: dated, trips, tolerance, extra_trips, ignored_before }
+}
 
 // The earliest day on which a `trip` or `extra` line starts, as entered.
 pub fn Plan.first_planned_day(self) -> Day? {

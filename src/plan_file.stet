@@ -3,7 +3,7 @@ import time
 import unicode
 import ./chance { Chance }
 import ./countries { Country }
-import ./days { Day, Span, first_in_calendar }
+import ./days { Day, Span }
 import ./limits { DayCount, Limit, Rule }
 import ./plan { Plan }
 import ./trips { ExtraTrip, Outcome, Trip }
@@ -55,15 +55,8 @@ pub fn parse(input: [u8]) -> Plan {
 
   draft.close_trip()
   if draft.limits.is_empty() { fail Mistake { line: none, problem: :no_limits } }
-  Plan {
-    limits: draft.limits.map(
-      limit => limit.enforced_from(draft.ignored_before else first_in_calendar)
-    ),
-    trips: draft.trips,
-    tolerance: draft.tolerance else Chance.zero(),
-    extra_trips: draft.extra_trips,
-    ignored_before: draft.ignored_before,
-  }
+  tolerance = draft.tolerance else Chance.zero()
+  Plan(draft.limits, draft.trips, tolerance, draft.extra_trips, draft.ignored_before)
 }
 
 type Draft {

@@ -55,7 +55,7 @@ test "the tolerance is 0% unless it's given" { expect parse(one_trip).tolerance.
 test "the date for old breaches goes for the limits above it and below it" {
   parsed = parse(one_trip + "IGNORE  Breaches before 1970-02-01\nlimit 9 days in each year: Chile")
   expect parsed.ignored_before == 31
-  expect parsed.limits.map(limit => limit.rule.enforced_from) == [31, 31]
+  expect parsed.limits.map(limit => limit.rule.ignored_before) == [31, 31]
 }
 
 test "a trip whose odds add up to 100% never goes as planned" {

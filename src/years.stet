@@ -2,7 +2,7 @@
 part proofs/years
 
 import ./chance { Chance }
-import ./days { Day, Days, Span, first_in_calendar, last_in_calendar }
+import ./days { Day, Days, Span, last_in_calendar }
 import ./forecast { follow }
 import ./futures {
   Stay, all_ways, breaking_ways, could_be_there, is_entered, is_there, stay_of, year_breaking_ways,
@@ -95,7 +95,7 @@ fn risk_in(year: Span, limit: Limit, trips: [Trip]) -> Chance {
 
   counted = counted_trips(trips, [limit])
   cut = counted.map(trip => trip.during(year))
-  found = follow([limit.enforced_from(first_in_calendar)], cut)
+  found = follow([limit.with_ignored_before(none)], cut)
   risk = found.risk()
   proof cutting_keeps_ways(limit, year, cut, counted, [], [])
   proof others_only_scale(limit, year, trips, [], [])

@@ -64,9 +64,13 @@ proof fn empty_day_adds_nothing(limit: Limit, stays: [Stay], end: Int) {
   windows.starts_in_order(limit.rule.window, end - 1, end)
 }
 
+pub spec fn ignores_nothing(limit: Limit) -> Bool {
+  every day: Day { not is_ignored(day, limit.rule.ignored_before) }
+}
+
 // If no breach is ignored, a limit is broken as soon as any window has too many days in it.
 pub proof fn any_full_window_breaks(limit: Limit, stays: [Stay], day: Int) {
-  require limit.rule.enforced_from == days.first_in_calendar
+  require ignores_nothing(limit)
   claim breaks_by([limit], stays, day) == any end: Day {
     end <= day and days_used(limit, stays, end) > limit.rule.allowed
   }
@@ -201,7 +205,7 @@ pub proof fn no_ways_is_no_breach(limits: [Limit], trips: [Trip]) {
 
 // If no breach is ignored, having none means that no window is ever too full.
 pub proof fn no_breach_is_complying(limits: [Limit], trips: [Trip]) {
-  require every limit in limits { limit.rule.enforced_from == days.first_in_calendar }
+  require every limit in limits { ignores_nothing(limit) }
   claim has_no_breach(limits, trips) == always_complies(limits, trips)
 
   prove every limit in limits, future: Future, end: Day {

@@ -19,7 +19,7 @@ spec fn has_begun(limit: Limit, stays: [Stay], end: Int) -> Bool {
 
 // Whether this day is a breach, with the days of the history and of the later stays.
 spec fn tips_on(present: Days, limit: Limit, stays: [Stay], day: Int) -> Bool {
-  limit.rule.enforced_from <= day
+  not is_ignored(day, limit.rule.ignored_before)
     and (present.has(day) or is_there(limit, stays, day))
     and days_with(present, limit, stays, day) > limit.rule.allowed
 }
@@ -254,12 +254,13 @@ proof fn travel_keeps_ways(
 
 spec fn look_alike(a: Days, b: Days, rule: Rule, ahead: Span) -> Bool {
   (every day: Int {
-    if day >= ahead.first and day >= rule.window.start(rule.enforced_from) {
+    if day >= ahead.first and not is_too_early(day, rule.window, rule.ignored_before) {
       a.has(day) == b.has(day)
     }
   })
-    and every end in max(ahead.first, rule.enforced_from)..=ahead.last {
-      a.tally(rule.window.start(end), end) == b.tally(rule.window.start(end), end)
+    and every end in ahead.first..=ahead.last {
+      is_ignored(end, rule.ignored_before)
+        or a.tally(rule.window.start(end), end) == b.tally(rule.window.start(end), end)
     }
 }
 
@@ -295,13 +296,13 @@ spec fn come_from(stays: [Stay], steps: [Step], next: Int) -> Bool {
 
 proof fn kept_window(a: Days, b: Days, limit: Limit, stays: [Stay], ahead: Span, end: Day) {
   require look_alike(a, b, limit.rule, ahead), not has_begun(limit, stays, ahead.first - 1)
-  require limit.rule.enforced_from <= end
+  require not is_ignored(end, limit.rule.ignored_before)
   require ahead.first <= end <= ahead.last
     or ahead.first + limit.rule.window.size_bound() <= end + 1
   claim days_with(a, limit, stays, end) == days_with(b, limit, stays, end)
 
   first = limit.rule.window.start(end)
-  windows.starts_in_order(limit.rule.window, limit.rule.enforced_from, end)
+  windows.starts_in_order(limit.rule.window, limit.rule.ignored_before else end, end)
   if first >= ahead.first { return }
   days.tally_splits(a, first, ahead.first - 1, end)
   days.tally_splits(b, first, ahead.first - 1, end)
@@ -332,7 +333,8 @@ proof fn kept_windows_are_enough(
 
   require look_alike(a, b, limit.rule, ahead), not has_begun(limit, stays, ahead.first - 1)
   require every each in ahead.last + 1..beyond {
-    not is_there(limit, stays, each) and (each < limit.rule.enforced_from or not a.has(each))
+    not is_there(limit, stays, each)
+      and (is_ignored(each, limit.rule.ignored_before) or not a.has(each))
   }
 
   claim if tips_by(a, limit, stays, day) { tips_by(b, limit, stays, day) }

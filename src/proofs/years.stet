@@ -33,7 +33,7 @@ proof fn window_is_within_year(limit: Limit, year: Span, cut: [Stay], stays: [St
 }
 
 proof fn any_breach_is_in_year(limit: Limit, year: Span, cut: [Stay], stays: [Stay]) {
-  spec always = limit.enforced_from(first_in_calendar)
+  spec always = limit.with_ignored_before(none)
 
   require limit.rule.window.has_year(year), has_only_year(limit, year, cut, stays)
 
@@ -56,7 +56,7 @@ proof fn cutting_keeps_ways(
   cut_stays: [Stay],
   stays: [Stay],
 ) {
-  spec always = limit.enforced_from(first_in_calendar)
+  spec always = limit.with_ignored_before(none)
 
   require limit.rule.window.has_year(year), are_cut_down(cut, trips, year)
   require has_only_year(limit, year, cut_stays, stays)

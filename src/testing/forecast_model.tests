@@ -1,6 +1,6 @@
 // A slow model of when a small plan is first in breach, which tries each combination and each
 // window in turn. It checks forecasts and extra trips, with no text to read or write.
-import ./small_plans { Cutoff, Place, SmallLimit, SmallPlan, SmallTrip }
+import ./small_plans { EarlyDay, Place, SmallLimit, SmallPlan, SmallTrip }
 
 // A day that's spent in a place.
 pub data Visit { place: Place, day: Int }
@@ -22,14 +22,14 @@ fn futures(trips: [SmallTrip], certain: [Visit]) -> List<Future> {
 
 const day_count = 64
 
-fn first_breach(limit: SmallLimit, visits: [Visit], cutoff: Cutoff?) -> Int? {
+fn first_breach(limit: SmallLimit, visits: [Visit], ignored_before: EarlyDay?) -> Int? {
   var is_there = [false; day_count]
   for visit in visits {
     if visit.place == limit.place or visit.place == limit.also { is_there[visit.day] = true }
   }
 
   for end in 0..day_count {
-    if cutoff is some(first) and (end < first or not is_there[end]) { continue }
+    if ignored_before is some(first) and (end < first or not is_there[end]) { continue }
 
     // Day 0 is January 1, and nobody travels after February.
     start = match limit.period {
@@ -51,7 +51,8 @@ pub fn tally(plan: SmallPlan, certain: [Visit] = []) -> Tally {
   var counted = Tally { by_day: [0; day_count], out_of: 0 }
   for future in futures(plan.trips, certain) {
     counted.out_of += future.weight
-    breaches = plan.limits.filter_map(limit => first_breach(limit, future.visits, plan.cutoff))
+    breaches =
+      plan.limits.filter_map(limit => first_breach(limit, future.visits, plan.ignored_before))
     if breaches.min() is some(day) { counted.by_day[day] += future.weight }
   }
 

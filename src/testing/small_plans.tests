@@ -12,7 +12,7 @@ import ../windows { NewYear, Window }
 // The ranges are small, so that trips often overlap, and days often enter and leave windows.
 pub type Place = north | south | east
 pub type Start = Int where 0 <= it <= 24
-pub type Cutoff = Int where 0 <= it <= 32  // The breaches before this day are ignored.
+pub type EarlyDay = Int where 0 <= it <= 32
 type Few = Int where 0 <= it <= 4
 type Allowed = Int where 0 <= it <= 9
 type Slack = Int where 1 <= it <= 24
@@ -39,7 +39,7 @@ pub fn fraction(ways: Int, out_of: Int) -> Chance {
   Chance.of(Nat.from_u64(u64(ways)), Nat.from_u64(u64(out_of)))
 }
 
-fn SmallLimit.real(self, cutoff: Cutoff?) -> Limit {
+fn SmallLimit.real(self, ignored_before: EarlyDay?) -> Limit {
   var countries: List<Country> = [Country(@place.name)]
   if @also is some(place) { countries.push(Country(place.name)) }
   window: Window = match @period {
@@ -48,8 +48,7 @@ fn SmallLimit.real(self, cutoff: Cutoff?) -> Limit {
     :year => :year(NewYear { month: 1, day: @slack })
   }
 
-  limit = Limit { rule: Rule { allowed: @allowed, window }, countries }
-  if cutoff is some(first) { limit.enforced_from(first) } else { limit }
+  Limit { rule: Rule { allowed: @allowed, window, ignored_before }, countries }
 }
 
 fn SmallTrip.real(self) -> Trip {
@@ -69,9 +68,12 @@ fn SmallTrip.real(self) -> Trip {
   Trip.of(Country(@place.name), planned, outcomes) else panic("the odds add up to 1")
 }
 
-pub data SmallPlan { limits: SmallLimits, trips: SmallTrips, cutoff: Cutoff? = none }
+pub data SmallPlan { limits: SmallLimits, trips: SmallTrips, ignored_before: EarlyDay? = none }
 
-pub fn SmallPlan.real_limits(self) -> List<Limit> { @limits.map(limit => limit.real(@cutoff)) }
+pub fn SmallPlan.real_limits(self) -> List<Limit> {
+  @limits.map(limit => limit.real(@ignored_before))
+}
+
 pub fn SmallPlan.real_trips(self) -> List<Trip> { @trips.map(trip => trip.real()) }
 
 // How much a crowded plan mixes in. Each case adds to the one before.
@@ -88,7 +90,7 @@ pub fn crowded_plan(edit rng: random.Rng, mix: Mix) -> SmallPlan {
     for at in 0..plan.limits.size { plan.limits[at].period = Period.all[rng.below(3)] }
   }
 
-  if mix is :old_breaches_ignored { plan.cutoff = rng.below(33) }
+  if mix is :old_breaches_ignored { plan.ignored_before = rng.below(33) }
   plan
 }
 
