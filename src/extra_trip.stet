@@ -4,9 +4,9 @@ part proofs/extra_trip
 import ./chance { Chance }
 import ./countries { Country }
 import ./days { Day, Days, Span, last_in_calendar }
-import ./forecast { Forecast, Group, follow }
+import ./forecast { Forecast }
 import ./futures { Stay, all_ways, breaking_ways, counts }
-import ./groups { are_apart }
+import ./groups { Group, are_apart, follow }
 import ./limits { Limit, counted_trips, is_counted_trip }
 import ./outlook { Outlook }
 import ./plan { Plan }
@@ -52,7 +52,7 @@ spec fn Split.is_right_for(self, entered: Plan, country: Country) -> Bool {
 }
 
 fn split(entered: Plan, listed: [Group], country: Country) -> Split {
-  proved require forecast.are_groups_of(listed, entered.limits, entered.trips)
+  proved require groups.are_groups_of(listed, entered.limits, entered.trips)
   claim result.is_right_for(entered, country)
 
   covering = entered.limits.filter(limit => limit.covers(country))
@@ -68,7 +68,7 @@ fn split(entered: Plan, listed: [Group], country: Country) -> Split {
     near,
     far: Group {
       limits: far.flat_map(group => group.limits),
-      forecast: forecast.together(far, entered.trips),
+      forecast: groups.together(far, entered.trips),
     },
   }
 }

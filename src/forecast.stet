@@ -1,16 +1,13 @@
-// Follows every combination of the trips' outcomes, one trip at a time, to its first breach.
-// Histories that no longer differ within any window are merged, and followed as one.
+// The chance that a first breach comes on each day, and how two independent forecasts combine.
+// sweep.stet makes the forecast for one group of limits, and groups.stet the one for them all.
 part proofs/forecast
 
 import big { Nat }
 import ./chance { Chance }
 import ./days { Day, last_in_calendar }
 import ./futures { all_ways, breaking_ways, has_no_breach }
-import ./groups
-import ./history { History }
 import ./limits { Limit }
-import ./route { Route, trips_of }
-import ./trips { Branch, Trip }
+import ./trips { Trip }
 
 // The chance that the first breach comes on this day.
 pub data Breach { day: Day, chance: Chance }
@@ -19,6 +16,14 @@ pub data Breach { day: Day, chance: Chance }
 pub type Forecast { by_day: List<MapEntry<Day, Nat>>, pub readonly out_of: Nat }
   claim @out_of.value() > 0 and every entry in @by_day { entry.value.value() > 0 }
   claim every i in 0..@by_day.size, j in i + 1..@by_day.size { @by_day[i].key < @by_day[j].key }
+
+pub spec fn weight_until(by_day: [MapEntry<Day, Nat>], day: Int) -> Int {
+  by_day.sum(entry => if entry.key <= day { entry.value.value() } else { 0 })
+}
+
+pub spec fn have_weight(by_day: Map<Day, Nat>) -> Bool {
+  every _, weight in by_day { weight.value() > 0 }
+}
 
 // The weight of the futures whose first breach is on this day or before it.
 pub spec fn Forecast.weight_by(self, day: Int) -> Int { weight_until(@by_day, day) }
@@ -31,6 +36,16 @@ pub spec fn Forecast.is_right_for(self, limits: [Limit], trips: [Trip]) -> Bool 
   every day: Day {
     @weight_by(day) * all_ways(trips) == breaking_ways(limits, trips, [], day) * @out_of.value()
   }
+}
+
+pub fn Forecast.of(by_day: Map<Day, Nat>, take out_of: Nat) -> Forecast {
+  proved require have_weight(by_day) and out_of.value() > 0
+  claim result.out_of.value() == (old out_of).value()
+  claim every day: Int {
+    result.weight_by(day) == weight_until(by_day.entry_list(), day)
+  }
+
+  Forecast { by_day: by_day.entry_list().sorted_by(entry => entry.key), out_of }
 }
 
 // Whether no combination has a breach. That isn't certainty, since old breaches may be ignored.
@@ -113,10 +128,7 @@ pub fn Forecast.together_with(self, other: Forecast) -> Forecast {
     }
   }
 
-  Forecast {
-    by_day: by_day.entry_list().sorted_by(entry => entry.key),
-    out_of: @out_of.mul(other.out_of),
-  }
+  Forecast.of(by_day, @out_of.mul(other.out_of))
 }
 
 // Takes one side's breach out of its `clear` weight. `others` is the other side's clear weight.
@@ -140,233 +152,7 @@ fn add_breach(
   }
 }
 
-// Some of a plan's limits, and when any of those would first be broken.
-pub data Group { limits: List<Limit>, forecast: Forecast }
-
-pub spec fn limits_of(listed: [Group]) -> [Limit] { listed.flat_map(group => group.limits) }
-
-pub spec fn are_right(listed: [Group], trips: [Trip]) -> Bool {
-  every group in listed { group.forecast.is_right_for(group.limits, trips) }
-}
-
-pub spec fn are_apart(listed: [Group]) -> Bool {
-  every i in 0..listed.size, j in i + 1..listed.size {
-    groups.are_apart(listed[i].limits, listed[j].limits)
-  }
-}
-
-// The groups have rightly followed all of these limits that are within reach, and no others.
-pub spec fn are_groups_of(listed: [Group], limits: [Limit], trips: [Trip]) -> Bool {
-  are_right(listed, trips)
-    and are_apart(listed)
-    and futures.stand_for(limits_of(listed), limits, trips)
-}
-
-// Finds when any of these limits would first be broken.
-pub fn follow(limits: [Limit], trips: [Trip]) -> Forecast {
-  claim result.is_right_for(limits, trips)
-
-  // This one doesn't depend on how the odds are counted.
-  claim result.is_clear() == has_no_breach(limits, trips)
-
-  listed = by_group(limits, trips, known: [])
-  found = together(listed, trips)
-  proof reach_is_enough(found, limits_of(listed), limits, trips)
-  proof no_weight_is_no_breach(found, limits, trips)
-  found
-}
-
-// Follows each group of limits by itself, unless it's among those that are `known`. A limit that's
-// out of reach is in no group, and links none.
-pub fn by_group(limits: [Limit], trips: [Trip], known: [Group]) -> List<Group> {
-  proved require are_right(known, trips)
-  claim are_groups_of(result, limits, trips)
-
-  groups.of(limits.filter(limit => limit.is_in_reach(trips))).map(linked => {
-    known.first_where(group => group.limits == linked)
-      else Group { limits: linked, forecast: follow_linked(linked, trips) }
-  })
-}
-
-fn follow_linked(limits: [Limit], trips: [Trip]) -> Forecast {
-  proved require groups.are_linked(limits)
-  proved require every limit in limits { not futures.is_out_of_reach(limit, trips) }
-  claim result.is_right_for(limits, trips)
-
-  route = Route(limits, trips)
-  found = sweep(route)
-  proof route_is_the_plan(found, route, trips)
-  found
-}
-
-// When any of the groups' limits would first be broken. Only the claims need the trips.
-pub fn together(listed: [Group], _trips: [Trip]) -> Forecast {
-  proved require are_right(listed, _trips) and are_apart(listed)
-  claim result.is_right_for(limits_of(listed), _trips)
-
-  var found = Forecast { by_day: [], out_of: Nat.from_u64(1) }
-  proof no_limit_no_breach(found, _trips)
-  for at, group in listed {
-    invariant found.is_right_for(limits_of(listed[..at]), _trips)
-
-    both = found.together_with(group.forecast)
-    proof together_is_right(
-      both,
-      found,
-      limits_of(listed[..at]),
-      group.forecast,
-      group.limits,
-      _trips,
-    )
-    found = both
-  }
-
-  found
-}
-
-fn sweep(route: Route) -> Forecast {
-  claim result.out_of.value() == all_ways(trips_of(route.steps))
-  claim every day: Day {
-    result.weight_by(day) == breaking_ways(route.limits, trips_of(route.steps), [], day)
-  }
-
-  out_of = weight_of_all(route)
-
-  // A breach that's settled is there in all the ways that the later steps can go.
-  var later_ways = out_of, by_day = Map<Day, Nat>()
-  var histories = Map.of_pairs([(History(route), Nat.from_u64(1))])
-  for at, step in route.steps {
-    invariant later_ways.value() == all_ways(trips_of(route.steps[at..]))
-    invariant are_open(histories, route, at) and have_weight(by_day)
-    invariant every day: Day {
-      weight_until(by_day.entry_list(), day) + open_ways(histories.entry_list(), route, at, day)
-        == breaking_ways(route.limits, trips_of(route.steps), [], day)
-    }
-
-    prove trips_of(route.steps[at..])[1..] == trips_of(route.steps[at + 1..])
-    prove later_ways.value() == step.trip.out_of.value() * all_ways(trips_of(route.steps[at + 1..]))
-    later_ways = chance.quotient(later_ways, step.trip.out_of)
-    proof scaling_keeps_order(
-      later_ways.value(),
-      all_ways(trips_of(route.steps[at + 1..])),
-      step.trip.out_of.value(),
-    )
-    prove later_ways.value() == all_ways(trips_of(route.steps[at + 1..]))
-    next = take_step(histories, route, at)
-    add_scaled(edit by_day, next.settled, later_ways)
-    histories = next.open
-  }
-
-  prove every day: Day {
-    open_ways(histories.entry_list(), route, route.steps.size, day) == 0
-  } by {
-    none_left(histories, route, day)
-  }
-
-  Forecast { by_day: by_day.entry_list().sorted_by(entry => entry.key), out_of }
-}
-
-fn weight_of_all(route: Route) -> Nat {
-  claim result.value() == all_ways(trips_of(route.steps))
-
-  var product = Nat.from_u64(1)
-  for step in reverse route.steps { product = step.trip.out_of.mul(product) }
-
-  product
-}
-
-// The weights after a step: of each history that's still followed, and of each first breach that
-// the step settled.
-data Weights { open: Map<History, Nat>, settled: Map<Day, Nat> }
-
-fn take_step(histories: Map<History, Nat>, route: Route, at: Size) -> Weights {
-  proved require at < route.steps.size and are_open(histories, route, at)
-  claim result.is_ready_for(route, at + 1)
-
-  // No breach is lost, added or moved to another day.
-  claim every day: Day {
-    result.ways(route, at + 1, day) == open_ways(histories.entry_list(), route, at, day)
-  }
-
-  var next = Weights { open: Map(), settled: Map() }
-  for index in 0..histories.size {
-    invariant every day: Day {
-      next.ways(route, at + 1, day) == open_ways(histories.entry_list()[..index], route, at, day)
-    }
-
-    next.add_branches(histories.key_at(index), histories.value_at(index), route, at)
-  }
-
-  next
-}
-
-fn Weights.add_branches(edit self, past: History, weight: Nat, route: Route, at: Size) {
-  proved require at < route.steps.size and past.is_ready_for(route, at) and weight.value() > 0
-  proved require @is_ready_for(route, at + 1)
-  claim @is_ready_for(route, at + 1)
-  claim every day: Day {
-    @ways(route, at + 1, day)
-      == (old self).ways(route, at + 1, day) + weight.value() * past.ways(route, at, [], day)
-  }
-
-  trip = route.steps[at].trip
-  for done, branch in trip.branches {
-    invariant @is_ready_for(route, at + 1)
-    invariant every day: Day {
-      @ways(route, at + 1, day)
-        == (old self).ways(route, at + 1, day)
-          + weight.value() * branch_ways(past, route, at, trip.branches[..done], day)
-    }
-
-    @add(past.after(route, at, branch), weight.mul(branch.weight), route, at + 1)
-  }
-}
-
-// This is where equal histories merge.
-fn Weights.add(edit self, take past: History, weight: Nat, route: Route, next: Size) {
-  proved require next <= route.steps.size and past.is_ready_for(route, next) and weight.value() > 0
-  proved require @is_ready_for(route, next)
-  claim @is_ready_for(route, next)
-  claim every day: Day {
-    @ways(route, next, day)
-      == (old self).ways(route, next, day) + weight.value() * (old past).ways(route, next, [], day)
-  }
-
-  match past.settled_breach(route, next) {
-    some(day) => add_to_day(edit @settled, day, weight)
-    none => add_to_history(edit @open, past, weight, route, next)
-  }
-}
-
-fn add_to_history(
-  edit weights: Map<History, Nat>,
-  take past: History,
-  weight: Nat,
-  route: Route,
-  next: Size,
-) {
-  proved require are_open(weights, route, next)
-    and is_open(past, route, next)
-    and weight.value() > 0
-  claim are_open(weights, route, next)
-  claim every day: Day {
-    open_ways(weights.entry_list(), route, next, day)
-      == open_ways((old weights).entry_list(), route, next, day)
-        + weight.value() * (old past).ways(route, next, [], day)
-  }
-
-  spec before = weights.entry_list()
-  spec added = past
-  add_weight(edit weights, past, weight)
-  prove every day: Day {
-    open_ways(weights.entry_list(), route, next, day)
-      == open_ways(before, route, next, day) + weight.value() * added.ways(route, next, [], day)
-  } by {
-    merge_adds(before, weights.entry_list(), added, weight.value(), route, next, day)
-  }
-}
-
-fn add_to_day(edit weights: Map<Day, Nat>, found: Day, weight: Nat) {
+pub fn add_to_day(edit weights: Map<Day, Nat>, found: Day, weight: Nat) {
   proved require have_weight(weights) and weight.value() > 0
   claim have_weight(weights)
   claim every day: Day {
@@ -378,27 +164,7 @@ fn add_to_day(edit weights: Map<Day, Nat>, found: Day, weight: Nat) {
   add_weight(edit weights, found, weight)
 }
 
-fn add_scaled(edit weights: Map<Day, Nat>, added: Map<Day, Nat>, scale: Nat) {
-  proved require have_weight(weights) and have_weight(added) and scale.value() > 0
-  claim have_weight(weights)
-  claim every day: Day {
-    weight_until(weights.entry_list(), day)
-      == weight_until((old weights).entry_list(), day)
-        + weight_until(added.entry_list(), day) * scale.value()
-  }
-
-  for index in 0..added.size {
-    invariant every day: Day {
-      weight_until(weights.entry_list(), day)
-        == weight_until((old weights).entry_list(), day)
-          + weight_until(added.entry_list()[..index], day) * scale.value()
-    }
-
-    add_to_day(edit weights, added.key_at(index), added.value_at(index).mul(scale))
-  }
-}
-
-fn add_weight<K: Key + Copy>(edit weights: Map<K, Nat>, take key: K, weight: Nat) {
+pub fn add_weight<K: Key + Copy>(edit weights: Map<K, Nat>, take key: K, weight: Nat) {
   edit total = weights.get_or_insert(key, Nat.zero())
   total = total.add(weight)
 }

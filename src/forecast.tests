@@ -1,6 +1,7 @@
 import random
 import ./countries { Country }
 import ./days { Span }
+import ./groups { follow }
 import ./limits { Rule }
 import ./testing/forecast_model
 import ./testing/small_plans { EarlyDay, Mix, SmallLimits, SmallPlan, SmallTrips, fraction }

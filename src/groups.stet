@@ -1,9 +1,14 @@
 // Limits form a group when they share a country, directly or through other limits. No trip counts
-// toward two groups, so what happens in one is independent of the others.
+// toward two groups, so what happens in one is independent of the others. So each group is followed
+// by itself, and their forecasts are then combined.
 part proofs/groups
 
-import ./futures { Stay, all_ways, breaking_ways, counts, stay_of }
+import big { Nat }
+import ./days { Day }
+import ./forecast { Forecast }
+import ./futures { Stay, all_ways, breaking_ways, counts, has_no_breach, stay_of }
 import ./limits { Limit }
+import ./sweep
 import ./trips { Branch, Trip }
 
 pub spec fn share_country(a: Limit, b: Limit) -> Bool {
@@ -27,7 +32,8 @@ pub fn touch(these: [Limit], those: [Limit]) -> Bool {
   these.any(a => those.any(b => a.shares_country(b)))
 }
 
-pub fn of(limits: [Limit]) -> List<List<Limit>> {
+// Sorts the limits into groups.
+fn partition(limits: [Limit]) -> List<List<Limit>> {
   claim every group in result { are_linked(group) }
   claim every i in 0..result.size, j in i + 1..result.size { are_apart(result[i], result[j]) }
   claim every group in result, limit in group { limits.has(limit) }
@@ -70,4 +76,77 @@ fn gather(first: Limit, edit left: List<Limit>) -> List<Limit> {
   }
 
   group
+}
+
+// Some of a plan's limits, and when any of those would first be broken.
+pub data Group { limits: List<Limit>, forecast: Forecast }
+
+pub spec fn limits_of(listed: [Group]) -> [Limit] { listed.flat_map(group => group.limits) }
+
+pub spec fn are_right(listed: [Group], trips: [Trip]) -> Bool {
+  every group in listed { group.forecast.is_right_for(group.limits, trips) }
+}
+
+pub spec fn are_all_apart(listed: [Group]) -> Bool {
+  every i in 0..listed.size, j in i + 1..listed.size {
+    are_apart(listed[i].limits, listed[j].limits)
+  }
+}
+
+// The groups have rightly followed all of these limits that are within reach, and no others.
+pub spec fn are_groups_of(listed: [Group], limits: [Limit], trips: [Trip]) -> Bool {
+  are_right(listed, trips)
+    and are_all_apart(listed)
+    and futures.stand_for(limits_of(listed), limits, trips)
+}
+
+// Finds when any of these limits would first be broken.
+pub fn follow(limits: [Limit], trips: [Trip]) -> Forecast {
+  claim result.is_right_for(limits, trips)
+
+  // This one doesn't depend on how the odds are counted.
+  claim result.is_clear() == has_no_breach(limits, trips)
+
+  listed = by_group(limits, trips, known: [])
+  found = together(listed, trips)
+  proof forecast.reach_is_enough(found, limits_of(listed), limits, trips)
+  proof forecast.no_weight_is_no_breach(found, limits, trips)
+  found
+}
+
+// Follows each group of limits by itself, unless it's among those that are `known`. A limit that's
+// out of reach is in no group, and links none.
+pub fn by_group(limits: [Limit], trips: [Trip], known: [Group]) -> List<Group> {
+  proved require are_right(known, trips)
+  claim are_groups_of(result, limits, trips)
+
+  partition(limits.filter(limit => limit.is_in_reach(trips))).map(linked => {
+    known.first_where(group => group.limits == linked)
+      else Group { limits: linked, forecast: sweep.follow_linked(linked, trips) }
+  })
+}
+
+// When any of the groups' limits would first be broken. Only the claims need the trips.
+pub fn together(listed: [Group], _trips: [Trip]) -> Forecast {
+  proved require are_right(listed, _trips) and are_all_apart(listed)
+  claim result.is_right_for(limits_of(listed), _trips)
+
+  var found = Forecast.of(Map(), Nat.from_u64(1))
+  proof no_limit_no_breach(found, _trips)
+  for at, group in listed {
+    invariant found.is_right_for(limits_of(listed[..at]), _trips)
+
+    both = found.together_with(group.forecast)
+    proof together_is_right(
+      both,
+      found,
+      limits_of(listed[..at]),
+      group.forecast,
+      group.limits,
+      _trips,
+    )
+    found = both
+  }
+
+  found
 }

@@ -8,7 +8,7 @@ fn groups_in(words: Str) -> List<Text> {
     countries: word.char_list().map(letter => Country("{letter}")),
   })
 
-  of(listed)
+  partition(listed)
     .map(group => {
       group.map(limit => limit.countries.map(country => country.name).join("")).sorted().join(" ")
     })

@@ -2,8 +2,9 @@
 part proofs/outlook
 
 import ./days { Day, Span, first_in_calendar, last_in_calendar }
-import ./forecast { Forecast, Group, follow }
+import ./forecast { Forecast }
 import ./futures { Stay, all_ways, breaking_ways, is_there, stay_of }
+import ./groups { Group, are_groups_of, are_right, by_group, follow, limits_of, together }
 import ./limits { Limit }
 import ./plan { Plan }
 import ./trips { Trip }
@@ -19,7 +20,7 @@ pub spec fn Outlook.is_right_for(self, entered: Plan) -> Bool {
       @alone[at].forecast.is_right_for([limit], entered.trips)
     })
     and match @groups {
-      some(groups) => forecast.are_groups_of(groups, entered.limits, entered.trips)
+      some(groups) => are_groups_of(groups, entered.limits, entered.trips)
       none => breaking_ways(entered.limits, entered.trips, [], last_in_calendar)
         == all_ways(entered.trips)
     }
@@ -41,8 +42,8 @@ pub fn Outlook.new(entered: Plan) -> Outlook {
     return Outlook { alone, groups: none, overall }
   }
 
-  groups = forecast.by_group(entered.limits, entered.trips, known: alone)
-  overall = forecast.together(groups, entered.trips)
-  proof forecast.reach_is_enough(overall, forecast.limits_of(groups), entered.limits, entered.trips)
+  groups = by_group(entered.limits, entered.trips, known: alone)
+  overall = together(groups, entered.trips)
+  proof forecast.reach_is_enough(overall, limits_of(groups), entered.limits, entered.trips)
   Outlook { alone, groups, overall }
 }

@@ -3,10 +3,10 @@ part proofs/years
 
 import ./chance { Chance }
 import ./days { Day, Days, Span, last_in_calendar }
-import ./forecast { follow }
 import ./futures {
   Stay, all_ways, breaking_ways, could_be_there, is_entered, is_there, stay_of, year_breaking_ways,
 }
+import ./groups { follow }
 import ./limits { Limit, counted_trips, is_counted_trip }
 import ./trips { Trip }
 

@@ -84,7 +84,7 @@ proof fn sure_at_any_length(entered: Plan, extra: ExtraTrip) {
 }
 
 proof fn far_is_apart(listed: [Group], covering: [Limit], near: [Limit], far: [Group]) {
-  require forecast.are_apart(listed)
+  require groups.are_all_apart(listed)
   require every group in far { listed.has(group) and are_apart(covering, group.limits) }
   require every limit in near {
     covering.has(limit) or any group in listed {
@@ -92,23 +92,23 @@ proof fn far_is_apart(listed: [Group], covering: [Limit], near: [Limit], far: [G
     }
   }
 
-  claim are_apart(near, forecast.limits_of(far))
+  claim are_apart(near, groups.limits_of(far))
 
   prove every group in far { are_apart(near, group.limits) }
 }
 
 proof fn none_is_lost(listed: [Group], near: [Limit], far: [Group], entered: Plan) {
-  require futures.stand_for(forecast.limits_of(listed), entered.limits, entered.trips)
+  require futures.stand_for(groups.limits_of(listed), entered.limits, entered.trips)
   require every limit in near { entered.limits.has(limit) }
   require every group in far { listed.has(group) }
   require every group in listed, limit in group.limits {
     if entered.limits.has(limit) { near.has(limit) or far.has(group) }
   }
 
-  claim futures.stand_for(near + forecast.limits_of(far), entered.limits, entered.trips)
+  claim futures.stand_for(near + groups.limits_of(far), entered.limits, entered.trips)
 
-  forecast.limits_of_has(listed)
-  forecast.limits_of_has(far)
+  groups.limits_of_has(listed)
+  groups.limits_of_has(far)
 }
 
 proof fn only_counted_matter(limits: [Limit], trips: [Trip]) {
@@ -148,7 +148,7 @@ proof fn split_is_right(found: Forecast, near: Forecast, limits: Split, entered:
   only_counted_matter(limits.near, entered.trips)
   forecast.other_trips_are_ignored(near, limits.near, [trip] + counted, trips)
   forecast.other_trips_are_ignored(far, limits.far.limits, entered.trips, trips)
-  forecast.together_is_right(found, near, limits.near, far, limits.far.limits, trips)
+  groups.together_is_right(found, near, limits.near, far, limits.far.limits, trips)
   prove every limit in entered.limits {
     if not kept.has(limit) { futures.is_out_of_reach(limit, trips) }
   } by {

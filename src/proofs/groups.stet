@@ -100,3 +100,67 @@ proof fn sums_in_proportion(
 
   if branches.size > 0 { sums_in_proportion(branches[1..], f, a, g, b) }
 }
+
+// Combining the groups' forecasts
+
+pub proof fn limits_of_has(listed: [Group]) {
+  claim every group in listed, limit in group.limits { limits_of(listed).has(limit) }
+  claim every limit in limits_of(listed) {
+    any group in listed { group.limits.has(limit) }
+  }
+}
+
+proof fn no_limit_no_breach(found: Forecast, trips: [Trip]) {
+  require every day: Day { found.weight_by(day) == 0 }
+  claim found.is_right_for([], trips)
+
+  prove every day: Day { breaking_ways([], trips, [], day) == 0 } by {
+    futures.no_limit_no_ways(trips, [], day)
+  }
+}
+
+pub proof fn together_is_right(
+  both: Forecast,
+  a: Forecast,
+  these: [Limit],
+  b: Forecast,
+  those: [Limit],
+  trips: [Trip],
+) {
+  require a.is_right_for(these, trips), b.is_right_for(those, trips), are_apart(these, those)
+  require both.out_of.value() == a.out_of.value() * b.out_of.value()
+  require every day: Day { both.clear_by(day) == a.clear_by(day) * b.clear_by(day) }
+  claim both.is_right_for(these + those, trips)
+
+  prove every day: Day {
+    both.weight_by(day) * all_ways(trips)
+      == breaking_ways(these + those, trips, [], day) * both.out_of.value()
+  } by {
+    apart_are_independent(these, those, trips, [], day)
+    shares_multiply(
+      all_ways(trips),
+      clear_ways(these + those, trips, [], day),
+      clear_ways(these, trips, [], day),
+      clear_ways(those, trips, [], day),
+      a.clear_by(day),
+      a.out_of.value(),
+      b.clear_by(day),
+      b.out_of.value(),
+    )
+  }
+}
+
+proof fn shares_multiply(
+  all: Int,
+  both: Int,
+  these: Int,
+  those: Int,
+  a: Int,
+  a_out_of: Int,
+  b: Int,
+  b_out_of: Int,
+) {
+  require all > 0, both * all == these * those
+  require a * all == these * a_out_of, b * all == those * b_out_of
+  claim a * b * all == both * (a_out_of * b_out_of)
+}

@@ -2,7 +2,7 @@
 part of outlook
 
 proof fn one_limit_is_sure(alone: [Group], entered: Plan, last: Day) {
-  require forecast.are_right(alone, entered.trips)
+  require are_right(alone, entered.trips)
   require every own in alone, limit in own.limits { entered.limits.has(limit) }
   require any own in alone { own.forecast.clear_by(last) == 0 }
   claim breaking_ways(entered.limits, entered.trips, [], last) == all_ways(entered.trips)
