@@ -39,13 +39,13 @@ spec fn is_tolerated(entered: Plan, extra: ExtraTrip, last: Day) -> Bool {
 }
 
 // An extra trip can only change the limits that are `near`: those that cover its country, and the
-// groups that they link. The others are `far`, and are followed just once.
-data Split { near: List<Limit>, far: Group }
+// groups that they link. The other groups' limits are `far`, and their forecast stands.
+data Split { near: List<Limit>, far: List<Limit>, far_forecast: Forecast }
 
 spec fn Split.is_right_for(self, entered: Plan, country: Country) -> Bool {
-  @far.forecast.is_right_for(@far.limits, entered.trips)
-    and are_apart(@near, @far.limits)
-    and futures.stand_for(@near + @far.limits, entered.limits, entered.trips)
+  @far_forecast.is_right_for(@far, entered.trips)
+    and are_apart(@near, @far)
+    and futures.stand_for(@near + @far, entered.limits, entered.trips)
     and every limit in entered.limits {
       if counts(limit, country) { @near.has(limit) }
     }
@@ -66,10 +66,8 @@ fn split(entered: Plan, listed: [Group], country: Country) -> Split {
   proof none_is_lost(listed, near, far, entered)
   Split {
     near,
-    far: Group {
-      limits: far.flat_map(group => group.limits),
-      forecast: groups.together(far, entered.trips),
-    },
+    far: far.flat_map(group => group.limits),
+    far_forecast: groups.together(far, entered.trips),
   }
 }
 
@@ -84,7 +82,7 @@ fn risk_until(entered: Plan, limits: Split, extra: ExtraTrip, last: Day) -> Chan
   trip = Trip.certain(extra.country, Span { first: extra.first, last })
   spec trips = [trip] + entered.trips
   near = follow(limits.near, [trip] + counted_trips(entered.trips, limits.near))
-  found = near.together_with(limits.far.forecast)
+  found = near.together_with(limits.far_forecast)
   risk = found.risk()
   proof {
     split_is_right(found, near, limits, entered, trips[0])
@@ -150,17 +148,15 @@ pub fn longest(entered: Plan, found: Outlook, extra: ExtraTrip) -> Room {
     tried == extra.first or is_tolerated(entered, extra, extra.first + (tried - extra.first) / 2)
   }
 
-  listed = found.groups else {
-    // A breach is sure, whatever the length.
-    proof sure_at_any_length(entered, extra)
-    return if Chance.one().is_within(entered.tolerance) {
-      :any_length
-    } else {
-      :no_days(Chance.one())
+  limits = match found.basis {
+    :groups(listed) => split(entered, listed, extra.country)
+    :sure_breach => {
+      proof sure_at_any_length(entered, extra)
+      risk = Chance.one()
+      return if risk.is_within(entered.tolerance) { :any_length } else { :no_days(risk) }
     }
   }
 
-  limits = split(entered, listed, extra.country)
   var safe = extra.first, safe_risk = risk_until(entered, limits, extra, safe)
   proof shorter_is_tolerated(entered, extra, safe)
   if not safe_risk.is_within(entered.tolerance) { return :no_days(safe_risk) }

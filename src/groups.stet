@@ -78,7 +78,7 @@ fn gather(first: Limit, edit left: List<Limit>) -> List<Limit> {
   group
 }
 
-// Some of a plan's limits, and when any of those would first be broken.
+// Limits that are within reach and form a group, and when any of them would first be broken.
 pub data Group { limits: List<Limit>, forecast: Forecast }
 
 pub spec fn limits_of(listed: [Group]) -> [Limit] { listed.flat_map(group => group.limits) }
@@ -100,6 +100,13 @@ pub spec fn are_groups_of(listed: [Group], limits: [Limit], trips: [Trip]) -> Bo
     and futures.stand_for(limits_of(listed), limits, trips)
 }
 
+// When one limit would first be broken, whatever the others do.
+pub data LimitForecast { limit: Limit, forecast: Forecast }
+
+pub spec fn LimitForecast.is_right_for(self, trips: [Trip]) -> Bool {
+  @forecast.is_right_for([@limit], trips)
+}
+
 // Finds when any of these limits would first be broken.
 pub fn follow(limits: [Limit], trips: [Trip]) -> Forecast {
   claim result.is_right_for(limits, trips)
@@ -107,23 +114,41 @@ pub fn follow(limits: [Limit], trips: [Trip]) -> Forecast {
   // This one doesn't depend on how the odds are counted.
   claim result.is_clear() == has_no_breach(limits, trips)
 
-  listed = by_group(limits, trips, known: [])
-  found = together(listed, trips)
-  proof forecast.reach_is_enough(found, limits_of(listed), limits, trips)
-  proof forecast.no_weight_is_no_breach(found, limits, trips)
-  found
+  (_, overall) = follow_by_group(limits, trips, known: [])
+  proof forecast.no_weight_is_no_breach(overall, limits, trips)
+  overall
 }
 
-// Follows each group of limits by itself, unless it's among those that are `known`. A limit that's
-// out of reach is in no group, and links none.
-pub fn by_group(limits: [Limit], trips: [Trip], known: [Group]) -> List<Group> {
-  proved require are_right(known, trips)
-  claim are_groups_of(result, limits, trips)
+// Returns the groups, and the forecast for all the limits together. A limit that's out of reach is
+// in no group, and links none.
+pub fn follow_by_group(
+  limits: [Limit],
+  trips: [Trip],
+  known: [LimitForecast],
+) -> (List<Group>, Forecast) {
+  proved require every own in known { own.is_right_for(trips) }
+  claim are_groups_of(result.0, limits, trips) and result.1.is_right_for(limits, trips)
 
-  partition(limits.filter(limit => limit.is_in_reach(trips))).map(linked => {
-    known.first_where(group => group.limits == linked)
-      else Group { limits: linked, forecast: sweep.follow_linked(linked, trips) }
-  })
+  in_reach = limits.filter(limit => limit.is_in_reach(trips))
+  listed = partition(in_reach).map(linked => follow_group(linked, trips, known))
+  overall = together(listed, trips)
+  proof groups_stand_for_all(listed, in_reach, limits, trips)
+  proof forecast.reach_is_enough(overall, limits_of(listed), limits, trips)
+  (listed, overall)
+}
+
+// A group of one limit isn't followed again if its forecast is `known`.
+fn follow_group(linked: [Limit], trips: [Trip], known: [LimitForecast]) -> Group {
+  proved require are_linked(linked)
+  proved require every limit in linked { not futures.is_out_of_reach(limit, trips) }
+  proved require every own in known { own.is_right_for(trips) }
+  claim result.limits == linked and result.forecast.is_right_for(result.limits, trips)
+
+  if linked is [only] and known.first_where(own => own.limit == only) is some(own) {
+    return Group { limits: [own.limit], forecast: own.forecast }
+  }
+
+  Group { limits: copy linked, forecast: sweep.follow_linked(linked, trips) }
 }
 
 // When any of the groups' limits would first be broken. Only the claims need the trips.

@@ -4,24 +4,27 @@ part proofs/outlook
 import ./days { Day, Span, first_in_calendar, last_in_calendar }
 import ./forecast { Forecast }
 import ./futures { Stay, all_ways, breaking_ways, is_there, stay_of }
-import ./groups { Group, are_groups_of, are_right, by_group, follow, limits_of, together }
+import ./groups { Group, LimitForecast, are_groups_of, follow, follow_by_group }
 import ./limits { Limit }
 import ./plan { Plan }
 import ./trips { Trip }
 
-// `alone` has each limit by itself, in the plan's order. `groups` is none if one of several limits
-// is sure to be broken.
-pub data Outlook { alone: List<Group>, groups: List<Group>?, overall: Forecast }
+// What the overall forecast was found from. If one of several limits is sure to be broken, the
+// groups are followed only up to that day, so they'd be of no use for an extra trip.
+pub type Basis = groups(List<Group>) | sure_breach
+
+// `by_limit` is in the order of the plan's limits.
+pub data Outlook { by_limit: List<LimitForecast>, overall: Forecast, basis: Basis }
 
 pub spec fn Outlook.is_right_for(self, entered: Plan) -> Bool {
   @overall.is_right_for(entered.limits, entered.trips)
-    and @alone.size == entered.limits.size
-    and (every at, limit in entered.limits {
-      @alone[at].forecast.is_right_for([limit], entered.trips)
+    and @by_limit.size == entered.limits.size
+    and (every at, own in @by_limit {
+      own.limit == entered.limits[at] and own.is_right_for(entered.trips)
     })
-    and match @groups {
-      some(groups) => are_groups_of(groups, entered.limits, entered.trips)
-      none => breaking_ways(entered.limits, entered.trips, [], last_in_calendar)
+    and match @basis {
+      :groups(groups) => are_groups_of(groups, entered.limits, entered.trips)
+      :sure_breach => breaking_ways(entered.limits, entered.trips, [], last_in_calendar)
         == all_ways(entered.trips)
     }
 }
@@ -29,21 +32,20 @@ pub spec fn Outlook.is_right_for(self, entered: Plan) -> Bool {
 pub fn Outlook.new(entered: Plan) -> Outlook {
   claim result.is_right_for(entered)
 
-  alone = entered.limits.map(limit => {
-    Group { limits: [limit], forecast: follow([limit], entered.trips) }
+  by_limit = entered.limits.map(limit => {
+    LimitForecast { limit, forecast: follow([limit], entered.trips) }
   })
 
   // No first breach can come after one that's sure, so a costly group needn't be followed past it.
-  if alone.size > 1 and alone.filter_map(own => own.forecast.sure_by()).min() is some(last) {
+  // That would only repeat work for a plan of one limit, whose forecast is already known.
+  if by_limit.size > 1 and by_limit.filter_map(own => own.forecast.sure_by()).min() is some(last) {
     cut = entered.trips.map(trip => trip.during(Span { first: first_in_calendar, last }))
     overall = follow(entered.limits, cut)
-    proof one_limit_is_sure(alone, entered, last)
+    proof one_limit_is_sure(by_limit, entered, last)
     proof sure_breach_ends_it(overall, entered.limits, cut, entered.trips, last)
-    return Outlook { alone, groups: none, overall }
+    return Outlook { by_limit, overall, basis: :sure_breach }
   }
 
-  groups = by_group(entered.limits, entered.trips, known: alone)
-  overall = together(groups, entered.trips)
-  proof forecast.reach_is_enough(overall, limits_of(groups), entered.limits, entered.trips)
-  Outlook { alone, groups, overall }
+  (groups, overall) = follow_by_group(entered.limits, entered.trips, known: by_limit)
+  Outlook { by_limit, overall, basis: :groups(groups) }
 }

@@ -69,8 +69,8 @@ fn sections(entered: Plan, visited: [Country], found: Outlook) -> Text {
   proved require found.is_right_for(entered)
 
   var text = ""
-  for at, limit in entered.limits {
-    text.add("\n" + limit_section(entered, visited, limit, found.alone[at].forecast))
+  for own in found.by_limit {
+    text.add("\n" + limit_section(entered, visited, own.limit, own.forecast))
   }
 
   if entered.limits.size > 1 and not found.overall.is_clear() {

@@ -130,7 +130,7 @@ proof fn reach_is_unchanged(limit: Limit, trip: Trip, trips: [Trip]) {
 
 // The far limits' forecast still holds with the extra trip, and is independent of the near ones'.
 proof fn split_is_right(found: Forecast, near: Forecast, limits: Split, entered: Plan, trip: Trip) {
-  spec far = limits.far.forecast
+  spec far = limits.far_forecast
   spec counted = entered.trips.filter(each => is_counted_trip(each, limits.near))
 
   require limits.is_right_for(entered, trip.country),
@@ -143,12 +143,12 @@ proof fn split_is_right(found: Forecast, near: Forecast, limits: Split, entered:
   claim found.is_right_for(entered.limits, [trip] + entered.trips)
 
   trips = [trip] + entered.trips
-  kept = limits.near + limits.far.limits
-  prove every limit in limits.far.limits { not counts(limit, trip.country) }
+  kept = limits.near + limits.far
+  prove every limit in limits.far { not counts(limit, trip.country) }
   only_counted_matter(limits.near, entered.trips)
   forecast.other_trips_are_ignored(near, limits.near, [trip] + counted, trips)
-  forecast.other_trips_are_ignored(far, limits.far.limits, entered.trips, trips)
-  groups.together_is_right(found, near, limits.near, far, limits.far.limits, trips)
+  forecast.other_trips_are_ignored(far, limits.far, entered.trips, trips)
+  groups.together_is_right(found, near, limits.near, far, limits.far, trips)
   prove every limit in entered.limits {
     if not kept.has(limit) { futures.is_out_of_reach(limit, trips) }
   } by {

@@ -110,6 +110,18 @@ pub proof fn limits_of_has(listed: [Group]) {
   }
 }
 
+proof fn groups_stand_for_all(listed: [Group], in_reach: [Limit], limits: [Limit], trips: [Trip]) {
+  require futures.stand_for(in_reach, limits, trips)
+  require every group in listed, limit in group.limits { in_reach.has(limit) }
+  require every limit in in_reach {
+    any group in listed { group.limits.has(limit) }
+  }
+
+  claim futures.stand_for(limits_of(listed), limits, trips)
+
+  limits_of_has(listed)
+}
+
 proof fn no_limit_no_breach(found: Forecast, trips: [Trip]) {
   require every day: Day { found.weight_by(day) == 0 }
   claim found.is_right_for([], trips)

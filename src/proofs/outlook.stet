@@ -1,14 +1,16 @@
 // Why the days after a sure breach can be left out.
 part of outlook
 
-proof fn one_limit_is_sure(alone: [Group], entered: Plan, last: Day) {
-  require are_right(alone, entered.trips)
-  require every own in alone, limit in own.limits { entered.limits.has(limit) }
-  require any own in alone { own.forecast.clear_by(last) == 0 }
+proof fn one_limit_is_sure(by_limit: [LimitForecast], entered: Plan, last: Day) {
+  require every own in by_limit {
+    own.is_right_for(entered.trips) and entered.limits.has(own.limit)
+  }
+
+  require any own in by_limit { own.forecast.clear_by(last) == 0 }
   claim breaking_ways(entered.limits, entered.trips, [], last) == all_ways(entered.trips)
 
-  own = alone.first_where(each => each.forecast.clear_by(last) == 0) else return
-  futures.more_limits_more_ways(own.limits, entered.limits, entered.trips, [], last, last)
+  own = by_limit.first_where(each => each.forecast.clear_by(last) == 0) else return
+  futures.more_limits_more_ways([own.limit], entered.limits, entered.trips, [], last, last)
   futures.ways_in_range(entered.limits, entered.trips, [], last)
 }
 
