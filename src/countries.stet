@@ -15,6 +15,9 @@ pub fn Country.new(name: Str) -> Country {
   Country { name: unicode.words(name).join(" "), key }
 }
 
+// Whether the name has nothing that it could be matched by.
+pub fn Country.is_blank(self) -> Bool { @key.is_empty() }
+
 // Spaces, punctuation and invisible characters vary with how a name was typed or pasted.
 fn is_spelling(c: Char) -> Bool {
   is_unseen = c.is_space() or c.is_unsafe_to_print() or unicode.is_default_ignorable(c)

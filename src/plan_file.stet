@@ -4,6 +4,7 @@ import unicode
 import ./chance { Chance }
 import ./countries { Country }
 import ./days { Day, Span }
+import ./joined_lines
 import ./limits { DayCount, Limit, Rule }
 import ./plan { Plan }
 import ./trips { ExtraTrip, Outcome, Trip }
@@ -74,11 +75,6 @@ data OpenTrip { country: Country, outcomes: List<Outcome> = [], planned: Span, u
 
 const byte_order_mark = "\u{feff}"
 
-// An editor may show these as line breaks. What follows one would be lost in a comment or a name.
-fn is_line_break(c: Char) -> Bool {
-  c is '\r' | '\u{b}' | '\u{c}' | '\u{85}' | '\u{2028}' | '\u{2029}'
-}
-
 // Whether the text after a line's first # begins as a `trip` line does. Such a line may begin with
 // a byte order mark, so the # may have been put before one.
 fn is_commented_out_trip(comment: Str) -> Bool {
@@ -87,7 +83,7 @@ fn is_commented_out_trip(comment: Str) -> Bool {
 }
 
 fn Draft.add_line(edit self, line: Str) {
-  if unicode.trim(line).chars.any(is_line_break) { fail Problem.joined_lines }
+  if joined_lines.has_odd_break(line) { fail Problem.joined_lines }
   (content, comment) = line.trim_prefix(byte_order_mark).cut('#')
   if unicode.trim(content).is_empty() {
     if comment is some(text) and is_commented_out_trip(text) { @is_last_trip_commented_out = true }
@@ -206,26 +202,10 @@ fn parse_span(words: [Str]) -> Span {
   Span { first, last }
 }
 
-// Every kind of line but `ignore` has a colon or a chance in it, and no country's name has either.
-fn holds_another_line(names: Str) -> Bool {
-  for at in 1..names.size {
-    if names[at - 1].is_digit() and names[at] == '/' { return true }
-  }
-
-  names.has(':') or names.has('%')
-}
-
 fn parse_countries(text: Str?) -> List<Country> {
   names = text else fail Problem.no_country
-  if holds_another_line(names) { fail Problem.joined_lines }
-  countries = names.split(',').map(name => Country(name))
-  if countries.any(country => country.key.is_empty()) { fail Problem.no_country }
-
-  // An `ignore` line is known by its words. A key has no spaces or capitals.
-  if countries.any(country => country.key.contains("ignorebreachesbefore")) {
-    fail Problem.joined_lines
-  }
-
+  countries = joined_lines.countries_unless_joined(names) else fail Problem.joined_lines
+  if countries.any(country => country.is_blank()) { fail Problem.no_country }
   countries
 }
 
