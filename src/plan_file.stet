@@ -86,51 +86,72 @@ fn Draft.add_line(edit self, line: Str) {
   if joined_lines.has_odd_break(line) { fail Problem.joined_lines }
   (content, comment) = line.trim_prefix(byte_order_mark).cut('#')
   if unicode.trim(content).is_empty() {
-    if comment is some(text) and is_commented_out_trip(text) { @is_last_trip_commented_out = true }
+    if comment is some(text) { @add_comment(text) }
     return
   }
 
-  (head, tail) = content.cut(':')
+  // What follows a colon names countries, and keeps its case.
+  (head, names) = content.cut(':')
   lowered = head.lower_ascii()
   words = unicode.words(lowered)
   keyword = words.first() else fail Problem.unknown_line
-  if keyword[0] is '0'..='9' | '.' {
-    if tail is not none { fail Problem.bad_outcome }
-    if @is_last_trip_commented_out { fail Problem.commented_out_trip }
-    edit open = @open_trip else fail Problem.stray_outcome
-    return open.add_outcome(parse_chance(keyword), words[1..])
-  }
+  if keyword[0] is '0'..='9' | '.' { return @add_outcome(keyword, words[1..], names) }
 
   @close_trip()
   match keyword {
-    "limit" =>
-      @limits.push(Limit { rule: parse_rule(words[1..]), countries: parse_countries(tail) })
-    "tolerance" => {
-      if words.size != 2 or tail is not none { fail Problem.bad_tolerance }
-      if @tolerance is not none { fail Problem.second_tolerance }
-      @tolerance = parse_chance(words[1])
-    }
-    "ignore" => {
-      [_, "breaches", "before", date] = words[..] else fail Problem.bad_ignore
-      if tail is not none { fail Problem.bad_ignore }
-      if @ignored_before is not none { fail Problem.second_ignore }
-      @ignored_before = parse_day(date)
-    }
-    "past" => {
-      span = parse_span(words[1..])
-      @trips.push(Trip.past(parse_country(tail), span))
-    }
-    "trip" => {
-      planned = parse_span(words[1..])
-      @open_trip = OpenTrip { country: parse_country(tail), planned, unassigned: Chance.one() }
-      @is_last_trip_commented_out = false
-    }
-    "extra" => {
-      [_, "from", first] = words[..] else fail Problem.bad_extra
-      @extra_trips.push(ExtraTrip { first: parse_day(first), country: parse_country(tail) })
-    }
+    "limit" => @add_limit(words[1..], names)
+    "tolerance" => @set_tolerance(words[1..], names)
+    "ignore" => @set_ignored_before(words[1..], names)
+    "past" => @add_past(words[1..], names)
+    "trip" => @start_trip(words[1..], names)
+    "extra" => @add_extra(words[1..], names)
     else => fail Problem.unknown_line
   }
+}
+
+// Only a comment that has its line to itself can matter.
+fn Draft.add_comment(edit self, comment: Str) {
+  if is_commented_out_trip(comment) { @is_last_trip_commented_out = true }
+}
+
+fn Draft.add_outcome(edit self, odds: Str, words: [Str], names: Str?) {
+  if names is not none { fail Problem.bad_outcome }
+  if @is_last_trip_commented_out { fail Problem.commented_out_trip }
+  edit open = @open_trip else fail Problem.stray_outcome
+  open.add_outcome(parse_chance(odds), words)
+}
+
+fn Draft.add_limit(edit self, words: [Str], names: Str?) {
+  @limits.push(Limit { rule: parse_rule(words), countries: parse_countries(names) })
+}
+
+fn Draft.set_tolerance(edit self, words: [Str], names: Str?) {
+  if words.size != 1 or names is not none { fail Problem.bad_tolerance }
+  if @tolerance is not none { fail Problem.second_tolerance }
+  @tolerance = parse_chance(words[0])
+}
+
+fn Draft.set_ignored_before(edit self, words: [Str], names: Str?) {
+  ["breaches", "before", date] = words else fail Problem.bad_ignore
+  if names is not none { fail Problem.bad_ignore }
+  if @ignored_before is not none { fail Problem.second_ignore }
+  @ignored_before = parse_day(date)
+}
+
+fn Draft.add_past(edit self, words: [Str], names: Str?) {
+  span = parse_span(words)
+  @trips.push(Trip.past(parse_country(names), span))
+}
+
+fn Draft.add_extra(edit self, words: [Str], names: Str?) {
+  ["from", first] = words else fail Problem.bad_extra
+  @extra_trips.push(ExtraTrip { first: parse_day(first), country: parse_country(names) })
+}
+
+fn Draft.start_trip(edit self, words: [Str], names: Str?) {
+  planned = parse_span(words)
+  @open_trip = OpenTrip { country: parse_country(names), planned, unassigned: Chance.one() }
+  @is_last_trip_commented_out = false
 }
 
 fn Draft.close_trip(edit self) {
