@@ -1,32 +1,14 @@
 #!/bin/sh
 # Limits that share no country have to cost about the sum of what they cost alone.
 set -eu
-
-# trips COUNTRY COUNT FIRST STEP LENGTH: trips with four outcomes each, from day FIRST of 2027.
-trips() {
-  awk -v country="$1" -v count="$2" -v first="$3" -v step="$4" -v days="$5" '
-  function date(day,  year, month, size) {
-    split("31 28 31 30 31 30 31 31 30 31 30 31", lengths)
-    for (year = 2027; ; year++) for (month = 1; month <= 12; month++) {
-      size = lengths[month] + (month == 2 && year % 4 == 0)
-      if (day <= size) return sprintf("%d-%02d-%02d", year, month, day)
-      day -= size
-    }
-  }
-  BEGIN {
-    for (day = first; count-- > 0; day += step) {
-      printf "trip %s to %s: %s\n", date(day), date(day + days - 1), country
-      print "  10% canceled\n  10% delayed 7 days\n  10% extended 3 days"
-    }
-  }'
-}
+. "$(dirname "$0")/trips.sh"
 
 {
   echo 'tolerance 1%'
   echo 'limit 90 days in any 180: France'
   echo 'limit 90 days in any 180: United Kingdom'
-  trips France 12 4 30 12
-  trips 'United Kingdom' 12 18 30 12
+  spaced_trips France 12 4 30 12
+  spaced_trips 'United Kingdom' 12 18 30 12
   echo 'extra from 2029-01-01: France'
 } > two
 timeout 2 "$PROGRAM" two > out
@@ -118,10 +100,10 @@ grep -q 'Longest within the tolerance: 90 days, through 2029-03-31' out
   echo 'limit 90 days in any 6 months: Spain'
   echo 'limit 182 days in each year: Italy'
   echo 'limit 182 days in each year from April 6: Ireland'
-  trips France 12 4 30 12
-  trips Spain 12 10 30 12
-  trips Italy 52 5 7 3
-  trips Ireland 104 6 7 3
+  spaced_trips France 12 4 30 12
+  spaced_trips Spain 12 10 30 12
+  spaced_trips Italy 52 5 7 3
+  spaced_trips Ireland 104 6 7 3
   echo 'extra from 2027-06-20: France'
   echo 'extra from 2027-08-01: Italy'
 } > kinds
@@ -135,7 +117,7 @@ grep -q 'Longest within the tolerance: 22 days, through 2027-08-22' out
   echo 'tolerance 1%'
   echo 'limit 90 days in any 180: Spain'
   echo 'limit 90 days in any 180: Peru'
-  trips Spain 18 4 22 9
+  spaced_trips Spain 18 4 22 9
   for year in $(seq 2027 2086); do echo "extra from $year-01-01: Peru"; done
 } > extras
 timeout 10 "$PROGRAM" extras > out
@@ -149,8 +131,8 @@ test "$(grep -c 'with it: about 0.39% (exactly 3857929814585941/1000000000000000
   echo 'limit 90 days in any 180: Italy, Monaco'
   echo 'limit 30 days in any 365: United States'
   echo 'past 2019-01-01 to 2019-02-15: United States'
-  trips France 12 4 30 12
-  trips Italy 12 18 30 12
+  spaced_trips France 12 4 30 12
+  spaced_trips Italy 12 18 30 12
   echo 'extra from 2027-06-20: Monaco'
 } > overstayed
 timeout 2 "$PROGRAM" overstayed > out
@@ -158,13 +140,13 @@ test "$(grep -c '^  2019-01-31  *100%  *100%$' out)" = 2
 grep -q 'Longest within the tolerance: any length' out
 
 # 201 groups, with over 100,000 trips among them.
-trips COUNTRY 500 4 7 3 > weekly
+spaced_trips COUNTRY 500 4 7 3 > weekly
 for number in $(seq 200); do
   echo "limit 364 days in each year: Zone $number$number$number"
   sed "s/COUNTRY/Zone $number$number$number/" weekly
 done > zones
 echo 'limit 182 days in each year: Spain' >> zones
-trips Spain 1040 4 7 3 >> zones
+spaced_trips Spain 1040 4 7 3 >> zones
 timeout 10 "$PROGRAM" zones > out
 test "$(grep -c 'No listed combination breaks it' out)" = 200
 test "$(grep -c '^  ....-01-01  *1[0-9][0-9] .*0\.0.%$' out)" = 20

@@ -1,22 +1,14 @@
 #!/bin/sh
 # Travel whose breaches are ignored mustn't make a plan costly.
 set -eu
+. "$(dirname "$0")/trips.sh"
 
-# Two years of monthly trips with four outcomes each, far over the limit.
-commute() {
-  echo 'limit 90 days in any 365: Spain'
-  awk 'BEGIN {
-    for (year = 2024; year <= 2025; year++) for (month = 1; month <= 12; month++) {
-      printf "trip %d-%02d-05 to %d-%02d-14: Spain\n", year, month, year, month
-      print "  10% canceled\n  10% delayed 7 days\n  10% extended 3 days"
-    }
-  }'
-}
-
-# The window is still too full on the date, but the client can't be there until it has room.
+# Two years of monthly trips with four outcomes each, far over the limit. The window is still too
+# full on the date, but the client can't be there until it has room.
 {
   echo 'ignore breaches before 2026-01-01'
-  commute
+  echo 'limit 90 days in any 365: Spain'
+  monthly_trips Spain 2024 2025 5-14
   echo 'trip 2026-09-01 to 2026-09-10: Spain'
 } > out_of_reach
 timeout 1 "$PROGRAM" out_of_reach > out
@@ -34,7 +26,8 @@ END
 {
   echo 'tolerance 25%'
   echo 'ignore breaches before 2027-01-01'
-  commute
+  echo 'limit 90 days in any 365: Spain'
+  monthly_trips Spain 2024 2025 5-14
   echo 'trip 2027-02-01 to 2027-04-21: Spain'
   echo '  25% extended 11 days'
   echo 'extra from 2027-06-01: Spain'

@@ -1,17 +1,16 @@
 #!/bin/sh
 # A yearly limit has to stay quick, even if it's within reach.
 set -eu
+. "$(dirname "$0")/trips.sh"
 
 # Two years of monthly trips with four outcomes each, and an extra trip in the midst of them.
-awk 'BEGIN {
-  print "tolerance 5%\nlimit 182 days in each year: Spain"
-  for (year = 2027; year <= 2028; year++) for (month = 1; month <= 12; month++) {
-    last = year == 2027 ? 18 : 9
-    printf "trip %d-%02d-05 to %d-%02d-%02d: Spain\n", year, month, year, month, last
-    print "  10% canceled\n  10% delayed 7 days\n  10% extended 3 days"
-  }
-  print "extra from 2028-05-01: Spain"
-}' > monthly
+{
+  echo 'tolerance 5%'
+  echo 'limit 182 days in each year: Spain'
+  monthly_trips Spain 2027 2027 5-18
+  monthly_trips Spain 2028 2028 5-9
+  echo 'extra from 2028-05-01: Spain'
+} > monthly
 timeout 1 "$PROGRAM" monthly > out
 diff - out <<'END'
 At risk, but within the tolerance of 5%.
@@ -48,22 +47,12 @@ Extra trip to Spain from 2028-05-01
 END
 
 # 104 weekly trips of three days, from 2027-01-04. Some cross into a new year.
-awk 'function date(day,  year, month, size) {
-  split("31 28 31 30 31 30 31 31 30 31 30 31", lengths)
-  for (year = 2027; ; year++) for (month = 1; month <= 12; month++) {
-    size = lengths[month] + (month == 2 && year % 4 == 0)
-    if (day <= size) return sprintf("%d-%02d-%02d", year, month, day)
-    day -= size
-  }
-}
-BEGIN {
-  print "tolerance 50%\nlimit 182 days in each year from April 6: Spain"
-  for (week = 0; week < 104; week++) {
-    printf "trip %s to %s: Spain\n", date(4 + 7 * week), date(6 + 7 * week)
-    print "  10% canceled\n  10% delayed 7 days\n  10% extended 3 days"
-  }
-  print "extra from 2028-01-01: Spain"
-}' > weekly
+{
+  echo 'tolerance 50%'
+  echo 'limit 182 days in each year from April 6: Spain'
+  spaced_trips Spain 104 4 7 3
+  echo 'extra from 2028-01-01: Spain'
+} > weekly
 timeout 5 "$PROGRAM" weekly > out
 grep -q '^At risk, but within' out
 grep -q '^  2027-04-06  *158 ' out

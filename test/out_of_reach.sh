@@ -1,21 +1,13 @@
 #!/bin/sh
-# A limit that no window could break has to cost next to nothing, however many trips it covers.
+# A limit that's out of reach has to cost next to nothing, however many trips it covers.
 set -eu
+. "$(dirname "$0")/trips.sh"
 
 # Two years of monthly trips with four outcomes each.
-commute() {
-  awk 'BEGIN {
-    for (year = 2027; year <= 2028; year++) for (month = 1; month <= 12; month++) {
-      printf "trip %d-%02d-05 to %d-%02d-09: Spain\n", year, month, year, month
-      print "  10% canceled\n  10% delayed 7 days\n  10% extended 3 days"
-    }
-  }'
-}
-
 {
   echo 'tolerance 5%'
   echo 'limit 183 days in any 365: Spain'
-  commute
+  monthly_trips Spain 2027 2028 5-9
 } > alone
 timeout 1 "$PROGRAM" alone > out
 diff - out <<'END'
@@ -30,7 +22,7 @@ END
   echo 'tolerance 10%'
   echo 'limit 183 days in any 365: Spain'
   echo 'limit 20 days in any 30: France, Spain'
-  commute
+  monthly_trips Spain 2027 2028 5-9
   echo 'trip 2028-12-17 to 2028-12-30: France'
   echo 'extra from 2029-01-03: France'
 } > beside
@@ -60,27 +52,21 @@ Extra trip to France from 2029-01-03
 END
 
 # 100,000 trips, each on one of two days that have a gap between them. Those days fill half of a
-# window of any even size, so each of the first three limits is reached exactly, and never passed.
-awk 'BEGIN {
-  print "limit 5 days in any 10: Spain\nlimit 183 days in any 366: Spain"
-  print "limit 100000 days in any 200000: Spain\nlimit 20 days in any 30: France"
-  split("31 28 31 30 31 30 31 31 30 31 30 31", lengths)
-  for (year = 2027; trips < 100000; year++) for (month = 1; month <= 12; month++) {
-    is_leap = month == 2 && year % 4 == 0 && (year % 100 != 0 || year % 400 == 0)
-    for (day = 1; day <= lengths[month] + is_leap; day++) {
-      if (days++ % 4 != 0 || trips++ >= 100000) continue
-      date = sprintf("%d-%02d-%02d", year, month, day)
-      printf "trip %s to %s: Spain\n10%% canceled\n10%% delayed 2 days\n", date, date
-    }
-  }
-  print "extra from 2030-01-01: France"
-}' > centuries
+# window of any even size, so each of the first three limits is met exactly, and never passed.
+{
+  echo 'limit 5 days in any 10: Spain'
+  echo 'limit 183 days in any 366: Spain'
+  echo 'limit 100000 days in any 200000: Spain'
+  echo 'limit 20 days in any 30: France'
+  spaced_trips Spain 100000 1 4 1 '10% canceled\n10% delayed 2 days'
+  echo 'extra from 2030-01-01: France'
+} > centuries
 timeout 30 "$PROGRAM" centuries > out
 grep -q '^Certain to comply' out
 test "$(grep -c 'No listed combination breaks it' out)" = 4
 grep -q 'Longest within the tolerance: 20 days, through 2030-01-20' out
 
-# The same trips just reach these limits too, and have a row for each of their years.
+# The same trips just meet these limits too, and have a row for each of their years.
 {
   echo 'limit 183 days in each year: Spain'
   echo 'limit 183 days in each year from April 6: Spain'
