@@ -42,6 +42,24 @@ test "the example gives its report" with scenarios {
   })
 }
 
+const readme: [u8] = embed "../README.md"
+const first_plan: [u8] = embed "../examples/first.plan"
+
+// A whole indented block of Markdown, between two paragraphs.
+fn as_block(text: Str) -> Text {
+  lines = text.lines().map(line => if line.is_empty() { "\n" } else { "    {line}\n" })
+  "\n\n{lines.join("")}\n"
+}
+
+test "README.md shows its first plan, and the report that it gets" with scenarios {
+  with_tool(() => {
+    answered = run_command("", input: first_plan)
+    expect answered.exit_code == 0
+    expect readme.contains(as_block(first_plan.utf8_lossy()))
+    expect readme.contains(as_block(answered.stdout))
+  })
+}
+
 const windows_plan = "\u{feff}limit 5 days in any 30: Viet Nam, Côte d’Ivoire\r\n"
   + "past 2027-03-01 to 2027-03-03: VIETNAM\r\n"
   + "trip 2027-03-03 to 2027-03-06: côte d'ivoire\r\n"
