@@ -166,6 +166,8 @@ pub fn longest(entered: Plan, found: Outlook, extra: ExtraTrip) -> Room {
   var risky = safe, high_risk = safe_risk
   while high_risk.is_within(entered.tolerance) {
     invariant extra.first <= safe <= risky <= latest and risky - safe <= safe - extra.first + 1
+
+    // A trip through `safe` is always tolerated.
     invariant is_risk_until(safe_risk, entered, extra, safe) and is_tolerated(entered, extra, safe)
     invariant is_risk_until(high_risk, entered, extra, risky)
     invariant entered.tolerance.allows(high_risk.ways.value(), high_risk.out_of.value())

@@ -110,6 +110,8 @@ pub fn Forecast.together_with(self, other: Forecast) -> Forecast {
   while mine < @by_day.size or theirs < other.by_day.size {
     invariant my_clear.value() == @clear_after(mine, last_in_calendar)
     invariant their_clear.value() == other.clear_after(theirs, last_in_calendar)
+
+    // No breach that's left on one side is before one that's done on the other.
     invariant come_first(self, mine, other, theirs) and come_first(other, theirs, self, mine)
     invariant every day: Day {
       @out_of.value() * other.out_of.value() - weight_until(by_day.entry_list(), day)

@@ -118,8 +118,6 @@ proof fn groups_stand_for_all(listed: [Group], in_reach: [Limit], limits: [Limit
   }
 
   claim futures.stand_for(limits_of(listed), limits, trips)
-
-  limits_of_has(listed)
 }
 
 proof fn no_limit_no_breach(found: Forecast, trips: [Trip]) {

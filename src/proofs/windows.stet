@@ -50,11 +50,6 @@ proof fn starts_in_its_month(new_year: NewYear, year: Int) {
   claim first_of(month) <= new_year.day_in(year) < first_of(month + 1)
 }
 
-proof fn new_years_in_order(new_year: NewYear, sooner: Int, later: Int) {
-  require sooner <= later
-  claim new_year.day_in(sooner) <= new_year.day_in(later)
-}
-
 // A day is between the start of its year and the start of the next.
 proof fn year_holds_day(new_year: NewYear, day: Int) {
   spec year = new_year.year_of(day)
@@ -66,11 +61,7 @@ proof fn year_holds_day(new_year: NewYear, day: Int) {
   starts_in_its_month(new_year, year + 1)
   next = 12 * (year + 1) + new_year.month - 1
   calendar.months_in_order(max(next - 12, 0), next)
-  if year == month / 12 {
-    calendar.months_in_order(month + 1, next)
-  } else if year >= 0 {
-    starts_in_its_month(new_year, year)
-  }
+  if year != month / 12 and year >= 0 { starts_in_its_month(new_year, year) }
 }
 
 proof fn year_matches_dates(new_year: NewYear, end: Day) {
@@ -94,9 +85,6 @@ proof fn year_stays_or_passes(window: Window, day: Day, later: Int) {
 
   :year(new_year) = window else return
   year_holds_day(new_year, day)
-  if new_year.year_of(day) < new_year.year_of(later) {
-    new_years_in_order(new_year, new_year.year_of(day) + 1, new_year.year_of(later))
-  }
 }
 
 // The days up to a year's last day make up the whole year.
